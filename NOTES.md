@@ -1,0 +1,35 @@
+# Notes
+
+The *host* carves the passage, and names one friend as the *traveler*. Everyone but the traveler is a *player*, including the host.
+
+## Open questions
+
+- **May the traveler know how far along the game is?** We assume so. They see whose turn it is and how many turns are left, from which they can work out the passage's length. They never learn a word of it, or which place a word was taken from.
+- **Does the host play?** The brief deals a mood to "everyone else", which we read as everyone but the traveler. The host writes the passage before the moods are dealt.
+- **Who wins?** The brief doesn't say. Here it's the player whose mood the traveler picks. If nobody holds that mood, nobody wins.
+- **How many is "about forty"?** We take 30 to 50 words.
+
+## Rules that must always hold
+
+Who sees what:
+
+| | While friends gather | While it weathers | When six words remain | After the traveler's pick |
+|-|-|-|-|-|
+| The host | The passage | As a player | As a player | Everything |
+| A player | No words | The passage, its removals and their own mood | The same | Everything |
+| The traveler | No words | No words | The six words alone | Everything |
+| Anyone else, even an admin | With the code: the place, the host's name and how many have joined | Nothing | Nothing | Nothing |
+
+1. The traveler can't see the passage or its removals before six words remain.
+2. Nobody who has been shown the passage becomes the traveler. So the host can't be the traveler, and once a game has begun, nobody joins, leaves or changes sides.
+3. Surviving words always keep their original order, and no word is rewritten once the game has begun.
+4. Removing a repeated word takes away only the occurrence that was chosen.
+5. Only the player whose turn it is removes a word. They remove just one, and it never comes back.
+6. Weathering stops at six words, never sooner or later.
+7. Each player is dealt one mood, no two are the same, and they never change. The traveler gets none.
+8. Nobody sees another's mood before the traveler has picked.
+9. Only the traveler picks the mood, and only when six words remain.
+10. A finished game is never changed or deleted.
+11. Only the host rewrites the passage, names the traveler, begins the game or calls it off.
+
+## Other rules
