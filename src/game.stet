@@ -1,0 +1,11 @@
+// What everyone in a game may know about it. Its secrets are in tables of their own.
+
+pub data Game {
+  place: Text,
+  host_id: Text,
+  // Everyone but the traveler, in the order that they take turns.
+  players: List<Text>,
+  carved_at: Moment,
+}
+
+pub fn Game.includes(self, person_id: Str) -> Bool { @players.has(person_id) }

@@ -1,0 +1,27 @@
+// Setting a game up, from carving the passage until the first turn.
+import calls
+import server/backend { After, Tx, User }
+import ./chance
+import ./game { Game }
+import ./state { State }
+
+// Returns the new game's code.
+export mutation carve(_user: User) -> After<Carving, Text> {
+  After(Carving { code: chance.new_code(), place: chance.new_place() })
+}
+
+data Carving { code: Text, place: Text }
+
+Carving is backend.Change {
+  fn save(self, _user: User, edit db: State, edit tx: Tx) -> Text {
+    if db.games.has(@code) { fail calls.invalid("The chisel slipped. Please try again.") }
+    db.games.insert(@code, Game {
+      place: @place,
+      host_id: tx.user_id,
+      players: [tx.user_id],
+      carved_at: tx.now,
+    })
+
+    @code
+  }
+}
