@@ -1,0 +1,28 @@
+// How a passage is divided into words. The page counts them as they're typed, and the server counts
+// them again.
+import unicode
+
+pub const fewest_words = 30
+pub const most_words = 50
+pub const remnant_size = 6
+
+// A longer word wouldn't fit on the stone.
+const longest_word = 30
+
+pub type Passage = Text
+  where fewest_words <= words_of(it).size <= most_words, "Carve between 30 and 50 words.",
+    words_of(it).all(word => word.char_count() <= longest_word), "Keep each word to 30 characters."
+
+// Words keep their punctuation. Anything that has no letter or digit, such as a lone dash, is left
+// out, since removing it would waste a turn.
+pub fn words_of(text: Str) -> List<Text> {
+  spaced = text.replace("—", "— ").replace("–", "– ").replace("…", "… ")
+  unicode.words(spaced).filter(word => not bare(word).is_empty()).map(word => Text(word))
+}
+
+// A word without the punctuation at its ends, which is how the traveler finds it.
+pub fn bare(word: Str) -> Str { unicode.trim_where(word, c => not is_part_of_word(c)) }
+
+fn is_part_of_word(c: Char) -> Bool {
+  c != '_' and unicode.is_word_char(c) and not unicode.is_default_ignorable(c)
+}

@@ -1,0 +1,32 @@
+test "words are divided by any space, and keep their punctuation" {
+  expect words_of(" I came,\n\tI\u{a0}saw. ") == ["I", "came,", "I", "saw."]
+  expect words_of("").is_empty()
+}
+
+test "a dash or an ellipsis ends a word, but a hyphen or an apostrophe doesn't" {
+  expect words_of("well-worn—don't…go") == ["well-worn—", "don't…", "go"]
+}
+
+test "punctuation, emoji and invisible characters aren't words" {
+  expect words_of("wait - ... ___ ❤️ \u{200d} \u{3164} 42") == ["wait", "42"]
+}
+
+test "a bare word loses only the punctuation at its ends" {
+  expect bare("“Don't!”") == "Don't"
+  expect bare("cafe\u{301},") == "cafe\u{301}"
+}
+
+test "a passage has 30 to 50 words" {
+  expect Passage.of("stone ".repeat(each(30, 40, 50))) is not none
+  expect Passage.of("stone ".repeat(each(0, 29, 51))) is none
+  expect Passage.of("stone - ".repeat(20)) is none
+}
+
+test "a word has up to 30 characters" {
+  expect Passage.of("stone ".repeat(39) + "é".repeat(30)) is not none
+  expect Passage.of("stone ".repeat(39) + "é".repeat(31)) is none
+}
+
+test "dividing a passage's words again changes nothing" (text: Text) {
+  expect words_of(words_of(text).join(" ")) == words_of(text)
+}
