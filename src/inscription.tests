@@ -1,0 +1,36 @@
+pub fn stone_of(text: Str) -> Inscription {
+  Inscription { words: passage.words_of(text).map(word => Word { text: word }) }
+}
+
+test "removing a repeated word takes only the one that was chosen" {
+  var stone = stone_of("the king and the queen and the fool")
+  stone.weather(3, "ann")
+  expect stone.survivors().join(" ") == "the king and queen and the fool"
+  stone.weather(5, "bo")
+  expect stone.survivors().join(" ") == "the king and queen the fool"
+  expect stone.words[3].removal == Removal { step: 1, player_id: "ann" }
+  expect stone.words[5].removal == Removal { step: 2, player_id: "bo" }
+}
+
+test "a word that's gone, was never there or is one of the last six can't be removed" {
+  var stone = stone_of("a b c d e f g h")
+  stone.weather(0, "ann")
+  expect stone.weather(0, "bo") fails Refusal.already_gone
+  expect stone.weather(each(-1, 8), "bo") fails Refusal.no_such_word
+  stone.weather(7, "bo")
+  expect stone.weather(1, "ann") fails Refusal.worn_down
+}
+
+test "weathering matches crossing words off a list" (choices: List<u8>) {
+  text: Passage = "ash oak ash elm yew oak ash elm ".repeat(5)
+  var stone = Inscription(text)
+  var words = passage.words_of(text), positions = List.filled_by(40, i => i)
+  for choice in choices {
+    if words.size == 6 { break }
+    at = Int(choice) % words.size
+    _ = words.remove(at)
+    stone.weather(positions.remove(at), "ann")
+    expect stone.survivors() == words
+    expect stone.is_worn_down() == (words.size == 6)
+  }
+}
