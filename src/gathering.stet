@@ -1,16 +1,19 @@
 // Setting a game up, from carving the passage until the first turn.
 import calls
 import server/backend { After, Tx, User }
+import server/private_rows { Private }
 import ./chance
 import ./game { Game }
 import ./state { State }
+import ../share/passage { Passage }
+import ./inscription { Inscription }
 
 // Returns the new game's code.
-export mutation carve(_user: User) -> After<Carving, Text> {
-  After(Carving { code: chance.new_code(), place: chance.new_place() })
+export mutation carve(_user: User, passage: Passage) -> After<Carving, Text> {
+  After(Carving { code: chance.new_code(), place: chance.new_place(), passage })
 }
 
-data Carving { code: Text, place: Text }
+data Carving { code: Text, place: Text, passage: Passage }
 
 Carving is backend.Change {
   fn save(self, _user: User, edit db: State, edit tx: Tx) -> Text {
@@ -22,6 +25,7 @@ Carving is backend.Change {
       carved_at: tx.now,
     })
 
+    db.stones.put(@code, Private(@code, Inscription(@passage)))
     @code
   }
 }

@@ -8,6 +8,7 @@ import ./overview
 import ./people
 import ./reset
 import ./state { database }
+import ./game_view
 
 // To keep one user from filling the server, add `calls_per_tenant` (`stet doc OVERLOAD`).
 pub fn config() -> http.Config {
@@ -19,6 +20,7 @@ pub fn config() -> http.Config {
 // A file's add_routes serves its queries and mutations.
 pub fn add(edit router: backend.Router) {
   account.add_routes(edit router)
+  game_view.add_routes(edit router)
   gathering.add_routes(edit router)
   overview.add_routes(edit router)
   people.add_routes(edit router)

@@ -1,10 +1,13 @@
 // What the server saves, and the rules that it follows. Rows are held in memory, and each change is
 // synced to a log on disk before the reply is sent.
 import server/members
+import server/private_rows { Private }
 import server/saved_state
 import server/store
 import ./game { Game }
 import ./roles { Role }
+import ./inscription { Inscription }
+import ./rules { unsealed }
 
 // A form shows the message that follows each `where`.
 pub type UserName = Text
@@ -22,6 +25,9 @@ pub type State {
   // By user id. Show these to others, and not email addresses.
   pub names: store.Table<Text, UserName> = store.Table(),
   pub games: store.Table<Text, Game, store.InMemory, GameIndexes> = store.Table(),  // by code
+
+  // By the game's code, which is also each row's owner. access.sight says who sees how much.
+  pub stones: store.Table<Text, Private<Inscription>> = store.Table(),
 }
 
 pub State is store.Tables
@@ -47,7 +53,7 @@ pub State is saved_state.Stored {
   // This runs after every change, whichever mutation, job or sign-up made it. If a rule is broken,
   // nothing is saved.
   fn rules(before: State, after: State, edit tx: saved_state.Tx) {
-    State { names, games } = after
+    State { names, games, stones } = after
 
     only_own_name = names.all_changes(before.names, (member_id, _, _) => member_id == tx.user_id)
     tx.guard_rule(
@@ -57,5 +63,11 @@ pub State is saved_state.Stored {
 
     is_host = games.all_new_values(before.games, game => game.host_id, id => id == tx.user_id)
     tx.guard_rule("nobody can carve in someone else's name", is_host)
+
+    is_carved = stones.all_changes(before.stones, (code, _, stone) => {
+      rules.is_carved_by_host(games.get(code), unsealed(stone), tx.user_id)
+    })
+
+    tx.guard_rule("only the host carves the passage", is_carved)
   }
 }

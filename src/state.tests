@@ -1,5 +1,6 @@
 // These tests break each rule in `State.rules` on purpose. The mutations never do, so nothing else
 // would notice if a rule were weakened or removed.
+import ./friends { kings_boast }
 
 // Returns whether the rules let `user_id` make this edit to an empty State.
 fn is_allowed(user_id: Str, role: Int = 0, make_edit: fn(edit State)) -> Bool {
@@ -20,4 +21,11 @@ test "nobody can carve in someone else's name" {
   game = Game { place: "Raven Pass", host_id: "ann", players: ["ann"], carved_at: Moment.epoch() }
   expect is_allowed("ann", current => current.games.put("A", game))
   expect not is_allowed("bo", current => current.games.put("A", game))
+}
+
+test "only the host carves the passage" {
+  expect not is_allowed(
+    "bo",
+    current => current.stones.put("A", Private("A", Inscription(kings_boast))),
+  )
 }

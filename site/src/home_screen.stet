@@ -8,7 +8,10 @@ view HomeScreen() at "/" in Layout {
 
   <h1>"Your games"</h1>
   <button on.click={Server.sign_out("/")}>"Sign out"</button>
-  <button class="primary" on.click={_ = await Server.gathering.carve()}>"Carve a passage"</button>
+  <form on.submit={_ = await Server.gathering.carve(form)}>
+    <label>"Passage" <textarea name="passage"></textarea></label>
+    <button class="primary">"Carve it"</button>
+  </form>
   <ul class="list">
     for game in @games { <li>{game.place}</li> }
   </ul>
