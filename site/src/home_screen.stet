@@ -1,18 +1,19 @@
 // The first screen, which lists the user's games.
 import ../../src/gathering
 import ../../src/overview
-import ./layout { Layout }
+import ./layout { Shell }
 
-view HomeScreen() at "/" in Layout {
+view HomeScreen() at "/" in Shell {
   live games = await Server.overview.open_games()
 
-  <h1>"Your games"</h1>
-  <button on.click={Server.sign_out("/")}>"Sign out"</button>
-  <form on.submit={_ = await Server.gathering.carve(form)}>
-    <label>"Passage" <textarea name="passage"></textarea></label>
-    <button class="primary">"Carve it"</button>
-  </form>
-  <ul class="list">
-    for game in @games { <li>{game.place}</li> }
-  </ul>
+  <main class="flow">
+    <h1>"Your games"</h1>
+    <form on.submit={_ = await Server.gathering.carve(form)}>
+      <label>"Passage" <textarea name="passage"></textarea></label>
+      <button class="primary">"Carve it"</button>
+    </form>
+    <ul class="list">
+      for game in @games { <li>{game.place}</li> }
+    </ul>
+  </main>
 }

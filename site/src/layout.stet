@@ -1,19 +1,50 @@
 // What the screens share.
+import avatar { Avatar }
+import icons { Icon }
+import widgets/dialog
+import widgets/menus
+import widgets/toasts
 import ./sign_in { SignInAgain }
+import ../../src/account
 
 // Goes around every screen.
 pub view Layout(children: view()) {
   <title>"The Weathered Inscription"</title>
   if Server.session_ended { <SignInAgain/> }
 
-  // Put any header in here too. An invisible screen keeps its typing and its scroll position.
-  <div class.signed-out={Server.session_ended}>
-    <main class="flow narrow">children()</main>
-  </div>
+  // An invisible screen keeps its typing and its scroll position.
+  <div class.signed-out={Server.session_ended}>children()</div>
 
   // The last title wins, and the screen's may be private.
   if Server.session_ended { <title>"Sign in again"</title> }
 }
+
+// Goes around the screens that need an account.
+pub view Shell(children: view()) in Layout {
+  live name = await Server.account.my_name()
+
+  task live { await Server.follow_changes() }
+
+  <div class="shell">
+    <header>
+      <a class="brand" href="/"><Icon name={icons.mountain}/>"The Weathered Inscription"</a>
+      <menus.Menu class="ghost end" aria-label="Account menu">
+        view label() {
+          <Avatar name={@name}/> <span class="wide-only">{@name}</span>
+        }
+        <menus.MenuLink href="/">"Your games"</menus.MenuLink>
+        <menus.MenuLink href="/account">"Your account"</menus.MenuLink>
+        <menus.MenuItem on.click={Server.sign_out("/")}>"Sign out"</menus.MenuItem>
+      </menus.Menu>
+    </header>
+    children()
+  </div>
+  <dialog.ConfirmDialog/>
+  <toasts.ToastList/>
+}
+
+// Goes around the forms for accounts and passwords.
+pub view Narrow(children: view()) in Layout { <main class="flow narrow">children()</main> }
 
 // An input and its label. If what's typed is refused, Stet puts the reason after the label, inside
 // the div.
