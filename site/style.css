@@ -32,6 +32,7 @@ main.flow:not(.narrow) { max-width: 76rem }
 .with-aside { display: grid; grid-template-columns: minmax(0, 1fr) 20rem; gap: 1.5rem; align-items: start }
 @media (max-width: 60rem) {
   .with-aside { grid-template-columns: minmax(0, 1fr) }
+  .first-on-phone { order: -1 }
 }
 
 .sign-in { width: 100%; max-width: 24rem; margin-inline: auto }

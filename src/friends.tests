@@ -1,4 +1,5 @@
 // What the scenes share: a passage, and some friends to play with it.
+import test_tabs { BrowserTab, css }
 import ../share/passage { Passage }
 
 // It has forty words. "I" is at 0, 10, 15, 20 and 30.
@@ -15,3 +16,6 @@ pub const other_passage: Passage = """
   Seven ships sailed away without paying for any good wine.
   Trust no ferryman, keep dry socks, never sing before breakfast.
   """
+
+// The words that a page shows as surviving.
+pub fn on_the_rock(tab: BrowserTab) -> Text { tab.texts(css(".word:not(.gone)")).join(" ") }

@@ -7,6 +7,8 @@ import ./home_screen
 import ./people_screen
 import ./reset_screens
 import ./welcome { Welcome }
+import ./carve_screen
+import ./game_screen
 
 const config = site.Config {}
 

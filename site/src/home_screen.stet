@@ -1,5 +1,4 @@
 // The first screen, which lists the user's games.
-import ../../src/gathering
 import ../../src/overview
 import ./layout { Shell }
 
@@ -8,12 +7,9 @@ view HomeScreen() at "/" in Shell {
 
   <main class="flow">
     <h1>"Your games"</h1>
-    <form on.submit={_ = await Server.gathering.carve(form)}>
-      <label>"Passage" <textarea name="passage"></textarea></label>
-      <button class="primary">"Carve it"</button>
-    </form>
+    <a class="button primary" href="/carve">"Carve a passage"</a>
     <ul class="list">
-      for game in @games { <li>{game.place}</li> }
+      for game in @games { <li><a href="/games/{game.code}">{game.place}</a></li> }
     </ul>
   </main>
 }

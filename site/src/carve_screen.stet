@@ -1,0 +1,30 @@
+// Where a host starts a game.
+import router
+import ../../src/gathering
+import ./layout { Shell }
+import ./passage_field { PassageField, Preview }
+
+view CarveScreen() at "/carve" in Shell {
+  var text = ""
+
+  <title>"Carve a passage"</title>
+  <main class="flow">
+    <hgroup>
+      <h1>"Carve a passage"</h1>
+      <p>"Write about forty words. The best passages have a little of every mood in them."</p>
+    </hgroup>
+    <div class="with-aside">
+      <Preview text={@text}/>
+      <form
+        class="card first-on-phone"
+        on.submit={
+          code = await Server.gathering.carve(form)
+          router.push("/games/{code}")
+        }
+      >
+        <PassageField text={edit @text}/>
+        <button class="primary">"Carve it"</button>
+      </form>
+    </div>
+  </main>
+}

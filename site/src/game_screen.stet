@@ -1,0 +1,16 @@
+// One game. The server says which scene this person is in.
+import ../../src/game_view
+import ./layout { Shell }
+import ./passage_field { Preview }
+
+view GameScreen(code: Text) at "/games/{code}" in Shell {
+  live game = await Server.game_view.show(code)
+
+  <title>{@game.place}</title>
+  <main class="flow">
+    <h1>{@game.place}</h1>
+    match @game.scene {
+      :gathering(passage) => <Preview text={passage else ""}/>
+    }
+  </main>
+}
