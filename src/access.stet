@@ -17,6 +17,36 @@ pub fn game(db: State, user_id: Str, code: Str) -> Game {
   fail calls.not_found("This game has been called off, or you aren't in it.")
 }
 
+// Whoever has a game's code is invited.
+pub fn game_to_join(db: State, _user_id: Str, code: Str) -> Game {
+  db.games.get(code)
+    else fail calls.not_found("No game is open to join with that code. It may have begun already.")
+}
+
+// To arrange a game is to choose its people or its passage.
+pub type Action = arrange | leave
+
+// Returns the game if the user may do `action` in it now.
+pub fn game_for(db: State, user_id: Str, code: Str, action: Action) -> Game {
+  found = game(db, user_id, code)
+  if refusal(action, part_in(found, user_id)) is some(reason) { fail calls.forbidden(reason) }
+  found
+}
+
+type Part = host | player
+
+fn part_in(found: Game, user_id: Str) -> Part {
+  if user_id == found.host_id { :host } else { :player }
+}
+
+// The first row that matches wins.
+table refusal(action: Action, part: Part) -> Str? {
+  :arrange | :host => none
+  :arrange | _     => "Only the host can do that."
+  :leave   | :host => "The host can't leave their own game."
+  :leave   | _     => none
+}
+
 // How much of a stone someone can see.
 pub type Sight = nothing | whole(Inscription)
 

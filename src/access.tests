@@ -4,6 +4,9 @@ import server/two_worlds
 import ./account { joined, signed_in }
 import ./main { play }
 import ./people { invited }
+import ./gathering
+import ./invitations
+import ./friends { kings_boast }
 
 // This fails if a user can see or change what's another's, or use what's only for staff. It finds
 // each export by itself. If the app is meant to share
@@ -13,6 +16,9 @@ test "each route keeps users apart" with scenarios {
   access_test.run(play, set_up_users, [
     :shared("/_calls/account/join"),
     :shared("/_calls/reset/*"),
+    // Whoever has a game's code is invited.
+    :shared("/_calls/invitations/show"),
+    :shared("/_calls/invitations/join"),
   ])
 }
 
@@ -45,6 +51,8 @@ fn set_up_users(name: Str) -> Customer {
   expect signed_out.post("/_calls/sign_out", "").status() == 204
   ((clerk, _), (leaver, leaver_id)) =
     (invited("clerk-{name}", :staff), invited("left-{name}", :staff))
+  code = user.send(Server.gathering.carve("{name} {kings_boast}"))
+  leaver.send(Server.invitations.join(code))
   Customer {
     people: [user],
     staff: [copy admin, copy clerk],  // They may see every user's data.

@@ -1,6 +1,11 @@
 // What the scenes share: a passage, and some friends to play with it.
 import test_tabs { BrowserTab, css }
+import server/scenarios { TestClient }
 import ../share/passage { Passage }
+import ./account { joined }
+import ./game_view { GameView }
+import ./gathering
+import ./invitations
 
 // It has forty words. "I" is at 0, 10, 15, 20 and 30.
 pub const kings_boast: Passage = """
@@ -19,3 +24,22 @@ pub const other_passage: Passage = """
 
 // The words that a page shows as surviving.
 pub fn on_the_rock(tab: BrowserTab) -> Text { tab.texts(css(".word:not(.gone)")).join(" ") }
+
+// Ann is the host.
+pub data Friends { ann: TestClient, bo: TestClient, cy: TestClient, code: Text }
+
+pub fn gathered() -> Friends {
+  (ann, bo, cy) = (joined("Ann"), joined("Bo"), joined("Cy"))
+  code = ann.send(Server.gathering.carve(kings_boast))
+  bo.send(Server.invitations.join(code))
+  cy.send(Server.invitations.join(code))
+  Friends { ann, bo, cy, code }
+}
+
+pub fn Friends.seen_by(self, viewer: TestClient) -> GameView {
+  viewer.send(Server.game_view.show(@code))
+}
+
+pub fn Friends.tab_of(self, viewer: TestClient) -> BrowserTab { viewer.open_tab("/games/{@code}") }
+
+pub fn Friends.id_of(self, friend: TestClient) -> Text { @seen_by(friend).you.id }

@@ -9,3 +9,6 @@ pub data Game {
 }
 
 pub fn Game.includes(self, person_id: Str) -> Bool { @players.has(person_id) }
+pub fn Game.headcount(self) -> Int { @players.size }
+
+pub fn Game.remove(edit self, person_id: Str) { @players.retain(id => id != person_id) }

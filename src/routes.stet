@@ -9,6 +9,7 @@ import ./people
 import ./reset
 import ./state { database }
 import ./game_view
+import ./invitations
 
 // To keep one user from filling the server, add `calls_per_tenant` (`stet doc OVERLOAD`).
 pub fn config() -> http.Config {
@@ -22,6 +23,7 @@ pub fn add(edit router: backend.Router) {
   account.add_routes(edit router)
   game_view.add_routes(edit router)
   gathering.add_routes(edit router)
+  invitations.add_routes(edit router)
   overview.add_routes(edit router)
   people.add_routes(edit router)
   reset.add_routes(edit router)

@@ -9,6 +9,7 @@ import ./reset_screens
 import ./welcome { Welcome }
 import ./carve_screen
 import ./game_screen
+import ./join_screen
 
 const config = site.Config {}
 

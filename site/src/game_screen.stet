@@ -1,7 +1,7 @@
 // One game. The server says which scene this person is in.
 import ../../src/game_view
 import ./layout { Shell }
-import ./passage_field { Preview }
+import ./lobby { Lobby }
 
 view GameScreen(code: Text) at "/games/{code}" in Shell {
   live game = await Server.game_view.show(code)
@@ -10,7 +10,7 @@ view GameScreen(code: Text) at "/games/{code}" in Shell {
   <main class="flow">
     <h1>{@game.place}</h1>
     match @game.scene {
-      :gathering(passage) => <Preview text={passage else ""}/>
+      :gathering(passage) => <Lobby game={@game} passage={passage}/>
     }
   </main>
 }

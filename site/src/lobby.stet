@@ -1,0 +1,88 @@
+// A game while friends gather.
+import browser
+import icons { Icon }
+import router
+import widgets/dialog
+import widgets/toasts
+import ../../src/game_view { GameView, Person }
+import ../../src/invitations
+import ./passage_field { Preview }
+import ./person_row { PersonRow }
+import ./mountainside { Mountainside }
+
+// Only the host is sent the passage.
+pub view Lobby(game: GameView, passage: Text?) {
+  live is_host = game.you.is_host
+
+  <div class="with-aside">
+    <div class="stack">
+      if passage is some(text) { <Preview text={text}/> } else { <Mist/> }
+    </div>
+    <aside class="stack first-on-phone">
+      <Invitation code={game.code}/>
+      <div class="card stack">
+        <h2>"Players"</h2>
+        <ul class="list" id="players">
+          for person in game.players {
+            <PersonRow person={person}>
+              if @is_host and not person.is_host { <SendAway code={game.code} person={person}/> }
+            </PersonRow>
+          }
+        </ul>
+        if not @is_host {
+          <button
+            on.click={
+              await Server.invitations.leave(game.code)
+              router.push("/")
+            }
+          >
+            "Leave the game"
+          </button>
+        }
+      </div>
+    </aside>
+  </div>
+}
+
+view Mist() {
+  <Mountainside>
+    <div class="mist">
+      <Icon name={icons.cloud_fog}/>
+      <p>"The passage is hidden in mist until the game begins."</p>
+    </div>
+  </Mountainside>
+}
+
+view Invitation(code: Str) {
+  <div class="card stack">
+    <h2>"Invite friends"</h2>
+    <div class="row">
+      <strong class="code" aria-label="Game code">"{code[..4]} {code[4..]}"</strong>
+      <button class="small end" on.click={await copy_link(code)}>
+        <Icon name={icons.link}/>"Copy link"
+      </button>
+    </div>
+  </div>
+}
+
+fn copy_link(code: Text) {
+  if await Clipboard.write("{browser.window.origin}/join/{code}") {
+    toasts.show("The link has been copied.", kind: :success)
+  } else {
+    toasts.show("The link couldn't be copied. Tell your friends the code instead.", kind: :warning)
+  }
+}
+
+view SendAway(code: Str, person: Person) {
+  <button
+    class="ghost icon small"
+    aria-label="Send {person.name} away"
+    on.click={
+      if await dialog.confirm("Send {person.name} away?", accept: "Send away") {
+        await Server.invitations.send_away(code, person.id)
+      }
+    }
+  >
+    <Icon name={icons.x}/>
+  </button>
+}

@@ -1,0 +1,44 @@
+// Joining a game by its code, and leaving it again before it begins.
+import calls
+import server/backend { Tx, User }
+import ../share/company { most_people }
+import ./access
+import ./account
+import ./state { State }
+
+// This is all that a code shows to someone who hasn't joined.
+pub data Invitation { place: Text, host_name: Text, headcount: Int, has_joined: Bool }
+
+export query show(user: User, db: State, code: Text) -> Invitation {
+  game = access.game_to_join(db, user.id, code)
+  Invitation {
+    place: game.place,
+    host_name: account.name_of(db, game.host_id),
+    headcount: game.headcount(),
+    has_joined: game.includes(user.id),
+  }
+}
+
+export mutation join(edit db: State, edit tx: Tx, code: Text) {
+  var game = access.game_to_join(db, tx.user_id, code)
+  if game.includes(tx.user_id) { return }
+  if game.headcount() >= most_people {
+    fail calls.invalid("This game is full. It has room for {most_people} people.")
+  }
+
+  game.players.push(tx.user_id)
+  db.games.put(code, game)
+}
+
+export mutation leave(edit db: State, edit tx: Tx, code: Text) {
+  var game = access.game_for(db, tx.user_id, code, :leave)
+  game.remove(tx.user_id)
+  db.games.put(code, game)
+}
+
+export mutation send_away(edit db: State, edit tx: Tx, code: Text, person_id: Text) {
+  var game = access.game_for(db, tx.user_id, code, :arrange)
+  if person_id == game.host_id { fail calls.invalid("The host can't leave their own game.") }
+  game.remove(person_id)
+  db.games.put(code, game)
+}

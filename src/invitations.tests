@@ -1,0 +1,87 @@
+import tasks
+import test_tabs { css, open_tab }
+import server/scenarios { becomes_true, wait }
+import ./account { join_by_form, joined }
+import ./friends { Friends, gathered, kings_boast }
+import ./gathering
+import ./main { play }
+
+with scenarios
+
+test "friends who join can't see the passage, and joining twice takes one place" {
+  play(() => {
+    friends = gathered()
+    friends.bo.send(Server.invitations.join(friends.code))
+    seen = friends.seen_by(friends.bo)
+    expect seen.players.map(person => person.name) == ["Ann", "Bo", "Cy"]
+    expect seen.scene == :gathering(none)
+  })
+}
+
+test "eight people race for the last six places, and six get in" {
+  play(() => {
+    friends = gathered()
+    others = ["Di", "Ed", "Flo", "Gil", "Hal", "Ida", "Jo", "Kit"].map(name => joined(name))
+    replies =
+      tasks.map_index(others.size, i => others[i].post_call(Server.invitations.join(friends.code)))
+    expect replies.count(reply => reply.contains("This game is full.")) == 2
+    expect friends.seen_by(friends.ann).players.size == 9
+  })
+}
+
+test "only the host sends someone away, and the host stays" {
+  play(() => {
+    friends = gathered()
+    Friends { ann, bo, code, .. } = friends
+    expect bo.send(Server.invitations.send_away(code, friends.id_of(friends.cy))) fails e
+      and e.message == "Only the host can do that."
+    expect ann.send(Server.invitations.send_away(code, friends.id_of(ann))) fails e
+      and e.kind is :invalid
+    expect ann.send(Server.invitations.leave(code)) fails e and e.kind is :forbidden
+  })
+}
+
+// ## Through the page
+
+test "a newcomer follows a link, makes an account, joins and leaves" with test_tabs {
+  play(() => {
+    ann = joined("Ann")
+    code = ann.send(Server.gathering.carve(kings_boast))
+    (host, guest) = (ann.open_tab("/games/{code}"), open_tab("/join/{code}"))
+    join_by_form(guest, "Bo")
+    expect guest.has_text(css("main"), "Ann has carved a passage here, and 1 person has gathered.")
+    guest.click("Join the game")
+    expect becomes_true(2s, () => host.texts(css(".person .name")) == ["Ann", "Bo"])
+    expect host.screen().contains("greatest") and not guest.screen().contains("greatest")
+
+    guest.click("Leave the game")
+    expect guest.address() == "/"
+    expect becomes_true(2s, () => host.texts(css(".person .name")) == ["Ann"])
+  })
+}
+
+test "a code can be typed in any case, and a wrong one is explained" with test_tabs {
+  play(() => {
+    (friends, tab) = (gathered(), joined("Di").open_tab("/"))
+    tab.type("Game code", "NOPE")
+    tab.click("Join")
+    expect tab.is_visible("No game is open to join with that code. It may have begun already.")
+    tab.type("Game code", " {friends.code[..4]} {friends.code[4..].lower_ascii()}")
+    tab.click("Join")
+    expect tab.texts(css(".person .name")) == ["Ann", "Bo", "Cy", "Di"]
+  })
+}
+
+test "someone who is sent away is told" with test_tabs {
+  play(() => {
+    friends = gathered()
+    (host, guest) = (friends.tab_of(friends.ann), friends.tab_of(friends.bo))
+    expect not guest.is_visible("Send Cy away")
+    host.click("Send Bo away")
+    host.click("Send away")
+    expect becomes_true(
+      2s,
+      () => guest.is_visible("This game has been called off, or you aren't in it."),
+    )
+  })
+}
