@@ -2,9 +2,10 @@
 // test the user themselves.
 import calls
 import server/private_rows
-import ./game { Game }
+import ./game { Game, Stage }
 import ./state { State }
-import ./inscription { Inscription }
+import ./inscription { Inscription, Progress }
+import ../share/mood { Mood }
 
 // The games that someone is in, with their codes.
 pub fn games_of(db: State, user_id: Str) -> List<(Text, Game)> {
@@ -17,10 +18,13 @@ pub fn game(db: State, user_id: Str, code: Str) -> Game {
   fail calls.not_found("This game has been called off, or you aren't in it.")
 }
 
-// Whoever has a game's code is invited.
-pub fn game_to_join(db: State, _user_id: Str, code: Str) -> Game {
-  db.games.get(code)
-    else fail calls.not_found("No game is open to join with that code. It may have begun already.")
+// Whoever has a game's code is invited, until it begins.
+pub fn game_to_join(db: State, user_id: Str, code: Str) -> Game {
+  if db.games.get(code) is some(found) and (not found.has_begun() or found.includes(user_id)) {
+    return found
+  }
+
+  fail calls.not_found("No game is open to join with that code. It may have begun already.")
 }
 
 // To arrange a game is to choose its people or its passage.
@@ -29,7 +33,10 @@ pub type Action = arrange | leave
 // Returns the game if the user may do `action` in it now.
 pub fn game_for(db: State, user_id: Str, code: Str, action: Action) -> Game {
   found = game(db, user_id, code)
-  if refusal(action, part_in(found, user_id)) is some(reason) { fail calls.forbidden(reason) }
+  if refusal(action, part_in(found, user_id), found.stage) is some(reason) {
+    fail calls.forbidden(reason)
+  }
+
   found
 }
 
@@ -40,15 +47,17 @@ fn part_in(found: Game, user_id: Str) -> Part {
 }
 
 // The first row that matches wins.
-table refusal(action: Action, part: Part) -> Str? {
-  :arrange | :host => none
-  :arrange | _     => "Only the host can do that."
-  :leave   | :host => "The host can't leave their own game."
-  :leave   | _     => none
+table refusal(action: Action, part: Part, stage: Stage) -> Str? {
+  :arrange | :host | :gathering => none
+  :arrange | :host | _          => "The game has already begun."
+  :arrange | _     | _          => "Only the host can do that."
+  :leave   | :host | _          => "The host can't leave their own game."
+  :leave   | _     | :gathering => none
+  :leave   | _     | _          => "The game has already begun."
 }
 
 // How much of a stone someone can see.
-pub type Sight = nothing | whole(Inscription)
+pub type Sight = nothing | from_afar(Progress) | whole(Inscription)
 
 // This is the only way to read a stone.
 pub fn sight(db: State, user_id: Str, code: Str) -> Sight {
@@ -56,6 +65,21 @@ pub fn sight(db: State, user_id: Str, code: Str) -> Sight {
   stored = db.stones.get(code) else return :nothing
   stone = stored.read(private_rows.read_as(code)) else return :nothing
 
-  // Any of the others may yet be named the traveler.
-  if user_id == found.host_id { :whole(stone) } else { :nothing }
+  if found.traveler_id == user_id {
+    return if found.has_begun() { :from_afar(stone.progress()) } else { :nothing }
+  }
+
+  // Until the game begins, anyone but the host may yet be named the traveler.
+  may_read = if found.has_begun() { found.players.has(user_id) } else { found.host_id == user_id }
+  if may_read { :whole(stone) } else { :nothing }
+}
+
+// Returns a person's mood, if they have one and the user may know it. This is the only way to read
+// a deal.
+pub fn mood_of(db: State, user_id: Str, code: Str, person_id: Str) -> Mood? {
+  found = try db.games.get(code)
+  if person_id != user_id { return none }
+  stored = try db.deals.get(code)
+  moods = try stored.read(private_rows.read_as(code))
+  moods.get(try found.players.find(person_id))
 }

@@ -1,5 +1,6 @@
 // Everything that's drawn at random.
 import clock
+import ../share/mood { Mood }
 
 // No two of these look alike, so a code can be read aloud or copied by hand.
 const code_letters = "23456789ABCDEFGHJKMNPQRSTUVWXYZ"
@@ -29,3 +30,12 @@ const landforms: List<Text> = [
 pub fn new_place() -> Text { "{one_of(place_names)} {one_of(landforms)}" }
 
 fn one_of(choices: [Text]) -> Text { choices[Random.below(choices.size)] }
+
+pub fn shuffled_moods() -> List<Mood> {
+  var deck = List<Mood>()
+  for mood in Mood.all { deck.insert(Random.below(deck.size + 1), mood) }
+  deck
+}
+
+// Every number of players divides 840, so a lot's remainder favors none of them.
+pub fn draw_lot() -> Size { Random.below(840) }

@@ -1,4 +1,5 @@
 // What the scenes share: a passage, and some friends to play with it.
+import calls { ExportCall, Seen }
 import test_tabs { BrowserTab, css }
 import server/scenarios { TestClient }
 import ../share/passage { Passage }
@@ -6,6 +7,7 @@ import ./account { joined }
 import ./game_view { GameView }
 import ./gathering
 import ./invitations
+import ./beginning { Sides }
 
 // It has forty words. "I" is at 0, 10, 15, 20 and 30.
 pub const kings_boast: Passage = """
@@ -43,3 +45,22 @@ pub fn Friends.seen_by(self, viewer: TestClient) -> GameView {
 pub fn Friends.tab_of(self, viewer: TestClient) -> BrowserTab { viewer.open_tab("/games/{@code}") }
 
 pub fn Friends.id_of(self, friend: TestClient) -> Text { @seen_by(friend).you.id }
+
+pub fn Friends.naming(self, traveler: TestClient) -> ExportCall<()> {
+  Server.beginning.name_traveler(@code, @id_of(traveler))
+}
+
+// The call that Ann's page would send now.
+pub fn Friends.beginning(self) -> ExportCall<()> {
+  game = @seen_by(@ann)
+  sides = Sides { players: game.players.map(it => it.id), traveler_id: game.traveler?.id }
+  Server.beginning.begin(@code, Seen.of(sides))
+}
+
+// Ann and Bo play, and Cy is the traveler.
+pub fn begun() -> Friends {
+  friends = gathered()
+  friends.ann.send(friends.naming(friends.cy))
+  friends.ann.send(friends.beginning())
+  friends
+}

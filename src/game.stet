@@ -1,14 +1,42 @@
 // What everyone in a game may know about it. Its secrets are in tables of their own.
 
+// `number` goes up with every turn, so it tells a page that's behind from one that isn't.
+pub data Turn { number: Int, player_id: Text, began_at: Moment }
+
+pub type Stage = gathering | weathering(Turn)
+
 pub data Game {
   place: Text,
   host_id: Text,
   // Everyone but the traveler, in the order that they take turns.
   players: List<Text>,
+  traveler_id: Text? = none,
+  stage: Stage = :gathering,
   carved_at: Moment,
+} where players.has(host_id) and not (traveler_id is some(id) and players.has(id))
+
+pub fn Game.includes(self, person_id: Str) -> Bool {
+  @players.has(person_id) or @traveler_id == person_id
 }
 
-pub fn Game.includes(self, person_id: Str) -> Bool { @players.has(person_id) }
-pub fn Game.headcount(self) -> Int { @players.size }
+pub fn Game.headcount(self) -> Int {
+  @players.size + if @traveler_id is none { 0 } else { 1 }
+}
 
-pub fn Game.remove(edit self, person_id: Str) { @players.retain(id => id != person_id) }
+pub fn Game.has_begun(self) -> Bool { @stage is not :gathering }
+
+pub fn Game.remove(edit self, person_id: Str) {
+  require person_id != @host_id
+
+  if @traveler_id == person_id { @traveler_id = none }
+  @players = @players.filter(id => id != person_id)
+}
+
+// Whoever was the traveler becomes a player again.
+pub fn Game.with_traveler(self, person_id: Str) -> Game {
+  require person_id != @host_id
+
+  var everyone = copy @players
+  if @traveler_id is some(id) { everyone.push(id) }
+  Game { ..self, players: everyone.filter(id => id != person_id), traveler_id: person_id }
+}

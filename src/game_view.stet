@@ -2,34 +2,80 @@
 import server/backend { User }
 import ./access
 import ./account
-import ./game { Game }
+import ./game { Game, Turn }
 import ./state { State }
+import ../share/mood { Mood }
+import ./inscription { Inscription, Progress }
 
-pub data Person { key id: Text, name: Text, is_you: Bool, is_host: Bool }
+// `mood` is none while it's a secret from the viewer.
+pub data Person { key id: Text, name: Text, is_you: Bool, is_host: Bool, mood: Mood? }
+
+// A word that's gone has the step at which it went, from 1, and the id of the player who took it.
+pub data ShownWord { text: Text, gone_at: Int?, taken_by: Text? }
+
+pub data ShownTurn { number: Int, player_id: Text, words_gone: Int, words_to_go: Int }
 
 // What's on the screen. Each case has only what its viewer may know.
-pub type Scene = | gathering(passage: Text?)
+pub type Scene =
+  | gathering(passage: Text?)
+  | weathering(turn: ShownTurn, words: List<ShownWord>)
+  | approaching(turn: ShownTurn)
 
-pub data GameView { code: Text, place: Text, you: Person, players: List<Person>, scene: Scene }
+pub data GameView {
+  code: Text,
+  place: Text,
+  you: Person,
+  players: List<Person>,
+  traveler: Person?,
+  scene: Scene,
+}
 
 export query show(user: User, db: State, code: Text) -> GameView {
   game = access.game(db, user.id, code)
   GameView {
     code,
     place: game.place,
-    you: person(db, user.id, game, user.id),
-    players: game.players.map(id => person(db, user.id, game, id)),
-    scene: scene(access.sight(db, user.id, code)),
+    you: person(db, user.id, code, game, user.id),
+    players: game.players.map(id => person(db, user.id, code, game, id)),
+    traveler: game.traveler_id.map(id => person(db, user.id, code, game, id)),
+    scene: scene(game, access.sight(db, user.id, code)),
   }
 }
 
-fn person(db: State, viewer_id: Str, game: Game, id: Str) -> Person {
-  Person { id, name: account.name_of(db, id), is_you: id == viewer_id, is_host: id == game.host_id }
+fn person(db: State, viewer_id: Str, code: Str, game: Game, id: Str) -> Person {
+  Person {
+    id,
+    name: account.name_of(db, id),
+    is_you: id == viewer_id,
+    is_host: id == game.host_id,
+    mood: access.mood_of(db, viewer_id, code, id),
+  }
 }
 
-fn scene(sight: access.Sight) -> Scene {
-  match sight {
-    :nothing => :gathering(none)
-    :whole(stone) => :gathering(stone.survivors().join(" "))
+fn scene(game: Game, sight: access.Sight) -> Scene {
+  match (game.stage, sight) {
+    (:gathering, :whole(stone)) => :gathering(stone.survivors().join(" "))
+    (:gathering, _) => :gathering(none)
+    (:weathering(turn), :whole(stone)) =>
+      :weathering(shown_turn(turn, stone.progress()), shown_words(stone))
+    (:weathering(turn), :from_afar(progress)) => :approaching(shown_turn(turn, progress))
+    else => panic("a game's stage agrees with its stone")
   }
+}
+
+fn shown_turn(turn: Turn, progress: Progress) -> ShownTurn {
+  ShownTurn {
+    number: turn.number,
+    player_id: turn.player_id,
+    words_gone: progress.gone,
+    words_to_go: progress.to_go,
+  }
+}
+
+fn shown_words(stone: Inscription) -> List<ShownWord> {
+  stone.words.map(word => ShownWord {
+    text: word.text,
+    gone_at: word.removal?.step,
+    taken_by: word.removal?.player_id,
+  })
 }

@@ -20,6 +20,13 @@ pub fn Inscription.new(text: Passage) -> Inscription {
 pub fn Inscription.words_left(self) -> Int { @words.count(word => word.survives()) }
 pub fn Inscription.words_gone(self) -> Int { @words.size - @words_left() }
 
+// How many words have been removed, and how many more will be.
+pub data Progress { gone: Int, to_go: Int }
+
+pub fn Inscription.progress(self) -> Progress {
+  Progress { gone: @words_gone(), to_go: @words_left() - remnant_size }
+}
+
 pub fn Inscription.is_worn_down(self) -> Bool {
   claim result == (@words.count(word => word.removal is none) == 6)
 

@@ -17,8 +17,8 @@ import ./routes
 import ./state { database }
 import ./access
 
-// Nothing else can look inside a saved passage.
-claim never uses private_rows.read_as except [access.sight, state.State.rules]
+// Nothing else can look inside a saved passage or deal.
+claim never uses private_rows.read_as except [access.sight, access.mood_of, state.State.rules]
 
 fn main() {
   system.private_file_modes()  // so that this machine's other users can't read what it saves

@@ -10,6 +10,7 @@ import ./reset
 import ./state { database }
 import ./game_view
 import ./invitations
+import ./beginning
 
 // To keep one user from filling the server, add `calls_per_tenant` (`stet doc OVERLOAD`).
 pub fn config() -> http.Config {
@@ -21,6 +22,7 @@ pub fn config() -> http.Config {
 // A file's add_routes serves its queries and mutations.
 pub fn add(edit router: backend.Router) {
   account.add_routes(edit router)
+  beginning.add_routes(edit router)
   game_view.add_routes(edit router)
   gathering.add_routes(edit router)
   invitations.add_routes(edit router)

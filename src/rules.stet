@@ -1,6 +1,7 @@
 // How a game's rows may change. `State.rules` asks these about every change, whichever mutation
 // made it. A row is none before it's added, and after it's removed.
 import server/private_rows { Private }
+import ../share/mood { Mood }
 import ./game { Game }
 import ./inscription { Inscription }
 
@@ -10,6 +11,35 @@ pub fn unsealed<T: Copy + Owned>(stored: read Private<T>?) -> T? {
   copy try row.read(private_rows.read_as(row.owner))
 }
 
+pub fn is_run_by_host(before: Game?, after: Game?, user_id: Str) -> Bool {
+  was = before
+    else return after is none
+      or (after is some(game) and game.host_id == user_id and game.stage is :gathering)
+  game = after else return was.host_id == user_id
+  if game.host_id != was.host_id { return false }
+
+  has_traveler_left = was.traveler_id == user_id and game.traveler_id is none
+  was.host_id == user_id
+    or (game.has_begun() == was.has_begun()
+      and (game.traveler_id == was.traveler_id or has_traveler_left))
+}
+
+pub fn keeps_sides(before: Game?, after: Game?) -> Bool {
+  (some(was), some(game)) = (before, after) else return true
+  was.stage is :gathering
+    or (game.stage is not :gathering
+      and game.players == was.players
+      and game.traveler_id == was.traveler_id)
+}
+
 pub fn is_carved_by_host(game: Game?, stone: Inscription?, user_id: Str) -> Bool {
   game?.host_id == user_id and stone is some(carved) and carved.words.all(word => word.survives())
+}
+
+// `moods` has just been saved for this game.
+pub fn is_dealt_fairly(before: Game?, after: Game?, moods: List<Mood>?) -> Bool {
+  game = after else return moods is none
+  dealt = moods else return false
+  is_beginning = before?.stage == :gathering and game.stage is not :gathering
+  is_beginning and dealt.size == game.players.size and Set.of(dealt).size == dealt.size
 }

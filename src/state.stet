@@ -8,6 +8,7 @@ import ./game { Game }
 import ./roles { Role }
 import ./inscription { Inscription }
 import ./rules { unsealed }
+import ../share/mood { Mood }
 
 // A form shows the message that follows each `where`.
 pub type UserName = Text
@@ -18,6 +19,7 @@ pub data GameIndexes { person: store.Index<Text> }
 pub GameIndexes is store.Indexes<Text, Game> {
   fn add_keys(edit self, _code: Text, game: Game) {
     for id in game.players { @person.add(id) }
+    if game.traveler_id is some(id) { @person.add(id) }
   }
 }
 
@@ -28,6 +30,9 @@ pub type State {
 
   // By the game's code, which is also each row's owner. access.sight says who sees how much.
   pub stones: store.Table<Text, Private<Inscription>> = store.Table(),
+
+  // The players' moods, in the order of `Game.players`. These are keyed and owned as stones are.
+  pub deals: store.Table<Text, Private<List<Mood>>> = store.Table(),
 }
 
 pub State is store.Tables
@@ -53,7 +58,7 @@ pub State is saved_state.Stored {
   // This runs after every change, whichever mutation, job or sign-up made it. If a rule is broken,
   // nothing is saved.
   fn rules(before: State, after: State, edit tx: saved_state.Tx) {
-    State { names, games, stones } = after
+    State { names, games, stones, deals } = after
 
     only_own_name = names.all_changes(before.names, (member_id, _, _) => member_id == tx.user_id)
     tx.guard_rule(
@@ -61,13 +66,23 @@ pub State is saved_state.Stored {
       only_own_name or tx.role >= Role.staff.rank(),
     )
 
-    is_host = games.all_new_values(before.games, game => game.host_id, id => id == tx.user_id)
-    tx.guard_rule("nobody can carve in someone else's name", is_host)
+    is_hosted =
+      games.all_changes(before.games, (_, was, game) => rules.is_run_by_host(was, game, tx.user_id))
+    tx.guard_rule("only the host runs a game", is_hosted)
+
+    same_sides = games.all_changes(before.games, (_, was, game) => rules.keeps_sides(was, game))
+    tx.guard_rule("nobody changes sides once a game has begun", same_sides)
 
     is_carved = stones.all_changes(before.stones, (code, _, stone) => {
       rules.is_carved_by_host(games.get(code), unsealed(stone), tx.user_id)
     })
 
     tx.guard_rule("only the host carves the passage", is_carved)
+
+    is_dealt = deals.all_changes(before.deals, (code, _, moods) => {
+      rules.is_dealt_fairly(before.games.get(code), games.get(code), unsealed(moods))
+    })
+
+    tx.guard_rule("each player is dealt a different mood, once", is_dealt)
   }
 }

@@ -1,31 +1,97 @@
 // These tests break each rule in `State.rules` on purpose. The mutations never do, so nothing else
 // would notice if a rule were weakened or removed.
-import ./friends { kings_boast }
+import ./friends { kings_boast, other_passage }
+import ./game { Stage, Turn }
 
-// Returns whether the rules let `user_id` make this edit to an empty State.
-fn is_allowed(user_id: Str, role: Int = 0, make_edit: fn(edit State)) -> Bool {
-  before = State {}
+// Ann hosts game "A", Bo plays, and Cy is the traveler.
+fn gathering() -> State {
+  var db = State {}
+  db.games.put("A", Game {
+    place: "Raven Pass",
+    host_id: "ann",
+    players: ["ann", "bo"],
+    traveler_id: "cy",
+    carved_at: Moment.epoch(),
+  })
+
+  db.stones.put("A", Private("A", Inscription(kings_boast)))
+  db
+}
+
+// It's Bo's turn.
+fn weathering() -> State {
+  var db = gathering()
+  begin(edit db, [:sorry, :boastful])
+  db
+}
+
+fn begin(edit db: State, moods: List<Mood>) {
+  set_stage(edit db, turn_of("bo", 1))
+  db.deals.put("A", Private("A", moods))
+}
+
+fn turn_of(player_id: Str, number: Int) -> Stage {
+  :weathering(Turn { number, player_id, began_at: Moment.epoch() })
+}
+
+fn set_stage(edit db: State, stage: Stage) {
+  change_game(edit db, game => { game.stage = stage })
+}
+
+fn change_game(edit db: State, change: fn(edit Game)) {
+  var game = db.games.get("A") else panic("there's no game")
+  change(edit game)
+  db.games.put("A", game)
+}
+
+// Returns the name of the rule that stops `user_id` from making this edit, or "" if none does.
+fn broken(before: State, user_id: Str, role: Int = 0, make_edit: fn(edit State)) -> Text {
   var after = copy before, tx = saved_state.fake_tx(user_id, Moment.epoch(), role)
   make_edit(edit after)
   saved_state.run_rules(before, after, edit tx)
-  tx.broken_rule is none  // It's an Error, whose text() is the rule's message, or else its name.
+  if tx.broken_rule is some(rule) { "{rule.text()}" } else { "" }
 }
 
 test "only staff can set someone else's name" {
-  expect is_allowed("ann", current => current.names.put("ann", "Ann"))
-  expect not is_allowed("bo", current => current.names.put("ann", "Ann"))
-  expect is_allowed("bo", Role.staff.rank(), current => current.names.put("ann", "Ann"))
+  expect broken(State {}, "ann", db => db.names.put("ann", "Ann")) == ""
+  expect broken(State {}, "bo", db => db.names.put("ann", "Ann")) != ""
+  expect broken(State {}, "bo", Role.staff.rank(), db => db.names.put("ann", "Ann")) == ""
 }
 
-test "nobody can carve in someone else's name" {
-  game = Game { place: "Raven Pass", host_id: "ann", players: ["ann"], carved_at: Moment.epoch() }
-  expect is_allowed("ann", current => current.games.put("A", game))
-  expect not is_allowed("bo", current => current.games.put("A", game))
+test "only the host runs a game" {
+  rule = "only the host runs a game"
+  expect broken(gathering(), "ann", db => begin(edit db, [:sorry, :weary])) == ""
+  expect broken(gathering(), "bo", db => begin(edit db, [:sorry, :weary])) == rule
+  expect broken(gathering(), "bo", db => db.games.remove("A")) == rule
+  expect broken(gathering(), "bo", db => db.games.put("B", db.games.get("A") else never)) == rule
+  expect broken(gathering(), "bo", db => change_game(edit db, game => { game.host_id = "bo" }))
+    == rule
+  expect broken(gathering(), "bo", db => change_game(edit db, game => { game.traveler_id = "di" }))
+    == rule
+}
+
+test "nobody changes sides once a game has begun" {
+  rule = "nobody changes sides once a game has begun"
+  expect broken(weathering(), "ann", db => change_game(edit db, game => {
+    game = game.with_traveler("bo")
+  })) == rule
+
+  expect broken(weathering(), "di", db => change_game(edit db, game => game.players.push("di")))
+    == rule
+  expect broken(weathering(), "ann", db => set_stage(edit db, :gathering)) == rule
 }
 
 test "only the host carves the passage" {
-  expect not is_allowed(
-    "bo",
-    current => current.stones.put("A", Private("A", Inscription(kings_boast))),
-  )
+  other = Private("A", Inscription(other_passage))
+  expect broken(gathering(), "ann", db => db.stones.put("A", other)) == ""
+  expect broken(gathering(), "bo", db => db.stones.put("A", other))
+    == "only the host carves the passage"
+}
+
+test "each player is dealt a different mood, once" {
+  rule = "each player is dealt a different mood, once"
+  expect broken(gathering(), "ann", db => begin(edit db, [:sorry, :sorry])) == rule
+  expect broken(gathering(), "ann", db => begin(edit db, [:sorry])) == rule
+  expect broken(gathering(), "ann", db => begin(edit db, [:sorry, :weary, :jealous])) == rule
+  expect broken(weathering(), "ann", db => begin(edit db, [:weary, :jealous])) == rule
 }

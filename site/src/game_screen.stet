@@ -11,6 +11,7 @@ view GameScreen(code: Text) at "/games/{code}" in Shell {
     <h1>{@game.place}</h1>
     match @game.scene {
       :gathering(passage) => <Lobby game={@game} passage={passage}/>
+      else => <p>"The game has begun."</p>
     }
   </main>
 }

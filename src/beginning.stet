@@ -1,0 +1,51 @@
+// Naming the traveler, and dealing the moods.
+import calls { Seen }
+import server/backend { After, Tx, User }
+import server/private_rows { Private }
+import ../share/company { fewest_people }
+import ../share/mood { Mood }
+import ./access
+import ./chance
+import ./game { Turn }
+import ./state { State }
+
+export mutation name_traveler(edit db: State, edit tx: Tx, code: Text, person_id: Text) {
+  game = access.game_for(db, tx.user_id, code, :arrange)
+  if person_id == game.host_id {
+    fail calls.invalid("You know the passage, so you can't be the traveler.")
+  }
+
+  if not game.includes(person_id) { fail calls.invalid("They're no longer in this game.") }
+  db.games.put(code, game.with_traveler(person_id))
+}
+
+// Who the host saw on each side. Beginning shows the passage to the players, which can't be undone.
+pub data Sides { players: List<Text>, traveler_id: Text? }
+
+export mutation begin(_user: User, code: Text, seen: Seen<Sides>) -> After<Beginning, ()> {
+  After(Beginning { code, seen, deck: chance.shuffled_moods(), lot: chance.draw_lot() })
+}
+
+// `lot` decides who goes first.
+data Beginning { code: Text, seen: Seen<Sides>, deck: List<Mood>, lot: Size }
+
+Beginning is backend.Change {
+  fn save(self, _user: User, edit db: State, edit tx: Tx) {
+    var game = access.game_for(db, tx.user_id, @code, :arrange)
+    @seen.check_unchanged(
+      Sides { players: game.players, traveler_id: game.traveler_id },
+      "Someone has just joined, left or changed sides. Check who's here, and begin again.",
+    )
+    if game.headcount() < fewest_people {
+      fail calls.invalid("It takes {fewest_people} people to play.")
+    }
+
+    if game.traveler_id is none { fail calls.invalid("Name a traveler first.") }
+
+    first = game.players[@lot % game.players.size]
+    game.stage = :weathering(Turn { number: 1, player_id: first, began_at: tx.now })
+    dealt: List<Mood> = @deck[..game.players.size]
+    db.deals.put(@code, Private(@code, dealt))
+    db.games.put(@code, game)
+  }
+}

@@ -1,0 +1,81 @@
+import server/scenarios
+import ./account { joined }
+import ./friends { Friends, begun, gathered }
+import ./invitations
+import ./main { play }
+
+with scenarios
+
+test "each player sees their own mood and no other, and the traveler has none" {
+  play(() => {
+    friends = begun()
+    (anns, bos, cys) =
+      (friends.seen_by(friends.ann), friends.seen_by(friends.bo), friends.seen_by(friends.cy))
+    expect anns.players.map(it => it.mood is not none) == [true, false]
+    expect bos.players.map(it => it.mood is not none) == [false, true]
+    expect anns.you.mood != bos.you.mood
+    expect cys.you.mood is none and cys.players.all(it => it.mood is none)
+  })
+}
+
+test "beginning shows the passage to the players, and not to the traveler" {
+  play(() => {
+    friends = begun()
+    expect friends.seen_by(friends.bo).scene is :weathering(_, words)
+      and words[3].text == "greatest"
+    expect friends.seen_by(friends.cy).scene is :approaching(_)
+  })
+}
+
+test "only the host names the traveler, who has to be someone else in the game" {
+  play(() => {
+    friends = gathered()
+    Friends { ann, bo, cy, code } = friends
+    expect bo.send(friends.naming(cy)) fails e and e.message == "Only the host can do that."
+    expect ann.send(friends.naming(ann)) fails e and e.message.contains("can't be the traveler")
+    expect ann.send(Server.beginning.name_traveler(code, "nobody")) fails e and e.kind is :invalid
+
+    for traveler in [bo, cy, cy] { ann.send(friends.naming(traveler)) }
+    seen = friends.seen_by(bo)
+    expect seen.traveler?.name == "Cy" and seen.players.map(it => it.name) == ["Ann", "Bo"]
+    expect seen.scene == :gathering(none)
+  })
+}
+
+test "only the host begins, with three people, a traveler and a screen that's up to date" {
+  play(() => {
+    friends = gathered()
+    Friends { ann, bo, cy, code } = friends
+    expect ann.send(friends.beginning()) fails e and e.message == "Name a traveler first."
+    ann.send(friends.naming(cy))
+    as_it_was = friends.beginning()
+    expect bo.send(as_it_was) fails e and e.message == "Only the host can do that."
+
+    ann.send(friends.naming(bo))
+    expect ann.send(as_it_was) fails e and e.message.contains("changed sides")
+    bo.send(Server.invitations.leave(code))
+    expect friends.seen_by(ann).traveler is none
+    ann.send(friends.naming(cy))
+    expect ann.send(friends.beginning()) fails e and e.message == "It takes 3 people to play."
+  })
+}
+
+test "once a game has begun, nobody joins, leaves, changes sides or deals again" {
+  play(() => {
+    friends = begun()
+    Friends { ann, bo, code, .. } = friends
+    for call in [
+      friends.naming(bo),
+      friends.beginning(),
+      Server.invitations.send_away(code, friends.id_of(bo)),
+    ] {
+      expect ann.send(call) fails e and e.message == "The game has already begun."
+    }
+
+    expect bo.send(Server.invitations.leave(code)) fails e
+      and e.message == "The game has already begun."
+    di = joined("Di")
+    expect di.send(Server.invitations.join(code)) fails e and e.kind is :not_found
+    expect di.send(Server.invitations.show(code)) fails e and e.kind is :not_found
+  })
+}
