@@ -28,36 +28,50 @@ pub fn game_to_join(db: State, user_id: Str, code: Str) -> Game {
 }
 
 // To arrange a game is to choose its people or its passage.
-pub type Action = arrange | leave
+pub type Action = arrange | leave | weather
 
 // Returns the game if the user may do `action` in it now.
 pub fn game_for(db: State, user_id: Str, code: Str, action: Action) -> Game {
   found = game(db, user_id, code)
-  if refusal(action, part_in(found, user_id), found.stage) is some(reason) {
+  if refusal_by_part(action, part_in(found, user_id)) is some(reason) {
     fail calls.forbidden(reason)
+  }
+
+  if refusal_by_stage(action, found.stage) is some(reason) { fail calls.forbidden(reason) }
+  if action is :weather and not found.is_waiting_for(user_id) {
+    fail calls.forbidden("It isn't your turn.")
   }
 
   found
 }
 
-type Part = host | player
+type Part = host | player | traveler
 
 fn part_in(found: Game, user_id: Str) -> Part {
-  if user_id == found.host_id { :host } else { :player }
+  if found.traveler_id == user_id { return :traveler }
+  if found.host_id == user_id { :host } else { :player }
 }
 
-// The first row that matches wins.
-table refusal(action: Action, part: Part, stage: Stage) -> Str? {
-  :arrange | :host | :gathering => none
-  :arrange | :host | _          => "The game has already begun."
-  :arrange | _     | _          => "Only the host can do that."
-  :leave   | :host | _          => "The host can't leave their own game."
-  :leave   | _     | :gathering => none
-  :leave   | _     | _          => "The game has already begun."
+// In these tables the first row that matches wins, and none means that there's no objection.
+table refusal_by_part(action: Action, part: Part) -> Str? {
+  :arrange | :host     => none
+  :arrange | _         => "Only the host can do that."
+  :leave   | :host     => "The host can't leave their own game."
+  :leave   | _         => none
+  :weather | :traveler => "The traveler doesn't weather words."
+  :weather | _         => none
+}
+
+table refusal_by_stage(action: Action, stage: Stage) -> Str? {
+  :arrange or :leave | :gathering     => none
+  :arrange or :leave | _              => "The game has already begun."
+  _                  | :gathering     => "The game hasn't begun yet."
+  :weather           | :weathering(_) => none
+  :weather           | _              => "Only six words remain, so the weathering is over."
 }
 
 // How much of a stone someone can see.
-pub type Sight = nothing | from_afar(Progress) | whole(Inscription)
+pub type Sight = nothing | from_afar(Progress) | remnant(List<Text>) | whole(Inscription)
 
 // This is the only way to read a stone.
 pub fn sight(db: State, user_id: Str, code: Str) -> Sight {
@@ -66,12 +80,19 @@ pub fn sight(db: State, user_id: Str, code: Str) -> Sight {
   stone = stored.read(private_rows.read_as(code)) else return :nothing
 
   if found.traveler_id == user_id {
-    return if found.has_begun() { :from_afar(stone.progress()) } else { :nothing }
+    if not found.has_begun() { return :nothing }
+    if not stone.is_worn_down() { return :from_afar(stone.progress()) }
+    return :remnant(stone.survivors())
   }
 
   // Until the game begins, anyone but the host may yet be named the traveler.
   may_read = if found.has_begun() { found.players.has(user_id) } else { found.host_id == user_id }
   if may_read { :whole(stone) } else { :nothing }
+}
+
+pub fn whole_stone(db: State, user_id: Str, code: Str) -> Inscription {
+  :whole(stone) = sight(db, user_id, code) else fail calls.forbidden("You can't see the passage.")
+  stone
 }
 
 // Returns a person's mood, if they have one and the user may know it. This is the only way to read

@@ -4,10 +4,11 @@ import test_tabs { BrowserTab, css }
 import server/scenarios { TestClient }
 import ../share/passage { Passage }
 import ./account { joined }
-import ./game_view { GameView }
+import ./game_view { GameView, ShownTurn }
 import ./gathering
 import ./invitations
 import ./beginning { Sides }
+import ./playing
 
 // It has forty words. "I" is at 0, 10, 15, 20 and 30.
 pub const kings_boast: Passage = """
@@ -63,4 +64,30 @@ pub fn begun() -> Friends {
   friends.ann.send(friends.naming(friends.cy))
   friends.ann.send(friends.beginning())
   friends
+}
+
+pub fn Friends.turn(self) -> ShownTurn {
+  :weathering(turn, _) = @seen_by(@ann).scene else panic("it's nobody's turn")
+  turn
+}
+
+pub fn Friends.player_to_move(self) -> TestClient {
+  if @turn().player_id == @id_of(@ann) { @ann } else { @bo }
+}
+
+pub fn Friends.waiting_player(self) -> TestClient {
+  if @turn().player_id == @id_of(@ann) { @bo } else { @ann }
+}
+
+pub fn Friends.weathering(self, position: Int) -> ExportCall<()> {
+  Server.playing.weather(@code, @turn().number, position)
+}
+
+pub fn Friends.weather(self, position: Int) { @player_to_move().send(@weathering(position)) }
+
+// Removes all the words that aren't kept, from the first to the last.
+pub fn Friends.wear_down_to(self, kept: [Int]) {
+  for position in 0..40 {
+    if not kept.has(position) { @weather(position) }
+  }
 }

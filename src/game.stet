@@ -3,7 +3,7 @@
 // `number` goes up with every turn, so it tells a page that's behind from one that isn't.
 pub data Turn { number: Int, player_id: Text, began_at: Moment }
 
-pub type Stage = gathering | weathering(Turn)
+pub type Stage = gathering | weathering(Turn) | reading
 
 pub data Game {
   place: Text,
@@ -25,6 +25,14 @@ pub fn Game.headcount(self) -> Int {
 
 pub fn Game.has_begun(self) -> Bool { @stage is not :gathering }
 
+pub fn Game.is_waiting_for(self, person_id: Str) -> Bool {
+  match @stage {
+    :gathering => @host_id == person_id
+    :weathering(turn) => turn.player_id == person_id
+    :reading => @traveler_id == person_id
+  }
+}
+
 pub fn Game.remove(edit self, person_id: Str) {
   require person_id != @host_id
 
@@ -39,4 +47,9 @@ pub fn Game.with_traveler(self, person_id: Str) -> Game {
   var everyone = copy @players
   if @traveler_id is some(id) { everyone.push(id) }
   Game { ..self, players: everyone.filter(id => id != person_id), traveler_id: person_id }
+}
+
+pub fn Game.turn_after(self, turn: Turn, now: Moment) -> Turn {
+  seat = @players.find(turn.player_id) else panic("only a player has a turn")
+  Turn { number: turn.number + 1, player_id: @players[(seat + 1) % @players.size], began_at: now }
 }

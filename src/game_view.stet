@@ -6,6 +6,7 @@ import ./game { Game, Turn }
 import ./state { State }
 import ../share/mood { Mood }
 import ./inscription { Inscription, Progress }
+import ../share/passage
 
 // `mood` is none while it's a secret from the viewer.
 pub data Person { key id: Text, name: Text, is_you: Bool, is_host: Bool, mood: Mood? }
@@ -20,6 +21,8 @@ pub type Scene =
   | gathering(passage: Text?)
   | weathering(turn: ShownTurn, words: List<ShownWord>)
   | approaching(turn: ShownTurn)
+  | being_read(words: List<ShownWord>)
+  | reading(remnant: List<Text>)
 
 pub data GameView {
   code: Text,
@@ -59,6 +62,8 @@ fn scene(game: Game, sight: access.Sight) -> Scene {
     (:weathering(turn), :whole(stone)) =>
       :weathering(shown_turn(turn, stone.progress()), shown_words(stone))
     (:weathering(turn), :from_afar(progress)) => :approaching(shown_turn(turn, progress))
+    (:reading, :whole(stone)) => :being_read(shown_words(stone))
+    (:reading, :remnant(words)) => :reading(words.map(word => Text(passage.bare(word))))
     else => panic("a game's stage agrees with its stone")
   }
 }

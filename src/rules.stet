@@ -32,8 +32,46 @@ pub fn keeps_sides(before: Game?, after: Game?) -> Bool {
       and game.traveler_id == was.traveler_id)
 }
 
-pub fn is_carved_by_host(game: Game?, stone: Inscription?, user_id: Str) -> Bool {
-  game?.host_id == user_id and stone is some(carved) and carved.words.all(word => word.survives())
+// This covers a stone that changes before its game has begun.
+pub fn is_carved_by_host(before: Game?, after: Game?, stone: Inscription?, user_id: Str) -> Bool {
+  game = after else return stone is none
+  if before is some(was) and was.stage is not :gathering { return true }
+  game.host_id == user_id
+    and stone is some(carved)
+    and carved.words.all(word => word.removal is none)
+}
+
+// This covers one that changes later.
+pub fn is_weathered_in_turn(
+  before: Game?,
+  after: Game?,
+  old_stone: Inscription?,
+  new_stone: Inscription?,
+  user_id: Str,
+) -> Bool {
+  (some(game), some(_)) = (before, after) else return true
+  match (game.stage, old_stone, new_stone) {
+    (:gathering, _, _) => true
+    (:weathering(turn), some(was), some(stone)) =>
+      turn.player_id == user_id and has_lost_one_word(was, stone)
+    else => false
+  }
+}
+
+fn has_lost_one_word(was: Inscription, stone: Inscription) -> Bool {
+  if stone.words.size != was.words.size { return false }
+  for i, word in stone.words {
+    if word.text != was.words[i].text { return false }
+    if was.words[i].removal is not none and word != was.words[i] { return false }
+  }
+
+  stone.words_left() == was.words_left() - 1
+}
+
+pub fn stage_fits_stone(game: Game?, stone: Inscription?) -> Bool {
+  stage = game?.stage else return true
+  left = stone?.words_left() else return false
+  if stage is :gathering | :weathering(_) { left > 6 } else { left == 6 }
 }
 
 // `moods` has just been saved for this game.

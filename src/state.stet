@@ -74,10 +74,26 @@ pub State is saved_state.Stored {
     tx.guard_rule("nobody changes sides once a game has begun", same_sides)
 
     is_carved = stones.all_changes(before.stones, (code, _, stone) => {
-      rules.is_carved_by_host(games.get(code), unsealed(stone), tx.user_id)
+      rules.is_carved_by_host(before.games.get(code), games.get(code), unsealed(stone), tx.user_id)
     })
 
     tx.guard_rule("only the host carves the passage", is_carved)
+
+    is_in_turn = stones.all_changes(before.stones, (code, was, stone) => {
+      rules.is_weathered_in_turn(
+        before.games.get(code),
+        games.get(code),
+        unsealed(was),
+        unsealed(stone),
+        tx.user_id,
+      )
+    })
+
+    tx.guard_rule("a player takes one word in their turn, and leaves the rest alone", is_in_turn)
+
+    stops_at_six = games.all_changes(before.games, (code, _, _) => still_fits(before, after, code))
+      and stones.all_changes(before.stones, (code, _, _) => still_fits(before, after, code))
+    tx.guard_rule("weathering stops at six words", stops_at_six)
 
     is_dealt = deals.all_changes(before.deals, (code, _, moods) => {
       rules.is_dealt_fairly(before.games.get(code), games.get(code), unsealed(moods))
@@ -85,4 +101,11 @@ pub State is saved_state.Stored {
 
     tx.guard_rule("each player is dealt a different mood, once", is_dealt)
   }
+}
+
+// A game that doesn't exist yet counts as fitting its stone, so if no change spoils that, every
+// game always does. A proof starts from any rows at all, which is why it's put this way.
+fn still_fits(before: State, after: State, code: Str) -> Bool {
+  rules.stage_fits_stone(after.games.get(code), unsealed(after.stones.get(code)))
+    or not rules.stage_fits_stone(before.games.get(code), unsealed(before.stones.get(code)))
 }

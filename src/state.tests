@@ -2,6 +2,7 @@
 // would notice if a rule were weakened or removed.
 import ./friends { kings_boast, other_passage }
 import ./game { Stage, Turn }
+import ./inscription { Removal }
 
 // Ann hosts game "A", Bo plays, and Cy is the traveler.
 fn gathering() -> State {
@@ -94,4 +95,63 @@ test "each player is dealt a different mood, once" {
   expect broken(gathering(), "ann", db => begin(edit db, [:sorry])) == rule
   expect broken(gathering(), "ann", db => begin(edit db, [:sorry, :weary, :jealous])) == rule
   expect broken(weathering(), "ann", db => begin(edit db, [:weary, :jealous])) == rule
+}
+
+fn change_stone(edit db: State, change: fn(edit Inscription)) {
+  var stone = unsealed(db.stones.get("A")) else panic("there's no stone")
+  change(edit stone)
+  db.stones.put("A", Private("A", stone))
+}
+
+// Marks words as gone, with none of the checks that a move has.
+fn wear(edit db: State, from: Int, count: Int) {
+  change_stone(edit db, stone => {
+    for i in from..from + count {
+      stone.words[i].removal = Removal { step: i + 1, player_id: "bo" }
+    }
+  })
+}
+
+fn with_words_left(count: Int) -> State {
+  var db = weathering()
+  wear(edit db, 0, 40 - count)
+  db
+}
+
+const one_word_rule = "a player takes one word in their turn, and leaves the rest alone"
+
+test "a player takes one word, in their turn" {
+  expect broken(weathering(), "bo", db => wear(edit db, 0, 1)) == ""
+  expect broken(weathering(), each("ann", "cy", "di"), db => wear(edit db, 0, 1)) == one_word_rule
+  expect broken(weathering(), "bo", db => wear(edit db, 0, 2)) == one_word_rule
+}
+
+test "a turn can't reorder, rewrite or restore a word" {
+  cheat = each("reorder", "rewrite", "restore", "drop")
+  refusal = broken(with_words_left(39), "bo", db => {
+    wear(edit db, 1, if cheat == "restore" { 2 } else { 1 })
+    change_stone(edit db, stone => match cheat {
+      "reorder" => stone.words.swap(5, 6)
+      "rewrite" => stone.words[5].text = "goats"
+      "restore" => stone.words[0].removal = none
+      else => _ = stone.words.remove(0)
+    })
+  })
+
+  expect refusal == one_word_rule
+}
+
+test "weathering stops at six words, and no sooner" {
+  rule = "weathering stops at six words"
+  expect broken(with_words_left(7), "bo", db => {
+    wear(edit db, 39, 1)
+    set_stage(edit db, :reading)
+  }) == ""
+
+  expect broken(with_words_left(8), "bo", db => {
+    wear(edit db, 39, 1)
+    set_stage(edit db, :reading)
+  }) == rule
+
+  expect broken(with_words_left(7), "bo", db => wear(edit db, 39, 1)) == rule
 }
