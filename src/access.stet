@@ -28,7 +28,7 @@ pub fn game_to_join(db: State, user_id: Str, code: Str) -> Game {
 }
 
 // To arrange a game is to choose its people or its passage.
-pub type Action = arrange | leave | weather
+pub type Action = arrange | leave | weather | pick
 
 // Returns the game if the user may do `action` in it now.
 pub fn game_for(db: State, user_id: Str, code: Str, action: Action) -> Game {
@@ -60,14 +60,19 @@ table refusal_by_part(action: Action, part: Part) -> Str? {
   :leave   | _         => none
   :weather | :traveler => "The traveler doesn't weather words."
   :weather | _         => none
+  :pick    | :traveler => none
+  :pick    | _         => "Only the traveler picks the mood."
 }
 
 table refusal_by_stage(action: Action, stage: Stage) -> Str? {
-  :arrange or :leave | :gathering     => none
-  :arrange or :leave | _              => "The game has already begun."
-  _                  | :gathering     => "The game hasn't begun yet."
-  :weather           | :weathering(_) => none
-  :weather           | _              => "Only six words remain, so the weathering is over."
+  _                  | :finished(_, _) => "This game is over."
+  :arrange or :leave | :gathering      => none
+  :arrange or :leave | _               => "The game has already begun."
+  _                  | :gathering      => "The game hasn't begun yet."
+  :weather           | :weathering(_)  => none
+  :weather           | _               => "Only six words remain, so the weathering is over."
+  :pick              | :reading        => none
+  :pick              | _               => "Wait until only six words remain."
 }
 
 // How much of a stone someone can see.
@@ -82,7 +87,7 @@ pub fn sight(db: State, user_id: Str, code: Str) -> Sight {
   if found.traveler_id == user_id {
     if not found.has_begun() { return :nothing }
     if not stone.is_worn_down() { return :from_afar(stone.progress()) }
-    return :remnant(stone.survivors())
+    return if found.is_finished() { :whole(stone) } else { :remnant(stone.survivors()) }
   }
 
   // Until the game begins, anyone but the host may yet be named the traveler.
@@ -99,7 +104,8 @@ pub fn whole_stone(db: State, user_id: Str, code: Str) -> Inscription {
 // a deal.
 pub fn mood_of(db: State, user_id: Str, code: Str, person_id: Str) -> Mood? {
   found = try db.games.get(code)
-  if person_id != user_id { return none }
+  is_revealed = found.is_finished() and found.includes(user_id)
+  if person_id != user_id and not is_revealed { return none }
   stored = try db.deals.get(code)
   moods = try stored.read(private_rows.read_as(code))
   moods.get(try found.players.find(person_id))

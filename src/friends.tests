@@ -91,3 +91,10 @@ pub fn Friends.wear_down_to(self, kept: [Int]) {
     if not kept.has(position) { @weather(position) }
   }
 }
+
+// "I loved only you, come home" is left.
+pub fn worn_down() -> Friends {
+  friends = begun()
+  friends.wear_down_to([15, 16, 17, 18, 35, 36])
+  friends
+}

@@ -1,9 +1,10 @@
 // What everyone in a game may know about it. Its secrets are in tables of their own.
+import ../share/mood { Mood }
 
 // `number` goes up with every turn, so it tells a page that's behind from one that isn't.
 pub data Turn { number: Int, player_id: Text, began_at: Moment }
 
-pub type Stage = gathering | weathering(Turn) | reading
+pub type Stage = gathering | weathering(Turn) | reading | finished(picked: Mood, at: Moment)
 
 pub data Game {
   place: Text,
@@ -24,12 +25,14 @@ pub fn Game.headcount(self) -> Int {
 }
 
 pub fn Game.has_begun(self) -> Bool { @stage is not :gathering }
+pub fn Game.is_finished(self) -> Bool { @stage is :finished(_, _) }
 
 pub fn Game.is_waiting_for(self, person_id: Str) -> Bool {
   match @stage {
     :gathering => @host_id == person_id
     :weathering(turn) => turn.player_id == person_id
     :reading => @traveler_id == person_id
+    :finished(_, _) => false
   }
 }
 

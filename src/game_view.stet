@@ -23,6 +23,7 @@ pub type Scene =
   | approaching(turn: ShownTurn)
   | being_read(words: List<ShownWord>)
   | reading(remnant: List<Text>)
+  | finished(words: List<ShownWord>, picked: Mood)
 
 pub data GameView {
   code: Text,
@@ -64,6 +65,7 @@ fn scene(game: Game, sight: access.Sight) -> Scene {
     (:weathering(turn), :from_afar(progress)) => :approaching(shown_turn(turn, progress))
     (:reading, :whole(stone)) => :being_read(shown_words(stone))
     (:reading, :remnant(words)) => :reading(words.map(word => Text(passage.bare(word))))
+    (:finished(picked, _), :whole(stone)) => :finished(shown_words(stone), picked)
     else => panic("a game's stage agrees with its stone")
   }
 }

@@ -6,6 +6,7 @@ import ./access
 import ./game { Game, Turn }
 import ./inscription { Refusal }
 import ./state { State }
+import ../share/mood { Mood }
 
 // Removes the word at `position`, which counts the passage's words from 0, including any that are
 // gone.
@@ -29,6 +30,12 @@ table explain(refusal: Refusal) -> Str {
   :no_such_word => "There's no word there."
   :already_gone => "That word has already weathered away."
   :worn_down    => "Only six words remain, so the weathering is over."
+}
+
+export mutation pick_mood(edit db: State, edit tx: Tx, code: Text, mood: Mood) {
+  var game = access.game_for(db, tx.user_id, code, :pick)
+  game.stage = :finished(mood, tx.now)
+  db.games.put(code, game)
 }
 
 // A move that was meant for an earlier turn mustn't use up this one.

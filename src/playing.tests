@@ -1,7 +1,7 @@
 import tasks
 import server/scenarios { kill, start }
 import ./account { joined, signed_in }
-import ./friends { begun, gathered }
+import ./friends { begun, gathered, worn_down }
 import ./game_view
 import ./main { play }
 import ./invitations
@@ -110,6 +110,34 @@ test "the traveler gets no words at seven, and at six just those, without punctu
     for player in [copy friends.ann, copy friends.bo] {
       expect player.send(Server.playing.weather(friends.code, 35, 15)) fails e
         and e.message.contains("Only six words remain")
+    }
+  })
+}
+
+test "the traveler can't pick early, to get a look at the passage" {
+  play(() => {
+    friends = begun()
+    expect friends.cy.send(Server.playing.pick_mood(friends.code, :sorry)) fails e
+      and e.message == "Wait until only six words remain."
+  })
+}
+
+test "only the traveler picks, just once, and then everyone sees everything" {
+  play(() => {
+    friends = worn_down()
+    dealt = [friends.seen_by(friends.ann).you.mood, friends.seen_by(friends.bo).you.mood]
+    picking = Server.playing.pick_mood(friends.code, :lovesick)
+    expect friends.ann.send(picking) fails e and e.message == "Only the traveler picks the mood."
+    friends.cy.send(picking)
+    expect friends.cy.send(Server.playing.pick_mood(friends.code, :sorry)) fails e
+      and e.message == "This game is over."
+
+    for viewer in [copy friends.ann, copy friends.bo, copy friends.cy] {
+      seen = friends.seen_by(viewer)
+      expect seen.players.map(player => player.mood) == dealt
+      expect seen.scene is :finished(words, :lovesick)
+        and words.size == 40
+        and words[19].gone_at == 16
     }
   })
 }

@@ -32,6 +32,11 @@ pub fn keeps_sides(before: Game?, after: Game?) -> Bool {
       and game.traveler_id == was.traveler_id)
 }
 
+pub fn is_finished_by_traveler(before: Game?, after: Game?, user_id: Str) -> Bool {
+  if after?.stage is not some(:finished(_, _)) { return true }
+  before is some(was) and was.stage is :reading and was.traveler_id == user_id
+}
+
 // This covers a stone that changes before its game has begun.
 pub fn is_carved_by_host(before: Game?, after: Game?, stone: Inscription?, user_id: Str) -> Bool {
   game = after else return stone is none

@@ -73,6 +73,15 @@ pub State is saved_state.Stored {
     same_sides = games.all_changes(before.games, (_, was, game) => rules.keeps_sides(was, game))
     tx.guard_rule("nobody changes sides once a game has begun", same_sides)
 
+    is_final = games.all_old_rows(before.games, game => game.stage is not :finished(_, _))
+    tx.guard_rule("a finished game never changes", is_final)
+
+    is_picked = games.all_changes(
+      before.games,
+      (_, was, game) => rules.is_finished_by_traveler(was, game, tx.user_id),
+    )
+    tx.guard_rule("only the traveler picks, once the weathering is over", is_picked)
+
     is_carved = stones.all_changes(before.stones, (code, _, stone) => {
       rules.is_carved_by_host(before.games.get(code), games.get(code), unsealed(stone), tx.user_id)
     })

@@ -155,3 +155,24 @@ test "weathering stops at six words, and no sooner" {
 
   expect broken(with_words_left(7), "bo", db => wear(edit db, 39, 1)) == rule
 }
+
+fn at_six_words(stage: Stage) -> State {
+  var db = with_words_left(6)
+  set_stage(edit db, stage)
+  db
+}
+
+const picked_sorry = Stage.finished(:sorry, Moment.epoch())
+
+test "only the traveler picks, once the weathering is over" {
+  rule = "only the traveler picks, once the weathering is over"
+  expect broken(at_six_words(:reading), "cy", db => set_stage(edit db, picked_sorry)) == ""
+  expect broken(at_six_words(:reading), "ann", db => set_stage(edit db, picked_sorry)) == rule
+  expect broken(weathering(), "cy", db => set_stage(edit db, picked_sorry)) == rule
+}
+
+test "a finished game never changes" {
+  rule = "a finished game never changes"
+  expect broken(at_six_words(picked_sorry), "cy", db => set_stage(edit db, :reading)) == rule
+  expect broken(at_six_words(picked_sorry), "ann", db => db.games.remove("A")) == rule
+}
