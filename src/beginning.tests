@@ -1,4 +1,5 @@
-import server/scenarios
+import test_tabs { css }
+import server/scenarios { wait }
 import ./account { joined }
 import ./friends { Friends, begun, gathered }
 import ./invitations
@@ -77,5 +78,24 @@ test "once a game has begun, nobody joins, leaves, changes sides or deals again"
     di = joined("Di")
     expect di.send(Server.invitations.join(code)) fails e and e.kind is :not_found
     expect di.send(Server.invitations.show(code)) fails e and e.kind is :not_found
+  })
+}
+
+test "the host names a traveler and begins, while a friend watches" with test_tabs {
+  play(() => {
+    friends = gathered()
+    (host, guest) = (friends.tab_of(friends.ann), friends.tab_of(friends.bo))
+    expect host.is_visible("Name one friend as the traveler.")
+      and host.is_disabled("Deal the moods and begin")
+    expect not guest.is_visible("Make Cy the traveler")
+      and not guest.is_visible("Deal the moods and begin")
+
+    host.click("Make Cy the traveler")
+    joined("Di").send(Server.invitations.join(friends.code))
+    wait(2s)
+    expect guest.texts(css("#players .name")) == ["Ann", "Bo", "Di"]
+    expect guest.texts(css("#traveler .name")) == ["Cy"]
+    host.click("Deal the moods and begin")
+    expect friends.seen_by(friends.cy).scene is :approaching(_)
   })
 }

@@ -1,45 +1,23 @@
 // A game while friends gather.
 import browser
 import icons { Icon }
-import router
-import widgets/dialog
 import widgets/toasts
 import ../../src/game_view { GameView, Person }
 import ../../src/invitations
 import ./passage_field { Preview }
 import ./person_row { PersonRow }
 import ./mountainside { Mountainside }
+import ./sides { Sides }
 
 // Only the host is sent the passage.
 pub view Lobby(game: GameView, passage: Text?) {
-  live is_host = game.you.is_host
-
   <div class="with-aside">
     <div class="stack">
       if passage is some(text) { <Preview text={text}/> } else { <Mist/> }
     </div>
     <aside class="stack first-on-phone">
       <Invitation code={game.code}/>
-      <div class="card stack">
-        <h2>"Players"</h2>
-        <ul class="list" id="players">
-          for person in game.players {
-            <PersonRow person={person}>
-              if @is_host and not person.is_host { <SendAway code={game.code} person={person}/> }
-            </PersonRow>
-          }
-        </ul>
-        if not @is_host {
-          <button
-            on.click={
-              await Server.invitations.leave(game.code)
-              router.push("/")
-            }
-          >
-            "Leave the game"
-          </button>
-        }
-      </div>
+      <Sides game={game}/>
     </aside>
   </div>
 }
@@ -71,18 +49,4 @@ fn copy_link(code: Text) {
   } else {
     toasts.show("The link couldn't be copied. Tell your friends the code instead.", kind: :warning)
   }
-}
-
-view SendAway(code: Str, person: Person) {
-  <button
-    class="ghost icon small"
-    aria-label="Send {person.name} away"
-    on.click={
-      if await dialog.confirm("Send {person.name} away?", accept: "Send away") {
-        await Server.invitations.send_away(code, person.id)
-      }
-    }
-  >
-    <Icon name={icons.x}/>
-  </button>
 }
