@@ -28,10 +28,14 @@ main.flow:not(.narrow) { max-width: 76rem }
   text-shadow: 0 1px 0 #fff9, 0 -1px 0 #0004;
 }
 
+.mood-icon { display: inline-grid; place-items: center; flex: none; width: 2.5rem; height: 2.5rem; border-radius: 50%; color: #fff }
+.mood-icon svg { width: 55%; height: 55%; color: inherit }
+
 /* The mountainside, with a narrower column beside it. */
 .with-aside { display: grid; grid-template-columns: minmax(0, 1fr) 20rem; gap: 1.5rem; align-items: start }
 @media (max-width: 60rem) {
   .with-aside { grid-template-columns: minmax(0, 1fr) }
+  .with-aside > aside { display: contents }
   .first-on-phone { order: -1 }
 }
 

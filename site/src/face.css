@@ -13,7 +13,12 @@
   transition: color .9s, text-shadow .9s, filter .9s, background-color .2s;
 }
 
-.gone {
+button.word { color: inherit; font: inherit; letter-spacing: inherit; text-shadow: inherit; text-transform: inherit; opacity: 1 }
+button.word:enabled:hover { background: #fff5 }
+button.word:focus-visible { outline: 2px solid var(--chisel) }
+button.word:enabled[aria-pressed=true] { background: #fff9; color: #8c3a16; text-decoration: line-through }
+
+.word.gone {
   color: transparent;
   text-shadow: 0 0 .22em #4a3d2c66;
   filter: blur(2px);

@@ -8,3 +8,18 @@ pub view Face(children: view()) {
 pub view CarvedWord(text: Str, is_gone: Bool = false) {
   <span class="word" class.gone={is_gone} aria-hidden={is_gone}>{text}</span>
 }
+
+// Its position is in its label, so that a screen reader can tell repeated words apart.
+pub view ChoosableWord(text: Str, position: Int, is_gone: Bool, is_chosen: Bool, on.choose) {
+  <button
+    class="word plain"
+    class.gone={is_gone}
+    disabled={is_gone}
+    aria-hidden={is_gone}
+    aria-pressed={is_chosen}
+    aria-label="{text} (word {position + 1})"
+    on.click={on.choose()}
+  >
+    {text}
+  </button>
+}

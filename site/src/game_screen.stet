@@ -2,26 +2,22 @@
 import ../../src/game_view { GameView }
 import ./layout { Shell }
 import ./lobby { Lobby }
-import ./sides
+import ./weathering { BeingRead, Weathering }
+import ./wording
 
 view GameScreen(code: Text) at "/games/{code}" in Shell {
   live game = await Server.game_view.show(code)
 
-  <title>{@game.place}</title>
+  <title>
+    {if wording.is_your_move(@game) { "Your turn at {@game.place}" } else { @game.place }}
+  </title>
   <main class="flow">
-    <hgroup><h1>{@game.place}</h1><p id="status" role="status">{status(@game)}</p></hgroup>
+    <hgroup><h1>{@game.place}</h1><p id="status" role="status">{wording.status(@game)}</p></hgroup>
     match @game.scene {
       :gathering(passage) => <Lobby game={@game} passage={passage}/>
+      :weathering(turn, words) => <Weathering game={@game} turn={turn} words={words}/>
+      :being_read(words) => <BeingRead game={@game} words={words}/>
       else => {}
     }
   </main>
-}
-
-fn status(game: GameView) -> Text {
-  match game.scene {
-    :gathering(_) if game.you.is_host =>
-      sides.still_needed(game) else "Begin when everyone is here."
-    :gathering(_) => "Friends are gathering. The host will name a traveler and begin."
-    else => "The game has begun."
-  }
 }

@@ -15,7 +15,7 @@ pub view Lobby(game: GameView, passage: Text?) {
     <div class="stack">
       if passage is some(text) { <Preview text={text}/> } else { <Mist/> }
     </div>
-    <aside class="stack first-on-phone">
+    <aside class="stack">
       <Invitation code={game.code}/>
       <Sides game={game}/>
     </aside>
@@ -32,7 +32,7 @@ view Mist() {
 }
 
 view Invitation(code: Str) {
-  <div class="card stack">
+  <div class="card stack first-on-phone">
     <h2>"Invite friends"</h2>
     <div class="row">
       <strong class="code" aria-label="Game code">"{code[..4]} {code[4..]}"</strong>

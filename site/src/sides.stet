@@ -10,7 +10,7 @@ import ../../src/invitations
 import ./person_row { PersonRow }
 
 pub view Sides(game: GameView) {
-  <div class="card stack">
+  <div class="card stack first-on-phone">
     <h2>"Players"</h2>
     <ul class="list" id="players">
       for person in game.players {
