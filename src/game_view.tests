@@ -76,3 +76,24 @@ test "at six words, the players see what the traveler finds, and the last round"
       and older.ends_with("“snow”")
   })
 }
+
+test "the traveler walks up the trail seeing no words, then reads six and picks a mood" {
+  play(() => {
+    friends = begun()
+    tab = friends.tab_of(friends.cy)
+    expect tab.attribute(css("#walker"), "transform") == "translate(60 496)"
+    for position in 0..17 { friends.weather(position) }
+    wait(1s)
+    expect tab.is_visible("17 turns to go") and on_the_rock(tab) == ""
+    expect tab.attribute(css("progress"), "max") == "34"
+    expect tab.attribute(css("#walker"), "transform") == "translate(350 414)"
+
+    for position in 17..34 { friends.weather(position) }
+    wait(2s)
+    expect on_the_rock(tab) == "so come home when snow melts"
+    expect tab.count(css(".moods button")) == 12
+    tab.click("Homesick")
+    tab.click("Declare it homesick")
+    expect friends.seen_by(friends.ann).scene is :finished(_, :homesick)
+  })
+}

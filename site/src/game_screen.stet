@@ -4,6 +4,8 @@ import ./layout { Shell }
 import ./lobby { Lobby }
 import ./weathering { BeingRead, Weathering }
 import ./wording
+import ./approach { Approach }
+import ./reading { Reading }
 
 view GameScreen(code: Text) at "/games/{code}" in Shell {
   live game = await Server.game_view.show(code)
@@ -17,6 +19,8 @@ view GameScreen(code: Text) at "/games/{code}" in Shell {
       :gathering(passage) => <Lobby game={@game} passage={passage}/>
       :weathering(turn, words) => <Weathering game={@game} turn={turn} words={words}/>
       :being_read(words) => <BeingRead game={@game} words={words}/>
+      :approaching(turn) => <Approach game={@game} turn={turn}/>
+      :reading(remnant) => <Reading code={code} remnant={remnant}/>
       else => {}
     }
   </main>

@@ -13,7 +13,9 @@ pub fn status(game: GameView) -> Text {
     :weathering(turn, _) => "{player_name(game, turn.player_id)} is choosing a word."
     :being_read(_) =>
       "Six words remain, and {traveler_name(game)} is reading them for the first time."
-    else => "You're the traveler. You'll reach the mountain when six words remain."
+    :approaching(_) => "You're the traveler. You'll reach the mountain when six words remain."
+    :reading(_) => "You've arrived. These six words are all that the ages have left."
+    :finished(_, picked) => "{traveler_name(game)} found it {picked.name}."
   }
 }
 

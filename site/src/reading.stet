@@ -1,0 +1,44 @@
+// The traveler reads the remnant, and picks its mood.
+import ../../share/mood { Mood }
+import ../../src/playing
+import ./mood_icon { MoodIcon }
+import ./mountainside { Mountainside }
+
+pub view Reading(code: Str, remnant: List<Text>) {
+  var chosen: Mood? = none
+
+  <div class="reading">
+    <Mountainside>
+      <p class="remnant carved">
+        for i, word in remnant key i {
+          <span class="word" style.animation-delay="{i * 350}ms">{word}</span>
+        }
+      </p>
+    </Mountainside>
+    <div class="card stack">
+      <h2>"What is its mood?"</h2>
+      <div class="moods">
+        for mood in Mood.all {
+          <button
+            class="plain"
+            aria-label={mood.label}
+            aria-pressed={@chosen == mood}
+            on.click={@chosen = mood}
+          >
+            <MoodIcon mood={mood}/>
+            <span>
+              <strong>{mood.label}</strong><small class="muted wide-only">{mood.hint}</small>
+            </span>
+          </button>
+        }
+      </div>
+      if @chosen is some(mood) {
+        <button class="primary" on.click={await Server.playing.pick_mood(code, mood)}>
+          "Declare it {mood.name}"
+        </button>
+      } else {
+        <button disabled>"Choose a mood above"</button>
+      }
+    </div>
+  </div>
+}
