@@ -8,6 +8,8 @@
 }
 
 .word {
+  min-width: 1.5rem;
+  text-align: center;
   padding: .28em .25em;
   border-radius: .25em;
   transition: color .9s, text-shadow .9s, filter .9s, background-color .2s;

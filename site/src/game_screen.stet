@@ -14,7 +14,12 @@ view GameScreen(code: Text) at "/games/{code}" in Shell {
     {if wording.is_your_move(@game) { "Your turn at {@game.place}" } else { @game.place }}
   </title>
   <main class="flow">
-    <hgroup><h1>{@game.place}</h1><p id="status" role="status">{wording.status(@game)}</p></hgroup>
+    <hgroup>
+      <h1>{@game.place}</h1>
+      <p id="status" role="status" class.your-move={wording.is_your_move(@game)}>
+        {wording.status(@game)}
+      </p>
+    </hgroup>
     match @game.scene {
       :gathering(passage) => <Lobby game={@game} passage={passage}/>
       :weathering(turn, words) => <Weathering game={@game} turn={turn} words={words}/>

@@ -6,12 +6,13 @@
 .remnant { display: flex; flex-wrap: wrap; justify-content: center; align-content: center; gap: .4em 1em; min-height: 52cqw; font-size: 6.5cqw }
 
 .moods { display: grid; grid-template-columns: 1fr 1fr; gap: .5rem }
-.moods button { display: flex; align-items: center; gap: .6rem; padding: .5rem; border: 1px solid var(--border); border-radius: var(--radius); line-height: 1.25 }
+.moods button { display: flex; align-items: center; justify-content: start; gap: .6rem; padding: .5rem; border: 1px solid var(--border); border-radius: var(--radius); line-height: 1.25 }
 .moods button:hover { background: var(--muted) }
 .moods button[aria-pressed=true] { border-color: var(--primary); box-shadow: 0 0 0 1px var(--primary); background: var(--muted) }
 .moods strong { display: block }
 @media (max-width: 30rem) {
-  .moods button { flex-direction: column; gap: .25rem }
+  .moods { grid-template-columns: repeat(3, 1fr) }
+  .moods button { flex-direction: column; gap: .25rem; padding-inline: 0; font-size: .85rem }
 }
 
 @media (prefers-reduced-motion: no-preference) {

@@ -4,6 +4,10 @@
 
 /* The button for a chosen word stays in reach, however tall the rock is. */
 .pinned { position: sticky; bottom: .5rem; border-color: var(--primary); box-shadow: 0 4px 20px #0003 }
+@media (max-width: 40rem) {
+  .pinned { justify-content: center; padding: .6rem }
+  .pinned > div { display: none }
+}
 
 #last-round { padding: 0; list-style: none; color: var(--muted-foreground) }
 #last-round li:first-child { color: var(--foreground) }

@@ -1,0 +1,2 @@
+#status { font-size: 1.1rem }
+.your-move { color: var(--primary-text); font-weight: 700 }

@@ -1,0 +1,2 @@
+.person { align-items: center }
+.person > :global(*) { align-self: center }
