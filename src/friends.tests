@@ -9,6 +9,7 @@ import ./gathering
 import ./invitations
 import ./beginning { Sides }
 import ./playing
+import ../share/mood { Mood }
 
 // It has forty words. "I" is at 0, 10, 15, 20 and 30.
 pub const kings_boast: Passage = """
@@ -64,6 +65,10 @@ pub fn begun() -> Friends {
   friends.ann.send(friends.naming(friends.cy))
   friends.ann.send(friends.beginning())
   friends
+}
+
+pub fn Friends.mood_of(self, player: TestClient) -> Mood {
+  @seen_by(player).you.mood else panic("they have no mood")
 }
 
 pub fn Friends.turn(self) -> ShownTurn {

@@ -1,8 +1,9 @@
 // What each person's page shows as a game is played.
 import test_tabs { css }
 import server/scenarios { wait }
-import ./friends { begun, on_the_rock, worn_down }
+import ./friends { begun, kings_boast, on_the_rock, worn_down }
 import ./main { play }
+import ./playing
 
 with scenarios, test_tabs
 
@@ -57,7 +58,7 @@ test "one word goes, whatever the network does" {
 test "a player sees their own mood, and can cover it" {
   play(() => {
     friends = begun()
-    mood = friends.seen_by(friends.bo).you.mood else never
+    mood = friends.mood_of(friends.bo)
     tab = friends.tab_of(friends.bo)
     expect tab.texts(css("#my-mood")) == [mood.label]
     tab.click("Cover")
@@ -95,5 +96,60 @@ test "the traveler walks up the trail seeing no words, then reads six and picks 
     tab.click("Homesick")
     tab.click("Declare it homesick")
     expect friends.seen_by(friends.ann).scene is :finished(_, :homesick)
+  })
+}
+
+test "whoever holds the mood that's picked wins, and every mood is shown" {
+  play(() => {
+    friends = worn_down()
+    (anns_mood, bos_mood) = (friends.mood_of(friends.ann), friends.mood_of(friends.bo))
+    (ann, bo) = (friends.tab_of(friends.ann), friends.tab_of(friends.bo))
+    friends.cy.send(Server.playing.pick_mood(friends.code, bos_mood))
+    wait(1s)
+    expect ann.is_visible("Bo wins!") and bo.is_visible("You win!")
+    expect ann.is_visible("“I loved only you come home”")
+      and ann.is_visible("Cy found it {bos_mood.name}.")
+    expect ann.texts(css(".person .badge")) == [anns_mood.label, bos_mood.label]
+  })
+}
+
+test "nobody wins with a mood that nobody holds" {
+  play(() => {
+    friends = worn_down()
+    held = [friends.mood_of(friends.ann), friends.mood_of(friends.bo)]
+    unheld = Mood.all.first_where(mood => not held.has(mood)) else never
+    friends.cy.send(Server.playing.pick_mood(friends.code, unheld))
+    expect friends.tab_of(friends.cy).is_visible("Nobody held that mood. The mountain wins.")
+  })
+}
+
+test "the replay removes words in the order that they were taken, and says who took each" {
+  play(() => {
+    friends = begun()
+    (first, second) = if friends.turn().player_id == friends.id_of(friends.ann) {
+      ("Ann", "Bo")
+    } else {
+      ("Bo", "Ann")
+    }
+
+    for position in reverse 6..40 { friends.weather(position) }
+    friends.cy.send(Server.playing.pick_mood(friends.code, :boastful))
+
+    tab = friends.tab_of(friends.cy)
+    expect on_the_rock(tab) == kings_boast.replace("\n", " ") and tab.is_visible("40 words")
+    wait(6.4s)
+    tab.click("Pause")
+    wait(5s)
+    expect tab.is_visible("{first} took “melts”") and on_the_rock(tab).ends_with("when snow")
+
+    tab.type("Words weathered", "30")
+    expect on_the_rock(tab) == "I was the greatest king these mountains have ever known."
+    expect tab.is_visible("{second} took “I”") and tab.is_visible("10 words")
+
+    tab.click("Play")
+    wait(10s)
+    expect on_the_rock(tab) == "I was the greatest king these"
+    tab.click("Replay")
+    expect tab.is_visible("As it was carved")
   })
 }

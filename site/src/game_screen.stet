@@ -6,6 +6,7 @@ import ./weathering { BeingRead, Weathering }
 import ./wording
 import ./approach { Approach }
 import ./reading { Reading }
+import ./ending { Ending }
 
 view GameScreen(code: Text) at "/games/{code}" in Shell {
   live game = await Server.game_view.show(code)
@@ -26,7 +27,7 @@ view GameScreen(code: Text) at "/games/{code}" in Shell {
       :being_read(words) => <BeingRead game={@game} words={words}/>
       :approaching(turn) => <Approach game={@game} turn={turn}/>
       :reading(remnant) => <Reading code={code} remnant={remnant}/>
-      else => {}
+      :finished(words, picked) => <Ending game={@game} words={words} picked={picked}/>
     }
   </main>
 }
