@@ -28,7 +28,7 @@ pub fn game_to_join(db: State, user_id: Str, code: Str) -> Game {
 }
 
 // To arrange a game is to choose its people or its passage.
-pub type Action = arrange | leave | weather | pick
+pub type Action = arrange | leave | weather | skip | pick
 
 // Returns the game if the user may do `action` in it now.
 pub fn game_for(db: State, user_id: Str, code: Str, action: Action) -> Game {
@@ -40,6 +40,10 @@ pub fn game_for(db: State, user_id: Str, code: Str, action: Action) -> Game {
   if refusal_by_stage(action, found.stage) is some(reason) { fail calls.forbidden(reason) }
   if action is :weather and not found.is_waiting_for(user_id) {
     fail calls.forbidden("It isn't your turn.")
+  }
+
+  if action is :skip and found.is_waiting_for(user_id) {
+    fail calls.forbidden("You can't skip your own turn.")
   }
 
   found
@@ -60,6 +64,7 @@ table refusal_by_part(action: Action, part: Part) -> Str? {
   :leave   | _         => none
   :weather | :traveler => "The traveler doesn't weather words."
   :weather | _         => none
+  :skip    | _         => none
   :pick    | :traveler => none
   :pick    | _         => "Only the traveler picks the mood."
 }
@@ -69,8 +74,8 @@ table refusal_by_stage(action: Action, stage: Stage) -> Str? {
   :arrange or :leave | :gathering      => none
   :arrange or :leave | _               => "The game has already begun."
   _                  | :gathering      => "The game hasn't begun yet."
-  :weather           | :weathering(_)  => none
-  :weather           | _               => "Only six words remain, so the weathering is over."
+  :weather or :skip  | :weathering(_)  => none
+  :weather or :skip  | _               => "Only six words remain, so the weathering is over."
   :pick              | :reading        => none
   :pick              | _               => "Wait until only six words remain."
 }

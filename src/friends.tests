@@ -10,6 +10,7 @@ import ./invitations
 import ./beginning { Sides }
 import ./playing
 import ../share/mood { Mood }
+import ../share/pace { Pace }
 
 // It has forty words. "I" is at 0, 10, 15, 20 and 30.
 pub const kings_boast: Passage = """
@@ -32,9 +33,9 @@ pub fn on_the_rock(tab: BrowserTab) -> Text { tab.texts(css(".word:not(.gone)"))
 // Ann is the host.
 pub data Friends { ann: TestClient, bo: TestClient, cy: TestClient, code: Text }
 
-pub fn gathered() -> Friends {
+pub fn gathered(pace: Pace = :together) -> Friends {
   (ann, bo, cy) = (joined("Ann"), joined("Bo"), joined("Cy"))
-  code = ann.send(Server.gathering.carve(kings_boast))
+  code = ann.send(Server.gathering.carve(kings_boast, pace))
   bo.send(Server.invitations.join(code))
   cy.send(Server.invitations.join(code))
   Friends { ann, bo, cy, code }
@@ -60,8 +61,8 @@ pub fn Friends.beginning(self) -> ExportCall<()> {
 }
 
 // Ann and Bo play, and Cy is the traveler.
-pub fn begun() -> Friends {
-  friends = gathered()
+pub fn begun(pace: Pace = :together) -> Friends {
+  friends = gathered(pace)
   friends.ann.send(friends.naming(friends.cy))
   friends.ann.send(friends.beginning())
   friends

@@ -1,5 +1,6 @@
 // What everyone in a game may know about it. Its secrets are in tables of their own.
 import ../share/mood { Mood }
+import ../share/pace { Pace }
 
 // `number` goes up with every turn, so it tells a page that's behind from one that isn't.
 pub data Turn { number: Int, player_id: Text, began_at: Moment }
@@ -8,6 +9,7 @@ pub type Stage = gathering | weathering(Turn) | reading | finished(picked: Mood,
 
 pub data Game {
   place: Text,
+  pace: Pace,
   host_id: Text,
   // Everyone but the traveler, in the order that they take turns.
   players: List<Text>,
@@ -51,6 +53,8 @@ pub fn Game.with_traveler(self, person_id: Str) -> Game {
   if @traveler_id is some(id) { everyone.push(id) }
   Game { ..self, players: everyone.filter(id => id != person_id), traveler_id: person_id }
 }
+
+pub fn Game.deadline(self, turn: Turn) -> Moment { turn.began_at + @pace.limit }
 
 pub fn Game.turn_after(self, turn: Turn, now: Moment) -> Turn {
   seat = @players.find(turn.player_id) else panic("only a player has a turn")

@@ -7,6 +7,7 @@ import ./state { State }
 import ../share/mood { Mood }
 import ./inscription { Inscription, Progress }
 import ../share/passage
+import ../share/pace { Pace }
 
 // `mood` is none while it's a secret from the viewer.
 pub data Person { key id: Text, name: Text, is_you: Bool, is_host: Bool, mood: Mood? }
@@ -14,7 +15,13 @@ pub data Person { key id: Text, name: Text, is_you: Bool, is_host: Bool, mood: M
 // A word that's gone has the step at which it went, from 1, and the id of the player who took it.
 pub data ShownWord { text: Text, gone_at: Int?, taken_by: Text? }
 
-pub data ShownTurn { number: Int, player_id: Text, words_gone: Int, words_to_go: Int }
+pub data ShownTurn {
+  number: Int,
+  player_id: Text,
+  deadline: Moment,
+  words_gone: Int,
+  words_to_go: Int,
+}
 
 // What's on the screen. Each case has only what its viewer may know.
 pub type Scene =
@@ -28,6 +35,7 @@ pub type Scene =
 pub data GameView {
   code: Text,
   place: Text,
+  pace: Pace,
   you: Person,
   players: List<Person>,
   traveler: Person?,
@@ -39,6 +47,7 @@ export query show(user: User, db: State, code: Text) -> GameView {
   GameView {
     code,
     place: game.place,
+    pace: game.pace,
     you: person(db, user.id, code, game, user.id),
     players: game.players.map(id => person(db, user.id, code, game, id)),
     traveler: game.traveler_id.map(id => person(db, user.id, code, game, id)),
@@ -61,8 +70,8 @@ fn scene(game: Game, sight: access.Sight) -> Scene {
     (:gathering, :whole(stone)) => :gathering(stone.survivors().join(" "))
     (:gathering, _) => :gathering(none)
     (:weathering(turn), :whole(stone)) =>
-      :weathering(shown_turn(turn, stone.progress()), shown_words(stone))
-    (:weathering(turn), :from_afar(progress)) => :approaching(shown_turn(turn, progress))
+      :weathering(shown_turn(game, turn, stone.progress()), shown_words(stone))
+    (:weathering(turn), :from_afar(progress)) => :approaching(shown_turn(game, turn, progress))
     (:reading, :whole(stone)) => :being_read(shown_words(stone))
     (:reading, :remnant(words)) => :reading(words.map(word => Text(passage.bare(word))))
     (:finished(picked, _), :whole(stone)) => :finished(shown_words(stone), picked)
@@ -70,10 +79,11 @@ fn scene(game: Game, sight: access.Sight) -> Scene {
   }
 }
 
-fn shown_turn(turn: Turn, progress: Progress) -> ShownTurn {
+fn shown_turn(game: Game, turn: Turn, progress: Progress) -> ShownTurn {
   ShownTurn {
     number: turn.number,
     player_id: turn.player_id,
+    deadline: game.deadline(turn),
     words_gone: progress.gone,
     words_to_go: progress.to_go,
   }

@@ -7,19 +7,25 @@ import ./game { Game }
 import ./state { State }
 import ../share/passage { Passage }
 import ./inscription { Inscription }
+import ../share/pace { Pace }
 
 // Returns the new game's code.
-export mutation carve(_user: User, passage: Passage) -> After<Carving, Text> {
-  After(Carving { code: chance.new_code(), place: chance.new_place(), passage })
+export mutation carve(
+  _user: User,
+  passage: Passage,
+  pace: Pace = :together,
+) -> After<Carving, Text> {
+  After(Carving { code: chance.new_code(), place: chance.new_place(), passage, pace })
 }
 
-data Carving { code: Text, place: Text, passage: Passage }
+data Carving { code: Text, place: Text, passage: Passage, pace: Pace }
 
 Carving is backend.Change {
   fn save(self, _user: User, edit db: State, edit tx: Tx) -> Text {
     if db.games.has(@code) { fail calls.invalid("The chisel slipped. Please try again.") }
     db.games.insert(@code, Game {
       place: @place,
+      pace: @pace,
       host_id: tx.user_id,
       players: [tx.user_id],
       carved_at: tx.now,

@@ -32,6 +32,14 @@ table explain(refusal: Refusal) -> Str {
   :worn_down    => "Only six words remain, so the weathering is over."
 }
 
+export mutation skip_turn(edit db: State, edit tx: Tx, code: Text, turn_number: Int) {
+  var game = access.game_for(db, tx.user_id, code, :skip)
+  turn = current_turn(game, turn_number)
+  if tx.now < game.deadline(turn) { fail calls.invalid("They still have time to choose.") }
+  game.stage = :weathering(game.turn_after(turn, tx.now))
+  db.games.put(code, game)
+}
+
 export mutation pick_mood(edit db: State, edit tx: Tx, code: Text, mood: Mood) {
   var game = access.game_for(db, tx.user_id, code, :pick)
   game.stage = :finished(mood, tx.now)

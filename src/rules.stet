@@ -54,13 +54,10 @@ pub fn is_weathered_in_turn(
   new_stone: Inscription?,
   user_id: Str,
 ) -> Bool {
-  (some(game), some(_)) = (before, after) else return true
-  match (game.stage, old_stone, new_stone) {
-    (:gathering, _, _) => true
-    (:weathering(turn), some(was), some(stone)) =>
-      turn.player_id == user_id and has_lost_one_word(was, stone)
-    else => false
-  }
+  (some(game), some(game_after)) = (before, after) else return true
+  if game.stage is :gathering { return true }
+  (:weathering(turn), some(was), some(stone)) = (game.stage, old_stone, new_stone) else return false
+  turn.player_id == user_id and has_lost_one_word(was, stone) and game_after.stage != game.stage
 }
 
 fn has_lost_one_word(was: Inscription, stone: Inscription) -> Bool {
@@ -71,6 +68,16 @@ fn has_lost_one_word(was: Inscription, stone: Inscription) -> Bool {
   }
 
   stone.words_left() == was.words_left() - 1
+}
+
+pub fn passes_in_order(before: Game?, after: Game?, has_moved: Bool, now: Moment) -> Bool {
+  (some(was), some(game)) = (before, after) else return true
+  (:weathering(last), :weathering(next)) = (was.stage, game.stage) else return true
+  if next == last { return true }
+
+  seat = was.players.find(last.player_id) else return false
+  is_next_in_line = next.player_id == (was.players.get(seat + 1) else was.players[0])
+  is_next_in_line and next.began_at == now and (has_moved or now >= last.began_at + was.pace.limit)
 }
 
 pub fn stage_fits_stone(game: Game?, stone: Inscription?) -> Bool {

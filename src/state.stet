@@ -100,6 +100,17 @@ pub State is saved_state.Stored {
 
     tx.guard_rule("a player takes one word in their turn, and leaves the rest alone", is_in_turn)
 
+    is_in_order = games.all_changes(before.games, (code, was, game) => {
+      rules.passes_in_order(
+        was,
+        game,
+        has_moved: stones.get(code) != before.stones.get(code),
+        tx.now,
+      )
+    })
+
+    tx.guard_rule("a turn passes to the next player, after a move or when time is up", is_in_order)
+
     stops_at_six = games.all_changes(before.games, (code, _, _) => still_fits(before, after, code))
       and stones.all_changes(before.stones, (code, _, _) => still_fits(before, after, code))
     tx.guard_rule("weathering stops at six words", stops_at_six)

@@ -9,6 +9,7 @@ fn gathering() -> State {
   var db = State {}
   db.games.put("A", Game {
     place: "Raven Pass",
+    pace: :together,
     host_id: "ann",
     players: ["ann", "bo"],
     traveler_id: "cy",
@@ -120,16 +121,31 @@ fn with_words_left(count: Int) -> State {
 
 const one_word_rule = "a player takes one word in their turn, and leaves the rest alone"
 
-test "a player takes one word, in their turn" {
-  expect broken(weathering(), "bo", db => wear(edit db, 0, 1)) == ""
-  expect broken(weathering(), each("ann", "cy", "di"), db => wear(edit db, 0, 1)) == one_word_rule
-  expect broken(weathering(), "bo", db => wear(edit db, 0, 2)) == one_word_rule
+fn take_turn(edit db: State, count: Int) {
+  wear(edit db, 40 - count, count)
+  set_stage(edit db, turn_of("ann", 2))
+}
+
+test "a player takes one word, in their turn, which then ends" {
+  expect broken(weathering(), "bo", db => take_turn(edit db, 1)) == ""
+  expect broken(weathering(), each("ann", "cy", "di"), db => take_turn(edit db, 1)) == one_word_rule
+  expect broken(weathering(), "bo", db => take_turn(edit db, 2)) == one_word_rule
+  expect broken(weathering(), "bo", db => wear(edit db, 0, 1)) == one_word_rule
+}
+
+test "a turn passes to the next player, after a move or when time is up" {
+  rule = "a turn passes to the next player, after a move or when time is up"
+  expect broken(weathering(), "ann", db => set_stage(edit db, turn_of("ann", 2))) == rule
+  expect broken(weathering(), "bo", db => {
+    wear(edit db, 0, 1)
+    set_stage(edit db, turn_of("bo", 2))
+  }) == rule
 }
 
 test "a turn can't reorder, rewrite or restore a word" {
   cheat = each("reorder", "rewrite", "restore", "drop")
   refusal = broken(with_words_left(39), "bo", db => {
-    wear(edit db, 1, if cheat == "restore" { 2 } else { 1 })
+    take_turn(edit db, if cheat == "restore" { 2 } else { 1 })
     change_stone(edit db, stone => match cheat {
       "reorder" => stone.words.swap(5, 6)
       "rewrite" => stone.words[5].text = "goats"
@@ -153,7 +169,7 @@ test "weathering stops at six words, and no sooner" {
     set_stage(edit db, :reading)
   }) == rule
 
-  expect broken(with_words_left(7), "bo", db => wear(edit db, 39, 1)) == rule
+  expect broken(with_words_left(7), "bo", db => take_turn(edit db, 1)) == rule
 }
 
 fn at_six_words(stage: Stage) -> State {

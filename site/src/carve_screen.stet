@@ -3,6 +3,7 @@ import router
 import ../../src/gathering
 import ./layout { Shell }
 import ./passage_field { PassageField, Preview }
+import ../../share/pace { Pace }
 
 view CarveScreen() at "/carve" in Shell {
   var text = ""
@@ -23,6 +24,13 @@ view CarveScreen() at "/carve" in Shell {
         }
       >
         <PassageField text={edit @text}/>
+        <label>
+          "Pace"
+          <select name="pace">
+            for pace in Pace.all { <option value={pace.name}>{pace.label}</option> }
+          </select>
+          <small>"Anyone who takes longer can be skipped."</small>
+        </label>
         <button class="primary">"Carve it"</button>
       </form>
     </div>

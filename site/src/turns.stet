@@ -1,12 +1,15 @@
 // Whose turn it is, and how many are left. The traveler sees this too.
 import ../../src/game_view { GameView, ShownTurn }
 import ./person_row { PersonRow }
+import ../../src/playing
+import ./wording
 
 // There's no turn once six words remain.
 pub view Turns(game: GameView, turn: ShownTurn?) {
-  <div class="card stack">
+  <div class="card stack" style.gap="0.5rem">
     if turn is some(current) {
       <h2>"{current.words_to_go.with_noun("turn", "turns")} to go"</h2>
+      <small class="muted">{game.pace.label}</small>
       <progress
         aria-label="Words weathered"
         value={current.words_gone}
@@ -24,5 +27,24 @@ pub view Turns(game: GameView, turn: ShownTurn?) {
         <PersonRow person={traveler}><span class="badge">"Traveler"</span></PersonRow>
       }
     </ul>
+    if turn is some(current) and current.player_id != game.you.id {
+      <SkipOffer key={current.number} game={game} turn={current}/>
+    }
   </div>
+}
+
+// This goes by the device's clock. The server checks the time again.
+view SkipOffer(game: GameView, turn: ShownTurn) {
+  var is_overdue = false
+
+  task watch_the_clock {
+    while Clock.now() < turn.deadline { await sleep(1s) }
+    @is_overdue = true
+  }
+
+  if @is_overdue {
+    <button on.click={await Server.playing.skip_turn(game.code, turn.number)}>
+      "Skip {wording.player_name(game, turn.player_id)}'s turn"
+    </button>
+  }
 }
