@@ -28,7 +28,7 @@ pub fn game_to_join(db: State, user_id: Str, code: Str) -> Game {
 }
 
 // To arrange a game is to choose its people or its passage.
-pub type Action = arrange | leave | weather | skip | pick
+pub type Action = arrange | call_off | leave | weather | skip | pick
 
 // Returns the game if the user may do `action` in it now.
 pub fn game_for(db: State, user_id: Str, code: Str, action: Action) -> Game {
@@ -58,19 +58,20 @@ fn part_in(found: Game, user_id: Str) -> Part {
 
 // In these tables the first row that matches wins, and none means that there's no objection.
 table refusal_by_part(action: Action, part: Part) -> Str? {
-  :arrange | :host     => none
-  :arrange | _         => "Only the host can do that."
-  :leave   | :host     => "The host can't leave their own game."
-  :leave   | _         => none
-  :weather | :traveler => "The traveler doesn't weather words."
-  :weather | _         => none
-  :skip    | _         => none
-  :pick    | :traveler => none
-  :pick    | _         => "Only the traveler picks the mood."
+  :arrange or :call_off | :host     => none
+  :arrange or :call_off | _         => "Only the host can do that."
+  :leave                | :host     => "The host can't leave their own game."
+  :leave                | _         => none
+  :weather              | :traveler => "The traveler doesn't weather words."
+  :weather              | _         => none
+  :skip                 | _         => none
+  :pick                 | :traveler => none
+  :pick                 | _         => "Only the traveler picks the mood."
 }
 
 table refusal_by_stage(action: Action, stage: Stage) -> Str? {
   _                  | :finished(_, _) => "This game is over."
+  :call_off          | _               => none
   :arrange or :leave | :gathering      => none
   :arrange or :leave | _               => "The game has already begun."
   _                  | :gathering      => "The game hasn't begun yet."

@@ -6,7 +6,7 @@ import ./game { Game, Turn }
 import ./state { State }
 import ../share/mood { Mood }
 import ./inscription { Inscription, Progress }
-import ../share/passage
+import ../share/passage { Passage }
 import ../share/pace { Pace }
 
 // `mood` is none while it's a secret from the viewer.
@@ -25,7 +25,7 @@ pub data ShownTurn {
 
 // What's on the screen. Each case has only what its viewer may know.
 pub type Scene =
-  | gathering(passage: Text?)
+  | gathering(passage: Passage?)
   | weathering(turn: ShownTurn, words: List<ShownWord>)
   | approaching(turn: ShownTurn)
   | being_read(words: List<ShownWord>)
@@ -67,7 +67,7 @@ fn person(db: State, viewer_id: Str, code: Str, game: Game, id: Str) -> Person {
 
 fn scene(game: Game, sight: access.Sight) -> Scene {
   match (game.stage, sight) {
-    (:gathering, :whole(stone)) => :gathering(stone.survivors().join(" "))
+    (:gathering, :whole(stone)) => :gathering(stone.as_carved())
     (:gathering, _) => :gathering(none)
     (:weathering(turn), :whole(stone)) =>
       :weathering(shown_turn(game, turn, stone.progress()), shown_words(stone))

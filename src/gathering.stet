@@ -1,5 +1,5 @@
-// Setting a game up, from carving the passage until the first turn.
-import calls
+// Carving a passage, which opens a game for friends to gather in, and thinking better of it.
+import calls { Edit }
 import server/backend { After, Tx, User }
 import server/private_rows { Private }
 import ./chance
@@ -8,6 +8,7 @@ import ./state { State }
 import ../share/passage { Passage }
 import ./inscription { Inscription }
 import ../share/pace { Pace }
+import ./access
 
 // Returns the new game's code.
 export mutation carve(
@@ -34,4 +35,18 @@ Carving is backend.Change {
     db.stones.put(@code, Private(@code, Inscription(@passage)))
     @code
   }
+}
+
+export mutation rewrite(edit db: State, edit tx: Tx, code: Text, change: Edit<Passage>) -> Passage {
+  _ = access.game_for(db, tx.user_id, code, :arrange)
+  stone = Inscription(change.over(access.whole_stone(db, tx.user_id, code).as_carved()))
+  db.stones.put(code, Private(code, stone))
+  stone.as_carved()
+}
+
+export mutation call_off(edit db: State, edit tx: Tx, code: Text) {
+  _ = access.game_for(db, tx.user_id, code, :call_off)
+  db.games.remove(code)
+  db.stones.remove(code)
+  db.deals.remove(code)
 }

@@ -3,9 +3,9 @@ import server/scenarios { anonymous, kill, start }
 import ./account { joined }
 import ./main { play }
 import ./overview
-import ./friends { kings_boast }
 import ./game_view
-import ./friends { on_the_rock }
+import ./friends { begun, gathered, kings_boast, on_the_rock, other_passage, worn_down }
+import ./playing
 
 with scenarios
 
@@ -32,6 +32,28 @@ test "the host sees the passage, and a stranger can't find the game" {
   })
 }
 
+test "only the host rewrites the passage, and only before the game begins" {
+  play(() => {
+    friends = gathered()
+    :gathering(some(carved)) = friends.seen_by(friends.ann).scene else never
+    rewriting = Server.gathering.rewrite(friends.code, Edit.of(carved, other_passage))
+    expect friends.bo.send(rewriting) fails e and e.message == "Only the host can do that."
+    friends.ann.send(friends.naming(friends.cy))
+    friends.ann.send(friends.beginning())
+    expect friends.ann.send(rewriting) fails e and e.message == "The game has already begun."
+  })
+}
+
+test "only the host calls a game off, and not once it's finished" {
+  play(() => {
+    friends = worn_down()
+    calling_off = Server.gathering.call_off(friends.code)
+    expect friends.bo.send(calling_off) fails e and e.message == "Only the host can do that."
+    friends.cy.send(Server.playing.pick_mood(friends.code, :weary))
+    expect friends.ann.send(calling_off) fails e and e.message == "This game is over."
+  })
+}
+
 // ## Through the page
 
 test "the host's words are counted as they're typed, and too few are refused" with test_tabs {
@@ -50,5 +72,28 @@ test "the host's words are counted as they're typed, and too few are refused" wi
     expect tab.is_visible("40 words")
     tab.click("Carve it")
     expect tab.address().starts_with("/games/") and on_the_rock(tab) == suggested
+  })
+}
+
+test "the host rewrites the passage while friends gather" with test_tabs {
+  play(() => {
+    friends = gathered()
+    tab = friends.tab_of(friends.ann)
+    tab.click("Rewrite the passage")
+    tab.type("Passage", other_passage)
+    tab.click("Carve it again")
+    expect on_the_rock(tab) == other_passage.replace("\n", " ")
+  })
+}
+
+test "a game that's called off is gone, and its traveler never sees the passage" with test_tabs {
+  play(() => {
+    friends = begun()
+    expect not friends.tab_of(friends.bo).is_visible("Call off the game")
+    tab = friends.tab_of(friends.ann)
+    tab.click("Call off the game")
+    tab.click("Call it off")
+    expect tab.address() == "/"
+    expect friends.seen_by(friends.cy) fails e and e.kind is :not_found
   })
 }

@@ -17,6 +17,10 @@ pub fn Inscription.new(text: Passage) -> Inscription {
   Inscription { words: passage.words_of(text).map(word => Word { text: word }) }
 }
 
+pub fn Inscription.as_carved(self) -> Passage {
+  Passage.of(@words.map(word => word.text).join(" ")) else panic("a passage's words make a passage")
+}
+
 pub fn Inscription.words_left(self) -> Int { @words.count(word => word.survives()) }
 pub fn Inscription.words_gone(self) -> Int { @words.size - @words_left() }
 

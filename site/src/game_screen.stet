@@ -7,6 +7,7 @@ import ./wording
 import ./approach { Approach }
 import ./reading { Reading }
 import ./ending { Ending }
+import ./host_tools { CallOff }
 
 view GameScreen(code: Text) at "/games/{code}" in Shell {
   live game = await Server.game_view.show(code)
@@ -15,12 +16,15 @@ view GameScreen(code: Text) at "/games/{code}" in Shell {
     {if wording.is_your_move(@game) { "Your turn at {@game.place}" } else { @game.place }}
   </title>
   <main class="flow">
-    <hgroup>
-      <h1>{@game.place}</h1>
-      <p id="status" role="status" class.your-move={wording.is_your_move(@game)}>
-        {wording.status(@game)}
-      </p>
-    </hgroup>
+    <header>
+      <hgroup>
+        <h1>{@game.place}</h1>
+        <p id="status" role="status" class.your-move={wording.is_your_move(@game)}>
+          {wording.status(@game)}
+        </p>
+      </hgroup>
+      if @game.you.is_host and @game.scene is not :finished(_, _) { <CallOff code={code}/> }
+    </header>
     match @game.scene {
       :gathering(passage) => <Lobby game={@game} passage={passage}/>
       :weathering(turn, words) => <Weathering game={@game} turn={turn} words={words}/>

@@ -8,12 +8,22 @@ import ./passage_field { Preview }
 import ./person_row { PersonRow }
 import ./mountainside { Mountainside }
 import ./sides { Sides }
+import ../../share/passage { Passage }
+import ./host_tools { Rewrite }
 
 // Only the host is sent the passage.
-pub view Lobby(game: GameView, passage: Text?) {
+pub view Lobby(game: GameView, passage: Passage?) {
   <div class="with-aside">
     <div class="stack">
-      if passage is some(text) { <Preview text={text}/> } else { <Mist/> }
+      if passage is some(text) {
+        <Preview text={text}/>
+        <div class="row">
+          <Rewrite code={game.code} passage={text}/>
+          <p class="muted">"Only you can see it until the game begins."</p>
+        </div>
+      } else {
+        <Mist/>
+      }
     </div>
     <aside class="stack">
       <Invitation code={game.code}/>

@@ -1,0 +1,55 @@
+// The host's ways to undo a mistake.
+import editing { Draft }
+import icons { Icon }
+import router
+import widgets/dialog
+import ../../share/passage { Passage }
+import ../../src/gathering
+
+pub view Rewrite(code: Str, passage: Passage) {
+  var is_open = false
+
+  <button on.click={@is_open = true}><Icon name={icons.pencil}/>"Rewrite the passage"</button>
+  if @is_open {
+    <RewriteDialog code={code} passage={passage} on.close={@is_open = false}/>
+  }
+}
+
+view RewriteDialog(code: Str, passage: Passage, on.close) {
+  var draft = Draft.of(passage)
+
+  <dialog.Dialog aria-label="Rewriting" on.close={on.close()}>
+    <form
+      edits={edit @draft}
+      key={code}
+      on.submit={
+        await Server.gathering.rewrite(code, form)
+        on.close()
+      }
+    >
+      <div><label>"Passage" <textarea value={edit @draft} autofocus></textarea></label></div>
+      <footer>
+        <button type="button" on.click={on.close()}>"Cancel"</button>
+        <button class="primary">"Carve it again"</button>
+      </footer>
+    </form>
+  </dialog.Dialog>
+}
+
+pub view CallOff(code: Str) {
+  <button class="ghost small" on.click={await call_off(code)}>"Call off the game"</button>
+}
+
+fn call_off(code: Text) {
+  detail = "It will be deleted for everyone, along with its passage."
+  if await dialog.confirm(
+    "Call off this game?",
+    detail,
+    accept: "Call it off",
+    decline: "Keep playing",
+    is_destructive: true,
+  ) {
+    await Server.gathering.call_off(code)
+    router.push("/")
+  }
+}
