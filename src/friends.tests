@@ -34,11 +34,14 @@ pub fn on_the_rock(tab: BrowserTab) -> Text { tab.texts(css(".word:not(.gone)"))
 pub data Friends { ann: TestClient, bo: TestClient, cy: TestClient, code: Text }
 
 pub fn gathered(pace: Pace = :together) -> Friends {
-  (ann, bo, cy) = (joined("Ann"), joined("Bo"), joined("Cy"))
-  code = ann.send(Server.gathering.carve(kings_boast, pace))
-  bo.send(Server.invitations.join(code))
-  cy.send(Server.invitations.join(code))
-  Friends { ann, bo, cy, code }
+  Friends { ann: joined("Ann"), bo: joined("Bo"), cy: joined("Cy"), code: "" }.in_new_game(pace)
+}
+
+pub fn Friends.in_new_game(self, pace: Pace = :together) -> Friends {
+  code = @ann.send(Server.gathering.carve(kings_boast, pace))
+  @bo.send(Server.invitations.join(code))
+  @cy.send(Server.invitations.join(code))
+  Friends { ..self, code }
 }
 
 pub fn Friends.seen_by(self, viewer: TestClient) -> GameView {
@@ -61,15 +64,24 @@ pub fn Friends.beginning(self) -> ExportCall<()> {
 }
 
 // Ann and Bo play, and Cy is the traveler.
+pub fn Friends.begin(self) {
+  @ann.send(@naming(@cy))
+  @ann.send(@beginning())
+}
+
 pub fn begun(pace: Pace = :together) -> Friends {
   friends = gathered(pace)
-  friends.ann.send(friends.naming(friends.cy))
-  friends.ann.send(friends.beginning())
+  friends.begin()
   friends
 }
 
 pub fn Friends.mood_of(self, player: TestClient) -> Mood {
   @seen_by(player).you.mood else panic("they have no mood")
+}
+
+pub fn Friends.unheld_mood(self) -> Mood {
+  held = [@mood_of(@ann), @mood_of(@bo)]
+  Mood.all.first_where(mood => not held.has(mood)) else never
 }
 
 pub fn Friends.turn(self) -> ShownTurn {

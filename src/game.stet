@@ -22,9 +22,13 @@ pub fn Game.includes(self, person_id: Str) -> Bool {
   @players.has(person_id) or @traveler_id == person_id
 }
 
-pub fn Game.headcount(self) -> Int {
-  @players.size + if @traveler_id is none { 0 } else { 1 }
+pub fn Game.everyone(self) -> List<Text> {
+  var ids = copy @players
+  if @traveler_id is some(id) { ids.push(id) }
+  ids
 }
+
+pub fn Game.headcount(self) -> Int { @everyone().size }
 
 pub fn Game.has_begun(self) -> Bool { @stage is not :gathering }
 pub fn Game.is_finished(self) -> Bool { @stage is :finished(_, _) }
@@ -49,9 +53,7 @@ pub fn Game.remove(edit self, person_id: Str) {
 pub fn Game.with_traveler(self, person_id: Str) -> Game {
   require person_id != @host_id
 
-  var everyone = copy @players
-  if @traveler_id is some(id) { everyone.push(id) }
-  Game { ..self, players: everyone.filter(id => id != person_id), traveler_id: person_id }
+  Game { ..self, players: @everyone().filter(id => id != person_id), traveler_id: person_id }
 }
 
 pub fn Game.deadline(self, turn: Turn) -> Moment { turn.began_at + @pace.limit }

@@ -116,9 +116,7 @@ test "whoever holds the mood that's picked wins, and every mood is shown" {
 test "nobody wins with a mood that nobody holds" {
   play(() => {
     friends = worn_down()
-    held = [friends.mood_of(friends.ann), friends.mood_of(friends.bo)]
-    unheld = Mood.all.first_where(mood => not held.has(mood)) else never
-    friends.cy.send(Server.playing.pick_mood(friends.code, unheld))
+    friends.cy.send(Server.playing.pick_mood(friends.code, friends.unheld_mood()))
     expect friends.tab_of(friends.cy).is_visible("Nobody held that mood. The mountain wins.")
   })
 }

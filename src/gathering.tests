@@ -38,8 +38,7 @@ test "only the host rewrites the passage, and only before the game begins" {
     :gathering(some(carved)) = friends.seen_by(friends.ann).scene else never
     rewriting = Server.gathering.rewrite(friends.code, Edit.of(carved, other_passage))
     expect friends.bo.send(rewriting) fails e and e.message == "Only the host can do that."
-    friends.ann.send(friends.naming(friends.cy))
-    friends.ann.send(friends.beginning())
+    friends.begin()
     expect friends.ann.send(rewriting) fails e and e.message == "The game has already begun."
   })
 }

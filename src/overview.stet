@@ -1,10 +1,81 @@
-// The list of someone's games, for the first screen.
+// Someone's games and their record, for the first screen.
 import server/backend { User }
+import ../share/mood { Mood }
+import ../share/passage
 import ./access
+import ./account
+import ./game { Game }
 import ./state { State }
 
-pub data OpenGame { key code: Text, place: Text }
+pub data OpenGame { key code: Text, place: Text, names: List<Text>, status: Text, needs_you: Bool }
 
+// Those that are waiting for the user come first, and then the newest.
 export query open_games(user: User, db: State) -> List<OpenGame> {
-  access.games_of(db, user.id).map(((code, game)) => OpenGame { code, place: game.place })
+  var games = access.games_of(db, user.id).filter(((_, game)) => not game.is_finished())
+  games.sort_by(((_, game)) => (game.is_waiting_for(user.id), game.carved_at))
+  games.reversed().map(((code, game)) => OpenGame {
+    code,
+    place: game.place,
+    names: game.everyone().map(id => account.name_of(db, id)),
+    status: status(db, game, user.id),
+    needs_you: game.is_waiting_for(user.id),
+  })
+}
+
+fn status(db: State, game: Game, user_id: Str) -> Text {
+  match game.stage {
+    :gathering => "Gathering friends"
+    :weathering(turn) if turn.player_id == user_id => "Your turn"
+    :weathering(turn) => "{account.name_of(db, turn.player_id)}'s turn"
+    :reading if game.traveler_id == user_id => "Ready for you to read"
+    :reading => "The traveler is reading"
+    :finished(_, _) => "Finished"
+  }
+}
+
+pub data Remnant {
+  key code: Text,
+  place: Text,
+  words: Text,
+  picked: Mood,
+  winner: Text?,
+  finished_at: Moment,
+}
+
+// `readings` counts the games in which the user was the traveler, and `true_readings` those in
+// which they picked a mood that someone held.
+pub data Record { played: Int = 0, won: Int = 0, readings: Int = 0, true_readings: Int = 0 }
+
+pub data History { record: Record, remnants: List<Remnant>, has_more: Bool }
+
+// Gives the newest `count` remnants. The record covers every finished game.
+export query history(user: User, db: State, count: Size) -> History {
+  var record = Record {}, remnants = List<Remnant>()
+  for (code, game) in access.games_of(db, user.id) {
+    :finished(picked, finished_at) = game.stage else continue
+    winner_id = game.players.first_where(id => access.mood_of(db, user.id, code, id) == picked)
+    record.add(user.id, game, winner_id)
+    words = access.whole_stone(db, user.id, code)
+      .survivors()
+      .map(word => Text(passage.bare(word)))
+      .join(" ")
+    winner = winner_id.map(id => account.name_of(db, id))
+    remnants.push(Remnant { code, place: game.place, words, picked, winner, finished_at })
+  }
+
+  remnants.sort_by(remnant => remnant.finished_at)
+  remnants.reverse()
+  has_more = remnants.size > count
+  if has_more { remnants.truncate(count) }
+  History { record, remnants, has_more }
+}
+
+fn Record.add(edit self, user_id: Str, game: Game, winner_id: Text?) {
+  if game.traveler_id == user_id {
+    @readings += 1
+    if winner_id is not none { @true_readings += 1 }
+  } else {
+    @played += 1
+    if winner_id == user_id { @won += 1 }
+  }
 }

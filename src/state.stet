@@ -18,8 +18,7 @@ pub data GameIndexes { person: store.Index<Text> }
 
 pub GameIndexes is store.Indexes<Text, Game> {
   fn add_keys(edit self, _code: Text, game: Game) {
-    for id in game.players { @person.add(id) }
-    if game.traveler_id is some(id) { @person.add(id) }
+    for id in game.everyone() { @person.add(id) }
   }
 }
 

@@ -1,0 +1,64 @@
+import test_tabs { css }
+import server/scenarios { TestClient, wait }
+import ./friends { Friends, begun, gathered }
+import ./main { play }
+import ./playing
+
+with scenarios, test_tabs
+
+test "games that wait for you come first, and each says whose turn it is" {
+  play(() => {
+    friends = begun()
+    if friends.turn().player_id != friends.id_of(friends.bo) { friends.weather(0) }
+    wait(1s)
+    _ = friends.in_new_game()
+    expect friends.bo.open_tab("/").texts(css(".open-game .badge"))
+      == ["Your turn", "Gathering friends"]
+    tab = friends.cy.open_tab("/")
+    expect tab.texts(css(".open-game .badge")) == ["Gathering friends", "Bo's turn"]
+    expect tab.texts(css(".open-game small")) == ["Ann, Bo, Cy", "Ann, Bo, Cy"]
+    expect tab.count(css(".remnant")) == 0
+  })
+}
+
+// Plays a new game to its end, and returns the mood that Cy picked.
+fn finish(company: Friends, kept: [Int], winner: TestClient?) -> Mood {
+  friends = company.in_new_game()
+  friends.begin()
+  friends.wear_down_to(kept)
+  picked = if winner is some(player) { friends.mood_of(player) } else { friends.unheld_mood() }
+  friends.cy.send(Server.playing.pick_mood(friends.code, picked))
+  wait(1s)
+  picked
+}
+
+test "finished games are listed newest first, and add up to each person's record" {
+  play(() => {
+    friends = gathered()
+    moods = [
+      finish(friends, [0, 1, 2, 3, 4, 33], friends.bo),
+      finish(friends, [20, 21, 22, 23, 28, 29], none),
+      finish(friends, [15, 16, 17, 18, 35, 36], friends.bo),
+    ]
+
+    tab = friends.bo.open_tab("/?shown=2")
+    expect tab.count(css(".remnant")) == 2 and tab.texts(css("#record span")) == ["Won 2 of 3"]
+    tab.click("Show older remnants")
+    wait(1s)
+    expect tab.texts(css(".remnant .word")) == [
+      "I loved only you come home",
+      "I am sorry for the wolves",
+      "I was the greatest king still",
+    ]
+    expect tab.texts(css(".remnant strong")) == [
+      "{moods[2].label}: Bo won",
+      "{moods[1].label}: the mountain won",
+      "{moods[0].label}: Bo won",
+    ]
+    expect tab.count(css(".open-game")) == 1 and not tab.is_visible("Show older remnants")
+
+    expect friends.ann.open_tab("/").texts(css("#record span")) == ["Won 0 of 3"]
+    expect friends.cy.open_tab("/").texts(css("#record span"))
+      == ["Found a player's mood in 2 of 3"]
+  })
+}
