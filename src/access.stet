@@ -27,6 +27,12 @@ pub fn game_to_join(db: State, user_id: Str, code: Str) -> Game {
   fail calls.not_found("No game is open to join with that code. It may have begun already.")
 }
 
+// The games that follow one that the user was in, and are still gathering.
+pub fn sequels(db: State, user_id: Str, code: Str) -> List<(Text, Game)> {
+  _ = game(db, user_id, code)
+  db.games.all_with_key(it => it.follows, code).to_list()
+}
+
 // To arrange a game is to choose its people or its passage.
 pub type Action = arrange | call_off | leave | weather | skip | pick
 

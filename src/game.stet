@@ -16,6 +16,8 @@ pub data Game {
   traveler_id: Text? = none,
   stage: Stage = :gathering,
   carved_at: Moment,
+  // The code of an earlier game, whose people are all invited to this one.
+  follows: Text? = none,
 } where players.has(host_id) and not (traveler_id is some(id) and players.has(id))
 
 pub fn Game.includes(self, person_id: Str) -> Bool {

@@ -15,14 +15,16 @@ export mutation carve(
   _user: User,
   passage: Passage,
   pace: Pace = :together,
+  follows: Text? = none,
 ) -> After<Carving, Text> {
-  After(Carving { code: chance.new_code(), place: chance.new_place(), passage, pace })
+  After(Carving { code: chance.new_code(), place: chance.new_place(), passage, pace, follows })
 }
 
-data Carving { code: Text, place: Text, passage: Passage, pace: Pace }
+data Carving { code: Text, place: Text, passage: Passage, pace: Pace, follows: Text? }
 
 Carving is backend.Change {
   fn save(self, _user: User, edit db: State, edit tx: Tx) -> Text {
+    if @follows is some(earlier) { _ = access.game(db, tx.user_id, earlier) }
     if db.games.has(@code) { fail calls.invalid("The chisel slipped. Please try again.") }
     db.games.insert(@code, Game {
       place: @place,
@@ -30,6 +32,7 @@ Carving is backend.Change {
       host_id: tx.user_id,
       players: [tx.user_id],
       carved_at: tx.now,
+      follows: @follows,
     })
 
     db.stones.put(@code, Private(@code, Inscription(@passage)))

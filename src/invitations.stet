@@ -5,18 +5,35 @@ import ../share/company { most_people }
 import ./access
 import ./account
 import ./state { State }
+import ./game { Game }
 
 // This is all that a code shows to someone who hasn't joined.
-pub data Invitation { place: Text, host_name: Text, headcount: Int, has_joined: Bool }
+pub data Invitation {
+  key code: Text,
+  place: Text,
+  host_name: Text,
+  headcount: Int,
+  has_joined: Bool,
+}
 
-export query show(user: User, db: State, code: Text) -> Invitation {
-  game = access.game_to_join(db, user.id, code)
+fn Invitation.new(db: State, user_id: Str, code: Str, game: Game) -> Invitation {
   Invitation {
+    code,
     place: game.place,
     host_name: account.name_of(db, game.host_id),
     headcount: game.headcount(),
-    has_joined: game.includes(user.id),
+    has_joined: game.includes(user_id),
   }
+}
+
+export query show(user: User, db: State, code: Text) -> Invitation {
+  Invitation(db, user.id, code, access.game_to_join(db, user.id, code))
+}
+
+// When friends play again, the last game's screen invites them, so nobody has to pass a code round.
+export query to_play_again(user: User, db: State, code: Text) -> List<Invitation> {
+  access.sequels(db, user.id, code)
+    .map(((next_code, game)) => Invitation(db, user.id, next_code, game))
 }
 
 export mutation join(edit db: State, edit tx: Tx, code: Text) {

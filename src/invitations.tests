@@ -2,9 +2,11 @@ import tasks
 import test_tabs { css, open_tab }
 import server/scenarios { becomes_true, wait }
 import ./account { join_by_form, joined }
-import ./friends { Friends, gathered, kings_boast }
+import ./friends { Friends, gathered, kings_boast, other_passage, worn_down }
 import ./gathering
 import ./main { play }
+import ./playing
+import ./game_view
 
 with scenarios
 
@@ -38,6 +40,15 @@ test "only the host sends someone away, and the host stays" {
     expect ann.send(Server.invitations.send_away(code, friends.id_of(ann))) fails e
       and e.kind is :invalid
     expect ann.send(Server.invitations.leave(code)) fails e and e.kind is :forbidden
+  })
+}
+
+test "a stranger can't invite a game's people to play again, or see where they've gone" {
+  play(() => {
+    (friends, di) = (gathered(), joined("Di"))
+    expect di.send(Server.gathering.carve(kings_boast, :slow, friends.code)) fails e
+      and e.kind is :not_found
+    expect di.send(Server.invitations.to_play_again(friends.code)) fails e and e.kind is :not_found
   })
 }
 
@@ -83,5 +94,24 @@ test "someone who is sent away is told" with test_tabs {
       2s,
       () => guest.is_visible("This game has been called off, or you aren't in it."),
     )
+  })
+}
+
+test "the traveler carves the next passage, and the others join from the last game" with test_tabs {
+  play(() => {
+    friends = worn_down()
+    friends.cy.send(Server.playing.pick_mood(friends.code, :sorry))
+    (ann, cy) = (friends.tab_of(friends.ann), friends.tab_of(friends.cy))
+    cy.click("Carve the next passage")
+    cy.type("Passage", other_passage)
+    cy.type("Pace", "Slowly: a day a turn")
+    cy.click("Carve it")
+    wait(2s)
+    next = friends.bo.send(Server.invitations.to_play_again(friends.code))
+    expect next is [only] and friends.cy.send(Server.game_view.show(only.code)).pace is :slow
+
+    ann.click("Join Cy's next game")
+    expect ann.address() == cy.address() and ann.texts(css(".person .name")) == ["Cy", "Ann"]
+    expect not ann.screen().contains("goats")
   })
 }

@@ -14,11 +14,12 @@ import ../share/mood { Mood }
 pub type UserName = Text
   where not it.is_blank() and it.char_count() <= 100, "Enter a name of up to 100 characters."
 
-pub data GameIndexes { person: store.Index<Text> }
+pub data GameIndexes { person: store.Index<Text>, follows: store.Index<Text> }
 
 pub GameIndexes is store.Indexes<Text, Game> {
   fn add_keys(edit self, _code: Text, game: Game) {
     for id in game.everyone() { @person.add(id) }
+    if game.follows is some(earlier) and not game.has_begun() { @follows.add(earlier) }
   }
 }
 

@@ -4,8 +4,10 @@ import ../../src/gathering
 import ./layout { Shell }
 import ./passage_field { PassageField, Preview }
 import ../../share/pace { Pace }
+import ../../share/passage { Passage }
 
-view CarveScreen() at "/carve" in Shell {
+// `after` is the code of the game that the same friends have just finished.
+view CarveScreen(after: Text? = none) at "/carve" in Shell {
   var text = ""
 
   <title>"Carve a passage"</title>
@@ -16,17 +18,11 @@ view CarveScreen() at "/carve" in Shell {
     </hgroup>
     <div class="with-aside">
       <Preview text={@text}/>
-      <form
-        class="card first-on-phone"
-        on.submit={
-          code = await Server.gathering.carve(form)
-          router.push("/games/{code}")
-        }
-      >
+      <form class="card first-on-phone" on.submit={await carve(after, form)}>
         <PassageField text={edit @text}/>
         <label>
           "Pace"
-          <select name="pace">
+          <select name="pace" aria-label="Pace">
             for pace in Pace.all { <option value={pace.name}>{pace.label}</option> }
           </select>
           <small>"Anyone who takes longer can be skipped."</small>
@@ -35,4 +31,9 @@ view CarveScreen() at "/carve" in Shell {
       </form>
     </div>
   </main>
+}
+
+fn carve(after: Text?, passage: Passage, pace: Pace) {
+  code = await Server.gathering.carve(passage, pace, after)
+  router.push("/games/{code}")
 }

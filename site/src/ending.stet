@@ -5,6 +5,8 @@ import ./mood_icon { MoodIcon }
 import ./person_row { PersonRow }
 import ./replay { Replay }
 import ./wording
+import ../../src/invitations
+import ./join_screen
 
 pub view Ending(game: GameView, words: List<ShownWord>, picked: Mood) {
   <div class="with-aside">
@@ -27,6 +29,7 @@ pub view Ending(game: GameView, words: List<ShownWord>, picked: Mood) {
           }
         </ul>
       </div>
+      <PlayAgain code={game.code}/>
     </aside>
   </div>
 }
@@ -35,4 +38,17 @@ fn outcome(game: GameView, picked: Mood) -> Text {
   winner = game.players.first_where(player => player.mood == picked)
     else return "Nobody held that mood. The mountain wins."
   if winner.is_you { "You win!" } else { "{winner.name} wins!" }
+}
+
+view PlayAgain(code: Text) {
+  live invitations = Server.invitations.to_play_again(code)
+
+  <div class="row">
+    for invitation in @invitations else [] {
+      <button class="primary" on.click={await join_screen.join(invitation.code)}>
+        "Join {invitation.host_name}'s next game"
+      </button>
+    }
+    <a class="button" href="/carve?after={code}">"Carve the next passage"</a>
+  </div>
 }

@@ -41,7 +41,7 @@ pub view JoinByCode() {
   </form>
 }
 
-fn join(typed: Text) {
+pub fn join(typed: Text) {
   code = typed.replace(" ", "").upper_ascii()
   await Server.invitations.join(code)
   router.push("/games/{code}")
