@@ -1,12 +1,14 @@
+import calls { Edit }
 import server/access_test { Customer }
-import server/scenarios { anonymous }
+import server/scenarios { anonymous, wait }
 import server/two_worlds
 import ./account { joined, signed_in }
 import ./main { play }
 import ./people { invited }
 import ./gathering
 import ./invitations
-import ./friends { kings_boast }
+import ./friends { Friends, begun, gathered, kings_boast, other_passage }
+import ./playing
 
 // This fails if a user can see or change what's another's, or use what's only for staff. It finds
 // each export by itself. If the app is meant to share
@@ -22,9 +24,8 @@ test "each route keeps users apart" with scenarios {
   ])
 }
 
-// The test above lets a `:shared` route send anything. This one plays a scene twice, changing only
-// a secret, and fails if any route then sends an outsider something different. Copy it for each
-// thing that your app hides, such as a private title or a bid.
+// The test above lets a `:shared` route send anything. Each of these plays a scene twice, changing
+// only a secret, and fails if any route then sends an outsider something different.
 test "only staff can tell what a member's email address is" with scenarios {
   set_time_limit(5m)
   two_worlds.run(play, worlds => {
@@ -35,6 +36,49 @@ test "only staff can tell what a member's email address is" with scenarios {
       () => admin.post_call(Server.people.invite("Ann", "ann@example.com", :member)),
       () => admin.post_call(Server.people.invite("Ann", "amy@example.com", :member)),
     )
+    _ = bo.send(Server.gathering.carve(kings_boast))
+  })
+}
+
+test "neither the traveler nor an admin can tell which passage was carved, down to seven words"
+    with scenarios {
+  set_time_limit(5m)
+  two_worlds.run(play, worlds => {
+    (friends, admin) = (gathered(), signed_in("admin"))
+    :gathering(some(carved)) = friends.seen_by(friends.ann).scene else never
+    _ = worlds.secretly_either(
+      owner: friends.ann,
+      outsiders: [friends.cy, admin],
+      () => friends.ann.post_call(
+        Server.gathering.rewrite(friends.code, Edit.of(carved, kings_boast))
+      ),
+      () => friends.ann.post_call(
+        Server.gathering.rewrite(friends.code, Edit.of(carved, other_passage))
+      ),
+    )
+    friends.begin()
+    friends.wear_down_to([0, 1, 2, 3, 4, 5, 6])
+    for outsider in [copy friends.cy, admin] {
+      _ = outsider.send(Server.gathering.carve(kings_boast))
+    }
+  })
+}
+
+test "the traveler can't tell which word was removed" with scenarios {
+  set_time_limit(5m)
+  two_worlds.run(play, worlds => {
+    friends = begun()
+    player = friends.player_to_move()
+    _ = worlds.secretly_either(
+      owner: player,
+      outsiders: [friends.cy],
+      () => player.post_call(friends.weathering(0)),
+      () => player.post_call(friends.weathering(6)),
+    )
+
+    // A refusal mustn't say whether the word is still there.
+    for position in [0, 6] { _ = friends.cy.post_call(friends.weathering(position)) }
+    _ = friends.cy.send(Server.gathering.carve(kings_boast))
   })
 }
 
@@ -53,11 +97,24 @@ fn set_up_users(name: Str) -> Customer {
     (invited("clerk-{name}", :staff), invited("left-{name}", :staff))
   code = user.send(Server.gathering.carve("{name} {kings_boast}"))
   leaver.send(Server.invitations.join(code))
+  friends = Friends { ann: user, bo: joined("player-{name}"), cy: joined("traveler-{name}"), code }
+  make_every_move(friends.in_new_game())
   Customer {
-    people: [user],
+    people: [friends.ann, friends.bo, friends.cy],
     staff: [copy admin, copy clerk],  // They may see every user's data.
     staff_only: ["/_calls/people/*"],
     refused: [(signed_out, "/_calls/account/my_name"), (clerk, only_for_admins)],
     leavers: [(leaver, admin.new_call(Server.people.set_disabled(leaver_id, true)))],
   }
+}
+
+// The access test can't find its own way through a game, so this shows it each call.
+fn make_every_move(friends: Friends) {
+  friends.bo.send(Server.invitations.leave(friends.code))
+  friends.bo.send(Server.invitations.join(friends.code))
+  friends.begin()
+  wait(2m)
+  friends.cy.send(Server.playing.skip_turn(friends.code, 1))
+  friends.wear_down_to([0, 1, 2, 3, 4, 5])
+  friends.cy.send(Server.playing.pick_mood(friends.code, :boastful))
 }
