@@ -14,3 +14,15 @@ pub table Mood | label: Str    | hint: Str {
   jealous      | "Jealous"     | "That should be mine"
   mischievous  | "Mischievous" | "Guess what I did"
 }
+
+pub fn are_all_different(moods: [Mood]) -> Bool {
+  claim result == (every i in 0..moods.size {
+    every j in 0..i { moods[i] != moods[j] }
+  })
+
+  for i, mood in moods {
+    if moods[..i].has(mood) { return false }
+  }
+
+  true
+}

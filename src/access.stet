@@ -92,6 +92,20 @@ pub type Sight = nothing | from_afar(Progress) | remnant(List<Text>) | whole(Ins
 
 // This is the only way to read a stone.
 pub fn sight(db: State, user_id: Str, code: Str) -> Sight {
+  // Whoever sees anything is in the game, and before it begins, is its host.
+  claim if result is not :nothing {
+    db.games.row(code) is some(row)
+      and (row.players.has(user_id) or row.traveler_id == user_id)
+      and (row.stage is not :gathering or row.host_id == user_id)
+  }
+
+  // The traveler has only the remnant to go on until they've picked.
+  claim if result is :whole(_) and db.games.row(code) is some(row) and row.traveler_id == user_id {
+    row.stage is :finished(_, _)
+  }
+
+  claim if result is :remnant(words) { words.size == 6 }
+
   found = db.games.get(code) else return :nothing
   stored = db.stones.get(code) else return :nothing
   stone = stored.read(private_rows.read_as(code)) else return :nothing

@@ -27,7 +27,7 @@ export mutation begin(_user: User, code: Text, seen: Seen<Sides>) -> After<Begin
 }
 
 // `lot` decides who goes first.
-data Beginning { code: Text, seen: Seen<Sides>, deck: List<Mood>, lot: Size }
+data Beginning { code: Text, seen: Seen<Sides>, deck: chance.Deck, lot: Size }
 
 Beginning is backend.Change {
   fn save(self, _user: User, edit db: State, edit tx: Tx) {

@@ -1,6 +1,6 @@
 // Everything that's drawn at random.
 import clock
-import ../share/mood { Mood }
+import ../share/mood { Mood, are_all_different }
 
 // No two of these look alike, so a code can be read aloud or copied by hand.
 const code_letters = "23456789ABCDEFGHJKMNPQRSTUVWXYZ"
@@ -31,7 +31,9 @@ pub fn new_place() -> Text { "{one_of(place_names)} {one_of(landforms)}" }
 
 fn one_of(choices: [Text]) -> Text { choices[Random.below(choices.size)] }
 
-pub fn shuffled_moods() -> List<Mood> {
+pub type Deck = List<Mood> where it.size == Mood.all.size and are_all_different(it)
+
+pub fn shuffled_moods() -> Deck {
   var deck = List<Mood>()
   for mood in Mood.all { deck.insert(Random.below(deck.size + 1), mood) }
   deck

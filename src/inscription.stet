@@ -13,6 +13,7 @@ pub data Inscription { words: List<Word> }
 
 pub fn Inscription.new(text: Passage) -> Inscription {
   claim every word in result.words { word.removal is none }
+  claim 30 <= result.words_left() <= 50
 
   Inscription { words: passage.words_of(text).map(word => Word { text: word }) }
 }
@@ -21,7 +22,12 @@ pub fn Inscription.as_carved(self) -> Passage {
   Passage.of(@words.map(word => word.text).join(" ")) else panic("a passage's words make a passage")
 }
 
-pub fn Inscription.words_left(self) -> Int { @words.count(word => word.survives()) }
+pub fn Inscription.words_left(self) -> Int {
+  claim result == @words.count(word => word.removal is none)
+
+  @words.count(word => word.survives())
+}
+
 pub fn Inscription.words_gone(self) -> Int { @words.size - @words_left() }
 
 // How many words have been removed, and how many more will be.

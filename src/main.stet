@@ -16,6 +16,7 @@ import ./people
 import ./routes
 import ./state { database }
 import ./access
+import ./secrets
 
 // Nothing else can look inside a saved passage or deal.
 claim never uses private_rows.read_as except [access.sight, access.mood_of, state.State.rules]

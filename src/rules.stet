@@ -91,5 +91,5 @@ pub fn is_dealt_fairly(before: Game?, after: Game?, moods: List<Mood>?) -> Bool 
   game = after else return moods is none
   dealt = moods else return false
   is_beginning = before?.stage == :gathering and game.stage is not :gathering
-  is_beginning and dealt.size == game.players.size and Set.of(dealt).size == dealt.size
+  is_beginning and dealt.size == game.players.size and mood.are_all_different(dealt)
 }

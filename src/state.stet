@@ -68,25 +68,31 @@ pub State is saved_state.Stored {
 
     is_hosted =
       games.all_changes(before.games, (_, was, game) => rules.is_run_by_host(was, game, tx.user_id))
-    tx.guard_rule("only the host runs a game", is_hosted)
+    kept_is_hosted = tx.keeps_rule("only the host runs a game", is_hosted)
+    proved require kept_is_hosted
 
     same_sides = games.all_changes(before.games, (_, was, game) => rules.keeps_sides(was, game))
-    tx.guard_rule("nobody changes sides once a game has begun", same_sides)
+    kept_same_sides = tx.keeps_rule("nobody changes sides once a game has begun", same_sides)
+    proved require kept_same_sides
 
     is_final = games.all_old_rows(before.games, game => game.stage is not :finished(_, _))
-    tx.guard_rule("a finished game never changes", is_final)
+    kept_is_final = tx.keeps_rule("a finished game never changes", is_final)
+    proved require kept_is_final
 
     is_picked = games.all_changes(
       before.games,
       (_, was, game) => rules.is_finished_by_traveler(was, game, tx.user_id),
     )
-    tx.guard_rule("only the traveler picks, once the weathering is over", is_picked)
+    kept_is_picked =
+      tx.keeps_rule("only the traveler picks, once the weathering is over", is_picked)
+    proved require kept_is_picked
 
     is_carved = stones.all_changes(before.stones, (code, _, stone) => {
       rules.is_carved_by_host(before.games.get(code), games.get(code), unsealed(stone), tx.user_id)
     })
 
-    tx.guard_rule("only the host carves the passage", is_carved)
+    kept_is_carved = tx.keeps_rule("only the host carves the passage", is_carved)
+    proved require kept_is_carved
 
     is_in_turn = stones.all_changes(before.stones, (code, was, stone) => {
       rules.is_weathered_in_turn(
@@ -98,7 +104,9 @@ pub State is saved_state.Stored {
       )
     })
 
-    tx.guard_rule("a player takes one word in their turn, and leaves the rest alone", is_in_turn)
+    kept_is_in_turn =
+      tx.keeps_rule("a player takes one word in their turn, and leaves the rest alone", is_in_turn)
+    proved require kept_is_in_turn
 
     is_in_order = games.all_changes(before.games, (code, was, game) => {
       rules.passes_in_order(
@@ -109,17 +117,23 @@ pub State is saved_state.Stored {
       )
     })
 
-    tx.guard_rule("a turn passes to the next player, after a move or when time is up", is_in_order)
+    kept_is_in_order = tx.keeps_rule(
+      "a turn passes to the next player, after a move or when time is up",
+      is_in_order,
+    )
+    proved require kept_is_in_order
 
     stops_at_six = games.all_changes(before.games, (code, _, _) => still_fits(before, after, code))
       and stones.all_changes(before.stones, (code, _, _) => still_fits(before, after, code))
-    tx.guard_rule("weathering stops at six words", stops_at_six)
+    kept_stops_at_six = tx.keeps_rule("weathering stops at six words", stops_at_six)
+    proved require kept_stops_at_six
 
     is_dealt = deals.all_changes(before.deals, (code, _, moods) => {
       rules.is_dealt_fairly(before.games.get(code), games.get(code), unsealed(moods))
     })
 
-    tx.guard_rule("each player is dealt a different mood, once", is_dealt)
+    kept_is_dealt = tx.keeps_rule("each player is dealt a different mood, once", is_dealt)
+    proved require kept_is_dealt
   }
 }
 

@@ -70,11 +70,12 @@ view Begin(game: GameView) {
     traveler_id: game.traveler?.id,
   }
 
-  <button
-    class="primary"
-    disabled={still_needed(game) is not none}
-    on.click={await Server.beginning.begin(game.code, calls.Seen.of(@sides))}
-  >
+  fn begin() {
+    // allow(unchecked-edit): the host is watching friends arrive, so the list is meant to change.
+    await Server.beginning.begin(game.code, calls.Seen.of(@sides))
+  }
+
+  <button class="primary" disabled={still_needed(game) is not none} on.click={await begin()}>
     "Deal the moods and begin"
   </button>
 }

@@ -1,0 +1,62 @@
+// Proofs that a game's screen gives no secret away. Each asks for the screen, swaps the secret for
+// any other, and asks again. Nothing calls them, and `stet prove` shows that they're always true.
+import server/backend { User }
+import server/private_rows { Private }
+import ../share/mood { Mood }
+import ./game_view { GameView }
+import ./inscription { Inscription }
+import ./state { State }
+
+// A refusal could give a secret away too.
+type Outcome<T, E> = shown(T) | refused(E)
+
+fn outcome<T, E>(ask: fn() -> T fails E) -> Outcome<T, E> {
+  :shown(ask() catch refusal { return :refused(refusal) })
+}
+
+// Until six words remain, the traveler is sent the same whatever the words are, and whichever have
+// been removed. Only how many there are makes a difference.
+pub fn hides_passage_from_traveler(
+  edit db: State,
+  user: User,
+  code: Text,
+  stone: Inscription,
+  other: Inscription,
+) -> ProofOnly<Bool> fails nothing {
+  claim result
+
+  game = db.games.get(code) else return proof_only(true)
+  if game.traveler_id != user.id or stone.words_left() <= 6 { return proof_only(true) }
+  if other.words.size != stone.words.size or other.words_left() != stone.words_left() {
+    return proof_only(true)
+  }
+
+  db.stones.put(code, Private(code, stone))
+  first = outcome(() => game_view.show(user, db, code))
+  db.stones.put(code, Private(code, other))
+  second = outcome(() => game_view.show(user, db, code))
+  proof_only(identical(first, second))
+}
+
+// Until the traveler has picked, everyone is sent the same whatever moods the others hold.
+pub fn hides_others_moods(
+  edit db: State,
+  user: User,
+  code: Text,
+  deal: List<Mood>,
+  other: List<Mood>,
+) -> ProofOnly<Bool> fails nothing {
+  claim result
+
+  game = db.games.get(code) else return proof_only(true)
+  if game.stage is :finished(_, _) { return proof_only(true) }
+  if game.players.find(user.id) is some(seat) and deal.get(seat) != other.get(seat) {
+    return proof_only(true)
+  }
+
+  db.deals.put(code, Private(code, deal))
+  first = outcome(() => game_view.show(user, db, code))
+  db.deals.put(code, Private(code, other))
+  second = outcome(() => game_view.show(user, db, code))
+  proof_only(identical(first, second))
+}
