@@ -7,6 +7,7 @@
   --font-size: 16px;
   --radius: 8px;
   --sky: linear-gradient(#8fa3c4, #e9bfae 65%, #f7d9ac);
+  --secondary: light-dark(#ebe2d2, #352f29);
   --rock: #c9bca6;
   --chisel: #352b20;
 }
@@ -32,7 +33,8 @@ main.flow:not(.narrow) { max-width: 76rem }
 .mood-icon svg { width: 55%; height: 55%; color: inherit }
 
 /* The mountainside, with a narrower column beside it. */
-.with-aside { display: grid; grid-template-columns: minmax(0, 1fr) 20rem; gap: 1.5rem; align-items: start }
+.with-aside { display: grid; grid-template-columns: minmax(0, 1fr) 22rem; gap: 1.5rem; align-items: start }
+aside .card { --gap: .6rem }
 @media (max-width: 60rem) {
   .with-aside { grid-template-columns: minmax(0, 1fr) }
   .with-aside > aside { display: contents }

@@ -1,8 +1,8 @@
-.verdict { display: grid; justify-items: center; gap: .5rem; border-color: var(--primary); text-align: center }
+.verdict { display: grid; justify-items: center; gap: .75rem; border-color: var(--primary); text-align: center }
+.verdict > * { margin: 0 }
 .verdict h2 { color: var(--primary-text); font-size: 1.6rem }
 
 blockquote {
-  margin-bottom: .5rem;
   padding: 0;
   border: 0;
   color: var(--foreground);

@@ -1,3 +1,3 @@
 .controls { display: grid; grid-template-columns: 6.5rem 1fr auto; align-items: center; gap: .5rem 1rem }
 .controls input { grid-column: 1 / -1; width: 100% }
-#caption { font: italic 1.15rem var(--font-heading) }
+#caption { margin: 0; font: italic 1.15rem var(--font-heading) }

@@ -21,7 +21,7 @@ pub view Sides(game: GameView) {
               aria-label="Make {person.name} the traveler"
               on.click={await Server.beginning.name_traveler(game.code, person.id)}
             >
-              <Icon name={icons.footprints}/>"Traveler"
+              "Make traveler"
             </button>
             <SendAway code={game.code} person={person}/>
           }

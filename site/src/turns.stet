@@ -6,7 +6,7 @@ import ./wording
 
 // There's no turn once six words remain.
 pub view Turns(game: GameView, turn: ShownTurn?) {
-  <div class="card stack" style.gap="0.5rem">
+  <div class="card stack">
     if turn is some(current) {
       <h2>"{current.words_to_go.with_noun("turn", "turns")} to go"</h2>
       <small class="muted">{game.pace.label}</small>
