@@ -115,3 +115,11 @@ test "the traveler carves the next passage, and the others join from the last ga
     expect not ann.screen().contains("goats")
   })
 }
+
+test "the game's own address leads a friend to its invitation" with test_tabs {
+  play(() => {
+    tab = gathered().tab_of(joined("Di"))
+    tab.click("Were you invited? Open the invitation")
+    expect tab.has_text(css("main"), "3 people have gathered")
+  })
+}

@@ -10,6 +10,7 @@ import ./welcome { Welcome }
 import ./carve_screen
 import ./game_screen
 import ./join_screen
+import router
 
 const config = site.Config {}
 
@@ -22,6 +23,10 @@ view ErrorPage(error: CallError) at else in Layout {
   } else {
     <main class="flow narrow">
       <h1>{error.message}</h1>
+      // Hosts often share the address that's in their browser, and not the link for joining.
+      if error.kind is :not_found and router.segments() is ["games", code] {
+        <a href="/join/{code}">"Were you invited? Open the invitation"</a>
+      }
       <a href="/">"Go to your games"</a>
     </main>
   }
