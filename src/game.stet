@@ -14,6 +14,8 @@ pub data Game {
   // Everyone but the traveler, in the order that they take turns.
   players: List<Text>,
   traveler_id: Text? = none,
+  // These people still have the code, but can't join again.
+  sent_away: List<Text> = [],
   stage: Stage = :gathering,
   carved_at: Moment,
   // The code of an earlier game, whose people are all invited to this one.

@@ -56,6 +56,8 @@ export mutation leave(edit db: State, edit tx: Tx, code: Text) {
 export mutation send_away(edit db: State, edit tx: Tx, code: Text, person_id: Text) {
   var game = access.game_for(db, tx.user_id, code, :arrange)
   if person_id == game.host_id { fail calls.invalid("The host can't leave their own game.") }
+  if not game.includes(person_id) { return }
   game.remove(person_id)
+  game.sent_away.push(person_id)
   db.games.put(code, game)
 }

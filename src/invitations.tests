@@ -52,6 +52,15 @@ test "a stranger can't invite a game's people to play again, or see where they'v
   })
 }
 
+test "someone who is sent away can't come back" {
+  play(() => {
+    friends = gathered()
+    friends.ann.send(Server.invitations.send_away(friends.code, friends.id_of(friends.bo)))
+    expect friends.bo.send(Server.invitations.join(friends.code)) fails e
+      and e.message == "The host has sent you away from this game."
+  })
+}
+
 // ## Through the page
 
 test "a newcomer follows a link, makes an account, joins and leaves" with test_tabs {
