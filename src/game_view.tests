@@ -43,6 +43,18 @@ test "a word that's chosen while waiting is kept, unless someone else takes it" 
   })
 }
 
+test "a hidden tab's title says when it's your turn" {
+  play(() => {
+    friends = begun()
+    tab = friends.tab_of(friends.waiting_player())
+    tab.hide()
+    expect not tab.title().starts_with("Your turn")
+    friends.weather(0)
+    wait(15s)
+    expect tab.title().starts_with("Your turn")
+  })
+}
+
 test "one word goes, whatever the network does" {
   play(() => {
     friends = begun()

@@ -8,9 +8,20 @@ import ./approach { Approach }
 import ./reading { Reading }
 import ./ending { Ending }
 import ./host_tools { CallOff }
+import tab
 
 view GameScreen(code: Text) at "/games/{code}" in Shell {
   live game = await Server.game_view.show(code)
+
+  // A hidden tab doesn't follow changes, but its title should still say when it's your turn.
+  task keep_title_fresh {
+    run while not tab.visible
+
+    loop {
+      await sleep(10s)
+      Server.refresh()
+    }
+  }
 
   <title>
     {if wording.is_your_move(@game) { "Your turn at {@game.place}" } else { @game.place }}
