@@ -21,7 +21,10 @@ pub fn game(db: State, user_id: Str, code: Str) -> Game {
 // Whoever has a game's code is invited, until it begins.
 pub fn game_to_join(db: State, user_id: Str, code: Str) -> Game {
   if db.games.get(code) is some(found) and (not found.has_begun() or found.includes(user_id)) {
-    if found.sent_away.has(user_id) { fail calls.forbidden("The host has sent you away from this game.") }
+    if found.sent_away.has(user_id) {
+      fail calls.forbidden("The host has sent you away from this game.")
+    }
+
     return found
   }
 

@@ -79,6 +79,8 @@ test "the traveler can't tell which word was removed" with scenarios {
     // A refusal mustn't say whether the word is still there.
     for position in [0, 6] { _ = friends.cy.post_call(friends.weathering(position)) }
     _ = friends.cy.send(Server.gathering.carve(kings_boast))
+    wait(2m)
+    friends.cy.send(Server.playing.skip_turn(friends.code, 2))
   })
 }
 
@@ -117,4 +119,5 @@ fn make_every_move(friends: Friends) {
   friends.cy.send(Server.playing.skip_turn(friends.code, 1))
   friends.wear_down_to([0, 1, 2, 3, 4, 5])
   friends.cy.send(Server.playing.pick_mood(friends.code, :boastful))
+  _ = friends.ann.send(Server.gathering.carve(kings_boast, :slow, friends.code))
 }

@@ -1,10 +1,11 @@
 import tasks
 import server/scenarios { kill, start }
 import ./account { joined, signed_in }
-import ./friends { begun, gathered, worn_down }
+import ./friends { Friends, begun, gathered, worn_down }
 import ./game_view
 import ./main { play }
 import ./invitations
+import ./gathering
 
 with scenarios
 
@@ -139,5 +140,26 @@ test "only the traveler picks, just once, and then everyone sees everything" {
         and words.size == 40
         and words[19].gone_at == 16
     }
+  })
+}
+
+test "nine people play through the largest passage, in which every word is the same" {
+  play(() => {
+    people = ["Ann", "Bo", "Cy", "Di", "Ed", "Flo", "Gil", "Hal", "Ida"].map(name => joined(name))
+    word = "é".repeat(30)
+    code = people[0].send(Server.gathering.carve("{word} ".repeat(50)))
+    for person in people { person.send(Server.invitations.join(code)) }
+    friends = Friends { ann: people[0], bo: people[1], cy: people[2], code }
+    friends.begin()
+
+    ids = people.map(person => friends.id_of(person))
+    for position in 3..47 {
+      seat = ids.find(friends.turn().player_id) else never
+      people[seat].send(friends.weathering(position))
+    }
+
+    expect friends.seen_by(friends.cy).scene == :reading(List.filled(6, word))
+    friends.cy.send(Server.playing.pick_mood(code, :weary))
+    expect Set.of(friends.seen_by(friends.cy).players.filter_map(player => player.mood)).size == 8
   })
 }

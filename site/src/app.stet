@@ -1,5 +1,6 @@
 // The page. Each screen is a view with an address.
 import calls { CallError }
+import router
 import site
 import ./layout { Layout }
 import ./account_screen
@@ -10,7 +11,6 @@ import ./welcome { Welcome }
 import ./carve_screen
 import ./game_screen
 import ./join_screen
-import router
 
 const config = site.Config {}
 

@@ -1,4 +1,5 @@
 // One game. The server says which scene this person is in.
+import tab
 import ../../src/game_view { GameView }
 import ./layout { Shell }
 import ./lobby { Lobby }
@@ -8,7 +9,6 @@ import ./approach { Approach }
 import ./reading { Reading }
 import ./ending { Ending }
 import ./host_tools { CallOff }
-import tab
 
 view GameScreen(code: Text) at "/games/{code}" in Shell {
   live game = await Server.game_view.show(code)

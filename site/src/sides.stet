@@ -85,7 +85,11 @@ view SendAway(code: Str, person: Person) {
     class="ghost icon small"
     aria-label="Send {person.name} away"
     on.click={
-      if await dialog.confirm("Send {person.name} away?", "They won't be able to join this game again.", accept: "Send away") {
+      if await dialog.confirm(
+        "Send {person.name} away?",
+        "They won't be able to join this game again.",
+        accept: "Send away",
+      ) {
         await Server.invitations.send_away(code, person.id)
       }
     }
