@@ -19,6 +19,21 @@ test "each player sees their own mood and no other, and the traveler has none" {
   })
 }
 
+test "the moods and the first turn differ from game to game" {
+  play(() => {
+    company = gathered()
+    var hosts_moods = Set<Mood>(), first_players = Set<Text>()
+    for _ in 0..30 {
+      friends = company.in_new_game()
+      friends.begin()
+      hosts_moods.add(friends.mood_of(friends.ann))
+      first_players.add(friends.turn().player_id)
+    }
+
+    expect hosts_moods.size > 4 and first_players.size == 2
+  })
+}
+
 test "beginning shows the passage to the players, and not to the traveler" {
   play(() => {
     friends = begun()

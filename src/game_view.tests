@@ -26,6 +26,7 @@ test "a player weathers the third “I”, and the other sees just that one go" 
     expect on_the_rock(other).contains("known. I built ten towers and loved only you, Mara. I am")
     expect other.count(css(".word:not(.gone)")) == 39 and other.is_visible("33 turns to go")
     expect other.texts(css("#last-round li")) == ["{name} took “I”"]
+    expect other.attribute(css("progress"), "value") == "1"
     expect mover.is_disabled("Wait for your turn")
   })
 }

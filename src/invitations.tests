@@ -132,3 +132,21 @@ test "the game's own address leads a friend to its invitation" with test_tabs {
     expect tab.has_text(css("main"), "3 people have gathered")
   })
 }
+
+test "the lobby gives the code and the link, and says how many more friends it takes"
+    with test_tabs {
+  play(() => {
+    ann = joined("Ann")
+    code = ann.send(Server.gathering.carve(kings_boast))
+    tab = ann.open_tab("/games/{code}")
+    expect tab.texts(css(".code")).map(text => text.replace(" ", "")) == [code]
+    tab.click("Copy link")
+    expect tab.copied() is some(link)
+      and link.starts_with("http")
+      and link.ends_with("/join/{code}")
+
+    expect tab.is_visible("Invite at least 2 more friends.")
+    joined("Bo").send(Server.invitations.join(code))
+    expect becomes_true(2s, () => tab.is_visible("Invite at least 1 more friend."))
+  })
+}

@@ -1,6 +1,6 @@
 import test_tabs { css }
 import server/scenarios { TestClient, wait }
-import ./friends { Friends, begun, gathered }
+import ./friends { Friends, begun, gathered, worn_down }
 import ./main { play }
 import ./playing
 
@@ -18,6 +18,14 @@ test "games that wait for you come first, and each says whose turn it is" {
     expect tab.texts(css(".open-game .badge")) == ["Gathering friends", "Bo's turn"]
     expect tab.texts(css(".open-game small")) == ["Ann, Bo, Cy", "Ann, Bo, Cy"]
     expect tab.count(css(".remnant")) == 0
+  })
+}
+
+test "at six words, the traveler is told that it's time to read" {
+  play(() => {
+    friends = worn_down()
+    expect friends.cy.open_tab("/").texts(css(".open-game .primary")) == ["Ready for you to read"]
+    expect friends.bo.open_tab("/").texts(css(".open-game .badge")) == ["The traveler is reading"]
   })
 }
 
