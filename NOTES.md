@@ -33,3 +33,16 @@ Who sees what:
 11. Only the host rewrites the passage, names the traveler, begins the game or calls it off.
 
 ## Other rules
+
+- A game is named after a place that's drawn at random, so that its name can't give the passage away.
+- Anyone with a game's link or code can join until it begins, unless it's full or the host has sent them away.
+- A word ends at a space, a long dash or an ellipsis (…), and has up to 30 characters. Anything with no letter or digit is left out.
+- The traveler finds the six words without the punctuation at their ends, and without the gaps between them.
+- There are twelve moods. A lot decides who goes first, and turns then follow the list of players.
+- Players see who took each word.
+- The host sets the pace, at two minutes or a day a turn. After that, anyone else in the game may skip the turn, which removes no word. A late player can still move until they're skipped, and can't pass.
+- The traveler has no time limit, and their pick is final.
+- The host can call off a game until it's finished. That deletes it for everyone, and reveals nothing.
+- Anyone in a finished game can carve the next passage, and the finished game's screen then invites the rest.
+- Someone's record counts their wins as a player, and how often, as the traveler, they picked a mood that a player held.
+- No mail is sent about turns. The list of games and the game's tab say when it's yours.
