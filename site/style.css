@@ -7,7 +7,7 @@
   --font-size: 16px;
   --radius: 8px;
   --sky: linear-gradient(#8fa3c4, #e9bfae 65%, #f7d9ac);
-  --secondary: light-dark(#ebe2d2, #352f29);
+  --secondary: light-dark(#efe7d8, #352f29);
   --rock: #c9bca6;
   --chisel: #352b20;
 }
