@@ -35,7 +35,7 @@ main.flow:not(.narrow) { max-width: 76rem }
 /* The mountainside, with a narrower column beside it. */
 .with-aside { display: grid; grid-template-columns: minmax(0, 1fr) 22rem; gap: 1.5rem; align-items: start }
 aside .card { --gap: .6rem }
-@media (max-width: 60rem) {
+@media (max-width: 54rem) {
   .with-aside { grid-template-columns: minmax(0, 1fr) }
   .with-aside > aside { display: contents }
   .first-on-phone { order: -1 }

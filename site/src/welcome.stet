@@ -38,7 +38,7 @@ pub view Welcome() {
   </hgroup>
   <div class="with-aside">
     <Demonstration/>
-    <SignInForm/>
+    <div class="first-on-phone"><SignInForm/></div>
   </div>
   <HowToPlay/>
 }
