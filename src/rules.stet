@@ -86,10 +86,23 @@ pub fn stage_fits_stone(game: Game?, stone: Inscription?) -> Bool {
   if stage is :gathering | :weathering(_) { left > 6 } else { left == 6 }
 }
 
-// `moods` has just been saved for this game.
+pub fn is_beginning(before: Game?, after: Game?) -> Bool {
+  before?.stage == :gathering and after is some(game) and game.stage is not :gathering
+}
+
+pub fn begins_ready(before: Game?, after: Game?, now: Moment) -> Bool {
+  game = after else return true
+  if not is_beginning(before, after) { return true }
+  :weathering(first) = game.stage else return false
+  game.traveler_id is not none
+    and game.players.size >= 2
+    and game.players.has(first.player_id)
+    and first.began_at == now
+}
+
+// Either this game has just begun, or `moods` has just been saved for it.
 pub fn is_dealt_fairly(before: Game?, after: Game?, moods: List<Mood>?) -> Bool {
   game = after else return moods is none
   dealt = moods else return false
-  is_beginning = before?.stage == :gathering and game.stage is not :gathering
-  is_beginning and dealt.size == game.players.size and mood.are_all_different(dealt)
+  is_beginning(before, after) and dealt.size == game.players.size and mood.are_all_different(dealt)
 }

@@ -132,8 +132,22 @@ pub State is saved_state.Stored {
       rules.is_dealt_fairly(before.games.get(code), games.get(code), unsealed(moods))
     })
 
-    kept_is_dealt = tx.keeps_rule("each player is dealt a different mood, once", is_dealt)
+    begins_with_deal = games.all_changes(before.games, (code, was, game) => {
+      not rules.is_beginning(was, game)
+        or rules.is_dealt_fairly(was, game, unsealed(deals.get(code)))
+    })
+
+    kept_is_dealt =
+      tx.keeps_rule("each player is dealt a different mood, once", is_dealt and begins_with_deal)
     proved require kept_is_dealt
+
+    is_ready =
+      games.all_changes(before.games, (_, was, game) => rules.begins_ready(was, game, tx.now))
+    kept_is_ready = tx.keeps_rule(
+      "a game begins with a traveler, two players or more, and a player's turn",
+      is_ready,
+    )
+    proved require kept_is_ready
   }
 }
 

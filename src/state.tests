@@ -96,6 +96,38 @@ test "each player is dealt a different mood, once" {
   expect broken(gathering(), "ann", db => begin(edit db, [:sorry])) == rule
   expect broken(gathering(), "ann", db => begin(edit db, [:sorry, :weary, :jealous])) == rule
   expect broken(weathering(), "ann", db => begin(edit db, [:weary, :jealous])) == rule
+  expect broken(gathering(), "ann", db => set_stage(edit db, turn_of("bo", 1))) == rule
+  expect broken(weathering(), "ann", db => db.deals.remove("A")) == rule
+}
+
+// Ann begins the game properly, but for this one change to it.
+fn broken_by_beginning(spoil: fn(edit Game)) -> Text {
+  broken(gathering(), "ann", db => {
+    begin(edit db, [:sorry, :weary])
+    change_game(edit db, spoil)
+  })
+}
+
+const beginning_rule = "a game begins with a traveler, two players or more, and a player's turn"
+
+test "a game doesn't begin with no traveler, or with one player" {
+  expect broken_by_beginning(game => { game.traveler_id = none }) == beginning_rule
+  expect broken(gathering(), "ann", db => {
+    change_game(edit db, game => game.remove("bo"))
+    begin(edit db, [:sorry])
+    set_stage(edit db, turn_of("ann", 1))
+  }) == beginning_rule
+}
+
+test "the first turn is a player's, and has its full time" {
+  for player in ["ann", "bo"] {
+    expect broken_by_beginning(game => { game.stage = turn_of(player, 1) }) == ""
+  }
+
+  overdue = Stage.weathering(Turn { number: 1, player_id: "bo", began_at: Moment.epoch() - 2m })
+  for stage in [turn_of("cy", 1), turn_of("di", 1), overdue] {
+    expect broken_by_beginning(game => { game.stage = stage }) == beginning_rule
+  }
 }
 
 fn change_stone(edit db: State, change: fn(edit Inscription)) {
