@@ -3,7 +3,7 @@
 import server/private_rows { Private }
 import ../share/mood { Mood }
 import ./game { Game }
-import ./inscription { Inscription }
+import ./inscription { Inscription, Removal }
 
 // Rules see everything, but all that they can say is yes or no.
 pub fn unsealed<T: Copy + Owned>(stored: read Private<T>?) -> T? {
@@ -57,14 +57,17 @@ pub fn is_weathered_in_turn(
   (some(game), some(game_after)) = (before, after) else return true
   if game.stage is :gathering { return true }
   (:weathering(turn), some(was), some(stone)) = (game.stage, old_stone, new_stone) else return false
-  turn.player_id == user_id and has_lost_one_word(was, stone) and game_after.stage != game.stage
+  turn.player_id == user_id and has_lost_one_word(was, stone, user_id) and game_after.stage != game.stage
 }
 
-fn has_lost_one_word(was: Inscription, stone: Inscription) -> Bool {
+// The marks are the replay, so the word that goes has to say truly when it went and who took it.
+fn has_lost_one_word(was: Inscription, stone: Inscription, player_id: Str) -> Bool {
   if stone.words.size != was.words.size { return false }
+  mark = Removal { step: was.words.size - was.words_left() + 1, player_id }
   for i, word in stone.words {
-    if word.text != was.words[i].text { return false }
-    if was.words[i].removal is not none and word != was.words[i] { return false }
+    if word == was.words[i] { continue }
+    if was.words[i].removal is not none { return false }
+    if word.text != was.words[i].text or word.removal != mark { return false }
   }
 
   stone.words_left() == was.words_left() - 1

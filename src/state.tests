@@ -140,7 +140,7 @@ fn change_stone(edit db: State, change: fn(edit Inscription)) {
 fn wear(edit db: State, from: Int, count: Int) {
   change_stone(edit db, stone => {
     for i in from..from + count {
-      stone.words[i].removal = Removal { step: i + 1, player_id: "bo" }
+      stone.words[i].removal = Removal { step: stone.words_gone() + 1, player_id: "bo" }
     }
   })
 }
@@ -153,8 +153,13 @@ fn with_words_left(count: Int) -> State {
 
 const one_word_rule = "a player takes one word in their turn, and leaves the rest alone"
 
+// All the words get this turn's mark, so that taking too many is the only fault.
 fn take_turn(edit db: State, count: Int) {
-  wear(edit db, 40 - count, count)
+  change_stone(edit db, stone => {
+    mark = Removal { step: stone.words_gone() + 1, player_id: "bo" }
+    for i in 40 - count..40 { stone.words[i].removal = mark }
+  })
+
   set_stage(edit db, turn_of("ann", 2))
 }
 
@@ -163,6 +168,16 @@ test "a player takes one word, in their turn, which then ends" {
   expect broken(weathering(), each("ann", "cy", "di"), db => take_turn(edit db, 1)) == one_word_rule
   expect broken(weathering(), "bo", db => take_turn(edit db, 2)) == one_word_rule
   expect broken(weathering(), "bo", db => wear(edit db, 0, 1)) == one_word_rule
+}
+
+test "a word that goes is marked with the next step, and with who took it" {
+  (gone, step, player_id) = (each(0, 3), each(0, 1, 3, 4, 5, 17), each("bo", "ann", "cy"))
+  refusal = broken(with_words_left(40 - gone), "bo", db => {
+    take_turn(edit db, 1)
+    change_stone(edit db, stone => { stone.words[39].removal = Removal { step, player_id } })
+  })
+
+  expect refusal == if step == gone + 1 and player_id == "bo" { "" } else { one_word_rule }
 }
 
 test "a turn passes to the next player, after a move or when time is up" {
@@ -174,14 +189,16 @@ test "a turn passes to the next player, after a move or when time is up" {
   }) == rule
 }
 
-test "a turn can't reorder, rewrite or restore a word" {
-  cheat = each("reorder", "rewrite", "restore", "drop")
+test "a turn can't reorder, rewrite or restore a word, or change an earlier mark" {
+  cheat = each("reorder", "rewrite", "rewrite its own", "restore", "mark again", "drop")
   refusal = broken(with_words_left(39), "bo", db => {
     take_turn(edit db, if cheat == "restore" { 2 } else { 1 })
     change_stone(edit db, stone => match cheat {
       "reorder" => stone.words.swap(5, 6)
       "rewrite" => stone.words[5].text = "goats"
+      "rewrite its own" => stone.words[39].text = "goats"
       "restore" => stone.words[0].removal = none
+      "mark again" => stone.words[0].removal = Removal { step: 2, player_id: "bo" }
       else => _ = stone.words.remove(0)
     })
   })
