@@ -27,6 +27,8 @@ pub fn Game.includes(self, person_id: Str) -> Bool {
 }
 
 pub fn Game.everyone(self) -> List<Text> {
+  claim if @traveler_id is some(id) { result == @players + [id] } else { result == @players }
+
   var ids = copy @players
   if @traveler_id is some(id) { ids.push(id) }
   ids
@@ -46,8 +48,13 @@ pub fn Game.is_waiting_for(self, person_id: Str) -> Bool {
   }
 }
 
+pub fn Game.places_of(self, person_id: Str) -> Int {
+  @players.count(id => id == person_id) + if @traveler_id == person_id { 1 } else { 0 }
+}
+
 pub fn Game.remove(edit self, person_id: Str) {
   require person_id != @host_id
+  claim every id: Text { @places_of(id) == if id == person_id { 0 } else { old @places_of(id) } }
 
   if @traveler_id == person_id { @traveler_id = none }
   @players = @players.filter(id => id != person_id)
@@ -56,6 +63,8 @@ pub fn Game.remove(edit self, person_id: Str) {
 // Whoever was the traveler becomes a player again.
 pub fn Game.with_traveler(self, person_id: Str) -> Game {
   require person_id != @host_id
+  claim every id: Text { result.places_of(id) == if id == person_id { 1 } else { @places_of(id) } }
+  claim if @includes(person_id) { result.headcount() <= @headcount() }
 
   Game { ..self, players: @everyone().filter(id => id != person_id), traveler_id: person_id }
 }

@@ -20,8 +20,27 @@ pub fn is_run_by_host(before: Game?, after: Game?, user_id: Str) -> Bool {
 
   has_traveler_left = was.traveler_id == user_id and game.traveler_id is none
   was.host_id == user_id
-    or (game.has_begun() == was.has_begun()
+    or ((game.stage is :gathering) == (was.stage is :gathering)
+      and game.pace == was.pace
       and (game.traveler_id == was.traveler_id or has_traveler_left))
+}
+
+pub fn is_joined_freely(before: Game?, after: Game?, user_id: Str) -> Bool {
+  game = after else return true
+  was = before else return game.everyone().all(id => id == user_id)
+  game.everyone().all(id => was.includes(id) or (id == user_id and not was.sent_away.has(id)))
+}
+
+pub fn is_sent_away_by_host(before: Game?, after: Game?, user_id: Str) -> Bool {
+  (some(was), some(game)) = (before, after) else return true
+  if was.host_id == user_id { return true }
+  game.sent_away == was.sent_away and was.everyone().all(id => game.includes(id) or id == user_id)
+}
+
+// Someone with two places would be dealt two moods.
+pub fn has_room_for_all(row: Game?) -> Bool {
+  game = row else return true
+  game.headcount() <= 9 and game.everyone().all(id => game.places_of(id) == 1)
 }
 
 pub fn keeps_sides(before: Game?, after: Game?) -> Bool {
@@ -57,7 +76,9 @@ pub fn is_weathered_in_turn(
   (some(game), some(game_after)) = (before, after) else return true
   if game.stage is :gathering { return true }
   (:weathering(turn), some(was), some(stone)) = (game.stage, old_stone, new_stone) else return false
-  turn.player_id == user_id and has_lost_one_word(was, stone, user_id) and game_after.stage != game.stage
+  turn.player_id == user_id
+    and has_lost_one_word(was, stone, user_id)
+    and game_after.stage != game.stage
 }
 
 // The marks are the replay, so the word that goes has to say truly when it went and who took it.
@@ -73,14 +94,15 @@ fn has_lost_one_word(was: Inscription, stone: Inscription, player_id: Str) -> Bo
   stone.words_left() == was.words_left() - 1
 }
 
-pub fn passes_in_order(before: Game?, after: Game?, has_moved: Bool, now: Moment) -> Bool {
+pub fn passes_in_order(before: Game?, after: Game?, has_moved: Bool, user_id: Str, now: Moment) -> Bool {
   (some(was), some(game)) = (before, after) else return true
   (:weathering(last), :weathering(next)) = (was.stage, game.stage) else return true
   if next == last { return true }
 
   seat = was.players.find(last.player_id) else return false
-  is_next_in_line = next.player_id == (was.players.get(seat + 1) else was.players[0])
-  is_next_in_line and next.began_at == now and (has_moved or now >= last.began_at + was.pace.limit)
+  next_in_line = was.players.get(seat + 1) else was.players[0]
+  may_skip = now >= last.began_at + was.pace.limit and was.includes(user_id) and user_id != last.player_id
+  next.player_id == next_in_line and next.number > last.number and next.began_at == now and (has_moved or may_skip)
 }
 
 pub fn stage_fits_stone(game: Game?, stone: Inscription?) -> Bool {

@@ -113,6 +113,7 @@ pub State is saved_state.Stored {
         was,
         game,
         has_moved: stones.get(code) != before.stones.get(code),
+        tx.user_id,
         tx.now,
       )
     })
@@ -148,6 +149,28 @@ pub State is saved_state.Stored {
       is_ready,
     )
     proved require kept_is_ready
+
+    is_joined = games.all_changes(
+      before.games,
+      (_, was, game) => rules.is_joined_freely(was, game, tx.user_id),
+    )
+    kept_is_joined =
+      tx.keeps_rule("people join by themselves, unless they were sent away", is_joined)
+    proved require kept_is_joined
+
+    is_left = games.all_changes(
+      before.games,
+      (_, was, game) => rules.is_sent_away_by_host(was, game, tx.user_id),
+    )
+    kept_is_left = tx.keeps_rule("only the host sends someone away", is_left)
+    proved require kept_is_left
+
+    has_room = games.all_changes(
+      before.games,
+      (_, was, game) => rules.has_room_for_all(game) or not rules.has_room_for_all(was),
+    )
+    kept_has_room = tx.keeps_rule("a game has up to nine people, with one place each", has_room)
+    proved require kept_has_room
   }
 }
 

@@ -32,8 +32,8 @@ fn begin(edit db: State, moods: List<Mood>) {
   db.deals.put("A", Private("A", moods))
 }
 
-fn turn_of(player_id: Str, number: Int) -> Stage {
-  :weathering(Turn { number, player_id, began_at: Moment.epoch() })
+fn turn_of(player_id: Str, number: Int, age: Duration = 0s) -> Stage {
+  :weathering(Turn { number, player_id, began_at: Moment.epoch() - age })
 }
 
 fn set_stage(edit db: State, stage: Stage) {
@@ -70,6 +70,49 @@ test "only the host runs a game" {
     == rule
   expect broken(gathering(), "bo", db => change_game(edit db, game => { game.traveler_id = "di" }))
     == rule
+  expect broken(weathering(), "bo", db => change_game(edit db, game => { game.pace = :slow }))
+    == rule
+}
+
+fn broken_while_gathering(user_id: Str, change: fn(edit Game)) -> Text {
+  var db = gathering()
+  change_game(edit db, game => game.sent_away.push("ed"))
+  broken(db, user_id, after => change_game(edit after, change))
+}
+
+test "people join by themselves, unless they were sent away" {
+  rule = "people join by themselves, unless they were sent away"
+  expect broken_while_gathering("di", game => game.players.push("di")) == ""
+  expect broken_while_gathering("ed", game => game.players.push("ed")) == rule
+  expect broken_while_gathering(each("ann", "bo", "flo"), game => game.players.push("di")) == rule
+  expect broken_while_gathering("ann", game => { game = game.with_traveler("di") }) == rule
+  expect broken(State {}, "ann", db => { db = gathering() }) == rule
+}
+
+test "only the host sends someone away" {
+  rule = "only the host sends someone away"
+  user_id = each("ann", "bo", "cy", "di")
+  expect broken_while_gathering(user_id, game => game.remove("bo"))
+    == if user_id is "ann" | "bo" { "" } else { rule }
+  expect broken_while_gathering(user_id, game => game.remove("cy"))
+    == if user_id is "ann" | "cy" { "" } else { "only the host runs a game" }
+
+  unless_host = if user_id == "ann" { "" } else { rule }
+  expect broken_while_gathering(user_id, game => game.sent_away.push("flo")) == unless_host
+  expect broken_while_gathering(user_id, game => game.sent_away.clear()) == unless_host
+}
+
+test "a game has up to nine people, with one place each" {
+  rule = "a game has up to nine people, with one place each"
+  expect broken_while_gathering("bo", game => game.players.push("bo")) == rule
+
+  var db = gathering()
+  for headcount in 4..=10 {
+    id = "friend {headcount}"
+    expect broken(db, id, after => change_game(edit after, game => game.players.push(id)))
+      == if headcount <= 9 { "" } else { rule }
+    change_game(edit db, game => game.players.push(id))
+  }
 }
 
 test "nobody changes sides once a game has begun" {
@@ -124,8 +167,7 @@ test "the first turn is a player's, and has its full time" {
     expect broken_by_beginning(game => { game.stage = turn_of(player, 1) }) == ""
   }
 
-  overdue = Stage.weathering(Turn { number: 1, player_id: "bo", began_at: Moment.epoch() - 2m })
-  for stage in [turn_of("cy", 1), turn_of("di", 1), overdue] {
+  for stage in [turn_of("cy", 1), turn_of("di", 1), turn_of("bo", 1, age: 2m)] {
     expect broken_by_beginning(game => { game.stage = stage }) == beginning_rule
   }
 }
@@ -180,13 +222,25 @@ test "a word that goes is marked with the next step, and with who took it" {
   expect refusal == if step == gone + 1 and player_id == "bo" { "" } else { one_word_rule }
 }
 
+const order_rule = "a turn passes to the next player, after a move or when time is up"
+
 test "a turn passes to the next player, after a move or when time is up" {
-  rule = "a turn passes to the next player, after a move or when time is up"
-  expect broken(weathering(), "ann", db => set_stage(edit db, turn_of("ann", 2))) == rule
+  expect broken(weathering(), "ann", db => set_stage(edit db, turn_of("ann", 2))) == order_rule
+
+  // A turn with an old number would accept a move that was meant for an earlier one.
+  next = each(turn_of("bo", 2), turn_of("cy", 2), turn_of("ann", 1), turn_of("ann", 2, age: 2m))
   expect broken(weathering(), "bo", db => {
     wear(edit db, 0, 1)
-    set_stage(edit db, turn_of("bo", 2))
-  }) == rule
+    set_stage(edit db, next)
+  }) == order_rule
+}
+
+test "only someone else in the game skips a turn, and not a moment early" {
+  (user_id, age) = (each("ann", "bo", "cy", "di"), each(2m - 1ms, 2m))
+  var before = weathering()
+  set_stage(edit before, turn_of("bo", 1, age))
+  expect broken(before, user_id, db => set_stage(edit db, turn_of("ann", 2)))
+    == if age == 2m and user_id is "ann" | "cy" { "" } else { order_rule }
 }
 
 test "a turn can't reorder, rewrite or restore a word, or change an earlier mark" {
