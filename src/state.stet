@@ -171,6 +171,21 @@ pub State is saved_state.Stored {
     )
     kept_has_room = tx.keeps_rule("a game has up to nine people, with one place each", has_room)
     proved require kept_has_room
+
+    // Nobody could read a row that had another owner.
+    is_owned = stones.all_changes(
+      before.stones,
+      (code, _, row) => row is none or row?.owner == code,
+    ) and deals.all_changes(before.deals, (code, _, row) => row is none or row?.owner == code)
+    leaves_nothing = games.all_changes(before.games, (code, _, game) => {
+      game is not none or not (stones.has(code) or deals.has(code))
+    })
+
+    kept_with_game = tx.keeps_rule(
+      "a stone and a deal belong to their game, and go when it does",
+      is_owned and leaves_nothing,
+    )
+    proved require kept_with_game
   }
 }
 

@@ -295,3 +295,23 @@ test "a finished game never changes" {
   expect broken(at_six_words(picked_sorry), "cy", db => set_stage(edit db, :reading)) == rule
   expect broken(at_six_words(picked_sorry), "ann", db => db.games.remove("A")) == rule
 }
+
+test "a stone and a deal belong to their game, and go when it does" {
+  rule = "a stone and a deal belong to their game, and go when it does"
+  expect broken(
+    gathering(),
+    "ann",
+    db => db.stones.put("A", Private("ann", Inscription(other_passage))),
+  ) == rule
+  expect broken(gathering(), "ann", db => {
+    set_stage(edit db, turn_of("bo", 1))
+    db.deals.put("A", Private("ann", [:sorry, :weary]))
+  }) == rule
+
+  left_behind = each("nothing", "stone", "deal")
+  expect broken(weathering(), "ann", db => {
+    db.games.remove("A")
+    if left_behind != "stone" { db.stones.remove("A") }
+    if left_behind != "deal" { db.deals.remove("A") }
+  }) == if left_behind == "nothing" { "" } else { rule }
+}
