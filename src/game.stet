@@ -54,7 +54,9 @@ pub fn Game.places_of(self, person_id: Str) -> Int {
 
 pub fn Game.remove(edit self, person_id: Str) {
   require person_id != @host_id
-  claim every id: Text { @places_of(id) == if id == person_id { 0 } else { old @places_of(id) } }
+  claim every id: Text {
+    @places_of(id) == if id == person_id { 0 } else { old @places_of(id) }
+  }
 
   if @traveler_id == person_id { @traveler_id = none }
   @players = @players.filter(id => id != person_id)
@@ -63,7 +65,10 @@ pub fn Game.remove(edit self, person_id: Str) {
 // Whoever was the traveler becomes a player again.
 pub fn Game.with_traveler(self, person_id: Str) -> Game {
   require person_id != @host_id
-  claim every id: Text { result.places_of(id) == if id == person_id { 1 } else { @places_of(id) } }
+  claim every id: Text {
+    result.places_of(id) == if id == person_id { 1 } else { @places_of(id) }
+  }
+
   claim if @includes(person_id) { result.headcount() <= @headcount() }
 
   Game { ..self, players: @everyone().filter(id => id != person_id), traveler_id: person_id }

@@ -11,6 +11,32 @@ import ../share/mood { Mood }
 // Removes the word at `position`, which counts the passage's words from 0, including any that are
 // gone.
 export mutation weather(edit db: State, edit tx: Tx, code: Text, turn_number: Int, position: Int) {
+  // The player whose turn it is can take any surviving word, until six remain.
+  claim succeeds
+    == ((old db).games.row(code) is some(row)
+      and row.players.has(tx.user_id)
+      and row.stage is :weathering(current)
+      and current.player_id == tx.user_id
+      and current.number == turn_number
+      and (old db).stone(code) is some(was)
+      and was.words_left() > 6
+      and was.words.get(position) is some(word)
+      and word.removal is none)
+
+  // The chosen word is marked as gone and no other changes, even one that's spelled the same.
+  claim if succeeds {
+    (old db).stone(code) is some(was)
+      and db.stone(code) is some(saved)
+      and saved.words.size == was.words.size
+      and saved.words[position].text == was.words[position].text
+      and saved.words[position].removal is some(mark)
+      and mark.player_id == tx.user_id
+      and mark.step == was.words.size - was.words_left() + 1
+      and every i in 0..was.words.size { i == position or saved.words[i] == was.words[i] }
+  }
+
+  claim db.stones.differs_only_at((old db).stones, code)
+
   var game = access.game_for(db, tx.user_id, code, :weather)
   turn = current_turn(game, turn_number)
   var stone = access.whole_stone(db, tx.user_id, code)
@@ -33,6 +59,16 @@ table explain(refusal: Refusal) -> Str {
 }
 
 export mutation skip_turn(edit db: State, edit tx: Tx, code: Text, turn_number: Int) {
+  // Once a turn's time is up, anyone else in the game can skip it, and that removes no word.
+  claim succeeds
+    == ((old db).games.row(code) is some(row)
+      and (row.players.has(tx.user_id) or row.traveler_id == tx.user_id)
+      and row.stage is :weathering(current)
+      and current.player_id != tx.user_id
+      and current.number == turn_number
+      and tx.now >= current.began_at + row.pace.limit)
+  claim identical(db.stones, (old db).stones)
+
   var game = access.game_for(db, tx.user_id, code, :skip)
   turn = current_turn(game, turn_number)
   if tx.now < game.deadline(turn) { fail calls.invalid("They still have time to choose.") }
@@ -41,6 +77,15 @@ export mutation skip_turn(edit db: State, edit tx: Tx, code: Text, turn_number: 
 }
 
 export mutation pick_mood(edit db: State, edit tx: Tx, code: Text, mood: Mood) {
+  // The traveler can pick any mood on the list, and that's the one that's saved.
+  claim succeeds
+    == ((old db).games.row(code) is some(row)
+      and row.stage is :reading
+      and row.traveler_id == tx.user_id)
+  claim if succeeds {
+    db.games.row(code)?.stage is some(:finished(picked, _)) and picked == mood
+  }
+
   var game = access.game_for(db, tx.user_id, code, :pick)
   game.stage = :finished(mood, tx.now)
   db.games.put(code, game)

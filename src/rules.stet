@@ -94,15 +94,25 @@ fn has_lost_one_word(was: Inscription, stone: Inscription, player_id: Str) -> Bo
   stone.words_left() == was.words_left() - 1
 }
 
-pub fn passes_in_order(before: Game?, after: Game?, has_moved: Bool, user_id: Str, now: Moment) -> Bool {
+pub fn passes_in_order(
+  before: Game?,
+  after: Game?,
+  has_moved: Bool,
+  user_id: Str,
+  now: Moment,
+) -> Bool {
   (some(was), some(game)) = (before, after) else return true
   (:weathering(last), :weathering(next)) = (was.stage, game.stage) else return true
   if next == last { return true }
 
   seat = was.players.find(last.player_id) else return false
   next_in_line = was.players.get(seat + 1) else was.players[0]
-  may_skip = now >= last.began_at + was.pace.limit and was.includes(user_id) and user_id != last.player_id
-  next.player_id == next_in_line and next.number > last.number and next.began_at == now and (has_moved or may_skip)
+  may_skip =
+    now >= last.began_at + was.pace.limit and was.includes(user_id) and user_id != last.player_id
+  next.player_id == next_in_line
+    and next.number > last.number
+    and next.began_at == now
+    and (has_moved or may_skip)
 }
 
 pub fn stage_fits_stone(game: Game?, stone: Inscription?) -> Bool {

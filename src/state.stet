@@ -37,6 +37,11 @@ pub type State {
 
 pub State is store.Tables
 
+// What's really saved, whoever is asking. Only a claim can call this.
+pub spec fn State.stone(self, code: Text) -> Inscription? {
+  if @stones.row(code)?.owner == code { unsealed(@stones.row(code)) } else { none }
+}
+
 pub const database = saved_state.Database<State>.new()
 
 // Users sign in with an email address that they've shown is theirs. Their session is in a cookie.
