@@ -10,6 +10,15 @@ import ./game { Turn }
 import ./state { State }
 
 export mutation name_traveler(edit db: State, edit tx: Tx, code: Text, person_id: Text) {
+  // The host can name anyone else in the game until it begins, and that friend is the traveler.
+  claim succeeds
+    == ((old db).games.row(code) is some(row)
+      and row.stage is :gathering
+      and row.host_id == tx.user_id
+      and person_id != row.host_id
+      and (row.players.has(person_id) or row.traveler_id == person_id))
+  claim if succeeds { db.games.row(code)?.traveler_id == person_id }
+
   game = access.game_for(db, tx.user_id, code, :arrange)
   if person_id == game.host_id {
     fail calls.invalid("You know the passage, so you can't be the traveler.")

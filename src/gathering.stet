@@ -24,6 +24,12 @@ data Carving { code: Text, place: Text, passage: Passage, pace: Pace, follows: T
 
 Carving is backend.Change {
   fn save(self, _user: User, edit db: State, edit tx: Tx) -> Text {
+    // The stone has the passage's words, in their order.
+    claim if succeeds {
+      db.stone(result) is some(stone)
+        and stone.words.map(word => word.text) == passage.words_of(@passage)
+    }
+
     if @follows is some(earlier) { _ = access.game(db, tx.user_id, earlier) }
     if db.games.has(@code) { fail calls.invalid("The chisel slipped. Please try again.") }
     db.games.insert(@code, Game {

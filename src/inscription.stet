@@ -12,6 +12,7 @@ pub fn Word.survives(self) -> Bool { @removal is none }
 pub data Inscription { words: List<Word> }
 
 pub fn Inscription.new(text: Passage) -> Inscription {
+  claim result.words.map(word => word.text) == passage.words_of(text)
   claim every word in result.words { word.removal is none }
   claim 30 <= result.words_left() <= 50
 
