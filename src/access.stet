@@ -110,6 +110,13 @@ pub fn sight(db: State, user_id: Str, code: Str) -> Sight {
 
   claim if result is :remnant(words) { words.size == 6 }
 
+  // What's seen is what's saved.
+  claim if result is :remnant(words) {
+    db.stone(code) is some(saved) and words == saved.survivors()
+  }
+
+  claim if result is :whole(seen) { db.stone(code) == seen }
+
   found = db.games.get(code) else return :nothing
   stored = db.stones.get(code) else return :nothing
   stone = stored.read(private_rows.read_as(code)) else return :nothing

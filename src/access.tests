@@ -1,6 +1,6 @@
 import calls { Edit }
 import server/access_test { Customer }
-import server/scenarios { anonymous, wait }
+import server/scenarios { Reply, anonymous, wait }
 import server/two_worlds
 import ./account { joined, signed_in }
 import ./main { play }
@@ -9,6 +9,7 @@ import ./gathering
 import ./invitations
 import ./friends { Friends, begun, gathered, kings_boast, other_passage }
 import ./playing
+import ../share/passage { Passage }
 
 // This fails if a user can see or change what's another's, or use what's only for staff. It finds
 // each export by itself. If the app is meant to share
@@ -82,6 +83,58 @@ test "the traveler can't tell which word was removed" with scenarios {
     wait(2m)
     friends.cy.send(Server.playing.skip_turn(friends.code, 2))
   })
+}
+
+// Like `kings_boast`, this can leave "I loved only you come home", but from other places and with
+// other punctuation.
+const goatherds_plea: Passage = """
+  “I never loved goats, who steal only bread at midnight.
+  Our brave captain wept, then blamed you! His poor mother
+  saw seven ships come without paying for any good wine.
+  Trust no ferryman, keep dry socks, never sing before home.”
+  """
+
+test "with six words to read, the traveler can't tell what else was carved, or where or when it went"
+    with scenarios {
+  set_time_limit(5m)
+  two_worlds.run(
+    play,
+    worlds => {
+      friends = gathered()
+      friends.ann.send(friends.naming(friends.cy))
+      forward = List.filled_by(40, position => position)
+      _ = worlds.secretly_either(
+        owner: friends.ann,
+        outsiders: [friends.cy],
+        () => carve_and_weather(
+          friends,
+          kings_boast,
+          forward.filter(at => not [15, 16, 17, 18, 35, 36].has(at)),
+        ),
+        () => carve_and_weather(
+          friends,
+          goatherds_plea,
+          forward.reversed().filter(at => not [0, 2, 6, 16, 23, 39].has(at)),
+        ),
+      )
+      expect friends.seen_by(friends.cy).scene
+        == :reading(["I", "loved", "only", "you", "come", "home"])
+      for position in [0, 15] {
+        _ = friends.cy.post_call(Server.playing.weather(friends.code, 34, position))
+      }
+
+      _ = friends.cy.send(Server.gathering.carve(kings_boast))
+    },
+    except: ["POST /_calls/playing/pick_mood"],
+  )  // The pick is meant to reveal everything.
+}
+
+fn carve_and_weather(friends: Friends, passage: Passage, removed: [Int]) -> Reply {
+  :gathering(some(carved)) = friends.seen_by(friends.ann).scene else never
+  reply = friends.ann.post_call(Server.gathering.rewrite(friends.code, Edit.of(carved, passage)))
+  friends.ann.send(friends.beginning())
+  for position in removed { friends.weather(position) }
+  reply
 }
 
 // List what a lower role may use after `except`, so that a route that's added later is refused too.

@@ -43,6 +43,30 @@ pub data GameView {
 }
 
 export query show(user: User, db: State, code: Text) -> GameView {
+  // The traveler reads the six survivors, in the order that they were carved.
+  claim if db.games.row(code) is some(row)
+      and row.stage is :reading
+      and row.traveler_id == user.id {
+    succeeds
+      and result.scene is :reading(remnant)
+      and db.stone(code) is some(stone)
+      and remnant.size == 6
+      and remnant
+        == stone.words.filter(word => word.removal is none).map(word => passage.bare(word.text))
+  }
+
+  // Players see the stone as it's saved, and so does the traveler after picking. A word's position
+  // here is the one that `playing.weather` takes, and its marks are the replay.
+  claim if db.games.row(code) is some(row)
+      and row.stage is not :gathering
+      and (row.players.has(user.id)
+        or (row.traveler_id == user.id and row.stage is :finished(_, _))) {
+    succeeds
+      and result.scene is :weathering(_, words) | :being_read(words) | :finished(words, _)
+      and db.stone(code) is some(stone)
+      and is_true_to(words, stone)
+  }
+
   game = access.game(db, user.id, code)
   GameView {
     code,
@@ -52,6 +76,14 @@ export query show(user: User, db: State, code: Text) -> GameView {
     players: game.players.map(id => person(db, user.id, code, game, id)),
     traveler: game.traveler_id.map(id => person(db, user.id, code, game, id)),
     scene: scene(game, access.sight(db, user.id, code)),
+  }
+}
+
+spec fn is_true_to(shown: [ShownWord], stone: Inscription) -> Bool {
+  shown.size == stone.words.size and every i in 0..shown.size {
+    shown[i].text == stone.words[i].text
+      and shown[i].gone_at == stone.words[i].removal?.step
+      and shown[i].taken_by == stone.words[i].removal?.player_id
   }
 }
 

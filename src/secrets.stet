@@ -3,6 +3,7 @@
 import server/backend { User }
 import server/private_rows { Private }
 import ../share/mood { Mood }
+import ../share/passage
 import ./game_view { GameView }
 import ./inscription { Inscription }
 import ./state { State }
@@ -36,6 +37,33 @@ pub fn hides_passage_from_traveler(
   db.stones.put(code, Private(code, other))
   second = outcome(() => game_view.show(user, db, code))
   proof_only(identical(first, second))
+}
+
+// From then until they pick, the traveler is sent the same for any two stones that leave the same
+// six words, whatever was removed, and whenever, wherever and by whom.
+pub fn hides_removed_words_from_traveler(
+  edit db: State,
+  user: User,
+  code: Text,
+  stone: Inscription,
+  other: Inscription,
+) -> ProofOnly<Bool> fails nothing {
+  claim result
+
+  game = db.games.get(code) else return proof_only(true)
+  if game.traveler_id != user.id or game.stage is not :reading { return proof_only(true) }
+  if as_found(other) != as_found(stone) { return proof_only(true) }
+
+  db.stones.put(code, Private(code, stone))
+  first = outcome(() => game_view.show(user, db, code))
+  db.stones.put(code, Private(code, other))
+  second = outcome(() => game_view.show(user, db, code))
+  proof_only(identical(first, second))
+}
+
+// Punctuation would hint at the sentences that a word came from.
+fn as_found(stone: Inscription) -> List<Text> {
+  stone.survivors().map(word => Text(passage.bare(word)))
 }
 
 // Until the traveler has picked, everyone is sent the same whatever moods the others hold.
