@@ -140,6 +140,24 @@ pub fn whole_stone(db: State, user_id: Str, code: Str) -> Inscription {
 // Returns a person's mood, if they have one and the user may know it. This is the only way to read
 // a deal.
 pub fn mood_of(db: State, user_id: Str, code: Str, person_id: Str) -> Mood? {
+  // Someone else's mood is only given after the traveler's pick, and only to the game's own people.
+  claim if result is not none and person_id != user_id {
+    db.games.row(code) is some(row)
+      and row.stage is :finished(_, _)
+      and (row.players.has(user_id) or row.traveler_id == user_id)
+  }
+
+  // The traveler has none.
+  claim if db.games.row(code)?.traveler_id == person_id { result is none }
+
+  // Whoever may know a player's mood is given the one that was dealt to them.
+  claim if db.games.row(code) is some(row)
+      and row.players.find(person_id) is some(seat)
+      and db.deal(code) is some(dealt)
+      and (person_id == user_id or (row.stage is :finished(_, _) and row.includes(user_id))) {
+    result == dealt.get(seat)
+  }
+
   found = try db.games.get(code)
   is_revealed = found.is_finished() and found.includes(user_id)
   if person_id != user_id and not is_revealed { return none }

@@ -9,6 +9,7 @@ import ./gathering
 import ./invitations
 import ./friends { Friends, begun, gathered, kings_boast, other_passage }
 import ./playing
+import ../share/mood { Mood }
 import ../share/passage { Passage }
 
 // This fails if a user can see or change what's another's, or use what's only for staff. It finds
@@ -85,6 +86,9 @@ test "the traveler can't tell which word was removed" with scenarios {
   })
 }
 
+// This is meant to reveal everything, once six words remain.
+const the_pick: [Str] = ["POST /_calls/playing/pick_mood"]
+
 // Like `kings_boast`, this can leave "I loved only you come home", but from other places and with
 // other punctuation.
 const goatherds_plea: Passage = """
@@ -97,43 +101,67 @@ const goatherds_plea: Passage = """
 test "with six words to read, the traveler can't tell what else was carved, or where or when it went"
     with scenarios {
   set_time_limit(5m)
-  two_worlds.run(
-    play,
-    worlds => {
-      friends = gathered()
-      friends.ann.send(friends.naming(friends.cy))
-      forward = List.filled_by(40, position => position)
-      _ = worlds.secretly_either(
-        owner: friends.ann,
-        outsiders: [friends.cy],
-        () => carve_and_weather(
-          friends,
-          kings_boast,
-          forward.filter(at => not [15, 16, 17, 18, 35, 36].has(at)),
-        ),
-        () => carve_and_weather(
-          friends,
-          goatherds_plea,
-          forward.reversed().filter(at => not [0, 2, 6, 16, 23, 39].has(at)),
-        ),
-      )
-      expect friends.seen_by(friends.cy).scene
-        == :reading(["I", "loved", "only", "you", "come", "home"])
-      for position in [0, 15] {
-        _ = friends.cy.post_call(Server.playing.weather(friends.code, 34, position))
-      }
+  two_worlds.run(play, except: the_pick, worlds => {
+    friends = gathered()
+    friends.ann.send(friends.naming(friends.cy))
+    _ = worlds.secretly_either(
+      owner: friends.ann,
+      outsiders: [friends.cy],
+      () => carve_and_weather(friends, kings_boast, all_but([15, 16, 17, 18, 35, 36])),
+      () => carve_and_weather(friends, goatherds_plea, all_but([0, 2, 6, 16, 23, 39]).reversed()),
+    )
+    expect friends.seen_by(friends.cy).scene
+      == :reading(["I", "loved", "only", "you", "come", "home"])
 
-      _ = friends.cy.send(Server.gathering.carve(kings_boast))
-    },
-    except: ["POST /_calls/playing/pick_mood"],
-  )  // The pick is meant to reveal everything.
+    // A refusal mustn't say where the survivors are.
+    for position in [0, 15] {
+      _ = friends.cy.post_call(Server.playing.weather(friends.code, 34, position))
+    }
+
+    _ = friends.cy.send(Server.gathering.carve(kings_boast))
+  })
 }
+
+fn all_but(kept: [Int]) -> List<Int> { List.filled_by(40, at => at).filter(at => not kept.has(at)) }
 
 fn carve_and_weather(friends: Friends, passage: Passage, removed: [Int]) -> Reply {
   :gathering(some(carved)) = friends.seen_by(friends.ann).scene else never
   reply = friends.ann.post_call(Server.gathering.rewrite(friends.code, Edit.of(carved, passage)))
   friends.ann.send(friends.beginning())
   for position in removed { friends.weather(position) }
+  reply
+}
+
+test "until the pick, nobody else can tell which mood Bo was dealt" with scenarios {
+  set_time_limit(5m)
+  is_worn_down = each(false, true)
+  two_worlds.run(play, except: if is_worn_down { the_pick } else { [] }, worlds => {
+    friends = gathered()
+    friends.ann.send(friends.naming(friends.cy))
+    _ = worlds.secretly_either(
+      owner: friends.bo,
+      outsiders: [friends.ann, friends.cy],
+      () => begin_with_stacked_deck(friends, :sorry),
+      () => begin_with_stacked_deck(friends, :weary),
+    )
+    wait(2m)
+    friends.cy.send(Server.playing.skip_turn(friends.code, 1))
+    if is_worn_down { friends.wear_down_to([0, 1, 2, 3, 4, 5]) } else { friends.weather(0) }
+  })
+}
+
+// Ann is dealt the first mood on the list, and goes first.
+fn begin_with_stacked_deck(friends: Friends, bos_mood: Mood) -> Reply {
+  beginning = friends.beginning()
+
+  // The shuffle asks where each mood goes in the deck so far, and then the lot is drawn.
+  for bottom, mood in Mood.all {
+    Random.below.answer_next(if mood == bos_mood { 1 } else { bottom })
+  }
+
+  Random.below.answer_next(0)
+  reply = friends.ann.post_call(beginning)
+  expect friends.mood_of(friends.bo) == bos_mood
   reply
 }
 

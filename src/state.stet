@@ -37,9 +37,13 @@ pub type State {
 
 pub State is store.Tables
 
-// What's really saved, whoever is asking. Only a claim can call this.
+// What's really saved, whoever is asking. Only a claim can call these.
 pub spec fn State.stone(self, code: Text) -> Inscription? {
   if @stones.row(code)?.owner == code { unsealed(@stones.row(code)) } else { none }
+}
+
+pub spec fn State.deal(self, code: Text) -> List<Mood>? {
+  if @deals.row(code)?.owner == code { unsealed(@deals.row(code)) } else { none }
 }
 
 pub const database = saved_state.Database<State>.new()
