@@ -43,6 +43,12 @@ pub data GameView {
 }
 
 export query show(user: User, db: State, code: Text) -> GameView {
+  // It looks only at this game, and only as the user.
+  claim before access.sight(_, viewer_id, read_code) { viewer_id == user.id and read_code == code }
+  claim before access.mood_of(_, viewer_id, read_code, _) {
+    viewer_id == user.id and read_code == code
+  }
+
   // The traveler reads the six survivors, in the order that they were carved.
   claim if db.games.row(code) is some(row)
       and row.stage is :reading

@@ -47,6 +47,11 @@ Carving is backend.Change {
 }
 
 export mutation rewrite(edit db: State, edit tx: Tx, code: Text, change: Edit<Passage>) -> Passage {
+  // It looks at the stone only for the host, so nobody else can use it to try a guess.
+  claim before access.sight(_, _, read_code) {
+    (old db).games.row(read_code)?.host_id == old tx.user_id
+  }
+
   _ = access.game_for(db, tx.user_id, code, :arrange)
   stone = Inscription(change.over(access.whole_stone(db, tx.user_id, code).as_carved()))
   db.stones.put(code, Private(code, stone))

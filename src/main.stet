@@ -17,9 +17,23 @@ import ./routes
 import ./state { database }
 import ./access
 import ./secrets
+import ./game_view
+import ./gathering
+import ./overview
+import ./playing
 
 // Nothing else can look inside a saved passage or deal.
 claim never uses private_rows.read_as except [access.sight, access.mood_of, state.State.rules]
+
+// Nor can any other route ask to. Each of these has claims about what it reads, and for whom.
+claim never uses access.sight except [
+  game_view.show,
+  overview.history,
+  playing.weather,
+  gathering.rewrite,
+]
+
+claim never uses access.mood_of except [game_view.show, overview.history]
 
 fn main() {
   system.private_file_modes()  // so that this machine's other users can't read what it saves

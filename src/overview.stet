@@ -50,6 +50,14 @@ pub data History { record: Record, remnants: List<Remnant>, has_more: Bool }
 
 // Gives the newest `count` remnants. The record covers every finished game.
 export query history(user: User, db: State, count: Size) -> History {
+  // It looks only at finished games, and only as the user, so it can't spoil one that's being
+  // played.
+  claim before access.sight(_, viewer_id, read_code) {
+    viewer_id == user.id and db.games.row(read_code)?.stage is some(:finished(_, _))
+  }
+
+  claim before access.mood_of(_, viewer_id, _, _) { viewer_id == user.id }
+
   var record = Record {}, remnants = List<Remnant>()
   for (code, game) in access.games_of(db, user.id) {
     :finished(picked, finished_at) = game.stage else continue

@@ -37,6 +37,13 @@ export mutation weather(edit db: State, edit tx: Tx, code: Text, turn_number: In
 
   claim db.stones.differs_only_at((old db).stones, code)
 
+  // It looks at the stone only for a player, so a refusal can't tell anyone else what's on it.
+  claim before access.sight(_, _, read_code) {
+    (old db).games.row(read_code) is some(row)
+      and row.stage is :weathering(_)
+      and row.players.has(old tx.user_id)
+  }
+
   var game = access.game_for(db, tx.user_id, code, :weather)
   turn = current_turn(game, turn_number)
   var stone = access.whole_stone(db, tx.user_id, code)

@@ -15,6 +15,30 @@ fn outcome<T, E>(ask: fn() -> T fails E) -> Outcome<T, E> {
   :shown(ask() catch refusal { return :refused(refusal) })
 }
 
+// A stranger is sent the same whatever the stone is. So is everyone but the host while friends
+// gather, since any of them may yet be named the traveler.
+pub fn hides_passage_from_outsiders(
+  edit db: State,
+  user: User,
+  code: Text,
+  stone: Inscription,
+  other: Inscription,
+) -> ProofOnly<Bool> fails nothing {
+  claim result
+
+  game = db.games.get(code) else return proof_only(true)
+  is_in_game = game.players.has(user.id) or game.traveler_id == user.id
+  if game.host_id == user.id or (is_in_game and game.stage is not :gathering) {
+    return proof_only(true)
+  }
+
+  db.stones.put(code, Private(code, stone))
+  first = outcome(() => game_view.show(user, db, code))
+  db.stones.put(code, Private(code, other))
+  second = outcome(() => game_view.show(user, db, code))
+  proof_only(identical(first, second))
+}
+
 // Until six words remain, the traveler is sent the same whatever the words are, and whichever have
 // been removed. Only how many there are makes a difference.
 pub fn hides_passage_from_traveler(
@@ -66,7 +90,8 @@ fn as_found(stone: Inscription) -> List<Text> {
   stone.survivors().map(word => Text(passage.bare(word)))
 }
 
-// Until the traveler has picked, everyone is sent the same whatever moods the others hold.
+// Until the traveler has picked, everyone is sent the same whatever moods the others hold. A
+// stranger always is.
 pub fn hides_others_moods(
   edit db: State,
   user: User,
@@ -77,7 +102,8 @@ pub fn hides_others_moods(
   claim result
 
   game = db.games.get(code) else return proof_only(true)
-  if game.stage is :finished(_, _) { return proof_only(true) }
+  is_in_game = game.players.has(user.id) or game.traveler_id == user.id
+  if is_in_game and game.stage is :finished(_, _) { return proof_only(true) }
   if game.players.find(user.id) is some(seat) and deal.get(seat) != other.get(seat) {
     return proof_only(true)
   }
