@@ -1,8 +1,8 @@
 import calls { Edit }
 import server/access_test { Customer }
-import server/scenarios { Reply, anonymous, wait }
+import server/scenarios { Reply, TestClient, anonymous, checkpoint, wait }
 import server/two_worlds
-import ./account { joined, signed_in }
+import ./account { joined, mailed_code, signed_in }
 import ./main { play }
 import ./people { invited }
 import ./gathering
@@ -11,6 +11,8 @@ import ./friends { Friends, begun, gathered, kings_boast, other_passage }
 import ./playing
 import ../share/mood { Mood }
 import ../share/passage { Passage }
+import ./overview
+import ./reset
 
 // This fails if a user can see or change what's another's, or use what's only for staff. It finds
 // each export by itself. If the app is meant to share
@@ -38,8 +40,48 @@ test "only staff can tell what a member's email address is" with scenarios {
       () => admin.post_call(Server.people.invite("Ann", "ann@example.com", :member)),
       () => admin.post_call(Server.people.invite("Ann", "amy@example.com", :member)),
     )
-    _ = bo.send(Server.gathering.carve(kings_boast))
+    host_a_game(bo)
   })
+}
+
+test "while friends gather, nobody but the host can tell what was carved, even by the game's name"
+    with scenarios {
+  set_time_limit(5m)
+  two_worlds.run(play, worlds => {
+    (ann, bo, stranger) = (joined("Ann"), joined("Bo"), joined("Di"))
+    _ = worlds.secretly_either(
+      owner: ann,
+      outsiders: [bo, stranger],
+      () => ann.post_call(Server.gathering.carve(kings_boast)),
+      () => ann.post_call(Server.gathering.carve("{other_passage} So ends our tale.")),
+    )
+    code = ann.send(Server.overview.open_games())[0].code
+    bo.send(Server.invitations.join(code))
+
+    // A rewrite says what it's replacing, and a refusal mustn't confirm that.
+    guess = Passage.of(kings_boast.replace("\n", " ")) else never
+    for outsider in [bo, stranger] {
+      _ = outsider.post_call(Server.gathering.rewrite(code, Edit.of(guess, other_passage)))
+    }
+
+    host_a_game(bo)
+    reset_a_password(bo)
+  })
+}
+
+// `two_worlds` can't make up arguments for the calls in these two, so a scene has to show it some.
+fn host_a_game(outsider: TestClient) {
+  friends =
+    Friends { ann: outsider, bo: joined("player"), cy: joined("traveler"), code: "" }.in_new_game()
+  friends.ann.send(friends.naming(friends.cy))
+  _ = carve_and_weather(friends, other_passage, [])
+}
+
+fn reset_a_password(outsider: TestClient) {
+  _ = joined("forgetful")
+  since = checkpoint()
+  outsider.send(Server.reset.send_link("forgetful@example.com"))
+  outsider.send(Server.reset.set_password(mailed_code("forgetful", since), "a-new-password"))
 }
 
 test "neither the traveler nor an admin can tell which passage was carved, down to seven words"
@@ -60,6 +102,7 @@ test "neither the traveler nor an admin can tell which passage was carved, down 
     )
     friends.begin()
     friends.wear_down_to([0, 1, 2, 3, 4, 5, 6])
+    reset_a_password(friends.cy)
     for outsider in [copy friends.cy, admin] {
       _ = outsider.send(Server.gathering.carve(kings_boast))
     }
@@ -81,6 +124,7 @@ test "the traveler can't tell which word was removed" with scenarios {
     // A refusal mustn't say whether the word is still there.
     for position in [0, 6] { _ = friends.cy.post_call(friends.weathering(position)) }
     _ = friends.cy.send(Server.gathering.carve(kings_boast))
+    reset_a_password(friends.cy)
     wait(2m)
     friends.cy.send(Server.playing.skip_turn(friends.code, 2))
   })
@@ -119,6 +163,7 @@ test "with six words to read, the traveler can't tell what else was carved, or w
     }
 
     _ = friends.cy.send(Server.gathering.carve(kings_boast))
+    reset_a_password(friends.cy)
   })
 }
 
@@ -147,6 +192,7 @@ test "until the pick, nobody else can tell which mood Bo was dealt" with scenari
     wait(2m)
     friends.cy.send(Server.playing.skip_turn(friends.code, 1))
     if is_worn_down { friends.wear_down_to([0, 1, 2, 3, 4, 5]) } else { friends.weather(0) }
+    reset_a_password(friends.cy)
   })
 }
 
