@@ -1,7 +1,7 @@
 import test_tabs { css }
 import server/scenarios { wait }
 import ./account { joined }
-import ./friends { Friends, begun, gathered }
+import ./friends { Friends, begun, first_wins_race, gathered }
 import ./invitations
 import ./main { play }
 
@@ -93,6 +93,30 @@ test "once a game has begun, nobody joins, leaves, changes sides or deals again"
     di = joined("Di")
     expect di.send(Server.invitations.join(code)) fails e and e.kind is :not_found
     expect di.send(Server.invitations.show(code)) fails e and e.kind is :not_found
+  })
+}
+
+test "if the sides change just as the game begins, only one of the two happens" {
+  is_joining = each(false, true)
+  play(() => {
+    friends = gathered()
+    friends.ann.send(friends.naming(friends.cy))
+    change = if is_joining {
+      (joined("Di"), Server.invitations.join(friends.code))
+    } else {
+      (friends.ann, friends.naming(friends.bo))
+    }
+
+    has_begun = first_wins_race((friends.ann, friends.beginning()), change)
+
+    seen = friends.seen_by(friends.bo)
+    sides = (seen.players.map(it => it.name).join(" "), seen.traveler?.name else "")
+    if has_begun {
+      expect sides == ("Ann Bo", "Cy") and seen.scene is :weathering(_, _)
+    } else {
+      expect sides == if is_joining { ("Ann Bo Di", "Cy") } else { ("Ann Cy", "Bo") }
+      expect seen.scene == :gathering(none)
+    }
   })
 }
 

@@ -1,5 +1,6 @@
 // What the scenes share: a passage, and some friends to play with it.
 import calls { ExportCall, Seen }
+import tasks
 import test_tabs { BrowserTab, css }
 import server/scenarios { TestClient }
 import ../share/passage { Passage }
@@ -115,4 +116,20 @@ pub fn worn_down() -> Friends {
   friends = begun()
   friends.wear_down_to([15, 16, 17, 18, 35, 36])
   friends
+}
+
+// Sends two calls at once, in each order that a simulation tries, and expects just one to succeed.
+pub fn first_wins_race(
+  first: (TestClient, ExportCall<()>),
+  second: (TestClient, ExportCall<()>),
+) -> Bool {
+  racers = [copy first, copy second]
+  var statuses = List<Int>()
+  simulate(only: [], () => {
+    statuses = tasks.map_index(2, i => racers[i].0.post_call(racers[i].1).status())
+  })
+
+  // A 500 would mean that only `State.rules` had stopped the other.
+  expect statuses.sorted() is [200, 400..=499]
+  statuses[0] == 200
 }

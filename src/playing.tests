@@ -1,7 +1,7 @@
 import tasks
 import server/scenarios { kill, start }
 import ./account { joined, signed_in }
-import ./friends { Friends, begun, gathered, worn_down }
+import ./friends { Friends, begun, first_wins_race, gathered, worn_down }
 import ./game_view
 import ./main { play }
 import ./invitations
@@ -139,6 +139,22 @@ test "only the traveler picks, just once, and then everyone sees everything" {
       expect seen.scene is :finished(words, :lovesick)
         and words.size == 40
         and words[19].gone_at == 16
+    }
+  })
+}
+
+test "a game that's called off just as the traveler picks is either finished or gone" {
+  set_time_limit(2m)
+  play(() => {
+    friends = worn_down()
+    is_finished = first_wins_race(
+      (friends.cy, Server.playing.pick_mood(friends.code, :sorry)),
+      (friends.ann, Server.gathering.call_off(friends.code)),
+    )
+    if is_finished {
+      expect friends.seen_by(friends.cy).scene is :finished(_, :sorry)
+    } else {
+      expect friends.cy.send(Server.game_view.show(friends.code)) fails e and e.kind is :not_found
     }
   })
 }
