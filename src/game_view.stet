@@ -73,6 +73,14 @@ export query show(user: User, db: State, code: Text) -> GameView {
       and is_true_to(words, stone)
   }
 
+  // Each mood is shown beside the person who holds it.
+  claim if succeeds {
+    result.you.mood == access.mood_of(db, user.id, code, user.id)
+      and every player in result.players {
+        player.mood == access.mood_of(db, user.id, code, player.id)
+      }
+  }
+
   game = access.game(db, user.id, code)
   GameView {
     code,
