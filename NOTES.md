@@ -30,7 +30,12 @@ Who sees what:
 8. Nobody sees another's mood before the traveler has picked.
 9. Only the traveler picks the mood, and only when six words remain.
 10. A finished game is never changed or deleted.
-11. Only the host rewrites the passage, names the traveler, begins the game or calls it off.
+11. Only the host rewrites the passage, sets the pace, names the traveler, sends someone away, begins the game or calls it off.
+12. People join only by themselves, and not after being sent away. A game has up to nine people, with one place each.
+13. A game begins with a traveler, at least two players and a deal, and every turn is a player's.
+14. The replay is true: each removal is marked with its step and the player who made it.
+15. A turn is skipped only once its time is up, and only by someone else in the game.
+16. A game that's called off leaves no passage or deal behind.
 
 ## Other rules
 

@@ -13,28 +13,54 @@ Start reading at src/inscription.stet and src/game.stet, which are the data. src
 ## What's proved
 
 For every change that the server can save (src/state.stet):
-- Once a game has begun, no word is moved, rewritten or brought back. Only the player whose turn it is removes a word, and they remove just one.
-- A turn passes to the next player in order, and only after a move or when its time is up.
-- Weathering stops at exactly six words. Only then is a mood picked, and only by the traveler.
-- No two players are dealt the same mood, and a deal never changes.
+- People join only by themselves, and not after being sent away. Only the host sends someone away. A game has up to nine people, with one place each.
+- Only the host carves, sets the pace, names the traveler, begins or calls a game off. Calling it off deletes its passage and its deal.
+- A game begins with a traveler and at least two players, and the first turn is a player's.
+- Every player is dealt a mood as it begins, no two the same, and a deal never changes.
 - Nobody joins, leaves or changes sides once a game has begun.
-- Only the host carves, names the traveler, begins or calls a game off. A finished game is never changed or deleted.
+- From then on, no word is moved, rewritten or brought back. Only the player whose turn it is removes a word, and they remove just one. It's marked with that player and the next step, which is what the replay shows.
+- A turn passes to the next player in order, and only after a move, or when its time is up and someone else in the game skips it.
+- Weathering stops at exactly six words. Only then is a mood picked, and only by the traveler.
+- A finished game is never changed or deleted.
 
-For the functions that handle the words (src/inscription.stet and src/access.stet):
-- Any surviving word can be removed until six remain, and only that occurrence goes. The survivors are listed in the order that they were carved. That a click reaches the right occurrence is only tested.
-- Only people in a game can read its passage, and before it begins, only the host. The traveler isn't given the whole passage until they've picked.
+For the mutations that the page calls (src/playing.stet, src/beginning.stet and src/gathering.stet):
+- The player whose turn it is can remove any surviving word until six remain, and only the occurrence at the position that they sent goes.
+- Anyone else in the game can skip an overdue turn, and that removes no word.
+- At six words the traveler can pick any mood, and that's the one that's saved.
+- Until the game begins, the host can name anyone else in it as the traveler, but not themselves.
+- A new game's stone has the passage's words, in order.
 
-For the query that draws a game's screen (src/secrets.stet):
+For the query that draws a game's screen (src/game_view.stet and src/secrets.stet), counting its refusals too:
+- A stranger is sent the same whatever the passage and the deal are. While friends gather, nobody's screen but the host's depends on the passage.
 - While more than six words remain, the traveler is sent the same whatever the words are and whichever have gone. Only how many there are shows.
-- Until the traveler picks, nobody's screen depends on another player's mood.
+- At six, the traveler is sent the survivors in the order that they were carved. Until they pick, nothing that they're sent depends on what the other words were, where they stood, or when or by whom they were taken.
+- Once the game has begun, players are sent every word in its place, with its saved mark. So is the traveler, after picking.
+- Each player is sent the mood that they were dealt. Until the traveler picks, nobody's screen depends on another player's mood.
+
+For the other routes (src/main.stet and src/access.stet):
+- Only three can open a passage: a move, for a player; a rewrite, for the host; and someone's history, for finished games that they were in.
+- Only that history can open a deal. It gets another player's mood only after the pick, and only for someone in that game.
+
+## Where the proofs stop
+
+- They cover calls that don't panic, and they take Stet's store and sign-in on trust. They say nothing of how long a reply takes.
+- The saved rules are about changes, so they don't look at rows that another build saved.
+- The claims divide a passage into words, and strip their punctuation, with the same functions as the code. They also take a turn's time limit from it.
+- The proofs of secrecy are about reading a passage or a deal. They don't rule out a mutation that copies one into a game's public row, or a route that compares one with a guess without opening it.
+
+## What's checked at run time
+
+- That the host is always a player, and the traveler never is. `Game` checks this whenever one is made or changed.
+- That only staff set someone else's name.
 
 ## What's only tested
 
-- That no other route gives away the passage or its removals.
-- That the host is never the traveler. The server also checks this on every change.
-- That every player gets a mood, that the deal is shuffled, and that the moves which should be allowed are.
-- Dividing a passage into words, invitations, who wins, each person's record, and accounts.
-- Everything on the page, including the replay, and what happens with stale screens, races, lost replies and crashes.
+- That no route gives a secret away in some other manner. src/access.tests plays two worlds that differ only in a secret, and compares every route's replies. It varies the passage while friends gather, at seven words and at six; which words were removed; and a player's mood, early in the game and at six words.
+- That the deal and the first turn are drawn at random.
+- That a fair carve, join, leave, send-away, rewrite, begin or call-off is accepted, and that a rewrite saves the new words.
+- Dividing a passage into words, stripping their punctuation, the time limits, invitations, who wins, each person's history and record, and accounts.
+- Everything on the page, including that a click sends its own word's position, and playing the replay.
+- What happens with stale screens, races, lost replies and crashes.
 
 Nothing can stop a traveler from joining with a second account, or from looking at a friend's screen.
 
