@@ -61,6 +61,17 @@ test "someone who is sent away can't come back" {
   })
 }
 
+test "someone who leaves just as they're sent away can't come back either" {
+  play(() => {
+    friends = gathered()
+    sending = Server.invitations.send_away(friends.code, friends.id_of(friends.bo))
+    friends.bo.send(Server.invitations.leave(friends.code))
+    friends.ann.send(sending)
+    expect friends.bo.send(Server.invitations.join(friends.code)) fails e
+      and e.message == "The host has sent you away from this game."
+  })
+}
+
 // ## Through the page
 
 test "a newcomer follows a link, makes an account, joins and leaves" with test_tabs {
@@ -103,6 +114,21 @@ test "someone who is sent away is told" with test_tabs {
       2s,
       () => guest.is_visible("This game has been called off, or you aren't in it."),
     )
+  })
+}
+
+test "the host can still send someone away who leaves while the host is being asked"
+    with test_tabs {
+  play(() => {
+    friends = gathered()
+    friends.ann.send(friends.naming(friends.cy))
+    (name, guest) = each(("Bo", friends.bo), ("Cy", friends.cy))
+    host = friends.tab_of(friends.ann)
+    host.click("Send {name} away")
+    guest.send(Server.invitations.leave(friends.code))
+    wait(2s)
+    host.click("Send away")
+    expect guest.send(Server.invitations.join(friends.code)) fails e and e.kind is :forbidden
   })
 }
 
