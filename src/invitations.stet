@@ -54,6 +54,21 @@ export mutation leave(edit db: State, edit tx: Tx, code: Text) {
 }
 
 export mutation send_away(edit db: State, edit tx: Tx, code: Text, person_id: Text) {
+  // Until the game begins, the host can send away anyone else who has an account, even if they've
+  // just left. They're then out of the game, and on the list of those who can't join it.
+  claim succeeds
+    == ((old db).games.row(code) is some(row)
+      and row.stage is :gathering
+      and row.host_id == tx.user_id
+      and person_id != row.host_id
+      and (old db).names.has(person_id))
+  claim if succeeds {
+    db.games.row(code) is some(row)
+      and row.sent_away.has(person_id)
+      and not row.players.has(person_id)
+      and row.traveler_id != person_id
+  }
+
   var game = access.game_for(db, tx.user_id, code, :arrange)
   if person_id == game.host_id { fail calls.invalid("The host can't leave their own game.") }
   if not game.includes(person_id) { return }
