@@ -25,6 +25,8 @@ test "each route keeps users apart" with scenarios {
     // Whoever has a game's code is invited.
     :shared("/_calls/invitations/show"),
     :shared("/_calls/invitations/join"),
+    // A host may keep anyone out of their own game, including someone who has just left it.
+    :shared_input("POST /_calls/invitations/send_away", "person_id"),
   ])
 }
 

@@ -71,8 +71,8 @@ export mutation send_away(edit db: State, edit tx: Tx, code: Text, person_id: Te
 
   var game = access.game_for(db, tx.user_id, code, :arrange)
   if person_id == game.host_id { fail calls.invalid("The host can't leave their own game.") }
-  if not game.includes(person_id) { return }
+  if not db.names.has(person_id) { fail calls.invalid("There's no such person.") }
   game.remove(person_id)
-  game.sent_away.push(person_id)
+  if not game.sent_away.has(person_id) { game.sent_away.push(person_id) }
   db.games.put(code, game)
 }

@@ -39,6 +39,7 @@ test "only the host sends someone away, and the host stays" {
       and e.message == "Only the host can do that."
     expect ann.send(Server.invitations.send_away(code, friends.id_of(ann))) fails e
       and e.kind is :invalid
+    expect ann.send(Server.invitations.send_away(code, "nobody")) fails e and e.kind is :invalid
     expect ann.send(Server.invitations.leave(code)) fails e and e.kind is :forbidden
   })
 }
@@ -108,12 +109,15 @@ test "someone who is sent away is told" with test_tabs {
     friends = gathered()
     (host, guest) = (friends.tab_of(friends.ann), friends.tab_of(friends.bo))
     expect not guest.is_visible("Send Cy away")
+    host.click("Send Cy away")
+    host.click("Cancel")
     host.click("Send Bo away")
     host.click("Send away")
     expect becomes_true(
       2s,
       () => guest.is_visible("This game has been called off, or you aren't in it."),
     )
+    expect host.texts(css(".person .name")) == ["Ann", "Cy"] and not host.is_visible("Send away")
   })
 }
 

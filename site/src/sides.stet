@@ -10,6 +10,8 @@ import ../../src/invitations
 import ./person_row { PersonRow }
 
 pub view Sides(game: GameView) {
+  var unwelcome: Person? = none
+
   <div class="card stack first-on-phone">
     <h2>"Players"</h2>
     <ul class="list" id="players">
@@ -23,7 +25,7 @@ pub view Sides(game: GameView) {
             >
               "Make traveler"
             </button>
-            <SendAway code={game.code} person={person}/>
+            <SendAway name={person.name} on.ask={@unwelcome = person}/>
           }
         </PersonRow>
       }
@@ -32,7 +34,7 @@ pub view Sides(game: GameView) {
     if game.traveler is some(traveler) {
       <ul class="list" id="traveler">
         <PersonRow person={traveler}>
-          if game.you.is_host { <SendAway code={game.code} person={traveler}/> }
+          if game.you.is_host { <SendAway name={traveler.name} on.ask={@unwelcome = traveler}/> }
         </PersonRow>
       </ul>
     } else {
@@ -51,6 +53,9 @@ pub view Sides(game: GameView) {
       </button>
     }
   </div>
+  if @unwelcome is some(person) {
+    <SendAwayDialog code={game.code} person={person} on.close={@unwelcome = none}/>
+  }
 }
 
 // Returns what the host has to do before they can begin, if anything.
@@ -80,20 +85,28 @@ view Begin(game: GameView) {
   </button>
 }
 
-view SendAway(code: Str, person: Person) {
-  <button
-    class="ghost icon small"
-    aria-label="Send {person.name} away"
-    on.click={
-      if await dialog.confirm(
-        "Send {person.name} away?",
-        "They won't be able to join this game again.",
-        accept: "Send away",
-      ) {
-        await Server.invitations.send_away(code, person.id)
-      }
-    }
-  >
+view SendAway(name: Str, on.ask) {
+  <button class="ghost icon small" aria-label="Send {name} away" on.click={on.ask()}>
     <Icon name={icons.x}/>
   </button>
+}
+
+// `dialog.confirm` would withdraw its question if they left, and they could then come back.
+view SendAwayDialog(code: Str, person: Person, on.close) {
+  <dialog.AlertDialog aria-label="Sending away" on.close={on.close()}>
+    <h2>"Send {person.name} away?"</h2>
+    <p>"They won't be able to join this game again."</p>
+    <footer>
+      <button on.click={on.close()}>"Cancel"</button>
+      <button
+        class="primary"
+        on.click={
+          await Server.invitations.send_away(code, person.id)
+          on.close()
+        }
+      >
+        "Send away"
+      </button>
+    </footer>
+  </dialog.AlertDialog>
 }
