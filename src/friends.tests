@@ -118,6 +118,12 @@ pub fn worn_down() -> Friends {
   friends
 }
 
+pub fn finished() -> Friends {
+  friends = worn_down()
+  friends.cy.send(Server.playing.pick_mood(friends.code, :sorry))
+  friends
+}
+
 // Sends two calls at once, in each order that a simulation tries, and expects just one to succeed.
 pub fn first_wins_race(
   first: (TestClient, ExportCall<()>),

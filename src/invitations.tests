@@ -2,7 +2,7 @@ import tasks
 import test_tabs { css, open_tab }
 import server/scenarios { becomes_true, wait }
 import ./account { join_by_form, joined }
-import ./friends { Friends, gathered, kings_boast, other_passage, worn_down }
+import ./friends { Friends, finished, gathered, kings_boast, other_passage }
 import ./gathering
 import ./main { play }
 import ./playing
@@ -50,6 +50,39 @@ test "a stranger can't invite a game's people to play again, or see where they'v
     expect di.send(Server.gathering.carve(kings_boast, :slow, friends.code)) fails e
       and e.kind is :not_found
     expect di.send(Server.invitations.to_play_again(friends.code)) fails e and e.kind is :not_found
+  })
+}
+
+test "someone who is sent away can't leave an invitation behind for the game's last screen" {
+  play(() => {
+    (friends, di) = (gathered(), joined("Di"))
+    di.send(Server.invitations.join(friends.code))
+    _ = di.post_call(Server.gathering.carve(other_passage, :slow, friends.code))
+    friends.ann.send(Server.invitations.send_away(friends.code, friends.id_of(di)))
+    friends.begin()
+    friends.wear_down_to([0, 1, 2, 3, 4, 5])
+    friends.cy.send(Server.playing.pick_mood(friends.code, :sorry))
+    expect friends.ann.send(Server.invitations.to_play_again(friends.code)).is_empty()
+  })
+}
+
+test "someone who is sent away from the next game is no longer invited to it" {
+  play(() => {
+    friends = finished()
+    next = friends.cy.send(Server.gathering.carve(other_passage, :slow, friends.code))
+    friends.bo.send(Server.invitations.join(next))
+    friends.cy.send(Server.invitations.send_away(next, friends.id_of(friends.bo)))
+    expect friends.bo.send(Server.invitations.to_play_again(friends.code)).is_empty()
+  })
+}
+
+test "however many games someone carves next, the others are invited to just the newest" {
+  play(() => {
+    friends = finished()
+    carving = Server.gathering.carve(other_passage, :slow, friends.code)
+    codes = List.filled_by(20, _ => friends.cy.send(carving))
+    expect friends.bo.send(Server.invitations.to_play_again(friends.code)).map(it => it.code)
+      == [codes[19]]
   })
 }
 
@@ -138,8 +171,7 @@ test "the host can still send someone away who leaves while the host is being as
 
 test "the traveler carves the next passage, and the others join from the last game" with test_tabs {
   play(() => {
-    friends = worn_down()
-    friends.cy.send(Server.playing.pick_mood(friends.code, :sorry))
+    friends = finished()
     (ann, cy) = (friends.tab_of(friends.ann), friends.tab_of(friends.cy))
     cy.click("Carve the next passage")
     cy.type("Passage", other_passage)
