@@ -32,6 +32,18 @@ export query show(user: User, db: State, code: Text) -> Invitation {
 
 // When friends play again, the last game's screen invites them, so nobody has to pass a code round.
 export query to_play_again(user: User, db: State, code: Text) -> List<Invitation> {
+  // There are no more invitations than the last game had people. Each is from one of them, and
+  // to a game that the user hasn't been sent away from.
+  claim if succeeds {
+    db.games.row(code) is some(last)
+      and result.size <= last.headcount()
+      and every invitation in result {
+        db.games.row(invitation.code) is some(next)
+          and last.includes(next.host_id)
+          and not next.sent_away.has(user.id)
+      }
+  }
+
   access.sequels(db, user.id, code)
     .map(((next_code, game)) => Invitation(db, user.id, next_code, game))
 }

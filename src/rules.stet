@@ -43,6 +43,11 @@ pub fn has_room_for_all(row: Game?) -> Bool {
   game.headcount() <= 9 and game.everyone().all(id => game.places_of(id) == 1)
 }
 
+// A game that follows another puts its invitation on that one's last screen.
+pub fn may_follow(earlier: Game?, user_id: Str) -> Bool {
+  earlier is some(game) and game.stage is :finished(_, _) and game.includes(user_id)
+}
+
 pub fn keeps_sides(before: Game?, after: Game?) -> Bool {
   (some(was), some(game)) = (before, after) else return true
   was.stage is :gathering

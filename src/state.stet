@@ -181,6 +181,15 @@ pub State is saved_state.Stored {
     kept_has_room = tx.keeps_rule("a game has up to nine people, with one place each", has_room)
     proved require kept_has_room
 
+    is_sequel = games.all_changes(before.games, (_, was, game) => {
+      earlier = game?.follows else return true
+      was?.follows == earlier or rules.may_follow(before.games.get(earlier), tx.user_id)
+    })
+
+    kept_is_sequel =
+      tx.keeps_rule("only someone in a finished game invites its people to the next", is_sequel)
+    proved require kept_is_sequel
+
     // Nobody could read a row that had another owner.
     is_owned = stones.all_changes(
       before.stones,

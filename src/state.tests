@@ -315,3 +315,26 @@ test "a stone and a deal belong to their game, and go when it does" {
     if left_behind != "deal" { db.deals.remove("A") }
   }) == if left_behind == "nothing" { "" } else { rule }
 }
+
+test "only someone in a finished game invites its people to the next" {
+  (user_id, stage) = (each("ann", "cy", "di"), each(Stage.gathering, :reading, picked_sorry))
+  follows = each("A", "Z")
+  refusal = broken(at_six_words(stage), user_id, db => {
+    db.stones.put("B", Private("B", Inscription(other_passage)))
+    db.games.put("B", Game {
+      place: "Heron Tor",
+      pace: :slow,
+      host_id: user_id,
+      players: [user_id],
+      carved_at: Moment.epoch(),
+      follows,
+    })
+  })
+
+  expect refusal
+    == if follows == "A" and stage == picked_sorry and user_id != "di" {
+      ""
+    } else {
+      "only someone in a finished game invites its people to the next"
+    }
+}
