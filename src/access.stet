@@ -31,14 +31,37 @@ pub fn game_to_join(db: State, user_id: Str, code: Str) -> Game {
   fail calls.not_found("No game is open to join with that code. It may have begun already.")
 }
 
-// The games that follow one that the user was in, and are still gathering.
+// The games that follow one that the user was in, are still gathering, and are open to the user.
+// Only each host's newest counts, so that nobody can fill the others' screens.
 pub fn sequels(db: State, user_id: Str, code: Str) -> List<(Text, Game)> {
-  _ = game(db, user_id, code)
-  db.games.all_with_key(it => it.follows, code).to_list()
+  claim if succeeds {
+    db.games.row(code) is some(row)
+      and result.size <= row.headcount()
+      and every sequel in result { may_offer(db, user_id, row, sequel.0) }
+  }
+
+  last = game(db, user_id, code)
+  following = db.games.all_with_key(it => it.follows, code).to_list()
+  var offered = List<(Text, Game)>()
+  for seat, host_id in last.everyone() {
+    invariant offered.size <= seat
+    invariant every sequel in offered { may_offer(db, user_id, last, sequel.0) }
+    hosted = following.filter(((_, next)) => next.host_id == host_id)
+    newest = hosted.max_by(((_, next)) => next.carved_at) else continue
+    if not newest.1.sent_away.has(user_id) { offered.push(newest) }
+  }
+
+  offered
+}
+
+pub spec fn may_offer(db: State, user_id: Text, last: Game, next_code: Text) -> Bool {
+  db.games.row(next_code) is some(next)
+    and last.includes(next.host_id)
+    and not next.sent_away.has(user_id)
 }
 
 // To arrange a game is to choose its people or its passage.
-pub type Action = arrange | call_off | leave | weather | skip | pick
+pub type Action = arrange | call_off | leave | weather | skip | pick | play_again
 
 // Returns the game if the user may do `action` in it now.
 pub fn game_for(db: State, user_id: Str, code: Str, action: Action) -> Game {
@@ -74,12 +97,14 @@ table refusal_by_part(action: Action, part: Part) -> Str? {
   :leave                | _         => none
   :weather              | :traveler => "The traveler doesn't weather words."
   :weather              | _         => none
-  :skip                 | _         => none
+  :skip or :play_again  | _         => none
   :pick                 | :traveler => none
   :pick                 | _         => "Only the traveler picks the mood."
 }
 
 table refusal_by_stage(action: Action, stage: Stage) -> Str? {
+  :play_again        | :finished(_, _) => none
+  :play_again        | _               => "That game isn't over yet."
   _                  | :finished(_, _) => "This game is over."
   :call_off          | _               => none
   :arrange or :leave | :gathering      => none

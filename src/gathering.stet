@@ -30,7 +30,7 @@ Carving is backend.Change {
         and stone.words.map(word => word.text) == passage.words_of(@passage)
     }
 
-    if @follows is some(earlier) { _ = access.game(db, tx.user_id, earlier) }
+    if @follows is some(earlier) { _ = access.game_for(db, tx.user_id, earlier, :play_again) }
     if db.games.has(@code) { fail calls.invalid("The chisel slipped. Please try again.") }
     db.games.insert(@code, Game {
       place: @place,

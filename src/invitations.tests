@@ -57,7 +57,8 @@ test "someone who is sent away can't leave an invitation behind for the game's l
   play(() => {
     (friends, di) = (gathered(), joined("Di"))
     di.send(Server.invitations.join(friends.code))
-    _ = di.post_call(Server.gathering.carve(other_passage, :slow, friends.code))
+    expect di.send(Server.gathering.carve(other_passage, :slow, friends.code)) fails e
+      and e.message == "That game isn't over yet."
     friends.ann.send(Server.invitations.send_away(friends.code, friends.id_of(di)))
     friends.begin()
     friends.wear_down_to([0, 1, 2, 3, 4, 5])
@@ -73,6 +74,7 @@ test "someone who is sent away from the next game is no longer invited to it" {
     friends.bo.send(Server.invitations.join(next))
     friends.cy.send(Server.invitations.send_away(next, friends.id_of(friends.bo)))
     expect friends.bo.send(Server.invitations.to_play_again(friends.code)).is_empty()
+    expect friends.ann.send(Server.invitations.to_play_again(friends.code)).size == 1
   })
 }
 
@@ -81,8 +83,9 @@ test "however many games someone carves next, the others are invited to just the
     friends = finished()
     carving = Server.gathering.carve(other_passage, :slow, friends.code)
     codes = List.filled_by(20, _ => friends.cy.send(carving))
+    anns = friends.ann.send(carving)
     expect friends.bo.send(Server.invitations.to_play_again(friends.code)).map(it => it.code)
-      == [codes[19]]
+      == [anns, codes[19]]
   })
 }
 
