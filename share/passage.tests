@@ -27,6 +27,10 @@ test "a word has up to 30 characters" {
   expect Passage.of("stone ".repeat(39) + "é".repeat(31)) is none
 }
 
+test "thirty words can't bring a megabyte of dots with them" {
+  expect Passage.of("stone ".repeat(30) + ". ".repeat(500_000)) is none
+}
+
 test "dividing a passage's words again changes nothing" (text: Text) {
   expect words_of(words_of(text).join(" ")) == words_of(text)
 }
