@@ -16,6 +16,9 @@ pub fn Inscription.new(text: Passage) -> Inscription {
   claim every word in result.words { word.removal is none }
   claim 30 <= result.words_left() <= 50
 
+  // Every other save waits while this runs, so whatever is in the text, there's little of it.
+  claim text.size <= 10_000
+
   Inscription { words: passage.words_of(text).map(word => Word { text: word }) }
 }
 
