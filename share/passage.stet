@@ -9,8 +9,12 @@ pub const remnant_size = 6
 // A longer word wouldn't fit on the stone.
 const longest_word = 30
 
+// This counts what's between the words too. The most that the words themselves can take is 6,000.
+const most_bytes = 10_000
+
 pub type Passage = Text
-  where fewest_words <= words_of(it).size <= most_words, "Carve between 30 and 50 words.",
+  where it.size <= most_bytes, "That's far too long. Carve between 30 and 50 words.",
+    fewest_words <= words_of(it).size <= most_words, "Carve between 30 and 50 words.",
     words_of(it).all(word => word.char_count() <= longest_word), "Keep each word to 30 characters."
 
 // Words keep their punctuation. Anything that has no letter or digit, such as a lone dash, is left

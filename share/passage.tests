@@ -27,6 +27,12 @@ test "a word has up to 30 characters" {
   expect Passage.of("stone ".repeat(39) + "é".repeat(31)) is none
 }
 
+test "the longest words fit with room to spare, up to 10,000 bytes in all" {
+  longest = "{"𐐀".repeat(30)} ".repeat(50)
+  expect Passage.of(longest + " ".repeat(10_000 - longest.size)) is not none
+  expect Passage.of(longest + " ".repeat(10_001 - longest.size)) is none
+}
+
 test "thirty words can't bring a megabyte of dots with them" {
   expect Passage.of("stone ".repeat(30) + ". ".repeat(500_000)) is none
 }
