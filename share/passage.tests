@@ -11,6 +11,10 @@ test "punctuation, emoji and invisible characters aren't words" {
   expect words_of("wait - ... ___ ❤️ \u{200d} \u{3164} 42") == ["wait", "42"]
 }
 
+test "a keycap emoji or a stray accent isn't a word" {
+  expect words_of("wait #\u{fe0f}\u{20e3} \u{301} here") == ["wait", "here"]
+}
+
 test "a bare word loses only the punctuation at its ends" {
   expect bare("“Don't!”") == "Don't"
   expect bare("cafe\u{301},") == "cafe\u{301}"
