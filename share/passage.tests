@@ -15,6 +15,17 @@ test "a keycap emoji or a stray accent isn't a word" {
   expect words_of("wait #\u{fe0f}\u{20e3} \u{301} here") == ["wait", "here"]
 }
 
+test "of all Unicode's characters, just the visible letters and digits are words by themselves" {
+  set_time_limit(2m)
+  for number in 0..=0x10ffff {
+    c = Char.of(number) else continue
+    category = unicode.category(c).label
+    is_word =
+      (category.starts_with("L") or category is "Nd" | "Nl") and not unicode.is_default_ignorable(c)
+    expect (number, words_of("{c}").size) == (number, if is_word { 1 } else { 0 })
+  }
+}
+
 test "a bare word loses only the punctuation at its ends" {
   expect bare("“Don't!”") == "Don't"
   expect bare("cafe\u{301},") == "cafe\u{301}"
