@@ -21,7 +21,16 @@ pub type Passage = Text
 // out, since removing it would waste a turn.
 pub fn words_of(text: Str) -> List<Text> {
   spaced = text.replace("—", "— ").replace("–", "– ").replace("…", "… ")
-  unicode.words(spaced).filter(word => not bare(word).is_empty()).map(word => Text(word))
+  unicode.words(spaced).filter(has_letter_or_digit).map(word => Text(word))
+}
+
+// An accent is part of a word, but isn't one by itself.
+fn has_letter_or_digit(word: Str) -> Bool {
+  for c in word.chars {
+    if is_part_of_word(c) and unicode.mark_category(c) is none { return true }
+  }
+
+  false
 }
 
 // A word without the punctuation at its ends, which is how the traveler finds it.

@@ -53,9 +53,11 @@ export mutation rewrite(edit db: State, edit tx: Tx, code: Text, change: Edit<Pa
   }
 
   _ = access.game_for(db, tx.user_id, code, :arrange)
-  stone = Inscription(change.over(access.whole_stone(db, tx.user_id, code).as_carved()))
+  carved = access.whole_stone(db, tx.user_id, code).as_carved()
+    else fail calls.invalid("This passage can't be rewritten. Carve a new one.")
+  stone = Inscription(change.over(carved))
   db.stones.put(code, Private(code, stone))
-  stone.as_carved()
+  stone.as_carved() else panic("a passage's words make a passage")
 }
 
 export mutation call_off(edit db: State, edit tx: Tx, code: Text) {

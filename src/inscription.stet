@@ -22,8 +22,9 @@ pub fn Inscription.new(text: Passage) -> Inscription {
   Inscription { words: passage.words_of(text).map(word => Word { text: word }) }
 }
 
-pub fn Inscription.as_carved(self) -> Passage {
-  Passage.of(@words.map(word => word.text).join(" ")) else panic("a passage's words make a passage")
+// This is none if an earlier release carved the stone, and counted its words differently.
+pub fn Inscription.as_carved(self) -> Passage? {
+  Passage.of(@words.map(word => word.text).join(" "))
 }
 
 pub fn Inscription.words_left(self) -> Int {

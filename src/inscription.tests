@@ -34,3 +34,10 @@ test "weathering matches crossing words off a list" (choices: List<u8>) {
     expect stone.is_worn_down() == (words.size == 6)
   }
 }
+
+test "a saved stone whose thirtieth word is no longer a word doesn't make a passage" {
+  var stone = stone_of("rock ".repeat(30))
+  expect stone.as_carved() is not none
+  stone.words[29].text = "\u{301}"
+  expect stone.as_carved() is none
+}
