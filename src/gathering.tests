@@ -1,5 +1,5 @@
 import test_tabs
-import server/scenarios { anonymous, kill, start }
+import server/scenarios { anonymous, kill, start, wait }
 import ./account { joined }
 import ./main { play }
 import ./overview
@@ -20,6 +20,23 @@ test "a game is carved once, even if the call is sent again after a restart" {
     expect ann.send(Server.overview.open_games()).map(game => game.code) == [code]
     expect joined("Bo").send(Server.overview.open_games()).is_empty()
     expect anonymous().send(Server.overview.open_games()) fails e and e.kind is :signed_out
+  })
+}
+
+test "someone can host a hundred games in a day, and no more until the next" {
+  play(() => {
+    (ann, carving) = (joined("Ann"), Server.gathering.carve(kings_boast))
+    codes = List.filled_by(100, _ => ann.send(carving))
+    kill()
+    start([])
+    expect ann.send(carving) fails e and e.message.starts_with("You've carved 100 passages today.")
+    expect joined("Bo").send(carving) succeeds
+
+    ann.send(Server.gathering.call_off(codes[0]))
+    expect ann.send(carving) succeeds
+    expect ann.send(carving) fails e and e.kind is :invalid
+    wait(24h)
+    expect ann.send(carving) succeeds
   })
 }
 
