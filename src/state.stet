@@ -14,14 +14,21 @@ import ../share/mood { Mood }
 pub type UserName = Text
   where not it.is_blank() and it.char_count() <= 100, "Enter a name of up to 100 characters."
 
-pub data GameIndexes { person: store.Index<Text>, follows: store.Index<Text> }
+pub data GameIndexes {
+  person: store.Index<Text>,
+  follows: store.Index<Text>,
+  host_and_day: store.Index<(Text, Int)>,
+}
 
 pub GameIndexes is store.Indexes<Text, Game> {
   fn add_keys(edit self, _code: Text, game: Game) {
     for id in game.everyone() { @person.add(id) }
     if game.follows is some(earlier) and not game.has_begun() { @follows.add(earlier) }
+    @host_and_day.add((game.host_id, day_of(game.carved_at)))
   }
 }
+
+fn day_of(moment: Moment) -> Int { moment.ms() / 86_400_000 }
 
 pub type State {
   // By user id. Show these to others, and not email addresses.
@@ -36,6 +43,11 @@ pub type State {
 }
 
 pub State is store.Tables
+
+// How many games someone has that were carved on the same day as `now`, in UTC.
+pub fn State.carved_today(self, host_id: Text, now: Moment) -> Int {
+  @games.count_by(it => it.host_and_day, (host_id, day_of(now)))
+}
 
 // What's really saved, whoever is asking. Only a claim can call these.
 pub spec fn State.stone(self, code: Text) -> Inscription? {
@@ -189,6 +201,16 @@ pub State is saved_state.Stored {
     kept_is_sequel =
       tx.keeps_rule("only someone in a finished game invites its people to the next", is_sequel)
     proved require kept_is_sequel
+
+    // Anyone may make an account, and games are kept for good.
+    is_few = games.all_changes(before.games, (_, was, game) => {
+      was is not none
+        or game is none
+        or (game?.carved_at == tx.now and after.carved_today(tx.user_id, tx.now) <= 100)
+    })
+
+    kept_is_few = tx.keeps_rule("someone adds up to a hundred games in a day", is_few)
+    proved require kept_is_few
 
     // Nobody could read a row that had another owner.
     is_owned = stones.all_changes(

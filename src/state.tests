@@ -316,25 +316,40 @@ test "a stone and a deal belong to their game, and go when it does" {
   }) == if left_behind == "nothing" { "" } else { rule }
 }
 
+fn carve(edit db: State, code: Text, host_id: Text, follows: Text? = none, age: Duration = 0s) {
+  db.stones.put(code, Private(code, Inscription(other_passage)))
+  db.games.put(code, Game {
+    place: "Heron Tor",
+    pace: :slow,
+    host_id,
+    players: [host_id],
+    carved_at: Moment.epoch() - age,
+    follows,
+  })
+}
+
 test "only someone in a finished game invites its people to the next" {
   (user_id, stage) = (each("ann", "cy", "di"), each(Stage.gathering, :reading, picked_sorry))
   follows = each("A", "Z")
-  refusal = broken(at_six_words(stage), user_id, db => {
-    db.stones.put("B", Private("B", Inscription(other_passage)))
-    db.games.put("B", Game {
-      place: "Heron Tor",
-      pace: :slow,
-      host_id: user_id,
-      players: [user_id],
-      carved_at: Moment.epoch(),
-      follows,
-    })
-  })
-
+  refusal =
+    broken(at_six_words(stage), user_id, db => carve(edit db, "B", user_id, follows: follows))
   expect refusal
     == if follows == "A" and stage == picked_sorry and user_id != "di" {
       ""
     } else {
       "only someone in a finished game invites its people to the next"
     }
+}
+
+test "someone adds up to a hundred games in a day" {
+  rule = "someone adds up to a hundred games in a day"
+  var db = State {}
+  for i in 0..99 { carve(edit db, "today's {i}", "ann") }
+  carve(edit db, "yesterday's", "ann", age: 24h)
+  expect broken(db, "ann", after => carve(edit after, "B", "ann")) == ""
+  expect broken(db, "ann", after => carve(edit after, "B", "ann", age: 24h)) == rule
+
+  carve(edit db, "the hundredth", "ann")
+  expect broken(db, "ann", after => carve(edit after, "B", "ann")) == rule
+  expect broken(db, "bo", after => carve(edit after, "B", "bo")) == ""
 }
