@@ -10,6 +10,9 @@ import ./inscription { Inscription }
 import ../share/pace { Pace }
 import ./access
 
+// A host plays in every game that they carve, so nobody who's playing comes near this.
+const most_games_a_day = 100
+
 // Returns the new game's code.
 export mutation carve(
   _user: User,
@@ -31,6 +34,10 @@ Carving is backend.Change {
     }
 
     if @follows is some(earlier) { _ = access.game_for(db, tx.user_id, earlier, :play_again) }
+    if db.carved_today(tx.user_id, tx.now) >= most_games_a_day {
+      fail calls.invalid("You've carved {most_games_a_day} passages today. Rest your chisel.")
+    }
+
     if db.games.has(@code) { fail calls.invalid("The chisel slipped. Please try again.") }
     db.games.insert(@code, Game {
       place: @place,
