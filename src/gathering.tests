@@ -1,4 +1,4 @@
-import test_tabs
+import test_tabs { css }
 import server/scenarios { anonymous, kill, start, wait }
 import ./account { joined }
 import ./main { play }
@@ -99,6 +99,26 @@ test "the host rewrites the passage while friends gather" with test_tabs {
     tab.type("Passage", other_passage)
     tab.click("Carve it again")
     expect on_the_rock(tab) == other_passage.replace("\n", " ")
+  })
+}
+
+test "a suggestion doesn't wipe out what the host has written" with test_tabs {
+  play(() => {
+    tab = joined("Ann").open_tab("/carve")
+    tab.type("Passage", other_passage)
+    tab.click("Suggest one")
+    expect tab.value("Passage") == other_passage
+  })
+}
+
+test "Escape doesn't wipe out a rewrite" with test_tabs {
+  play(() => {
+    friends = gathered()
+    tab = friends.tab_of(friends.ann)
+    tab.click("Rewrite the passage")
+    tab.type("Passage", other_passage)
+    tab.press("escape")
+    expect tab.count(css("textarea")) == 1 and tab.value("Passage") == other_passage
   })
 }
 
