@@ -1,4 +1,4 @@
-import test_tabs { css }
+import test_tabs { BrowserTab, css }
 import server/scenarios { anonymous, kill, start, wait }
 import ./account { joined }
 import ./main { play }
@@ -118,6 +118,38 @@ test "Escape doesn't wipe out a rewrite" with test_tabs {
     tab.click("Rewrite the passage")
     tab.type("Passage", other_passage)
     tab.press("escape")
+    expect tab.count(css("textarea")) == 1 and tab.value("Passage") == other_passage
+  })
+}
+
+// The host has written `other_passage`, and hasn't saved it.
+fn with_unsaved_words(is_rewrite: Bool) -> BrowserTab {
+  friends = gathered()
+  tab = if is_rewrite { friends.tab_of(friends.ann) } else { friends.ann.open_tab("/carve") }
+  if is_rewrite { tab.click("Rewrite the passage") }
+  tab.type("Passage", other_passage)
+  tab
+}
+
+test "unless it carves or cancels, no one button, key or click loses the host's words"
+    with test_tabs {
+  is_rewrite = each(false, true)
+  play(() => {
+    tab = with_unsaved_words(is_rewrite)
+    buttons = tab.texts(css("form button"))
+      .filter(label => label is not "Carve it" | "Carve it again" | "Cancel")
+    slip = each(0..buttons.size + 2)
+    if buttons.get(slip) is some(label) {
+      tab.click(label)
+    } else if slip == buttons.size {
+      tab.press("escape")
+    } else {
+      tab.point_at(css(if is_rewrite { "dialog" } else { "main" }), -5.0, -5.0)
+      tab.pointer_down()
+      tab.pointer_up()
+    }
+
+    wait(1s)
     expect tab.count(css("textarea")) == 1 and tab.value("Passage") == other_passage
   })
 }
