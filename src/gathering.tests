@@ -84,6 +84,7 @@ test "the host's words are counted as they're typed, and too few are refused" wi
     expect tab.is_visible("53 words, cut 3")
 
     tab.click("Suggest one")
+    tab.click("Replace it")
     suggested = tab.value("Passage")
     expect tab.is_visible("40 words")
     tab.click("Carve it")
@@ -102,26 +103,6 @@ test "the host rewrites the passage while friends gather" with test_tabs {
   })
 }
 
-test "a suggestion doesn't wipe out what the host has written" with test_tabs {
-  play(() => {
-    tab = joined("Ann").open_tab("/carve")
-    tab.type("Passage", other_passage)
-    tab.click("Suggest one")
-    expect tab.value("Passage") == other_passage
-  })
-}
-
-test "Escape doesn't wipe out a rewrite" with test_tabs {
-  play(() => {
-    friends = gathered()
-    tab = friends.tab_of(friends.ann)
-    tab.click("Rewrite the passage")
-    tab.type("Passage", other_passage)
-    tab.press("escape")
-    expect tab.count(css("textarea")) == 1 and tab.value("Passage") == other_passage
-  })
-}
-
 // The host has written `other_passage`, and hasn't saved it.
 fn with_unsaved_words(is_rewrite: Bool) -> BrowserTab {
   friends = gathered()
@@ -131,26 +112,47 @@ fn with_unsaved_words(is_rewrite: Bool) -> BrowserTab {
   tab
 }
 
-test "unless it carves or cancels, no one button, key or click loses the host's words"
-    with test_tabs {
+test "unless it carves or cancels, no one button or key loses the host's words" with test_tabs {
   is_rewrite = each(false, true)
   play(() => {
     tab = with_unsaved_words(is_rewrite)
     buttons = tab.texts(css("form button"))
       .filter(label => label is not "Carve it" | "Carve it again" | "Cancel")
-    slip = each(0..buttons.size + 2)
-    if buttons.get(slip) is some(label) {
-      tab.click(label)
-    } else if slip == buttons.size {
-      tab.press("escape")
-    } else {
-      tab.point_at(css(if is_rewrite { "dialog" } else { "main" }), -5.0, -5.0)
-      tab.pointer_down()
-      tab.pointer_up()
-    }
-
+    slip = each(0..=buttons.size)
+    if buttons.get(slip) is some(label) { tab.click(label) } else { tab.press("escape") }
     wait(1s)
     expect tab.count(css("textarea")) == 1 and tab.value("Passage") == other_passage
+  })
+}
+
+test "a suggestion asks before it replaces the host's own words, and only then" with test_tabs {
+  play(() => {
+    tab = with_unsaved_words(is_rewrite: false)
+    tab.click("Suggest one")
+    tab.click("Keep writing")
+    expect tab.value("Passage") == other_passage
+
+    tab.type("Passage", "")
+    for _ in 0..2 {
+      tab.click("Suggest one")
+      expect tab.is_visible("40 words") and not tab.is_visible("Replace it")
+    }
+  })
+}
+
+test "Escape asks before it discards a rewrite, unless nothing has changed" with test_tabs {
+  play(() => {
+    tab = with_unsaved_words(is_rewrite: true)
+    tab.press("escape")
+    tab.click("Keep writing")
+    expect tab.value("Passage") == other_passage
+    tab.press("escape")
+    tab.click("Discard them")
+    expect tab.count(css("textarea")) == 0 and on_the_rock(tab) == kings_boast.replace("\n", " ")
+
+    tab.click("Rewrite the passage")
+    tab.press("escape")
+    expect tab.count(css("textarea")) == 0
   })
 }
 

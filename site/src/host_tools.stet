@@ -5,6 +5,7 @@ import router
 import widgets/dialog
 import ../../share/passage { Passage }
 import ../../src/gathering
+import ./passage_field { may_discard }
 
 pub view Rewrite(code: Str, passage: Passage) {
   var is_open = false
@@ -18,7 +19,13 @@ pub view Rewrite(code: Str, passage: Passage) {
 view RewriteDialog(code: Str, passage: Passage, on.close) {
   var draft = Draft.of(passage)
 
-  <dialog.Dialog aria-label="Rewriting" on.close={on.close()}>
+  fn dismiss() {
+    if @draft.text() == passage or await may_discard("Discard your changes?", "Discard them") {
+      await on.close()
+    }
+  }
+
+  <dialog.AlertDialog aria-label="Rewriting" on.close={await dismiss()}>
     <form
       edits={edit @draft}
       key={code}
@@ -33,7 +40,7 @@ view RewriteDialog(code: Str, passage: Passage, on.close) {
         <button class="primary">"Carve it again"</button>
       </footer>
     </form>
-  </dialog.Dialog>
+  </dialog.AlertDialog>
 }
 
 pub view CallOff(code: Str) {

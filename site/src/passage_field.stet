@@ -1,11 +1,23 @@
 // Where the host writes, and a preview of how it will look on the rock.
 import icons { Icon }
+import widgets/dialog
 import ../../share/passage { fewest_words, most_words }
 import ./face { CarvedWord, Face }
 import ./suggestions
 
 pub view PassageField(edit text: Text) {
+  var last_suggestion = ""
   live count = passage.words_of(@text).size
+
+  fn suggest() {
+    has_own_words = not @text.is_blank() and @text != @last_suggestion
+    if has_own_words and not await may_discard("Replace what you've written?", "Replace it") {
+      return
+    }
+
+    @last_suggestion = suggestions.suggest()
+    @text = @last_suggestion
+  }
 
   <div>
     <label>
@@ -16,10 +28,15 @@ pub view PassageField(edit text: Text) {
     <span id="word-count" class="badge" class.success={fewest_words <= @count <= most_words}>
       {count_note(@count)}
     </span>
-    <button type="button" class="ghost small end" on.click={@text = suggestions.suggest()}>
+    <button type="button" class="ghost small end" on.click={await suggest()}>
       <Icon name={icons.dices}/>"Suggest one"
     </button>
   </div>
+}
+
+// Words that the page takes out of a field can't be brought back by Undo.
+pub fn may_discard(question: Text, accept: Text) -> Bool {
+  await dialog.confirm(question, accept: accept, decline: "Keep writing", is_destructive: true)
 }
 
 fn count_note(count: Int) -> Text {
