@@ -1,7 +1,10 @@
 // What each person's page shows as a game is played.
-import test_tabs { css }
+import calls { Edit }
+import test_tabs { browser_only, css }
 import server/scenarios { wait }
-import ./friends { begun, kings_boast, on_the_rock, worn_down }
+import ../share/passage { Passage }
+import ./friends { Friends, begun, gathered, kings_boast, on_the_rock, worn_down }
+import ./gathering
 import ./main { play }
 import ./playing
 
@@ -162,5 +165,26 @@ test "the replay removes words in the order that they were taken, and says who t
     expect on_the_rock(tab) == "I was the greatest king these"
     tab.click("Replay")
     expect tab.is_visible("As it was carved")
+  })
+}
+
+const in_hebrew: Passage = "אחת שתיים שלוש ארבע חמש שש שבע שמונה תשע עשר ".repeat(4)
+
+fn worn_to_seven(text: Passage) -> Friends {
+  friends = gathered()
+  :gathering(some(carved)) = friends.seen_by(friends.ann).scene else never
+  _ = friends.ann.send(Server.gathering.rewrite(friends.code, Edit.of(carved, text)))
+  friends.begin()
+  friends.wear_down_to([0, 1, 2, 3, 4, 5, 6])
+  friends
+}
+
+test "the traveler reads a Hebrew remnant from right to left" {
+  browser_only()
+  play(() => {
+    friends = worn_to_seven(in_hebrew)
+    friends.weather(6)
+    boxes = friends.tab_of(friends.cy).bounding_boxes(css(".word"))
+    expect boxes[0].y == boxes[1].y and boxes[0].x > boxes[1].x
   })
 }
