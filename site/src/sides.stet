@@ -34,7 +34,9 @@ pub view Sides(game: GameView) {
     if game.traveler is some(traveler) {
       <ul class="list" id="traveler">
         <PersonRow person={traveler}>
-          if game.you.is_host { <SendAway name={traveler.name} on.ask={@unwelcome = traveler}/> }
+          if game.you.is_host {
+            <SendAway name={traveler.name} on.ask={@unwelcome = traveler}/>
+          }
         </PersonRow>
       </ul>
     } else {
