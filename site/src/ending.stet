@@ -1,6 +1,7 @@
 // A finished game: who won, what everyone was after, and how the face wore down.
 import ../../share/mood { Mood }
 import ../../src/game_view { GameView, ShownWord }
+import ./direction
 import ./mood_icon { MoodIcon }
 import ./person_row { PersonRow }
 import ./replay { Replay }
@@ -9,11 +10,13 @@ import ../../src/invitations
 import ./join_screen
 
 pub view Ending(game: GameView, words: List<ShownWord>, picked: Mood) {
+  live remnant = wording.as_found(words)
+
   <div class="with-aside">
     <Replay game={game} words={words}/>
     <aside class="stack">
       <div class="card verdict first-on-phone">
-        <blockquote>"“{wording.as_found(words)}”"</blockquote>
+        <blockquote dir={direction.of(@remnant)}>"“{@remnant}”"</blockquote>
         <MoodIcon mood={picked}/>
         <p>"{wording.traveler_name(game)} found it {picked.name}."</p>
         <h2>{outcome(game, picked)}</h2>

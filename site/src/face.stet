@@ -1,8 +1,10 @@
 // The words on the rock. One that's gone leaves a scar of its own size, so the rest never move.
+import ./direction
 import ./mountainside { Mountainside }
 
-pub view Face(children: view()) {
-  <Mountainside><div class="face carved">children()</div></Mountainside>
+// `text` is what the children say.
+pub view Face(text: Str, children: view()) {
+  <Mountainside><div class="face carved" dir={direction.of(text)}>children()</div></Mountainside>
 }
 
 pub view CarvedWord(text: Str, is_gone: Bool = false) {

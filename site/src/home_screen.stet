@@ -69,7 +69,7 @@ view RecordLine(record: Record) {
 
 view RemnantTile(remnant: Remnant) {
   <a class="remnant" href="/games/{remnant.code}">
-    <Face><CarvedWord text={remnant.words}/></Face>
+    <Face text={remnant.words}><CarvedWord text={remnant.words}/></Face>
     <div class="caption">
       <MoodIcon mood={remnant.picked}/>
       <div>

@@ -12,7 +12,7 @@ view JoinScreen(code: Text) at "/join/{code}" in Shell {
   <title>"Join {@invitation.place}"</title>
   <main class="flow">
     <div class="with-aside">
-      <Face><CarvedWord text={@invitation.place}/></Face>
+      <Face text={@invitation.place}><CarvedWord text={@invitation.place}/></Face>
       <div class="card stack">
         <h1>"You're invited"</h1>
         <p>"{@invitation.host_name} has carved a passage here, and {@gathered} gathered."</p>

@@ -47,7 +47,7 @@ fn count_note(count: Int) -> Text {
 }
 
 pub view Preview(text: Str) {
-  <Face>
+  <Face text={text}>
     if text.is_blank() { <CarvedWord text="Your words here"/> }
     for i, word in passage.words_of(text) key i { <CarvedWord text={word}/> }
   </Face>

@@ -1,6 +1,7 @@
 // The traveler reads the remnant, and picks its mood.
 import ../../share/mood { Mood }
 import ../../src/playing
+import ./direction
 import ./mood_icon { MoodIcon }
 import ./mountainside { Mountainside }
 
@@ -9,7 +10,7 @@ pub view Reading(code: Str, remnant: List<Text>) {
 
   <div class="reading">
     <Mountainside>
-      <p class="remnant carved">
+      <p class="remnant carved" dir={direction.of(remnant.join(" "))}>
         for i, word in remnant key i {
           <span class="word" style.animation-delay="{i * 350}ms">{word}</span>
         }

@@ -36,7 +36,7 @@ pub view Replay(game: GameView, words: List<ShownWord>) {
   }
 
   <div class="stack">
-    <Face>
+    <Face text={wording.as_carved(words)}>
       for position, word in words key position {
         <CarvedWord text={word.text} is_gone={word.gone_at is some(at) and at <= @step}/>
       }

@@ -3,6 +3,7 @@ import icons { Icon }
 import ../../share/passage
 import ../../src/game_view { GameView, ShownTurn, ShownWord }
 import ../../src/playing
+import ./direction
 import ./face { CarvedWord, ChoosableWord, Face }
 import ./secret_mood { SecretMood }
 import ./turns { Turns }
@@ -18,7 +19,7 @@ pub view Weathering(game: GameView, turn: ShownTurn, words: List<ShownWord>) {
 
   <div class="with-aside">
     <div class="stack">
-      <Face>
+      <Face text={wording.as_carved(words)}>
         for position, word in words key position {
           <ChoosableWord
             text={word.text}
@@ -55,7 +56,7 @@ pub view Weathering(game: GameView, turn: ShownTurn, words: List<ShownWord>) {
 pub view BeingRead(game: GameView, words: List<ShownWord>) {
   <div class="with-aside">
     <div class="stack">
-      <Face>
+      <Face text={wording.as_carved(words)}>
         for position, word in words key position {
           <CarvedWord text={word.text} is_gone={word.gone_at is not none}/>
         }
@@ -69,7 +70,7 @@ pub view BeingRead(game: GameView, words: List<ShownWord>) {
 }
 
 view Reads(label: Str, text: Str) {
-  <div><small class="muted">{label}</small><p id="reads">{text}</p></div>
+  <div><small class="muted">{label}</small><p id="reads" dir={direction.of(text)}>{text}</p></div>
 }
 
 view Sidebar(game: GameView, turn: ShownTurn?, words: List<ShownWord>) {

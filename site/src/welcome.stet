@@ -26,7 +26,7 @@ view Demonstration() {
     }
   }
 
-  <Face>
+  <Face text={example}>
     for i, word in @words key i { <CarvedWord text={word} is_gone={@gone.has(i)}/> }
   </Face>
 }
