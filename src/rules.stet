@@ -56,6 +56,22 @@ pub fn keeps_sides(before: Game?, after: Game?) -> Bool {
       and game.traveler_id == was.traveler_id)
 }
 
+// Everyone in a game is sent its row, so a field that could be given any value could carry a secret
+// to the traveler. And a host who could quicken the pace could skip a turn that wasn't late.
+pub fn keeps_to_the_facts(before: Game?, after: Game?, now: Moment) -> Bool {
+  (some(was), some(game)) = (before, after) else return true
+  is_stage_true = match (was.stage, game.stage) {
+    (:gathering, :weathering(first)) => first.number == 1
+    (:weathering(last), :weathering(next)) => next == last or next.number == last.number + 1
+    (:reading, :finished(_, at)) => at == now
+    else => true
+  }
+
+  is_stage_true
+    and (game.place, game.carved_at, game.follows) == (was.place, was.carved_at, was.follows)
+    and (was.stage is :gathering or (game.pace == was.pace and game.sent_away == was.sent_away))
+}
+
 pub fn is_finished_by_traveler(before: Game?, after: Game?, user_id: Str) -> Bool {
   if after?.stage is not some(:finished(_, _)) { return true }
   before is some(was) and was.stage is :reading and was.traveler_id == user_id

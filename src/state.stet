@@ -202,6 +202,12 @@ pub State is saved_state.Stored {
       tx.keeps_rule("only someone in a finished game invites its people to the next", is_sequel)
     proved require kept_is_sequel
 
+    is_factual =
+      games.all_changes(before.games, (_, was, game) => rules.keeps_to_the_facts(was, game, tx.now))
+    kept_is_factual =
+      tx.keeps_rule("a game keeps its name and its terms, and counts its turns truly", is_factual)
+    proved require kept_is_factual
+
     // Anyone may make an account, and games are kept for good.
     is_few = games.all_changes(before.games, (_, was, game) => {
       was is not none

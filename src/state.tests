@@ -353,3 +353,31 @@ test "someone adds up to a hundred games in a day" {
   expect broken(db, "ann", after => carve(edit after, "B", "ann")) == rule
   expect broken(db, "bo", after => carve(edit after, "B", "bo")) == ""
 }
+
+const facts_rule = "a game keeps its name and its terms, and counts its turns truly"
+
+test "not even the host renames a game, or changes its terms once it has begun" {
+  cheat = each("place", "date", "pace", "sent away")
+  has_begun = each(false, true)
+  refusal = broken(if has_begun { weathering() } else { gathering() }, "ann", db => {
+    change_game(edit db, game => match cheat {
+      "place" => game.place = "I was the greatest king"
+      "date" => game.carved_at += 1ms
+      "pace" => game.pace = :slow
+      else => game.sent_away.push("di")
+    })
+  })
+
+  expect refusal == if cheat is "pace" | "sent away" and not has_begun { "" } else { facts_rule }
+}
+
+test "a turn's number or the time of the pick can't be used to pass a secret" {
+  expect broken_by_beginning(game => { game.stage = turn_of("bo", 7) }) == facts_rule
+  expect broken(weathering(), "bo", db => {
+    wear(edit db, 5, 1)
+    set_stage(edit db, turn_of("ann", 2 + 5))
+  }) == facts_rule
+
+  late = Stage.finished(:sorry, Moment.epoch() + 1ms)
+  expect broken(at_six_words(:reading), "cy", db => set_stage(edit db, late)) == facts_rule
+}
