@@ -22,12 +22,16 @@ For every change that the server can save (src/state.stet):
 - A turn passes to the next player in order, and only after a move, or when its time is up and someone else in the game skips it.
 - Weathering stops at exactly six words. Only then is a mood picked, and only by the traveler.
 - A finished game is never changed or deleted.
+- A game's name never changes, nor its pace once it has begun, and its turns are numbered one by one.
+- Only someone in a finished game can carve one that follows it.
+- No game is added for a host who already has a hundred from that day.
 
-For the mutations that the page calls (src/playing.stet, src/beginning.stet and src/gathering.stet):
+For the mutations that the page calls (src/playing.stet, src/beginning.stet, src/gathering.stet and src/invitations.stet):
 - The player whose turn it is can remove any surviving word until six remain, and only the occurrence at the position that they sent goes.
 - Anyone else in the game can skip an overdue turn, and that removes no word.
 - At six words the traveler can pick any mood, and that's the one that's saved.
 - Until the game begins, the host can name anyone else in it as the traveler, but not themselves.
+- Until then, the host can also send anyone else away, even if they've just left. They're then out of the game, and can't join it.
 - A new game's stone has the passage's words, in order.
 
 For the query that draws a game's screen (src/game_view.stet and src/secrets.stet), counting its refusals too:
@@ -37,16 +41,17 @@ For the query that draws a game's screen (src/game_view.stet and src/secrets.ste
 - Once the game has begun, players are sent every word in its place, with its saved mark. So is the traveler, after picking.
 - Each player is sent the mood that they were dealt. Until the traveler picks, nobody's screen depends on another player's mood.
 
-For the other routes (src/main.stet and src/access.stet):
+For the other routes (src/main.stet, src/access.stet and src/invitations.stet):
 - Only three can open a passage: a move, for a player; a rewrite, for the host; and someone's history, for finished games that they were in.
 - Only that history can open a deal. It gets another player's mood only after the pick, and only for someone in that game.
+- Invitations to play again come only from the last game's people, and are no more than they are. None is to a game that the viewer was sent away from.
 
 ## Where the proofs stop
 
 - They cover calls that don't panic, and they take Stet's store and sign-in on trust. They say nothing of how long a reply takes.
 - The saved rules are about changes, so they don't look at rows that another build saved.
-- The claims divide a passage into words, and strip their punctuation, with the same functions as the code. They also take a turn's time limit from it.
-- The proofs of secrecy are about reading a passage or a deal. They don't rule out a mutation that copies one into a game's public row, or a route that compares one with a guess without opening it.
+- The claims divide a passage into words, and strip their punctuation, with the same functions as the code. They also take a turn's time limit from it, and the count of a day's games.
+- The proofs of secrecy are about reading a passage or a deal. They don't rule out a mutation that gives one away by what it saves elsewhere, such as a new game's name, who goes first or a person's name. Nor do they rule out a route that compares one with a guess without opening it.
 
 ## What's checked at run time
 
@@ -57,9 +62,9 @@ For the other routes (src/main.stet and src/access.stet):
 
 - That no route gives a secret away in some other manner. src/access.tests plays two worlds that differ only in a secret, and compares every route's replies. It varies the passage while friends gather, at seven words and at six; which words were removed; and a player's mood, early in the game and at six words.
 - That the deal and the first turn are drawn at random.
-- That a fair carve, join, leave, send-away, rewrite, begin or call-off is accepted, and that a rewrite saves the new words.
-- Dividing a passage into words, stripping their punctuation, the time limits, invitations, who wins, each person's history and record, and accounts.
-- Everything on the page, including that a click sends its own word's position, and playing the replay.
+- That a fair carve, join, leave, rewrite, begin or call-off is accepted, and that a rewrite saves the new words.
+- Dividing a passage into words, stripping their punctuation, the time limits, that an invitation is offered, who wins, each person's history and record, and accounts.
+- Everything on the page, including that a click sends its own word's position, which way the words run, and playing the replay.
 - What happens with stale screens, races, lost replies and crashes.
 
 Nothing can stop a traveler from joining with a second account, or from looking at a friend's screen.
