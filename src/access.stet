@@ -40,7 +40,7 @@ pub fn sequels(db: State, user_id: Str, code: Str) -> List<(Text, Game)> {
       and every sequel in result { may_offer(db, user_id, row, sequel.0) }
   }
 
-  last = game(db, user_id, code)
+  last = game_for(db, user_id, code, :play_again)
   following = db.games.all_with_key(it => it.follows, code).to_list()
   var offered = List<(Text, Game)>()
   for seat, host_id in last.everyone() {

@@ -59,6 +59,7 @@ test "someone who is sent away can't leave an invitation behind for the game's l
     di.send(Server.invitations.join(friends.code))
     expect di.send(Server.gathering.carve(other_passage, :slow, friends.code)) fails e
       and e.message == "That game isn't over yet."
+    expect di.send(Server.invitations.to_play_again(friends.code)) fails e and e.kind is :forbidden
     friends.ann.send(Server.invitations.send_away(friends.code, friends.id_of(di)))
     friends.begin()
     friends.wear_down_to([0, 1, 2, 3, 4, 5])
