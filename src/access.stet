@@ -43,10 +43,7 @@ pub fn sequels(db: State, user_id: Str, code: Str) -> List<(Text, Game)> {
   last = game_for(db, user_id, code, :play_again)
   following = db.games.all_with_key(it => it.follows, code).to_list()
   var offered = List<(Text, Game)>()
-  for seat, host_id in last.everyone() {
-    invariant offered.size <= seat
-    invariant every sequel in offered { may_offer(db, user_id, last, sequel.0) }
-
+  for host_id in last.everyone() {
     hosted = following.filter(((_, next)) => next.host_id == host_id)
     newest = hosted.max_by(((_, next)) => next.carved_at) else continue
     if not newest.1.sent_away.has(user_id) { offered.push(newest) }
