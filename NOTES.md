@@ -4,15 +4,9 @@ The *host* carves the passage, and names one friend as the *traveler*. Everyone 
 
 ## Open questions
 
-- **May the traveler know how far along the game is?** We assume so. They see whose turn it is and how many turns are left, from which they can work out the passage's length. They never learn a word of it, or which place a word was taken from.
-- **Does the host play?** The brief deals a mood to "everyone else", which we read as everyone but the traveler. The host writes the passage before the moods are dealt.
-- **Who wins?** The brief doesn't say. Here it's the player whose mood the traveler picks. If nobody holds that mood, nobody wins.
-- **How many is "about forty"?** We take 30 to 50 words.
 - **May the host call off a game that they're losing?** Today they can, right up to the pick, and it's then in nobody's record. It could be refused once six words remain, but that's also the only way out if the traveler never comes.
 - **What if the traveler never picks?** Today the game waits for good. If the host has gone too, the others can't end it or leave it. They could be allowed to end it after some time.
-- **Should the host approve who joins?** Today a traveler can join with a second account as a player, and read the passage. The host sees only names, which needn't be unique. Approval would make that harder, but not impossible.
 - **Is `wait...what` one word or two?** Today it's one, as are `well--no` and `king,and`, so the traveler may read more than six. Dividing there would also affect `1,000` and `U.S.`.
-- **Is a hundred games a day the right limit for one host?** The brief has none. Without one, a single account can fill the server. Anyone may make more accounts, so a public server may also want invitations only (share/joining.stet).
 
 ## Rules that must always hold
 
@@ -49,13 +43,15 @@ Who sees what:
 ## Other rules
 
 - A game is named after a place that's drawn at random, so that its name can't give the passage away.
-- Anyone with a game's link or code can join until it begins, unless it's full or the host has sent them away.
+- Anyone with a game's link or code can join until it begins, with no approval, unless it's full or the host has sent them away.
+- A passage has 30 to 50 words. The host writes it before the moods are dealt.
 - A word ends at a space, a long dash or an ellipsis (…), and has up to 30 characters. Anything with no letter or digit is left out. The whole text has up to 10,000 bytes.
 - Words run from right to left if most of those that are shown are in a script such as Hebrew or Arabic.
 - The page asks before a suggestion or Escape discards what the host has written.
 - The traveler finds the six words without the punctuation at their ends, and without the gaps between them.
 - There are twelve moods. A lot decides who goes first, and turns then follow the list of players.
-- Players see who took each word.
+- Players see who took each word. The traveler sees whose turn it is and how many turns are left, and so can work out the passage's length.
+- The player who holds the picked mood wins. If nobody holds it, nobody wins.
 - The host sets the pace, at two minutes or a day a turn. After that, anyone else in the game may skip the turn, which removes no word. A late player can still move until they're skipped, and can't pass.
 - The traveler has no time limit, and their pick is final.
 - The host can call off a game until it's finished. That deletes it for everyone, and reveals nothing.
