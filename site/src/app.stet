@@ -2,6 +2,7 @@
 import calls { CallError }
 import router
 import site
+import widgets/relative_time
 import ./layout { Layout }
 import ./account_screen
 import ./home_screen
@@ -13,6 +14,9 @@ import ./game_screen
 import ./join_screen
 
 const config = site.Config {}
+
+// A device's clock may be wrong, so the page only uses it to say how long ago something was.
+claim never uses Clock.now except [relative_time.RelativeTime]
 
 // This takes a screen's place if there's no such address, or if a query that the screen awaits is
 // refused.
