@@ -53,6 +53,7 @@ Who sees what:
 - Players see who took each word. The traveler sees whose turn it is and how many turns are left, and so can work out the passage's length.
 - The player who holds the picked mood wins. If nobody holds it, nobody wins.
 - The host sets the pace, at two minutes or a day a turn. After that, anyone else in the game may skip the turn, which removes no word. A late player can still move until they're skipped, and can't pass.
+- The page offers a skip within a few seconds of when the server would accept it, and not before, whatever the device's clock says.
 - The traveler has no time limit, and their pick is final.
 - The host can call off a game until it's finished. That deletes it for everyone, and reveals nothing.
 - Anyone in a finished game can carve the next passage, and the finished game's screen then invites the rest. It shows each host's newest game that's still gathering, unless the viewer was sent away from that.

@@ -15,13 +15,7 @@ pub data Person { key id: Text, name: Text, is_you: Bool, is_host: Bool, mood: M
 // A word that's gone has the step at which it went, from 1, and the id of the player who took it.
 pub data ShownWord { text: Text, gone_at: Int?, taken_by: Text? }
 
-pub data ShownTurn {
-  number: Int,
-  player_id: Text,
-  deadline: Moment,
-  words_gone: Int,
-  words_to_go: Int,
-}
+pub data ShownTurn { number: Int, player_id: Text, words_gone: Int, words_to_go: Int }
 
 // What's on the screen. Each case has only what its viewer may know.
 pub type Scene =
@@ -116,8 +110,8 @@ fn scene(game: Game, sight: access.Sight) -> Scene {
     (:gathering, :whole(stone)) => :gathering(stone.as_carved())
     (:gathering, _) => :gathering(none)
     (:weathering(turn), :whole(stone)) =>
-      :weathering(shown_turn(game, turn, stone.progress()), shown_words(stone))
-    (:weathering(turn), :from_afar(progress)) => :approaching(shown_turn(game, turn, progress))
+      :weathering(shown_turn(turn, stone.progress()), shown_words(stone))
+    (:weathering(turn), :from_afar(progress)) => :approaching(shown_turn(turn, progress))
     (:reading, :whole(stone)) => :being_read(shown_words(stone))
     (:reading, :remnant(words)) => :reading(words.map(word => Text(passage.bare(word))))
     (:finished(picked, _), :whole(stone)) => :finished(shown_words(stone), picked)
@@ -125,11 +119,10 @@ fn scene(game: Game, sight: access.Sight) -> Scene {
   }
 }
 
-fn shown_turn(game: Game, turn: Turn, progress: Progress) -> ShownTurn {
+fn shown_turn(turn: Turn, progress: Progress) -> ShownTurn {
   ShownTurn {
     number: turn.number,
     player_id: turn.player_id,
-    deadline: game.deadline(turn),
     words_gone: progress.gone,
     words_to_go: progress.to_go,
   }

@@ -12,6 +12,7 @@ import ./game_view
 import ./invitations
 import ./beginning
 import ./playing
+import ./deadlines
 
 // To keep one user from filling the server, add `calls_per_tenant` (`stet doc OVERLOAD`).
 pub fn config() -> http.Config {
@@ -24,6 +25,7 @@ pub fn config() -> http.Config {
 pub fn add(edit router: backend.Router) {
   account.add_routes(edit router)
   beginning.add_routes(edit router)
+  deadlines.add_routes(edit router)
   game_view.add_routes(edit router)
   gathering.add_routes(edit router)
   invitations.add_routes(edit router)

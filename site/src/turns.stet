@@ -1,4 +1,5 @@
 // Whose turn it is, and how many are left. The traveler sees this too.
+import ../../src/deadlines
 import ../../src/game_view { GameView, ShownTurn }
 import ./person_row { PersonRow }
 import ../../src/playing
@@ -28,21 +29,15 @@ pub view Turns(game: GameView, turn: ShownTurn?) {
       }
     </ul>
     if turn is some(current) and current.player_id != game.you.id {
-      <SkipOffer key={current.number} game={game} turn={current}/>
+      <SkipOffer game={game} turn={current}/>
     }
   </div>
 }
 
-// This goes by the device's clock. The server checks the time again.
 view SkipOffer(game: GameView, turn: ShownTurn) {
-  var is_overdue = false
+  live overdue = Server.deadlines.overdue(game.code)
 
-  task watch_the_clock {
-    while Clock.now() < turn.deadline { await sleep(1s) }
-    @is_overdue = true
-  }
-
-  if @is_overdue {
+  if @overdue == :turn(turn.number) {
     <button on.click={await Server.playing.skip_turn(game.code, turn.number)}>
       "Skip {wording.player_name(game, turn.player_id)}'s turn"
     </button>
