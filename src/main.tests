@@ -5,6 +5,10 @@ import ./account { joined }  // so that stet eval has it
 // Starts the server and runs a scene.
 pub fn play(scene: fn()) { scenarios.run(main, settings: settings(), scene) }
 
+pub fn play_with_files(files: [(Str, [u8])], scene: fn()) {
+  scenarios.run(main, settings: settings(), files: files, scene)
+}
+
 // Put any settings that the server needs here, as in "LIMIT=5".
 fn settings() -> List<Text> {
   [

@@ -1,0 +1,65 @@
+// Games that an earlier build saved. The built server at commit 7bcf88c wrote this journal, with
+// made-up accounts. In each game Ann hosts, Bo plays and Cy is the traveler, at two minutes a turn.
+import gzip
+import test_tabs { css }
+import server/scenarios { TestClient, anonymous, checkpoint }
+import ./account { mailed_code, signed_in }
+import ./friends { Friends, on_the_rock }
+import ./game_view
+import ./main { play_with_files }
+import ./overview
+import ./reset
+
+with scenarios, test_tabs
+
+const journal: [u8] = embed "old_games.journal.gz"
+
+// This one's passage is "wait...what" and 49 rocks.
+const gathering_game = "SB5CP7FR"
+
+// These have `joined_words` and 24 rocks, and only the rocks have been weathered.
+const joined_words = "wait...what well--no king,and 1,000 U.S. well-known"
+const game_at_seven_words = "KB4SYYA6"
+const game_at_six_words = "UDT78XST"
+const game_that_bo_won = "MGWCW89M"
+
+fn play_old_game(code: Str, scene: fn(Friends)) {
+  saved = gzip.decompress(journal, max_output: 1_000_000) catch e { panic("{e}") }
+  play_with_files([("data/state.0", "\n{"-".repeat(62)}\n".bytes), ("data/state.1", saved)], () => {
+    scene(Friends { ann: returning("Ann"), bo: returning("Bo"), cy: returning("Cy"), code })
+  })
+}
+
+// A scene can't check a password that a real server hashed.
+fn returning(name: Str) -> TestClient {
+  since = checkpoint()
+  anonymous().send(Server.reset.send_link("{name}@example.com"))
+  anonymous().send(Server.reset.set_password(mailed_code(name, since), "a-password"))
+  signed_in(name)
+}
+
+test "a finished game keeps its words, its result and its place in the records" {
+  play_old_game(game_that_bo_won, friends => {
+    tab = friends.tab_of(friends.cy)
+    expect on_the_rock(tab) == joined_words + " rock".repeat(24) and tab.is_visible("30 words")
+    expect tab.is_visible("Cy found it furious.") and tab.is_visible("Bo wins!")
+    expect tab.texts(css(".person .badge")) == ["Lovesick", "Furious"]
+
+    home = friends.bo.open_tab("/")
+    expect home.texts(css(".remnant strong")) == ["Furious: Bo won"]
+    expect home.texts(css("#record span")) == ["Won 1 of 1"]
+  })
+}
+
+test "a game that was being played keeps its words, and can be played to its end" {
+  code = each(game_at_seven_words, game_at_six_words)
+  play_old_game(code, friends => {
+    if code == game_at_seven_words { friends.weather(29) }
+    tab = friends.tab_of(friends.cy)
+    expect tab.texts(css(".word"))
+      == ["wait...what", "well--no", "king,and", "1,000", "U.S", "well-known"]
+    tab.click("Sorry")
+    tab.click("Declare it sorry")
+    expect tab.is_visible("Cy found it sorry.")
+  })
+}
