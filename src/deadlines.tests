@@ -1,9 +1,9 @@
-// A button that waits for someone's time to be up comes when the server would accept it.
-import test_tabs
-import server/scenarios { move_clock, wait }
+// What the others can do when someone's time is up, and when they're offered it.
+import test_tabs { css }
+import server/scenarios { TestClient, move_clock, wait }
 import ../share/pace { Pace }
-import ./friends { begun }
-import ./main { play_with_wrong_clocks }
+import ./friends { Friends, begun }
+import ./main { play, play_with_wrong_clocks }
 
 with scenarios, test_tabs
 
@@ -28,5 +28,33 @@ test "a skip is offered on time, whatever the device's clock says" (minutes_ahea
     expect_offer_after(limit, () => tab.screen().contains("Skip"))
     tab.click("Skip {friends.seen_by(friends.player_to_move()).you.name}'s turn")
     expect friends.turn().number == 3 and not tab.screen().contains("Skip")
+  })
+}
+
+// Presses whatever the page offers that takes the game forward.
+fn press_on(friends: Friends, person: TestClient) {
+  tab = friends.tab_of(person)
+  for start in ["Skip ", "king", "Weather “", "Sorry", "Declare ", "End the game", "End it"] {
+    label = tab.texts(css("button:enabled")).first_where(it => it.starts_with(start)) else continue
+    tab.click(css("button:enabled", text: label))
+  }
+
+  tab.close()
+}
+
+test "whoever walks away from a game, the others can finish it" {
+  (pace, is_down_to_six) = (each(Pace.together, Pace.slow), each(false, true))
+  play(() => {
+    friends = begun(pace)
+    friends.wear_down_to([1, 2, 3, 4, 5, 6, 7])
+    if is_down_to_six { friends.weather(4) }
+    var staying: List<TestClient> = [friends.ann, friends.bo, friends.cy]
+    _ = staying.remove(each(0..3))
+    for _ in 0..2 {
+      move_clock(72h)
+      for person in staying { press_on(friends, person) }
+    }
+
+    expect friends.seen_by(staying[0]).scene is :finished(_, _)
   })
 }
