@@ -2,17 +2,19 @@
 // seconds for each page that shows it, so this is kept apart from the rest of a game's screen.
 import server/backend { Now, User }
 import ./access
+import ./rules
 import ./state { State }
 
 // A turn has its number, so that a page can't take the answer to be about the next one.
-pub type Overdue = nothing | turn(number: Int)
+pub type Overdue = nothing | turn(number: Int) | pick
 
 export query overdue(user: User, db: State, now: Now, code: Text) -> Overdue {
-  // Everyone in a game is told from the moment that `playing.skip_turn` allows, and not before.
+  // Everyone in a game is told from the moment that the time is up, and not before.
   claim succeeds == (db.games.row(code) is some(row) and row.includes(user.id))
   claim if succeeds and db.games.row(code) is some(row) {
     result == match row.stage {
       :weathering(turn) if now >= turn.began_at + row.pace.limit => :turn(turn.number)
+      :reading if rules.has_had_time_to_pick(row, now) => :pick
       else => :nothing
     }
   }
@@ -20,6 +22,7 @@ export query overdue(user: User, db: State, now: Now, code: Text) -> Overdue {
   game = access.game(db, user.id, code)
   match game.stage {
     :weathering(turn) if now >= game.deadline(turn) => :turn(turn.number)
+    :reading if game.is_pick_overdue(now) => :pick
     else => :nothing
   }
 }

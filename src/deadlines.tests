@@ -31,6 +31,21 @@ test "a skip is offered on time, whatever the device's clock says" (minutes_ahea
   })
 }
 
+test "the traveler has ten minutes or three days, from the move that leaves six words" {
+  (pace, limit) = each((Pace.together, 10m), (Pace.slow, 72h))
+  play(() => {
+    friends = begun(pace)
+    friends.wear_down_to([0, 1, 2, 3, 4, 5, 6])
+    move_clock(1h)
+    friends.weather(6)
+    asking = Server.deadlines.overdue(friends.code)
+    move_clock(limit - 1s)
+    expect friends.cy.send(asking) == :nothing
+    move_clock(1s)
+    expect friends.cy.send(asking) == :pick
+  })
+}
+
 // Presses whatever the page offers that takes the game forward.
 fn press_on(friends: Friends, person: TestClient) {
   tab = friends.tab_of(person)

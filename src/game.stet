@@ -20,6 +20,8 @@ pub data Game {
   carved_at: Moment,
   // The code of an earlier game, whose people are all invited to this one.
   follows: Text? = none,
+  // When the move that left six words was made. An earlier release didn't save this.
+  worn_down_at: Moment? = none,
 } where players.has(host_id) and not (traveler_id is some(id) and players.has(id))
 
 pub fn Game.includes(self, person_id: Str) -> Bool {
@@ -75,6 +77,14 @@ pub fn Game.with_traveler(self, person_id: Str) -> Game {
 }
 
 pub fn Game.deadline(self, turn: Turn) -> Moment { turn.began_at + @pace.limit }
+
+pub fn Game.pick_deadline(self) -> Moment? { @worn_down_at.map(at => at + @pace.time_to_pick) }
+
+// A traveler who was already reading before there were deadlines has no time left.
+pub fn Game.is_pick_overdue(self, now: Moment) -> Bool {
+  deadline = @pick_deadline() else return true
+  now >= deadline
+}
 
 pub fn Game.turn_after(self, turn: Turn, now: Moment) -> Turn {
   seat = @players.find(turn.player_id) else panic("only a player has a turn")

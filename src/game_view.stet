@@ -34,6 +34,7 @@ pub data GameView {
   players: List<Person>,
   traveler: Person?,
   scene: Scene,
+  pick_deadline: Moment?,
 }
 
 export query show(user: User, db: State, code: Text) -> GameView {
@@ -84,6 +85,7 @@ export query show(user: User, db: State, code: Text) -> GameView {
     players: game.players.map(id => person(db, user.id, code, game, id)),
     traveler: game.traveler_id.map(id => person(db, user.id, code, game, id)),
     scene: scene(game, access.sight(db, user.id, code)),
+    pick_deadline: game.pick_deadline(),
   }
 }
 

@@ -49,10 +49,11 @@ export mutation weather(edit db: State, edit tx: Tx, code: Text, turn_number: In
   var stone = access.whole_stone(db, tx.user_id, code)
   stone.weather(position, tx.user_id) catch refusal { fail calls.invalid(explain(refusal)) }
 
-  game.stage = if stone.is_worn_down() {
-    :reading
+  if stone.is_worn_down() {
+    game.stage = :reading
+    game.worn_down_at = tx.now
   } else {
-    :weathering(game.turn_after(turn, tx.now))
+    game.stage = :weathering(game.turn_after(turn, tx.now))
   }
 
   db.stones.put(code, Private(code, stone))

@@ -72,6 +72,18 @@ pub fn keeps_to_the_facts(before: Game?, after: Game?, now: Moment) -> Bool {
     and (was.stage is :gathering or (game.pace == was.pace and game.sent_away == was.sent_away))
 }
 
+// The times are written out again here, so that a slip in Pace's table can't pass for the rule.
+pub fn has_had_time_to_pick(game: Game, now: Moment) -> Bool {
+  start = game.worn_down_at else return true
+  now >= start + if game.pace is :together { 10m } else { 72h }
+}
+
+pub fn times_the_traveler(before: Game?, after: Game?, now: Moment) -> Bool {
+  game = after else return true
+  is_last_move = before?.stage is some(:weathering(_)) and game.stage is :reading
+  if is_last_move { game.worn_down_at == now } else { game.worn_down_at == before?.worn_down_at }
+}
+
 pub fn is_finished_by_traveler(before: Game?, after: Game?, user_id: Str) -> Bool {
   if after?.stage is not some(:finished(_, _)) { return true }
   before is some(was) and was.stage is :reading and was.traveler_id == user_id

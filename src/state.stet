@@ -208,6 +208,11 @@ pub State is saved_state.Stored {
       tx.keeps_rule("a game keeps its name and its terms, and counts its turns truly", is_factual)
     proved require kept_is_factual
 
+    is_timed =
+      games.all_changes(before.games, (_, was, game) => rules.times_the_traveler(was, game, tx.now))
+    kept_is_timed = tx.keeps_rule("the traveler's time runs from the last move", is_timed)
+    proved require kept_is_timed
+
     // Anyone may make an account, and games are kept for good.
     is_few = games.all_changes(before.games, (_, was, game) => {
       was is not none

@@ -260,17 +260,17 @@ test "a turn can't reorder, rewrite or restore a word, or change an earlier mark
   expect refusal == one_word_rule
 }
 
+fn take_last_turn(edit db: State, worn_down_at: Moment?) {
+  wear(edit db, 39, 1)
+  set_stage(edit db, :reading)
+  change_game(edit db, game => { game.worn_down_at = worn_down_at })
+}
+
 test "weathering stops at six words, and no sooner" {
   rule = "weathering stops at six words"
-  expect broken(with_words_left(7), "bo", db => {
-    wear(edit db, 39, 1)
-    set_stage(edit db, :reading)
-  }) == ""
+  expect broken(with_words_left(7), "bo", db => take_last_turn(edit db, Moment.epoch())) == ""
 
-  expect broken(with_words_left(8), "bo", db => {
-    wear(edit db, 39, 1)
-    set_stage(edit db, :reading)
-  }) == rule
+  expect broken(with_words_left(8), "bo", db => take_last_turn(edit db, Moment.epoch())) == rule
 
   expect broken(with_words_left(7), "bo", db => take_turn(edit db, 1)) == rule
 }
@@ -279,6 +279,21 @@ fn at_six_words(stage: Stage) -> State {
   var db = with_words_left(6)
   set_stage(edit db, stage)
   db
+}
+
+fn being_read_for(age: Duration) -> State {
+  var db = at_six_words(:reading)
+  change_game(edit db, game => { game.worn_down_at = Moment.epoch() - age })
+  db
+}
+
+test "the traveler's time runs from the last move, and can't be cut short or stretched" {
+  rule = "the traveler's time runs from the last move"
+  wrong: Moment? = each(none, some(Moment.epoch() - 1ms), some(Moment.epoch() + 1ms))
+  expect broken(with_words_left(7), "bo", db => take_last_turn(edit db, wrong)) == rule
+  expect broken(being_read_for(0s), each("ann", "cy"), db => {
+    change_game(edit db, game => { game.worn_down_at = wrong })
+  }) == rule
 }
 
 const picked_sorry = Stage.finished(:sorry, Moment.epoch())
