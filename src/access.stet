@@ -59,7 +59,7 @@ pub spec fn may_offer(db: State, user_id: Text, last: Game, next_code: Text) -> 
 }
 
 // To arrange a game is to choose its people or its passage.
-pub type Action = arrange | call_off | leave | weather | skip | pick | play_again
+pub type Action = arrange | call_off | leave | weather | skip | pick | end_unread | play_again
 
 // Returns the game if the user may do `action` in it now.
 pub fn game_for(db: State, user_id: Str, code: Str, action: Action) -> Game {
@@ -98,20 +98,22 @@ table refusal_by_part(action: Action, part: Part) -> Str? {
   :skip or :play_again  | _         => none
   :pick                 | :traveler => none
   :pick                 | _         => "Only the traveler picks the mood."
+  :end_unread           | :traveler => "Only a player can end the game unread."
+  :end_unread           | _         => none
 }
 
 table refusal_by_stage(action: Action, stage: Stage) -> Str? {
-  :play_again        | :finished(_, _) => none
-  :play_again        | _               => "That game isn't over yet."
-  _                  | :finished(_, _) => "This game is over."
-  :call_off          | _               => none
-  :arrange or :leave | :gathering      => none
-  :arrange or :leave | _               => "The game has already begun."
-  _                  | :gathering      => "The game hasn't begun yet."
-  :weather or :skip  | :weathering(_)  => none
-  :weather or :skip  | _               => "Only six words remain, so the weathering is over."
-  :pick              | :reading        => none
-  :pick              | _               => "Wait until only six words remain."
+  :play_again          | :finished(_, _) => none
+  :play_again          | _               => "That game isn't over yet."
+  _                    | :finished(_, _) => "This game is over."
+  :call_off            | _               => none
+  :arrange or :leave   | :gathering      => none
+  :arrange or :leave   | _               => "The game has already begun."
+  _                    | :gathering      => "The game hasn't begun yet."
+  :weather or :skip    | :weathering(_)  => none
+  :weather or :skip    | _               => "Only six words remain, so the weathering is over."
+  :pick or :end_unread | :reading        => none
+  :pick or :end_unread | _               => "Wait until only six words remain."
 }
 
 // How much of a stone someone can see.
@@ -126,7 +128,7 @@ pub fn sight(db: State, user_id: Str, code: Str) -> Sight {
       and (row.stage is not :gathering or row.host_id == user_id)
   }
 
-  // The traveler has only the remnant to go on until they've picked.
+  // The traveler has only the remnant to go on until the game is finished.
   claim if result is :whole(_) and db.games.row(code) is some(row) and row.traveler_id == user_id {
     row.stage is :finished(_, _)
   }
@@ -163,7 +165,7 @@ pub fn whole_stone(db: State, user_id: Str, code: Str) -> Inscription {
 // Returns a person's mood, if they have one and the user may know it. This is the only way to read
 // a deal.
 pub fn mood_of(db: State, user_id: Str, code: Str, person_id: Str) -> Mood? {
-  // Someone else's mood is only given after the traveler's pick, and only to the game's own people.
+  // Someone else's mood is only given once the game is finished, and only to its own people.
   claim if result is not none and person_id != user_id {
     db.games.row(code) is some(row)
       and row.stage is :finished(_, _)

@@ -1,6 +1,6 @@
 import calls { Edit }
 import server/access_test { Customer }
-import server/scenarios { Reply, TestClient, anonymous, checkpoint, wait }
+import server/scenarios { Reply, TestClient, anonymous, checkpoint, move_clock, wait }
 import server/two_worlds
 import ./account { joined, mailed_code, signed_in }
 import ./main { play }
@@ -159,6 +159,10 @@ test "with six words to read, the traveler can't tell what else was carved, or w
     expect friends.seen_by(friends.cy).scene
       == :reading(["I", "loved", "only", "you", "come", "home"])
 
+    // Being overdue shows the traveler nothing more.
+    move_clock(10m)
+    _ = friends.cy.post_call(Server.playing.end_unread(friends.code))
+
     // A refusal mustn't say where the survivors are.
     for position in [0, 15] {
       _ = friends.cy.post_call(Server.playing.weather(friends.code, 34, position))
@@ -179,7 +183,7 @@ fn carve_and_weather(friends: Friends, passage: Passage, removed: [Int]) -> Repl
   reply
 }
 
-test "until the pick, nobody else can tell which mood Bo was dealt" with scenarios {
+test "until the game is finished, nobody else can tell which mood Bo was dealt" with scenarios {
   set_time_limit(5m)
   is_worn_down = each(false, true)
   two_worlds.run(play, except: if is_worn_down { the_pick } else { [] }, worlds => {
@@ -194,6 +198,10 @@ test "until the pick, nobody else can tell which mood Bo was dealt" with scenari
     wait(2m)
     friends.cy.send(Server.playing.skip_turn(friends.code, 1))
     if is_worn_down { friends.wear_down_to([0, 1, 2, 3, 4, 5]) } else { friends.weather(0) }
+    for outsider in [copy friends.ann, copy friends.cy] {
+      _ = outsider.post_call(Server.playing.end_unread(friends.code))
+    }
+
     reset_a_password(friends.cy)
   })
 }
@@ -230,6 +238,7 @@ fn set_up_users(name: Str) -> Customer {
   leaver.send(Server.invitations.join(code))
   friends = Friends { ann: user, bo: joined("player-{name}"), cy: joined("traveler-{name}"), code }
   make_every_move(friends.in_new_game())
+  leave_unread(friends)
   Customer {
     people: [friends.ann, friends.bo, friends.cy],
     staff: [copy admin, copy clerk],  // They may see every user's data.
@@ -249,4 +258,13 @@ fn make_every_move(friends: Friends) {
   friends.wear_down_to([0, 1, 2, 3, 4, 5])
   friends.cy.send(Server.playing.pick_mood(friends.code, :boastful))
   _ = friends.ann.send(Server.gathering.carve(kings_boast, :slow, friends.code))
+}
+
+// The shortest passage keeps the set-up short.
+fn leave_unread(company: Friends) {
+  friends = company.in_new_game(passage: "rock ".repeat(30))
+  friends.begin()
+  for position in 0..24 { friends.weather(position) }
+  move_clock(10m)
+  friends.bo.send(Server.playing.end_unread(friends.code))
 }

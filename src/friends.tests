@@ -38,8 +38,8 @@ pub fn gathered(pace: Pace = :together) -> Friends {
   Friends { ann: joined("Ann"), bo: joined("Bo"), cy: joined("Cy"), code: "" }.in_new_game(pace)
 }
 
-pub fn Friends.in_new_game(self, pace: Pace = :together) -> Friends {
-  code = @ann.send(Server.gathering.carve(kings_boast, pace))
+pub fn Friends.in_new_game(self, pace: Pace = :together, passage: Passage = kings_boast) -> Friends {
+  code = @ann.send(Server.gathering.carve(passage, pace))
   @bo.send(Server.invitations.join(code))
   @cy.send(Server.invitations.join(code))
   Friends { ..self, code }
@@ -112,8 +112,8 @@ pub fn Friends.wear_down_to(self, kept: [Int]) {
 }
 
 // "I loved only you, come home" is left.
-pub fn worn_down() -> Friends {
-  friends = begun()
+pub fn worn_down(pace: Pace = :together) -> Friends {
+  friends = begun(pace)
   friends.wear_down_to([15, 16, 17, 18, 35, 36])
   friends
 }

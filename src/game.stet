@@ -5,7 +5,8 @@ import ../share/pace { Pace }
 // `number` goes up with every turn, so it tells a page that's behind from one that isn't.
 pub data Turn { number: Int, player_id: Text, began_at: Moment }
 
-pub type Stage = gathering | weathering(Turn) | reading | finished(picked: Mood, at: Moment)
+// A game that ended unread has no pick.
+pub type Stage = gathering | weathering(Turn) | reading | finished(picked: Mood?, at: Moment)
 
 pub data Game {
   place: Text,

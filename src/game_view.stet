@@ -24,7 +24,7 @@ pub type Scene =
   | approaching(turn: ShownTurn)
   | being_read(words: List<ShownWord>)
   | reading(remnant: List<Text>)
-  | finished(words: List<ShownWord>, picked: Mood)
+  | finished(words: List<ShownWord>, picked: Mood?)
 
 pub data GameView {
   code: Text,
@@ -56,8 +56,8 @@ export query show(user: User, db: State, code: Text) -> GameView {
         == stone.words.filter(word => word.removal is none).map(word => passage.bare(word.text))
   }
 
-  // Players see the stone as it's saved, and so does the traveler after picking. A word's position
-  // here is the one that `playing.weather` takes, and its marks are the replay.
+  // Players see the stone as it's saved, and so does the traveler once the game is finished. A
+  // word's position here is the one that `playing.weather` takes, and its marks are the replay.
   claim if db.games.row(code) is some(row)
       and row.stage is not :gathering
       and (row.players.has(user.id)

@@ -37,7 +37,7 @@ pub data Remnant {
   key code: Text,
   place: Text,
   words: Text,
-  picked: Mood,
+  picked: Mood?,  // A game that ended unread has none.
   winner: Text?,
   finished_at: Moment,
 }
@@ -48,7 +48,7 @@ pub data Record { played: Int = 0, won: Int = 0, readings: Int = 0, true_reading
 
 pub data History { record: Record, remnants: List<Remnant>, has_more: Bool }
 
-// Gives the newest `count` remnants. The record covers every finished game.
+// Gives the newest `count` remnants. The record covers every game that has a pick.
 export query history(user: User, db: State, count: Size) -> History {
   // It looks only at finished games, and only as the user, so it can't spoil one that's being
   // played.
@@ -61,8 +61,12 @@ export query history(user: User, db: State, count: Size) -> History {
   var record = Record {}, remnants = List<Remnant>()
   for (code, game) in access.games_of(db, user.id) {
     :finished(picked, finished_at) = game.stage else continue
-    winner_id = game.players.first_where(id => access.mood_of(db, user.id, code, id) == picked)
-    record.add(user.id, game, winner_id)
+    var winner_id: Text? = none
+    if picked is some(mood) {
+      winner_id = game.players.first_where(id => access.mood_of(db, user.id, code, id) == mood)
+      record.add(user.id, game, winner_id)
+    }
+
     words = access.whole_stone(db, user.id, code)
       .survivors()
       .map(word => Text(passage.bare(word)))

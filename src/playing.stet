@@ -5,6 +5,7 @@ import server/private_rows { Private }
 import ./access
 import ./game { Game, Turn }
 import ./inscription { Refusal }
+import ./rules
 import ./state { State }
 import ../share/mood { Mood }
 
@@ -96,6 +97,21 @@ export mutation pick_mood(edit db: State, edit tx: Tx, code: Text, mood: Mood) {
 
   var game = access.game_for(db, tx.user_id, code, :pick)
   game.stage = :finished(mood, tx.now)
+  db.games.put(code, game)
+}
+
+export mutation end_unread(edit db: State, edit tx: Tx, code: Text) {
+  // Once the traveler's time is up, any player can end the game, and it then has no pick.
+  claim succeeds
+    == ((old db).games.row(code) is some(row)
+      and row.stage is :reading
+      and row.players.has(tx.user_id)
+      and rules.has_had_time_to_pick(row, tx.now))
+  claim if succeeds { db.games.row(code)?.stage is some(:finished(none, _)) }
+
+  var game = access.game_for(db, tx.user_id, code, :end_unread)
+  if not game.is_pick_overdue(tx.now) { fail calls.forbidden("The traveler still has time to pick.") }
+  game.stage = :finished(none, tx.now)
   db.games.put(code, game)
 }
 

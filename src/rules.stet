@@ -84,9 +84,12 @@ pub fn times_the_traveler(before: Game?, after: Game?, now: Moment) -> Bool {
   if is_last_move { game.worn_down_at == now } else { game.worn_down_at == before?.worn_down_at }
 }
 
-pub fn is_finished_by_traveler(before: Game?, after: Game?, user_id: Str) -> Bool {
-  if after?.stage is not some(:finished(_, _)) { return true }
-  before is some(was) and was.stage is :reading and was.traveler_id == user_id
+pub fn is_finished_fairly(before: Game?, after: Game?, user_id: Str, now: Moment) -> Bool {
+  some(:finished(picked, _)) = after?.stage else return true
+  was = before else return false
+  if was.stage is not :reading { return false }
+  if picked is not none { return was.traveler_id == user_id }
+  was.players.has(user_id) and has_had_time_to_pick(was, now)
 }
 
 // This covers a stone that changes before its game has begun.

@@ -63,8 +63,8 @@ pub fn hides_passage_from_traveler(
   proof_only(identical(first, second))
 }
 
-// From then until they pick, the traveler is sent the same for any two stones that leave the same
-// six words, whatever was removed, and whenever, wherever and by whom.
+// From then until the game is finished, the traveler is sent the same for any two stones that leave
+// the same six words, whatever was removed, and whenever, wherever and by whom.
 pub fn hides_removed_words_from_traveler(
   edit db: State,
   user: User,
@@ -90,7 +90,7 @@ fn as_found(stone: Inscription) -> List<Text> {
   stone.survivors().map(word => Text(passage.bare(word)))
 }
 
-// Until the traveler has picked, everyone is sent the same whatever moods the others hold. A
+// Until the game is finished, everyone is sent the same whatever moods the others hold. A
 // stranger always is.
 pub fn hides_others_moods(
   edit db: State,

@@ -100,13 +100,15 @@ pub State is saved_state.Stored {
     kept_is_final = tx.keeps_rule("a finished game never changes", is_final)
     proved require kept_is_final
 
-    is_picked = games.all_changes(
+    ends_fairly = games.all_changes(
       before.games,
-      (_, was, game) => rules.is_finished_by_traveler(was, game, tx.user_id),
+      (_, was, game) => rules.is_finished_fairly(was, game, tx.user_id, tx.now),
     )
-    kept_is_picked =
-      tx.keeps_rule("only the traveler picks, once the weathering is over", is_picked)
-    proved require kept_is_picked
+    kept_ends_fairly = tx.keeps_rule(
+      "at six words the traveler picks, or a player ends the game when time is up",
+      ends_fairly,
+    )
+    proved require kept_ends_fairly
 
     is_carved = stones.all_changes(before.stones, (code, _, stone) => {
       rules.is_carved_by_host(before.games.get(code), games.get(code), unsealed(stone), tx.user_id)

@@ -3,6 +3,7 @@
 import ./friends { kings_boast, other_passage }
 import ./game { Stage, Turn }
 import ./inscription { Removal }
+import ../share/pace { Pace }
 
 // Ann hosts game "A", Bo plays, and Cy is the traveler.
 fn gathering() -> State {
@@ -297,12 +298,23 @@ test "the traveler's time runs from the last move, and can't be cut short or str
 }
 
 const picked_sorry = Stage.finished(:sorry, Moment.epoch())
+const unread = Stage.finished(none, Moment.epoch())
+const ending_rule = "at six words the traveler picks, or a player ends the game when time is up"
+
+test "only a player ends a game unread, at six words and not a moment early" {
+  (user_id, early_by) = (each("ann", "bo", "cy", "di"), each(1ms, 0ms))
+  (pace, limit) = each((Pace.together, 10m), (Pace.slow, 72h))
+  var before = being_read_for(limit - early_by)
+  change_game(edit before, game => { game.pace = pace })
+  expect broken(before, user_id, db => set_stage(edit db, unread))
+    == if early_by == 0ms and user_id is "ann" | "bo" { "" } else { ending_rule }
+  expect broken(with_words_left(7), user_id, db => set_stage(edit db, unread)) == ending_rule
+}
 
 test "only the traveler picks, once the weathering is over" {
-  rule = "only the traveler picks, once the weathering is over"
   expect broken(at_six_words(:reading), "cy", db => set_stage(edit db, picked_sorry)) == ""
-  expect broken(at_six_words(:reading), "ann", db => set_stage(edit db, picked_sorry)) == rule
-  expect broken(weathering(), "cy", db => set_stage(edit db, picked_sorry)) == rule
+  expect broken(at_six_words(:reading), "ann", db => set_stage(edit db, picked_sorry)) == ending_rule
+  expect broken(weathering(), "cy", db => set_stage(edit db, picked_sorry)) == ending_rule
 }
 
 test "a finished game never changes" {

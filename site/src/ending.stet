@@ -9,7 +9,7 @@ import ./wording
 import ../../src/invitations
 import ./join_screen
 
-pub view Ending(game: GameView, words: List<ShownWord>, picked: Mood) {
+pub view Ending(game: GameView, words: List<ShownWord>, picked: Mood?) {
   live remnant = wording.as_found(words)
 
   <div class="with-aside">
@@ -17,9 +17,14 @@ pub view Ending(game: GameView, words: List<ShownWord>, picked: Mood) {
     <aside class="stack">
       <div class="card verdict first-on-phone">
         <blockquote dir={direction.of(@remnant)}>"“{@remnant}”"</blockquote>
-        <MoodIcon mood={picked}/>
-        <p>"{wording.traveler_name(game)} found it {picked.name}."</p>
-        <h2>{outcome(game, picked)}</h2>
+        if picked is some(mood) {
+          <MoodIcon mood={mood}/>
+          <p>"{wording.traveler_name(game)} found it {mood.name}."</p>
+          <h2>{outcome(game, mood)}</h2>
+        } else {
+          <p>"{wording.traveler_name(game)} didn't pick a mood in time."</p>
+          <h2>"Unread. Nobody wins."</h2>
+        }
       </div>
       <div class="card stack">
         <h2>"The secret moods"</h2>

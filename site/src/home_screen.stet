@@ -71,13 +71,18 @@ view RemnantTile(remnant: Remnant) {
   <a class="remnant" href="/games/{remnant.code}">
     <Face text={remnant.words}><CarvedWord text={remnant.words}/></Face>
     <div class="caption">
-      <MoodIcon mood={remnant.picked}/>
+      if remnant.picked is some(mood) { <MoodIcon mood={mood}/> }
       <div>
-        <strong>"{remnant.picked.label}: {remnant.winner else "the mountain"} won"</strong>
+        <strong>{result_of(remnant)}</strong>
         <small class="muted">
           "{remnant.place}, " <RelativeTime at={remnant.finished_at} is_past={true}/>
         </small>
       </div>
     </div>
   </a>
+}
+
+fn result_of(remnant: Remnant) -> Text {
+  mood = remnant.picked else return "Unread"
+  "{mood.label}: {remnant.winner else "the mountain"} won"
 }

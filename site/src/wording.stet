@@ -15,6 +15,7 @@ pub fn status(game: GameView) -> Text {
       "Six words remain, and {traveler_name(game)} is reading them for the first time."
     :approaching(_) => "You're the traveler. You'll reach the mountain when six words remain."
     :reading(_) => "You've arrived. These six words are all that the ages have left."
+    :finished(_, none) => "The game ended unread. This is how the face wore down."
     :finished(_, _) => "The traveler has spoken. This is how the face wore down."
   }
 }
