@@ -5,14 +5,13 @@ The *host* carves the passage, and names one friend as the *traveler*. Everyone 
 ## Open questions
 
 - **May the host call off a game that they're losing?** Today they can, right up to the pick, and it's then in nobody's record. It could be refused once six words remain, but that's also the only way out if the traveler never comes.
-- **What if the traveler never picks?** Today the game waits for good. If the host has gone too, the others can't end it or leave it. They could be allowed to end it after some time.
 - **Is `wait...what` one word or two?** Today it's one, as are `well--no` and `king,and`, so the traveler may read more than six. Dividing there would also affect `1,000` and `U.S.`.
 
 ## Rules that must always hold
 
 Who sees what:
 
-| | While friends gather | While it weathers | When six words remain | After the traveler's pick |
+| | While friends gather | While it weathers | When six words remain | Once it's finished, by a pick or unread |
 |-|-|-|-|-|
 | The host | The passage | As a player | As a player | Everything |
 | A player | No words | The passage, its removals and their own mood | The same | Everything |
@@ -26,8 +25,8 @@ Who sees what:
 5. Only the player whose turn it is removes a word. They remove just one, and it never comes back.
 6. Weathering stops at six words, never sooner or later.
 7. Each player is dealt one mood, no two are the same, and they never change. The traveler gets none.
-8. Nobody sees another's mood before the traveler has picked.
-9. Only the traveler picks the mood, and only when six words remain.
+8. Nobody sees another's mood, and the traveler sees no removed word, until the game is finished.
+9. A game is finished only when six words remain, by the traveler's pick, or by a player ending it unread after the traveler's time is up.
 10. A finished game is never changed or deleted.
 11. Only the host rewrites the passage, sets the pace, names the traveler, sends someone away, begins the game or calls it off.
 12. People join only by themselves, and not after being sent away. A game has up to nine people, with one place each.
@@ -39,6 +38,7 @@ Who sees what:
 18. A game's name never changes, and nor does its pace once it has begun.
 19. Only someone in a finished game invites its people to the next.
 20. Someone has up to a hundred games that they carved on any one day, in UTC. One that's called off doesn't count.
+21. A game that an earlier release saved opens with the same words and the same result.
 
 ## Other rules
 
@@ -53,8 +53,10 @@ Who sees what:
 - Players see who took each word. The traveler sees whose turn it is and how many turns are left, and so can work out the passage's length.
 - The player who holds the picked mood wins. If nobody holds it, nobody wins.
 - The host sets the pace, at two minutes or a day a turn. After that, anyone else in the game may skip the turn, which removes no word. A late player can still move until they're skipped, and can't pass.
-- The page offers a skip within a few seconds of when the server would accept it, and not before, whatever the device's clock says.
-- The traveler has no time limit, and their pick is final.
+- The page offers to skip a turn, or to end a game unread, within a few seconds of when the server would accept that, and not before, whatever the device's clock says.
+- From the move that leaves six words, the traveler has ten minutes in a two-minute game, or three days in a slow one, and everyone is told so. In a game that an earlier release left at six words, their time is up already.
+- After that, any player may end the game unread, and is asked to confirm. The traveler can't, but may still pick until someone does. Whichever is saved first stands, and a pick is final.
+- A game that ends unread is finished, with no pick and no winner. History lists it as "Unread", and it counts in nobody's record.
 - The host can call off a game until it's finished. That deletes it for everyone, and reveals nothing.
 - Anyone in a finished game can carve the next passage, and the finished game's screen then invites the rest. It shows each host's newest game that's still gathering, unless the viewer was sent away from that.
 - Someone's record counts their wins as a player, and how often, as the traveler, they picked a mood that a player held.

@@ -4,6 +4,7 @@ import server/scenarios { TestClient, move_clock, wait }
 import ../share/pace { Pace }
 import ./friends { Friends, begun }
 import ./main { play, play_with_wrong_clocks }
+import ./playing
 
 with scenarios, test_tabs
 
@@ -28,6 +29,18 @@ test "a skip is offered on time, whatever the device's clock says" (minutes_ahea
     expect_offer_after(limit, () => tab.screen().contains("Skip"))
     tab.click("Skip {friends.seen_by(friends.player_to_move()).you.name}'s turn")
     expect friends.turn().number == 3 and not tab.screen().contains("Skip")
+  })
+}
+
+test "ending unread is offered on time, whatever the device's clock says" (minutes_ahead: i16) {
+  (pace, limit) = each((Pace.together, 10m), (Pace.slow, 72h))
+  play_with_wrong_clocks(1m * Int(minutes_ahead), () => {
+    friends = begun(pace)
+    friends.wear_down_to([0, 1, 2, 3, 4, 5, 6])
+    tab = friends.tab_of(friends.bo)
+    friends.weather(6)
+    expect_offer_after(limit, () => tab.is_visible("End the game unread"))
+    friends.bo.send(Server.playing.end_unread(friends.code))
   })
 }
 

@@ -8,6 +8,7 @@ import ./friends { Friends, on_the_rock }
 import ./game_view
 import ./main { play_with_files }
 import ./overview
+import ./playing
 import ./reset
 
 with scenarios, test_tabs
@@ -61,5 +62,24 @@ test "a game that was being played keeps its words, and can be played to its end
     tab.click("Sorry")
     tab.click("Declare it sorry")
     expect tab.is_visible("Cy found it sorry.")
+  })
+}
+
+test "a game that was already at six words can be ended unread at once" {
+  play_old_game(game_at_six_words, friends => {
+    expect friends.seen_by(friends.bo).pick_deadline is none
+    expect friends.tab_of(friends.cy).has_text(css("#time-to-pick"), "Your time is up")
+    tab = friends.tab_of(friends.bo)
+    tab.click("End the game unread")
+    tab.click("End it unread")
+    expect tab.is_visible("Unread. Nobody wins.")
+  })
+}
+
+test "an old game that reaches six words now gives its traveler the full time" {
+  play_old_game(game_at_seven_words, friends => {
+    friends.weather(29)
+    expect friends.bo.send(Server.playing.end_unread(friends.code)) fails e
+      and e.message == "The traveler still has time to pick."
   })
 }

@@ -8,6 +8,7 @@ import ./invitations
 import ./main { play }
 import ./overview
 import ./playing
+import ../share/pace { Pace }
 
 with scenarios, test_tabs
 
@@ -114,5 +115,44 @@ test "of a late pick and an ending that come at once, the first stands" {
     )
     expect friends.seen_by(friends.ann).scene is :finished(_, picked)
       and picked == if is_picked { some(:sorry) } else { none }
+  })
+}
+
+test "everyone is told the traveler's time, and when it's up, only players are offered the end" {
+  (pace, limit, told) = each(
+    (Pace.together, 10m, "ten minutes to pick, until Mar 1, 2027, 9:10"),
+    (Pace.slow, 72h, "three days to pick, until Mar 4, 2027, 9:00"),
+  )
+  play(() => {
+    friends = worn_down(pace)
+    tabs = [friends.ann, friends.bo, friends.cy].map(viewer => friends.tab_of(viewer))
+    for i, tab in tabs {
+      expect tab.has_text(
+        css("#time-to-pick"),
+        "{if i < 2 { "Cy has" } else { "You have" }} {told}",
+      )
+    }
+
+    expect not tabs.any(tab => tab.is_visible("End the game unread"))
+    move_clock(limit)
+    wait(3s)
+    expect tabs.all(tab => tab.has_text(css("#time-to-pick"), "time is up"))
+    expect tabs.map(tab => tab.is_visible("End the game unread")) == [true, true, false]
+  })
+}
+
+test "a player is asked before ending it, and a pick that comes meanwhile stands" {
+  play(() => {
+    friends = worn_down()
+    move_clock(10m)
+    tab = friends.tab_of(friends.bo)
+    tab.click("End the game unread")
+    tab.click("Keep waiting")
+    expect friends.seen_by(friends.bo).scene is :being_read(_)
+
+    tab.click("End the game unread")
+    friends.cy.send(Server.playing.pick_mood(friends.code, :sorry))
+    wait(2s)
+    expect tab.is_visible("Cy found it sorry.") and not tab.is_visible("End it unread")
   })
 }

@@ -9,6 +9,7 @@ import ./approach { Approach }
 import ./reading { Reading }
 import ./ending { Ending }
 import ./host_tools { CallOff }
+import ./time_to_pick { TimeToPick }
 
 view GameScreen(code: Text) at "/games/{code}" in Shell {
   live game = await Server.game_view.show(code)
@@ -36,6 +37,7 @@ view GameScreen(code: Text) at "/games/{code}" in Shell {
       </hgroup>
       if @game.you.is_host and @game.scene is not :finished(_, _) { <CallOff code={code}/> }
     </header>
+    if @game.scene is :being_read(_) | :reading(_) { <TimeToPick game={@game}/> }
     match @game.scene {
       :gathering(passage) => <Lobby game={@game} passage={passage}/>
       :weathering(turn, words) => <Weathering game={@game} turn={turn} words={words}/>

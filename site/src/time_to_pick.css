@@ -1,0 +1,1 @@
+#time-to-pick p { max-width: none }
