@@ -167,3 +167,22 @@ test "a game that's called off is gone, and its traveler never sees the passage"
     expect friends.seen_by(friends.cy) fails e and e.kind is :not_found
   })
 }
+
+test "at six words the host can't call the game off, even from a stale screen" with test_tabs {
+  play(() => {
+    friends = begun()
+    friends.wear_down_to([0, 1, 2, 3, 4, 5, 6])
+    stale = friends.tab_of(friends.ann)
+    stale.set_network(:offline)
+    stale.click("Call off the game")
+    friends.weather(6)
+    stale.click("Call it off")
+    stale.set_network(:ok)
+    wait(10s)
+    expect stale.screen().contains("Only six words remain, so the game can't be called off.")
+    expect not friends.tab_of(friends.ann).is_visible("Call off the game")
+
+    friends.cy.send(Server.playing.pick_mood(friends.code, :sorry))
+    expect friends.bo.send(Server.overview.history(1)).record.played == 1
+  })
+}
