@@ -100,6 +100,13 @@ pub State is saved_state.Stored {
     kept_is_final = tx.keeps_rule("a finished game never changes", is_final)
     proved require kept_is_final
 
+    is_kept = games.all_changes(before.games, (_, was, game) => {
+      game is not none or was?.stage is none | some(:gathering | :weathering(_))
+    })
+
+    kept_is_kept = tx.keeps_rule("once six words remain, a game is never deleted", is_kept)
+    proved require kept_is_kept
+
     ends_fairly = games.all_changes(
       before.games,
       (_, was, game) => rules.is_finished_fairly(was, game, tx.user_id, tx.now),

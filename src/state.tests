@@ -313,8 +313,22 @@ test "only a player ends a game unread, at six words and not a moment early" {
 
 test "only the traveler picks, once the weathering is over" {
   expect broken(at_six_words(:reading), "cy", db => set_stage(edit db, picked_sorry)) == ""
-  expect broken(at_six_words(:reading), "ann", db => set_stage(edit db, picked_sorry)) == ending_rule
+  expect broken(at_six_words(:reading), "ann", db => set_stage(edit db, picked_sorry))
+    == ending_rule
   expect broken(weathering(), "cy", db => set_stage(edit db, picked_sorry)) == ending_rule
+}
+
+test "once six words remain, a game is never deleted" {
+  (before, rule) = each(
+    (with_words_left(7), ""),
+    (being_read_for(0s), "once six words remain, a game is never deleted"),
+    (being_read_for(72h), "once six words remain, a game is never deleted"),
+  )
+  expect broken(before, "ann", db => {
+    db.games.remove("A")
+    db.stones.remove("A")
+    db.deals.remove("A")
+  }) == rule
 }
 
 test "a finished game never changes" {
