@@ -4,7 +4,6 @@ The *host* carves the passage, and names one friend as the *traveler*. Everyone 
 
 ## Open questions
 
-- **May the host call off a game that they're losing?** Today they can, right up to the pick, and it's then in nobody's record. It could be refused once six words remain, but that's also the only way out if the traveler never comes.
 - **Is `wait...what` one word or two?** Today it's one, as are `well--no` and `king,and`, so the traveler may read more than six. Dividing there would also affect `1,000` and `U.S.`.
 
 ## Rules that must always hold
@@ -27,7 +26,7 @@ Who sees what:
 7. Each player is dealt one mood, no two are the same, and they never change. The traveler gets none.
 8. Nobody sees another's mood, and the traveler sees no removed word, until the game is finished.
 9. A game is finished only when six words remain, by the traveler's pick, or by a player ending it unread after the traveler's time is up.
-10. A finished game is never changed or deleted.
+10. Once six words remain, a game is never deleted, and once it's finished, it's never changed.
 11. Only the host rewrites the passage, sets the pace, names the traveler, sends someone away, begins the game or calls it off.
 12. People join only by themselves, and not after being sent away. A game has up to nine people, with one place each.
 13. A game begins with a traveler, at least two players and a deal, and every turn is a player's.
@@ -57,7 +56,7 @@ Who sees what:
 - From the move that leaves six words, the traveler has ten minutes in a two-minute game, or three days in a slow one, and everyone is told so. In a game that an earlier release left at six words, their time is up already.
 - After that, any player may end the game unread, and is asked to confirm. The traveler can't, but may still pick until someone does. Whichever is saved first stands, and a pick is final.
 - A game that ends unread is finished, with no pick and no winner. History lists it as "Unread", and it counts in nobody's record.
-- The host can call off a game until it's finished. That deletes it for everyone, and reveals nothing.
+- The host can call off a game until six words remain. That deletes it for everyone, and reveals nothing.
 - Anyone in a finished game can carve the next passage, and the finished game's screen then invites the rest. It shows each host's newest game that's still gathering, unless the viewer was sent away from that.
 - Someone's record counts their wins as a player, and how often, as the traveler, they picked a mood that a player held.
 - No mail is sent about turns. The list of games and the game's tab say when it's yours.

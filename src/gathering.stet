@@ -68,6 +68,12 @@ export mutation rewrite(edit db: State, edit tx: Tx, code: Text, change: Edit<Pa
 }
 
 export mutation call_off(edit db: State, edit tx: Tx, code: Text) {
+  // The host can call a game off until six words remain.
+  claim succeeds
+    == ((old db).games.row(code) is some(row)
+      and row.host_id == tx.user_id
+      and row.stage is :gathering | :weathering(_))
+
   _ = access.game_for(db, tx.user_id, code, :call_off)
   db.games.remove(code)
   db.stones.remove(code)

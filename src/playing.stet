@@ -110,7 +110,10 @@ export mutation end_unread(edit db: State, edit tx: Tx, code: Text) {
   claim if succeeds { db.games.row(code)?.stage is some(:finished(none, _)) }
 
   var game = access.game_for(db, tx.user_id, code, :end_unread)
-  if not game.is_pick_overdue(tx.now) { fail calls.forbidden("The traveler still has time to pick.") }
+  if not game.is_pick_overdue(tx.now) {
+    fail calls.forbidden("The traveler still has time to pick.")
+  }
+
   game.stage = :finished(none, tx.now)
   db.games.put(code, game)
 }

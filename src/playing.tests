@@ -143,16 +143,29 @@ test "only the traveler picks, just once, and then everyone sees everything" {
   })
 }
 
-test "a game that's called off just as the traveler picks is either finished or gone" {
+test "a call-off that races the traveler's pick never stops it" {
   set_time_limit(2m)
   play(() => {
     friends = worn_down()
-    is_finished = first_wins_race(
+    expect first_wins_race(
       (friends.cy, Server.playing.pick_mood(friends.code, :sorry)),
       (friends.ann, Server.gathering.call_off(friends.code)),
     )
-    if is_finished {
-      expect friends.seen_by(friends.cy).scene is :finished(_, :sorry)
+    expect friends.seen_by(friends.cy).scene is :finished(_, :sorry)
+  })
+}
+
+test "a game that's called off just as the last word goes is either being read or gone" {
+  set_time_limit(2m)
+  play(() => {
+    friends = begun()
+    friends.wear_down_to([0, 1, 2, 3, 4, 5, 6])
+    is_worn_down = first_wins_race(
+      (friends.player_to_move(), friends.weathering(6)),
+      (friends.ann, Server.gathering.call_off(friends.code)),
+    )
+    if is_worn_down {
+      expect friends.seen_by(friends.cy).scene is :reading(_)
     } else {
       expect friends.cy.send(Server.game_view.show(friends.code)) fails e and e.kind is :not_found
     }
