@@ -7,6 +7,21 @@ test "a dash or an ellipsis ends a word, but a hyphen or an apostrophe doesn't" 
   expect words_of("well-worn—don't…go") == ["well-worn—", "don't…", "go"]
 }
 
+const nine_words = "wait...what well--no king,and 1,000 U.S. well-known"
+
+test "a word ends at dots, hyphens or a comma, though no space follows" {
+  expect words_of(nine_words)
+    == ["wait...", "what", "well--", "no", "king,", "and", "1,000", "U.S.", "well-known"]
+  expect Passage.of(nine_words + " rock".repeat(21)) is not none
+  expect Passage.of(nine_words + " rock".repeat(42)) is none
+  expect words_of("why?because look:here") == ["why?", "because", "look:", "here"]
+}
+
+test "other joins stay one word, with all their punctuation" {
+  word = each(`"wonder..."`, "10:30", "don't", "end.Then", "“...and")
+  expect words_of(word) == [word]
+}
+
 test "punctuation, emoji and invisible characters aren't words" {
   expect words_of("wait - ... ___ ❤️ \u{200d} \u{3164} 42") == ["wait", "42"]
 }

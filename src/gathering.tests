@@ -92,6 +92,22 @@ test "the host's words are counted as they're typed, and too few are refused" wi
   })
 }
 
+test "words with no space between them are counted as they're carved" with test_tabs {
+  play(() => {
+    tab = joined("Ann").open_tab("/carve")
+    nine_words = "wait...what well--no king,and 1,000 U.S. well-known"
+    tab.type("Passage", nine_words + " rock".repeat(42))
+    tab.click("Carve it")
+    expect tab.is_visible("51 words, cut 1") and tab.is_visible("Carve between 30 and 50 words.")
+
+    tab.type("Passage", nine_words + " rock".repeat(21))
+    expect tab.is_visible("30 words")
+    tab.click("Carve it")
+    expect tab.address().starts_with("/games/") and tab.count(css(".word")) == 30
+    expect on_the_rock(tab).starts_with("wait... what well-- no king, and 1,000 U.S. well-known")
+  })
+}
+
 test "the host rewrites the passage while friends gather" with test_tabs {
   play(() => {
     friends = gathered()

@@ -83,3 +83,27 @@ test "an old game that reaches six words now gives its traveler the full time" {
       and e.message == "The traveler still has time to pick."
   })
 }
+
+test "the host sees a passage that's now too long, and can begin with its fifty words" {
+  play_old_game(gathering_game, friends => {
+    carved: List<Text> = ["wait...what"] + List<Text>.filled(49, "rock")
+    tab = friends.tab_of(friends.ann)
+    expect tab.texts(css(".word")) == carved
+    tab.click("Deal the moods and begin")
+    expect tab.is_visible("44 turns to go") and tab.texts(css(".word")) == carved
+  })
+}
+
+test "the host can rewrite a passage that's now too long, but only to meet the new count" {
+  play_old_game(gathering_game, friends => {
+    tab = friends.tab_of(friends.ann)
+    tab.click("Rewrite the passage")
+    tab.type("Passage", tab.value("Passage") + ".")
+    tab.click("Carve it again")
+    expect tab.is_visible("Carve between 30 and 50 words.") and tab.is_visible("51 words, cut 1")
+
+    tab.type("Passage", "wait...what" + " rock".repeat(48))
+    tab.click("Carve it again")
+    expect tab.texts(css(".word")) == ["wait...", "what"] + List<Text>.filled(48, "rock")
+  })
+}
