@@ -22,6 +22,51 @@ test "other joins stay one word, with all their punctuation" {
   expect words_of(word) == [word]
 }
 
+table Piece | text: Str | is_letters: Bool {
+  english   | "king"    | true
+  initial   | "U"       | true
+  hebrew    | "שלום"    | true
+  astral    | "𐐀"       | true
+  number    | "10"      | false
+}
+
+table Join       | text: Str | divides: Bool {
+  dots           | ".."      | true
+  more_dots      | "...."    | true
+  hyphens        | "--"      | true
+  more_hyphens   | "---"     | true
+  comma          | ","       | true
+  semicolon      | ";"       | true
+  colon          | ":"       | true
+  question       | "?"       | true
+  exclamation    | "!"       | true
+  quoted_first   | "”?!"     | true
+  abbreviated    | ".,"      | true
+  dot            | "."       | false
+  hyphen         | "-"       | false
+  dot_and_hyphen | ".-"      | false
+  hyphen_and_dot | "-."      | false
+  apostrophe     | "'"       | false
+  slash          | "/"       | false
+  quoted_last    | ",“"      | false
+}
+
+test "however words are run together, each can be taken by itself, and no mark is lost" (
+  first: Piece,
+  rest: List<(Join, Piece)>,
+) {
+  var expected = List<Text>(), word = Text(first.text)
+  for (join, piece) in rest {
+    word.add(join.text)
+    if join.divides and piece.is_letters { expected.push(replace(edit word, "")) }
+    word.add(piece.text)
+  }
+
+  expected.push(word)
+  expect words_of(expected.join("")) == expected
+  expect words_of(expected.join(" ")) == expected
+}
+
 test "punctuation, emoji and invisible characters aren't words" {
   expect words_of("wait - ... ___ ❤️ \u{200d} \u{3164} 42") == ["wait", "42"]
 }

@@ -44,6 +44,16 @@ export query show(user: User, db: State, code: Text) -> GameView {
     viewer_id == user.id and read_code == code
   }
 
+  // While friends gather, the host is sent the saved words, however they'd be counted today.
+  claim if db.games.row(code) is some(row)
+      and row.stage is :gathering
+      and row.host_id == user.id
+      and db.stone(code) is some(stone) {
+    succeeds
+      and result.scene is :gathering(some(text))
+      and text == stone.words.map(word => word.text).join(" ")
+  }
+
   // The traveler reads the six survivors, in the order that they were carved.
   claim if db.games.row(code) is some(row)
       and row.stage is :reading
