@@ -45,6 +45,7 @@ Who sees what:
 - Anyone with a game's link or code can join until it begins, with no approval, unless it's full or the host has sent them away.
 - A passage has 30 to 50 words. The host writes it before the moods are dealt.
 - A word ends at a space, a long dash or an ellipsis (…), and has up to 30 characters. Anything with no letter or digit is left out. The whole text has up to 10,000 bytes.
+- A passage that's already carved keeps its words, however they'd be counted today. Its host can see it, begin with it or rewrite it. A rewrite has to meet today's count, which is shown as it's typed.
 - Words run from right to left if most of those that are shown are in a script such as Hebrew or Arabic.
 - The page asks before a suggestion or Escape discards what the host has written.
 - The traveler finds the six words without the punctuation at their ends, and without the gaps between them.

@@ -1,5 +1,5 @@
-// Once a turn has lasted for `limit`, the others may skip it, so that nobody holds a game up. In the
-// same way, the traveler has `time_to_pick` from the move that leaves six words.
+// Once a turn has lasted for `limit`, the others may skip it, so that nobody holds a game up. In
+// the same way, the traveler has `time_to_pick` from the move that leaves six words.
 pub table Pace | limit: Duration | time_to_pick: Duration | label: Str {
   together     | 2m              | 10m                    | "Together: 2 minutes a turn"
   slow         | 24h             | 72h                    | "Slowly: a day a turn"

@@ -17,6 +17,13 @@ pub type Passage = Text
     fewest_words <= words_of(it).size <= most_words, "Carve between 30 and 50 words.",
     words_of(it).all(word => word.char_count() <= longest_word), "Keep each word to 30 characters."
 
+// Gives Passage's message for a text that isn't one.
+pub fn explain_refusal(text: Str) -> Str {
+  if text.size > most_bytes { return "That's far too long. Carve between 30 and 50 words." }
+  if fewest_words <= words_of(text).size <= most_words { return "Keep each word to 30 characters." }
+  "Carve between 30 and 50 words."
+}
+
 // Words keep their punctuation. Anything that has no letter or digit, such as a lone dash, is left
 // out, since removing it would waste a turn.
 pub fn words_of(text: Str) -> List<Text> {

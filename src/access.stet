@@ -106,7 +106,7 @@ table refusal_by_stage(action: Action, stage: Stage) -> Str? {
   :play_again          | :finished(_, _) => none
   :play_again          | _               => "That game isn't over yet."
   _                    | :finished(_, _) => "This game is over."
-  :call_off | :reading => "Only six words remain, so the game can't be called off."
+  :call_off            | :reading        => "Only six words remain, so the game can't be called off."
   :call_off            | _               => none
   :arrange or :leave   | :gathering      => none
   :arrange or :leave   | _               => "The game has already begun."

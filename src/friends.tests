@@ -38,7 +38,11 @@ pub fn gathered(pace: Pace = :together) -> Friends {
   Friends { ann: joined("Ann"), bo: joined("Bo"), cy: joined("Cy"), code: "" }.in_new_game(pace)
 }
 
-pub fn Friends.in_new_game(self, pace: Pace = :together, passage: Passage = kings_boast) -> Friends {
+pub fn Friends.in_new_game(
+  self,
+  pace: Pace = :together,
+  passage: Passage = kings_boast,
+) -> Friends {
   code = @ann.send(Server.gathering.carve(passage, pace))
   @bo.send(Server.invitations.join(code))
   @cy.send(Server.invitations.join(code))

@@ -6,7 +6,7 @@ import ./game { Game, Turn }
 import ./state { State }
 import ../share/mood { Mood }
 import ./inscription { Inscription, Progress }
-import ../share/passage { Passage }
+import ../share/passage
 import ../share/pace { Pace }
 
 // `mood` is none while it's a secret from the viewer.
@@ -19,7 +19,7 @@ pub data ShownTurn { number: Int, player_id: Text, words_gone: Int, words_to_go:
 
 // What's on the screen. Each case has only what its viewer may know.
 pub type Scene =
-  | gathering(passage: Passage?)
+  | gathering(passage: Text?)
   | weathering(turn: ShownTurn, words: List<ShownWord>)
   | approaching(turn: ShownTurn)
   | being_read(words: List<ShownWord>)

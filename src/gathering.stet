@@ -53,18 +53,23 @@ Carving is backend.Change {
   }
 }
 
-export mutation rewrite(edit db: State, edit tx: Tx, code: Text, change: Edit<Passage>) -> Passage {
+// The change is to a Text, since only the new words have to make a Passage.
+export mutation rewrite(edit db: State, edit tx: Tx, code: Text, change: Edit<Text>) -> Text {
+  // What's saved meets today's count, whatever it replaces.
+  claim if succeeds {
+    db.stone(code) is some(stone) and 30 <= stone.words_left() <= 50
+  }
+
   // It looks at the stone only for the host, so nobody else can use it to try a guess.
   claim before access.sight(_, _, read_code) {
     (old db).games.row(read_code)?.host_id == old tx.user_id
   }
 
   _ = access.game_for(db, tx.user_id, code, :arrange)
-  carved = access.whole_stone(db, tx.user_id, code).as_carved()
-    else fail calls.invalid("This passage can't be rewritten. Carve a new one.")
-  stone = Inscription(change.over(carved))
+  text = change.over(access.whole_stone(db, tx.user_id, code).as_carved())
+  stone = Inscription(Passage.of(text) else fail calls.invalid(passage.explain_refusal(text)))
   db.stones.put(code, Private(code, stone))
-  stone.as_carved() else panic("a passage's words make a passage")
+  stone.as_carved()
 }
 
 export mutation call_off(edit db: State, edit tx: Tx, code: Text) {

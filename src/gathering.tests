@@ -119,6 +119,22 @@ test "the host rewrites the passage while friends gather" with test_tabs {
   })
 }
 
+test "a rewrite is refused for the same reasons as a new passage" with test_tabs {
+  (text, reason) = each(
+    ("rock ".repeat(29), "Carve between 30 and 50 words."),
+    ("rock ".repeat(51), "Carve between 30 and 50 words."),
+    ("rock ".repeat(39) + "é".repeat(31), "Keep each word to 30 characters."),
+    ("rock ".repeat(30) + ". ".repeat(5000), "That's far too long. Carve between 30 and 50 words."),
+  )
+  is_rewrite = each(false, true)
+  play(() => {
+    tab = with_unsaved_words(is_rewrite)
+    tab.type("Passage", text)
+    tab.click(if is_rewrite { "Carve it again" } else { "Carve it" })
+    expect tab.is_visible(reason) and tab.value("Passage") == text
+  })
+}
+
 // The host has written `other_passage`, and hasn't saved it.
 fn with_unsaved_words(is_rewrite: Bool) -> BrowserTab {
   friends = gathered()

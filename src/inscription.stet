@@ -22,10 +22,8 @@ pub fn Inscription.new(text: Passage) -> Inscription {
   Inscription { words: passage.words_of(text).map(word => Word { text: word }) }
 }
 
-// This is none if an earlier release carved the stone, and counted its words differently.
-pub fn Inscription.as_carved(self) -> Passage? {
-  Passage.of(@words.map(word => word.text).join(" "))
-}
+// This may not be a Passage, if an earlier release carved the stone and counted differently.
+pub fn Inscription.as_carved(self) -> Text { @words.map(word => word.text).join(" ") }
 
 pub fn Inscription.words_left(self) -> Int {
   claim result == @words.count(word => word.removal is none)

@@ -35,9 +35,8 @@ test "weathering matches crossing words off a list" (choices: List<u8>) {
   }
 }
 
-test "a saved stone whose thirtieth word is no longer a word doesn't make a passage" {
+test "a saved stone whose thirtieth word is no longer a word still reads as it was carved" {
   var stone = stone_of("rock ".repeat(30))
-  expect stone.as_carved() is not none
   stone.words[29].text = "\u{301}"
-  expect stone.as_carved() is none
+  expect stone.as_carved() == "rock ".repeat(29) + "\u{301}"
 }

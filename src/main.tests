@@ -23,11 +23,9 @@ fn settings() -> List<Text> {
 // Every device's clock is `ahead` of the server's. Tabs keep the scene's time, so it's the server's
 // clock that's moved.
 pub fn play_with_wrong_clocks(ahead: Duration, scene: fn()) {
-  scenarios.run(
-    () => { with Clock = LateClock { by: ahead } { main() } },
-    settings: settings(),
-    scene,
-  )
+  scenarios.run(() => {
+    with Clock = LateClock { by: ahead } { main() }
+  }, settings: settings(), scene)
 }
 
 type LateClock { by: Duration }

@@ -5,9 +5,7 @@ import test_tabs { css }
 import server/scenarios { TestClient, anonymous, checkpoint }
 import ./account { mailed_code, signed_in }
 import ./friends { Friends, on_the_rock }
-import ./game_view
 import ./main { play_with_files }
-import ./overview
 import ./playing
 import ./reset
 

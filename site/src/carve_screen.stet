@@ -4,7 +4,7 @@ import ../../src/gathering
 import ./layout { Shell }
 import ./passage_field { PassageField, Preview }
 import ../../share/pace { Pace }
-import ../../share/passage { Passage }
+import ../../share/passage { Passage, words_of }
 
 // `after` is the code of the game that the same friends have just finished.
 view CarveScreen(after: Text? = none) at "/carve" in Shell {
@@ -17,7 +17,7 @@ view CarveScreen(after: Text? = none) at "/carve" in Shell {
       <p>"Write about forty words. The best passages have a little of every mood in them."</p>
     </hgroup>
     <div class="with-aside">
-      <Preview text={@text}/>
+      <Preview words={words_of(@text)}/>
       <form class="card first-on-phone" on.submit={await carve(after, form)}>
         <PassageField text={edit @text}/>
         <label>

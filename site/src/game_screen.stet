@@ -35,7 +35,9 @@ view GameScreen(code: Text) at "/games/{code}" in Shell {
           {wording.status(@game)}
         </p>
       </hgroup>
-      if @game.you.is_host and @game.scene is :gathering(_) | :weathering(_, _) { <CallOff code={code}/> }
+      if @game.you.is_host and @game.scene is :gathering(_) | :weathering(_, _) {
+        <CallOff code={code}/>
+      }
     </header>
     if @game.scene is :being_read(_) | :reading(_) { <TimeToPick game={@game}/> }
     match @game.scene {

@@ -3,11 +3,10 @@ import editing { Draft }
 import icons { Icon }
 import router
 import widgets/dialog
-import ../../share/passage { Passage }
 import ../../src/gathering
-import ./passage_field { may_discard }
+import ./passage_field { WordCount, may_discard }
 
-pub view Rewrite(code: Str, passage: Passage) {
+pub view Rewrite(code: Str, passage: Text) {
   var is_open = false
 
   <button on.click={@is_open = true}><Icon name={icons.pencil}/>"Rewrite the passage"</button>
@@ -16,7 +15,7 @@ pub view Rewrite(code: Str, passage: Passage) {
   }
 }
 
-view RewriteDialog(code: Str, passage: Passage, on.close) {
+view RewriteDialog(code: Str, passage: Text, on.close) {
   var draft = Draft.of(passage)
 
   fn dismiss() {
@@ -35,6 +34,7 @@ view RewriteDialog(code: Str, passage: Passage, on.close) {
       }
     >
       <div><label>"Passage" <textarea value={edit @draft} autofocus></textarea></label></div>
+      <div><WordCount text={@draft.text()}/></div>
       <footer>
         <button type="button" on.click={on.close()}>"Cancel"</button>
         <button class="primary">"Carve it again"</button>

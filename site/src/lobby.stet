@@ -8,15 +8,15 @@ import ./passage_field { Preview }
 import ./person_row { PersonRow }
 import ./mountainside { Mountainside }
 import ./sides { Sides }
-import ../../share/passage { Passage }
 import ./host_tools { Rewrite }
 
 // Only the host is sent the passage.
-pub view Lobby(game: GameView, passage: Passage?) {
+pub view Lobby(game: GameView, passage: Text?) {
   <div class="with-aside">
     <div class="stack">
       if passage is some(text) {
-        <Preview text={text}/>
+        // These are the saved words, which an earlier release may have divided differently.
+        <Preview words={text.split(' ').list().map(word => Text(word))}/>
         <div class="row">
           <Rewrite code={game.code} passage={text}/>
           <p class="muted">"Only you can see it until the game begins."</p>

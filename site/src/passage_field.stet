@@ -7,7 +7,6 @@ import ./suggestions
 
 pub view PassageField(edit text: Text) {
   var last_suggestion = ""
-  live count = passage.words_of(@text).size
 
   fn suggest() {
     has_own_words = not @text.is_blank() and @text != @last_suggestion
@@ -25,9 +24,7 @@ pub view PassageField(edit text: Text) {
     </label>
   </div>
   <div class="row">
-    <span id="word-count" class="badge" class.success={fewest_words <= @count <= most_words}>
-      {count_note(@count)}
-    </span>
+    <WordCount text={@text}/>
     <button type="button" class="ghost small end" on.click={await suggest()}>
       <Icon name={icons.dices}/>"Suggest one"
     </button>
@@ -39,6 +36,14 @@ pub fn may_discard(question: Text, accept: Text) -> Bool {
   await dialog.confirm(question, accept: accept, decline: "Keep writing", is_destructive: true)
 }
 
+pub view WordCount(text: Str) {
+  live count = passage.words_of(text).size
+
+  <span id="word-count" class="badge" class.success={fewest_words <= @count <= most_words}>
+    {count_note(@count)}
+  </span>
+}
+
 fn count_note(count: Int) -> Text {
   words = count.with_noun("word", "words")
   if count < fewest_words { return "{words}, add {fewest_words - count}" }
@@ -46,9 +51,9 @@ fn count_note(count: Int) -> Text {
   words
 }
 
-pub view Preview(text: Str) {
-  <Face text={text}>
-    if text.is_blank() { <CarvedWord text="Your words here"/> }
-    for i, word in passage.words_of(text) key i { <CarvedWord text={word}/> }
+pub view Preview(words: List<Text>) {
+  <Face text={words.join(" ")}>
+    if words.is_empty() { <CarvedWord text="Your words here"/> }
+    for i, word in words key i { <CarvedWord text={word}/> }
   </Face>
 }
