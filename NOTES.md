@@ -4,7 +4,7 @@ The *host* carves the passage, and names one friend as the *traveler*. Everyone 
 
 ## Open questions
 
-- **Is `wait...what` one word or two?** Today it's one, as are `well--no` and `king,and`, so the traveler may read more than six. Dividing there would also affect `1,000` and `U.S.`.
+- **Should other scripts' commas and question marks end a word too?** Today only `,` `;` `:` `?` and `!` do, so words that are joined by `،`, `؟` or `，` with no space count as one.
 
 ## Rules that must always hold
 
@@ -44,7 +44,7 @@ Who sees what:
 - A game is named after a place that's drawn at random, so that its name can't give the passage away.
 - Anyone with a game's link or code can join until it begins, with no approval, unless it's full or the host has sent them away.
 - A passage has 30 to 50 words. The host writes it before the moods are dealt.
-- A word ends at a space, a long dash or an ellipsis (…), and has up to 30 characters. Anything with no letter or digit is left out. The whole text has up to 10,000 bytes.
+- README.md says where a word ends. Punctuation with no word before it, as in `...and`, stays on the word after it. A word has up to 30 characters, and anything with no letter or digit is left out. The whole text has up to 10,000 bytes.
 - A passage that's already carved keeps its words, however they'd be counted today. Its host can see it, begin with it or rewrite it. A rewrite has to meet today's count, which is shown as it's typed.
 - Words run from right to left if most of those that are shown are in a script such as Hebrew or Arabic.
 - The page asks before a suggestion or Escape discards what the host has written.

@@ -2,6 +2,10 @@
 
 A word game for three to nine friends. The host carves about forty words into a mountainside, and names a traveler. Everyone else is dealt a secret mood, and they take turns weathering away one word until six remain. The traveler then reads those six and picks their mood, and a replay shows the face wearing down.
 
+A word ends at a space, a long dash or an ellipsis (…). It also ends after two or more dots, two or more hyphens, or one of `,` `;` `:` `?` `!`, when a letter comes straight after, and it keeps that punctuation. Any other join stays one word, such as `1,000`, `U.S.` or `end.Then`, so a remnant can still read as more than six words.
+
+To run it and check it:
+
     stet run --watch    # serves it at http://127.0.0.1:8081, with no settings needed
     stet test           # runs the tests; both of these need Node 22.15 or later
     stet prove          # proves the claims

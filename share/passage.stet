@@ -28,7 +28,28 @@ pub fn explain_refusal(text: Str) -> Str {
 // out, since removing it would waste a turn.
 pub fn words_of(text: Str) -> List<Text> {
   spaced = text.replace("—", "— ").replace("–", "– ").replace("…", "… ")
-  unicode.words(spaced).filter(has_letter_or_digit).map(word => Text(word))
+  unicode.words(spaced).filter(has_letter_or_digit).flat_map(divide_at_pauses)
+}
+
+// A word ends at any of these if a letter comes straight after. One dot or hyphen doesn't end it,
+// which keeps "U.S." and "well-known" whole.
+const pauses = ["..", "--", ",", ";", ":", "?", "!"]
+
+fn divide_at_pauses(run: Str) -> List<Text> {
+  var words = List<Text>(), word = ""
+  for c in run.chars {
+    is_letter = unicode.is_letter(c) and is_part_of_word(c)
+
+    // A pause that has no word before it, as in "...and", stays on the one after.
+    if is_letter and pauses.any(pause => word.ends_with(pause)) and has_letter_or_digit(word) {
+      words.push(replace(edit word, ""))
+    }
+
+    word.push_char(c)
+  }
+
+  words.push(word)
+  words
 }
 
 // An accent is part of a word, but isn't one by itself.

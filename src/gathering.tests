@@ -129,7 +129,8 @@ test "a rewrite is refused for the same reasons as a new passage" with test_tabs
   is_rewrite = each(false, true)
   play(() => {
     tab = with_unsaved_words(is_rewrite)
-    tab.type("Passage", text)
+    tab.type("Passage", "")
+    tab.paste("Passage", text)
     tab.click(if is_rewrite { "Carve it again" } else { "Carve it" })
     expect tab.is_visible(reason) and tab.value("Passage") == text
   })
