@@ -55,9 +55,11 @@ Carving is backend.Change {
 
 // The change is to a Text, since only the new words have to make a Passage.
 export mutation rewrite(edit db: State, edit tx: Tx, code: Text, change: Edit<Text>) -> Text {
-  // What's saved meets today's count, whatever it replaces.
+  // What's saved is a fresh stone that meets today's count, whatever it replaces.
   claim if succeeds {
-    db.stone(code) is some(stone) and 30 <= stone.words_left() <= 50
+    db.stone(code) is some(stone)
+      and 30 <= stone.words_left() <= 50
+      and every word in stone.words { word.removal is none }
   }
 
   // It looks at the stone only for the host, so nobody else can use it to try a guess.
