@@ -63,7 +63,7 @@ test "a game that was being played keeps its words, and can be played to its end
   })
 }
 
-test "a game that was already at six words can be ended unread at once" {
+test "a game that was already at six words can be ended unread at once, and changes no record" {
   play_old_game(game_at_six_words, friends => {
     expect friends.seen_by(friends.bo).pick_deadline is none
     expect friends.tab_of(friends.cy).has_text(css("#time-to-pick"), "Your time is up")
@@ -71,6 +71,13 @@ test "a game that was already at six words can be ended unread at once" {
     tab.click("End the game unread")
     tab.click("End it unread")
     expect tab.is_visible("Unread. Nobody wins.")
+
+    // The records still count only the game that Bo won.
+    tab.visit("/")
+    expect tab.texts(css(".remnant strong")) == ["Unread", "Furious: Bo won"]
+    expect tab.texts(css("#record span")) == ["Won 1 of 1"]
+    expect friends.cy.open_tab("/").texts(css("#record span"))
+      == ["Found a player's mood in 1 of 1"]
   })
 }
 
