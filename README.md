@@ -1,6 +1,6 @@
 # The Weathered Inscription
 
-A word game for three to nine friends. The host carves about forty words into a mountainside, and names a traveler. Everyone else is dealt a secret mood, and they take turns weathering away one word until six remain. The traveler then reads those six and picks their mood, and a replay shows the face wearing down.
+A word game for three to nine friends. The host carves about forty words into a mountainside, and names a traveler. Everyone else is dealt a secret mood, and they take turns weathering away one word until six remain. The traveler then reads those six and picks their mood, and a replay shows the face wearing down. If the traveler hasn't picked after ten minutes, or three days in a slow game, any player may end the game unread.
 
 A word ends at a space, a long dash or an ellipsis (…). It also ends after two or more dots, two or more hyphens, or one of `,` `;` `:` `?` `!`, when a letter comes straight after, and it keeps that punctuation. Any other join stays one word, such as `1,000`, `U.S.` or `end.Then`, so a remnant can still read as more than six words.
 
@@ -24,8 +24,9 @@ For every change that the server can save (src/state.stet):
 - Nobody joins, leaves or changes sides once a game has begun.
 - From then on, no word is moved, rewritten or brought back. Only the player whose turn it is removes a word, and they remove just one. It's marked with that player and the next step, which is what the replay shows.
 - A turn passes to the next player in order, and only after a move, or when its time is up and someone else in the game skips it.
-- Weathering stops at exactly six words. Only then is a mood picked, and only by the traveler.
-- A finished game is never changed or deleted.
+- Weathering stops at exactly six words, and from then on the game is never deleted.
+- Only then is it finished: by the traveler's pick, or with no pick by a player, once ten minutes have passed since the last move, or three days in a slow game. The time of that move is saved as it's made, and never changes. A game that an earlier release left at six words has no such time, and needn't wait.
+- A finished game is never changed.
 - A game's name never changes, nor its pace once it has begun, and its turns are numbered one by one.
 - Only someone in a finished game can carve one that follows it.
 - No game is added for a host who already has a hundred from that day.
@@ -33,22 +34,27 @@ For every change that the server can save (src/state.stet):
 For the mutations that the page calls (src/playing.stet, src/beginning.stet, src/gathering.stet and src/invitations.stet):
 - The player whose turn it is can remove any surviving word until six remain, and only the occurrence at the position that they sent goes.
 - Anyone else in the game can skip an overdue turn, and that removes no word.
-- At six words the traveler can pick any mood, and that's the one that's saved.
+- At six words the traveler can pick any mood, and that's the one that's saved, however late they are, until the game is finished.
+- Once the traveler's time is up, any player can end the game unread, and it then has no pick.
+- The host can call a game off until six words remain.
 - Until the game begins, the host can name anyone else in it as the traveler, but not themselves.
 - Until then, the host can also send anyone else away, even if they've just left. They're then out of the game, and can't join it.
-- A new game's stone has the passage's words, in order.
+- A new game's stone has the passage's words, in order. A rewritten one has 30 to 50 words.
 
 For the query that draws a game's screen (src/game_view.stet and src/secrets.stet), counting its refusals too:
-- A stranger is sent the same whatever the passage and the deal are. While friends gather, nobody's screen but the host's depends on the passage.
+- A stranger is sent the same whatever the passage and the deal are. While friends gather, nobody's screen but the host's depends on the passage. The host is sent the saved words, however they'd be counted today.
 - While more than six words remain, the traveler is sent the same whatever the words are and whichever have gone. Only how many there are shows.
-- At six, the traveler is sent the survivors in the order that they were carved. Until they pick, nothing that they're sent depends on what the other words were, where they stood, or when or by whom they were taken.
-- Once the game has begun, players are sent every word in its place, with its saved mark. So is the traveler, after picking.
-- Each player is sent the mood that they were dealt. Until the traveler picks, nobody's screen depends on another player's mood.
+- At six, the traveler is sent the survivors in the order that they were carved. Until the game is finished, nothing that they're sent depends on what the other words were, where they stood, or when or by whom they were taken.
+- Once the game has begun, players are sent every word in its place, with its saved mark. So is the traveler, once it's finished.
+- Each player is sent the mood that they were dealt. Until the game is finished, nobody's screen depends on another player's mood.
 
-For the other routes (src/main.stet, src/access.stet and src/invitations.stet):
+For the other routes (src/main.stet, src/access.stet, src/deadlines.stet and src/invitations.stet):
 - Only three can open a passage: a move, for a player; a rewrite, for the host; and someone's history, for finished games that they were in.
-- Only that history can open a deal. It gets another player's mood only after the pick, and only for someone in that game.
+- Only that history can open a deal. It gets another player's mood only once the game is finished, and only for someone in it.
+- Asked whether a turn or the pick is overdue, the server says so just when that time is up by its own clock.
 - Invitations to play again come only from the last game's people, and are no more than they are. None is to a game that the viewer was sent away from.
+
+The compiler also checks that the page doesn't read the date from the device, except to say how long ago something was (site/src/app.stet).
 
 ## Where the proofs stop
 
@@ -66,9 +72,11 @@ For the other routes (src/main.stet, src/access.stet and src/invitations.stet):
 
 - That no route gives a secret away in some other manner. src/access.tests plays two worlds that differ only in a secret, and compares every route's replies. It varies the passage while friends gather, at seven words and at six; which words were removed; and a player's mood, early in the game and at six words.
 - That the deal and the first turn are drawn at random.
-- That a fair carve, join, leave, rewrite, begin or call-off is accepted, and that a rewrite saves the new words.
-- Dividing a passage into words, stripping their punctuation, the time limits, that an invitation is offered, who wins, each person's history and record, and accounts.
-- Everything on the page, including that a click sends its own word's position, which way the words run, and playing the replay.
+- That a fair carve, join, leave, rewrite or begin is accepted, and that a rewrite saves the new words.
+- Dividing a passage into words, stripping their punctuation, a turn's time limit, that an invitation is offered, who wins, each person's history and record, that an unread game counts in no record, and accounts.
+- That games which an earlier release saved open with the same words and result. src/old_games.tests starts the server on such a release's data.
+- That the others can finish a game, whichever one person walks away after it has begun.
+- Everything on the page, including that a click sends its own word's position, which way the words run, the deadline that it shows, that its buttons come on time whatever the device's clock says, and playing the replay.
 - What happens with stale screens, races, lost replies and crashes.
 
 Nothing can stop a traveler from joining with a second account, or from looking at a friend's screen.
