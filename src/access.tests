@@ -252,6 +252,8 @@ fn set_up_users(name: Str) -> Customer {
 fn make_every_move(friends: Friends) {
   friends.bo.send(Server.invitations.leave(friends.code))
   friends.bo.send(Server.invitations.join(friends.code))
+  :gathering(some(carved)) = friends.seen_by(friends.ann).scene else never
+  _ = friends.ann.send(Server.gathering.rewrite(friends.code, Edit.of(carved, other_passage)))
   friends.begin()
   wait(2m)
   friends.cy.send(Server.playing.skip_turn(friends.code, 1))
