@@ -21,6 +21,7 @@ fn expect_offer_after(limit: Duration, is_offered: fn() -> Bool) {
 }
 
 test "a skip is offered on time, whatever the device's clock says" (minutes_ahead: i16) {
+  set_time_limit(2m)
   (pace, limit) = each((Pace.together, 2m), (Pace.slow, 24h))
   play_with_wrong_clocks(1m * Int(minutes_ahead), () => {
     friends = begun(pace)
@@ -33,6 +34,7 @@ test "a skip is offered on time, whatever the device's clock says" (minutes_ahea
 }
 
 test "ending unread is offered on time, whatever the device's clock says" (minutes_ahead: i16) {
+  set_time_limit(2m)
   (pace, limit) = each((Pace.together, 10m), (Pace.slow, 72h))
   play_with_wrong_clocks(1m * Int(minutes_ahead), () => {
     friends = begun(pace)
@@ -71,6 +73,7 @@ fn press_on(friends: Friends, person: TestClient) {
 }
 
 test "whoever walks away from a game, the others can finish it" {
+  set_time_limit(2m)
   (pace, is_down_to_six) = (each(Pace.together, Pace.slow), each(false, true))
   play(() => {
     friends = begun(pace)

@@ -120,6 +120,7 @@ test "the host rewrites the passage while friends gather" with test_tabs {
 }
 
 test "a rewrite is refused for the same reasons as a new passage" with test_tabs {
+  set_time_limit(2m)
   (text, reason) = each(
     ("rock ".repeat(29), "Carve between 30 and 50 words."),
     ("rock ".repeat(51), "Carve between 30 and 50 words."),
