@@ -1,10 +1,10 @@
 # Notes
 
-The *host* carves the passage, and names one friend as the *traveler*. Everyone but the traveler is a *player*, including the host.
+The *host* carves the passage, and names one friend as the *traveler*. Everyone but the traveler is a *player*, including the host. An *expedition* is a run of games, called *legs*, with one *party* and one score. A member who hasn't left it is *remaining*.
 
 ## Open questions
 
-- **Should other scripts' commas and question marks end a word too?** Today only `,` `;` `:` `?` and `!` do, so words that are joined by `،`, `؟` or `，` with no space count as one.
+- **Should someone who has left an expedition be invited to play again?** Today they are, once it's over, and they may invite the rest, as anyone in a finished game may.
 
 ## Rules that must always hold
 
@@ -28,23 +28,30 @@ Who sees what:
 9. A game is finished only when six words remain, by the traveler's pick, or by a player ending it unread after the traveler's time is up.
 10. Once six words remain, a game is never deleted, and once it's finished, it's never changed.
 11. Only the host rewrites the passage, sets the pace, names the traveler, sends someone away, begins the game or calls it off.
-12. People join only by themselves, and not after being sent away. A game has up to nine people, with one place each.
+12. People join only by themselves, and not after being sent away. Joining an expedition's first leg is joining its later ones. A game has up to nine people, with one place each.
 13. A game begins with a traveler, at least two players and a deal, and every turn is a player's.
 14. The replay is true: each removal is marked with its step and the player who made it.
 15. A turn is skipped only once its time is up, and only by someone else in the game.
 16. A game that's called off leaves no passage or deal behind.
 17. Someone who is sent away stays away, even if they had just left.
 18. A game's name never changes, and nor does its pace once it has begun.
-19. Only someone in a finished game invites its people to the next.
+19. Only someone in a finished game invites its people to the next, and after a leg, only once the expedition is over.
 20. Someone has up to a hundred games that they carved on any one day, in UTC. One that's called off doesn't count.
 21. A game that an earlier release saved opens with the same words and the same result.
+22. Nobody travels in two finished legs of one expedition, or in a leg that they carved.
+23. The standings are exactly the points of the finished legs, so they reveal nothing of a leg in play.
+24. Nobody is put in a leg unless they joined the first by themselves and haven't left.
+25. An expedition has one leg in play at most, and only the next carver begins the next.
+26. A member is gone only by leaving between legs, by calling off a later leg, or by being left behind once their time to carve is up. They never come back.
+27. Someone who has left sees no later leg's words or moods, and someone outside the party sees nothing of the expedition.
+28. An expedition that's over never changes.
 
 ## Other rules
 
 - A game is named after a place that's drawn at random, so that its name can't give the passage away.
 - Anyone with a game's link or code can join until it begins, with no approval, unless it's full or the host has sent them away.
 - A passage has 30 to 50 words. The host writes it before the moods are dealt.
-- README.md says where a word ends. Punctuation with no word before it, as in `...and`, stays on the word after it. A word has up to 30 characters, and anything with no letter or digit is left out. The whole text has up to 10,000 bytes.
+- README.md says where a word ends. Other scripts' commas and question marks, such as `،`, `؟` and `，`, don't end one. Punctuation with no word before it, as in `...and`, stays on the word after it. A word has up to 30 characters, and anything with no letter or digit is left out. The whole text has up to 10,000 bytes.
 - A passage that's already carved keeps its words, however they'd be counted today. Its host can see it, begin with it or rewrite it. A rewrite has to meet today's count, which is shown as it's typed.
 - Words run from right to left if most of those that are shown are in a script such as Hebrew or Arabic.
 - The page asks before a suggestion or Escape discards what the host has written.
@@ -61,3 +68,18 @@ Who sees what:
 - Anyone in a finished game can carve the next passage, and the finished game's screen then invites the rest. It shows each host's newest game that's still gathering, unless the viewer was sent away from that.
 - Someone's record counts their wins as a player, and how often, as the traveler, they picked a mood that a player held.
 - No mail is sent about turns. The list of games and the game's tab say when it's yours.
+
+Expeditions:
+- The host chooses a single game or an expedition when carving, and the invitation and the lobby say which. The first leg's people are the party once it begins. Calling off the first leg leaves no expedition.
+- The *rota* is the first leg's traveler, its other players in their listed order, and then its host. The next traveler is the first remaining member who hasn't traveled. The next carver is the remaining member just before them, going round to the rota's end if need be.
+- A later leg begins as it's carved, at the first leg's pace, with its carver as host and every remaining member in it. Its turns follow the rota from a player drawn by lot. Otherwise it's an ordinary game, and counts toward its carver's hundred.
+- A carve is refused if the party has changed since the carver last saw it. They keep their writing, and are told who it's now for. A change that comes while they're writing stops their next press, even if the page has shown it.
+- The player whose mood is picked gets 2 points, and the traveler then gets 1. If nobody holds it, or the leg ends unread, nobody scores, but the traveler has traveled.
+- A member can leave between legs, after confirming. They keep their points, are marked as gone, and can't win. Their own legs still show the standings, but the expedition leaves their list of games.
+- A carver has ten minutes, or three days at the slow pace, from when the last leg finished or the last carver went. Anyone else's leaving doesn't restart that.
+- After that, any other remaining member may go on without the carver, after confirming. The carver may still carve until someone does, and whichever is saved first stands. The offer comes by the server's clock, as a skip does.
+- Calling off a later leg counts as its host leaving, and they're warned of that. Its traveler hasn't traveled, and the next leg takes its number.
+- It's over when no leg is in play, and either every remaining member has traveled or fewer than three remain. The remaining members with the most points share the win, unless they have none.
+- An expedition has no screen of its own. Once the party has set out, each leg's screen has its number and the standings, highest first, with ties in rota order. A finished leg's screen also says who carves next, for whom and by when, or offers the way into the leg in play.
+- At the end, each leg's screen names the winners, shows the six words and result of each leg that the viewer was in, and offers to play again. Those invitations follow the first leg, so the whole party sees them.
+- Between legs, the list of games leads to the last leg, and says when it's yours to carve.
