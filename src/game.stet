@@ -1,4 +1,5 @@
 // What everyone in a game may know about it. Its secrets are in tables of their own.
+import ../share/kind { Kind }
 import ../share/mood { Mood }
 import ../share/pace { Pace }
 
@@ -7,6 +8,9 @@ pub data Turn { number: Int, player_id: Text, began_at: Moment }
 
 // A game that ended unread has no pick.
 pub type Stage = gathering | weathering(Turn) | reading | finished(picked: Mood?, at: Moment)
+
+// A game's place in an expedition, which goes by its first leg's code. `number` counts from 1.
+pub data Leg { expedition: Text, number: Int }
 
 pub data Game {
   place: Text,
@@ -23,6 +27,7 @@ pub data Game {
   follows: Text? = none,
   // When the move that left six words was made. An earlier release didn't save this.
   worn_down_at: Moment? = none,
+  leg: Leg? = none,
 } where players.has(host_id) and not (traveler_id is some(id) and players.has(id))
 
 pub fn Game.includes(self, person_id: Str) -> Bool {
@@ -38,6 +43,10 @@ pub fn Game.everyone(self) -> List<Text> {
 }
 
 pub fn Game.headcount(self) -> Int { @everyone().size }
+
+pub fn Game.kind(self) -> Kind {
+  if @leg is none { :single } else { :expedition }
+}
 
 pub fn Game.has_begun(self) -> Bool { @stage is not :gathering }
 pub fn Game.is_finished(self) -> Bool { @stage is :finished(_, _) }

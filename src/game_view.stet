@@ -2,7 +2,7 @@
 import server/backend { User }
 import ./access
 import ./account
-import ./game { Game, Turn }
+import ./game { Game, Leg, Turn }
 import ./state { State }
 import ../share/mood { Mood }
 import ./inscription { Inscription, Progress }
@@ -35,6 +35,7 @@ pub data GameView {
   traveler: Person?,
   scene: Scene,
   pick_deadline: Moment?,
+  leg: Leg?,
 }
 
 export query show(user: User, db: State, code: Text) -> GameView {
@@ -96,6 +97,7 @@ export query show(user: User, db: State, code: Text) -> GameView {
     traveler: game.traveler_id.map(id => person(db, user.id, code, game, id)),
     scene: scene(game, access.sight(db, user.id, code)),
     pick_deadline: game.pick_deadline(),
+    leg: game.leg,
   }
 }
 

@@ -3,10 +3,11 @@ import calls { Edit }
 import server/backend { After, Tx, User }
 import server/private_rows { Private }
 import ./chance
-import ./game { Game }
+import ./game { Game, Leg }
 import ./state { State }
 import ../share/passage { Passage }
 import ./inscription { Inscription }
+import ../share/kind { Kind }
 import ../share/pace { Pace }
 import ./access
 
@@ -19,11 +20,19 @@ export mutation carve(
   passage: Passage,
   pace: Pace = :together,
   follows: Text? = none,
+  kind: Kind = :single,
 ) -> After<Carving, Text> {
-  After(Carving { code: chance.new_code(), place: chance.new_place(), passage, pace, follows })
+  After(Carving {
+    code: chance.new_code(),
+    place: chance.new_place(),
+    passage,
+    pace,
+    follows,
+    kind,
+  })
 }
 
-data Carving { code: Text, place: Text, passage: Passage, pace: Pace, follows: Text? }
+data Carving { code: Text, place: Text, passage: Passage, pace: Pace, follows: Text?, kind: Kind }
 
 Carving is backend.Change {
   fn save(self, _user: User, edit db: State, edit tx: Tx) -> Text {
@@ -46,6 +55,7 @@ Carving is backend.Change {
       players: [tx.user_id],
       carved_at: tx.now,
       follows: @follows,
+      leg: if @kind is :expedition { Leg { expedition: @code, number: 1 } } else { none },
     })
 
     db.stones.put(@code, Private(@code, Inscription(@passage)))

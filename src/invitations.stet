@@ -2,6 +2,7 @@
 import calls
 import server/backend { Tx, User }
 import ../share/company { most_people }
+import ../share/kind { Kind }
 import ./access
 import ./account
 import ./state { State }
@@ -11,6 +12,7 @@ import ./game { Game }
 pub data Invitation {
   key code: Text,
   place: Text,
+  kind: Kind,
   host_name: Text,
   headcount: Int,
   has_joined: Bool,
@@ -20,6 +22,7 @@ fn Invitation.new(db: State, user_id: Str, code: Str, game: Game) -> Invitation 
   Invitation {
     code,
     place: game.place,
+    kind: game.kind(),
     host_name: account.name_of(db, game.host_id),
     headcount: game.headcount(),
     has_joined: game.includes(user_id),

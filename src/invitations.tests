@@ -216,3 +216,31 @@ test "the lobby gives the code and the link, and says how many more friends it t
     expect becomes_true(2s, () => tab.is_visible("Invite at least 1 more friend."))
   })
 }
+
+test "the host chooses a single game or an expedition, and the invitation and lobby say which"
+    with test_tabs {
+  (choice, legs) = each(("A single game", List<Text>()), ("An expedition", ["Leg 1"]))
+  play(() => {
+    host = joined("Ann").open_tab("/carve")
+    host.type("Passage", kings_boast)
+    host.type("Play", choice)
+    host.click("Carve it")
+    guest = joined("Bo").open_tab(host.address().replace("/games/", "/join/"))
+    expect guest.texts(css("#kind strong")) == ["{choice}."]
+
+    guest.click("Join the game")
+    for tab in [host, guest] {
+      expect tab.texts(css("#kind strong")) == ["{choice}."] and tab.texts(css("#leg")) == legs
+    }
+  })
+}
+
+test "an invitation to play again says when it's to an expedition" with test_tabs {
+  play(() => {
+    friends = finished()
+    _ = friends.cy.send(Server.gathering.carve(other_passage, :slow, friends.code, :expedition))
+    tab = friends.tab_of(friends.ann)
+    tab.click("Join Cy's expedition")
+    expect tab.texts(css("#kind strong")) == ["An expedition."]
+  })
+}

@@ -69,6 +69,7 @@ pub fn keeps_to_the_facts(before: Game?, after: Game?, now: Moment) -> Bool {
 
   is_stage_true
     and (game.place, game.carved_at, game.follows) == (was.place, was.carved_at, was.follows)
+    and game.leg == was.leg
     and (was.stage is :gathering or (game.pace == was.pace and game.sent_away == was.sent_away))
 }
 

@@ -1,7 +1,7 @@
 // These tests break each rule in `State.rules` on purpose. The mutations never do, so nothing else
 // would notice if a rule were weakened or removed.
 import ./friends { kings_boast, other_passage }
-import ./game { Stage, Turn }
+import ./game { Leg, Stage, Turn }
 import ./inscription { Removal }
 import ../share/pace { Pace }
 
@@ -398,12 +398,13 @@ test "someone adds up to a hundred games in a day" {
 const facts_rule = "a game keeps its name and its terms, and counts its turns truly"
 
 test "not even the host renames a game, or changes its terms once it has begun" {
-  cheat = each("place", "date", "pace", "sent away")
+  cheat = each("place", "date", "leg", "pace", "sent away")
   has_begun = each(false, true)
   refusal = broken(if has_begun { weathering() } else { gathering() }, "ann", db => {
     change_game(edit db, game => match cheat {
       "place" => game.place = "I was the greatest king"
       "date" => game.carved_at += 1ms
+      "leg" => game.leg = Leg { expedition: "A", number: 1 }
       "pace" => game.pace = :slow
       else => game.sent_away.push("di")
     })

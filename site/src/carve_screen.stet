@@ -3,12 +3,14 @@ import router
 import ../../src/gathering
 import ./layout { Shell }
 import ./passage_field { PassageField, Preview }
+import ../../share/kind { Kind }
 import ../../share/pace { Pace }
 import ../../share/passage { Passage, words_of }
 
 // `after` is the code of the game that the same friends have just finished.
 view CarveScreen(after: Text? = none) at "/carve" in Shell {
   var text = ""
+  var kind = Kind.single
 
   <title>"Carve a passage"</title>
   <main class="flow">
@@ -20,6 +22,13 @@ view CarveScreen(after: Text? = none) at "/carve" in Shell {
       <Preview words={words_of(@text)}/>
       <form class="card first-on-phone" on.submit={await carve(after, form)}>
         <PassageField text={edit @text}/>
+        <label>
+          "Play"
+          <select name="kind" aria-label="Play" value={edit @kind}>
+            for choice in Kind.all { <option value={choice.name}>{choice.label}</option> }
+          </select>
+          <small>{@kind.hint}</small>
+        </label>
         <label>
           "Pace"
           <select name="pace" aria-label="Pace">
@@ -33,7 +42,7 @@ view CarveScreen(after: Text? = none) at "/carve" in Shell {
   </main>
 }
 
-fn carve(after: Text?, passage: Passage, pace: Pace) {
-  code = await Server.gathering.carve(passage, pace, after)
+fn carve(after: Text?, passage: Passage, pace: Pace, kind: Kind) {
+  code = await Server.gathering.carve(passage, pace, after, kind)
   router.push("/games/{code}")
 }

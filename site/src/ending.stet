@@ -54,7 +54,8 @@ view PlayAgain(code: Text) {
   <div class="row">
     for invitation in @invitations else [] {
       <button class="primary" on.click={await join_screen.join(invitation.code)}>
-        "Join {invitation.host_name}'s next game"
+        "Join {invitation.host_name}'s "
+        if invitation.kind is :expedition { "expedition" } else { "next game" }
       </button>
     }
     <a class="button" href="/carve?after={code}">"Carve the next passage"</a>

@@ -30,7 +30,10 @@ view GameScreen(code: Text) at "/games/{code}" in Shell {
   <main class="flow">
     <header>
       <hgroup>
-        <h1>{@game.place}</h1>
+        <h1>
+          {@game.place}
+          if @game.leg is some(leg) { " " <span id="leg" class="badge">"Leg {leg.number}"</span> }
+        </h1>
         <p id="status" role="status" class.your-move={wording.is_your_move(@game)}>
           {wording.status(@game)}
         </p>

@@ -2,6 +2,7 @@
 import router
 import ../../src/invitations
 import ./face { CarvedWord, Face }
+import ./kind_note { KindNote }
 import ./layout { Shell }
 import ./welcome { HowToPlay }
 
@@ -16,6 +17,7 @@ view JoinScreen(code: Text) at "/join/{code}" in Shell {
       <div class="card stack">
         <h1>"You're invited"</h1>
         <p>"{@invitation.host_name} has carved a passage here, and {@gathered} gathered."</p>
+        <KindNote kind={@invitation.kind}/>
         <button class="primary" on.click={await join(code)}>
           if @invitation.has_joined { "Back to the game" } else { "Join the game" }
         </button>

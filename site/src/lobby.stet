@@ -2,8 +2,10 @@
 import browser
 import icons { Icon }
 import widgets/toasts
+import ../../share/kind { Kind }
 import ../../src/game_view { GameView, Person }
 import ../../src/invitations
+import ./kind_note { KindNote }
 import ./passage_field { Preview }
 import ./person_row { PersonRow }
 import ./mountainside { Mountainside }
@@ -26,7 +28,7 @@ pub view Lobby(game: GameView, passage: Text?) {
       }
     </div>
     <aside class="stack">
-      <Invitation code={game.code}/>
+      <Invitation code={game.code} kind={if game.leg is none { :single } else { :expedition }}/>
       <Sides game={game}/>
     </aside>
   </div>
@@ -41,9 +43,10 @@ view Mist() {
   </Mountainside>
 }
 
-view Invitation(code: Str) {
+view Invitation(code: Str, kind: Kind) {
   <div class="card stack first-on-phone">
     <h2>"Invite friends"</h2>
+    <KindNote kind={kind}/>
     <div class="row">
       <strong class="code" aria-label="Game code">"{code[..4]} {code[4..]}"</strong>
       <button class="small end" on.click={await copy_link(code)}>
