@@ -2,6 +2,7 @@
 // test the user themselves.
 import calls
 import server/private_rows
+import ./expedition { Expedition }
 import ./game { Game, Stage }
 import ./state { State }
 import ./inscription { Inscription, Progress }
@@ -117,6 +118,12 @@ table refusal_by_stage(action: Action, stage: Stage) -> Str? {
   :pick or :end_unread | _               => "Wait until only six words remain."
 }
 
+// Someone who has left an expedition can still see it, but an outsider can't tell that it exists.
+pub fn expedition(db: State, user_id: Str, code: Str) -> Expedition {
+  if db.expeditions.get(code) is some(found) and found.rota.has(user_id) { return found }
+  fail calls.not_found("This expedition has been called off, or you aren't in it.")
+}
+
 // How much of a stone someone can see.
 pub type Sight = nothing | from_afar(Progress) | remnant(List<Text>) | whole(Inscription)
 
@@ -163,8 +170,8 @@ pub fn whole_stone(db: State, user_id: Str, code: Str) -> Inscription {
   stone
 }
 
-// Returns a person's mood, if they have one and the user may know it. This is the only way to read
-// a deal.
+// Returns a person's mood, if they have one and the user may know it. This is the only way to get a
+// mood from a deal.
 pub fn mood_of(db: State, user_id: Str, code: Str, person_id: Str) -> Mood? {
   // Someone else's mood is only given once the game is finished, and only to its own people.
   claim if result is not none and person_id != user_id {
@@ -190,4 +197,25 @@ pub fn mood_of(db: State, user_id: Str, code: Str, person_id: Str) -> Mood? {
   stored = try db.deals.get(code)
   moods = try stored.read(private_rows.read_as(code))
   moods.get(try found.players.find(person_id))
+}
+
+// Returns who held the mood that was picked in one of an expedition's legs. The whole party may
+// know that, even those who had left by then, but it doesn't tell them what the mood was.
+pub fn winner_of_leg(db: State, user_id: Str, expedition_code: Str, code: Str) -> Text? {
+  claim result
+    == if db.expeditions.row(expedition_code) is some(row)
+        and row.rota.has(user_id)
+        and row.finished_legs.has(code) {
+          db.winner(code)
+        } else {
+          none
+        }
+
+  party = try db.expeditions.get(expedition_code)
+  if not party.rota.has(user_id) or not party.finished_legs.has(code) { return none }
+  found = try db.games.get(code)
+  :finished(some(picked), _) = found.stage else return none
+  stored = try db.deals.get(code)
+  moods = try stored.read(private_rows.read_as(code))
+  found.players.get(try moods.find(picked))
 }

@@ -6,6 +6,7 @@ import ../share/company { fewest_people }
 import ../share/mood { Mood }
 import ./access
 import ./chance
+import ./expedition { Expedition }
 import ./game { Turn }
 import ./state { State }
 
@@ -55,6 +56,10 @@ Beginning is backend.Change {
     game.stage = :weathering(Turn { number: 1, player_id: first, began_at: tx.now })
     dealt: List<Mood> = @deck[..game.players.size]
     db.deals.put(@code, Private(@code, dealt))
+    if game.leg is some(leg) {
+      db.expeditions.insert(leg.expedition, Expedition(@code, game))
+    }
+
     db.games.put(@code, game)
   }
 }

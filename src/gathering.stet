@@ -91,7 +91,8 @@ export mutation call_off(edit db: State, edit tx: Tx, code: Text) {
       and row.host_id == tx.user_id
       and row.stage is :gathering | :weathering(_))
 
-  _ = access.game_for(db, tx.user_id, code, :call_off)
+  game = access.game_for(db, tx.user_id, code, :call_off)
+  if game.leg is some(leg) and game.has_begun() { db.expeditions.remove(leg.expedition) }
   db.games.remove(code)
   db.stones.remove(code)
   db.deals.remove(code)

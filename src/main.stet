@@ -17,13 +17,19 @@ import ./routes
 import ./state { database }
 import ./access
 import ./secrets
+import ./expedition_view
 import ./game_view
 import ./gathering
 import ./overview
 import ./playing
 
 // Nothing else can look inside a saved passage or deal.
-claim never uses private_rows.read_as except [access.sight, access.mood_of, state.State.rules]
+claim never uses private_rows.read_as except [
+  access.sight,
+  access.mood_of,
+  access.winner_of_leg,
+  state.State.rules,
+]
 
 // Nor can any other route ask to. Each of these has claims about what it reads, and for whom.
 claim never uses access.sight except [
@@ -34,6 +40,7 @@ claim never uses access.sight except [
 ]
 
 claim never uses access.mood_of except [game_view.show, overview.history]
+claim never uses access.winner_of_leg except [expedition_view.show]
 
 fn main() {
   system.private_file_modes()  // so that this machine's other users can't read what it saves

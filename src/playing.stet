@@ -95,9 +95,7 @@ export mutation pick_mood(edit db: State, edit tx: Tx, code: Text, mood: Mood) {
     db.games.row(code)?.stage is some(:finished(picked, _)) and picked == mood
   }
 
-  var game = access.game_for(db, tx.user_id, code, :pick)
-  game.stage = :finished(mood, tx.now)
-  db.games.put(code, game)
+  finish(edit db, code, access.game_for(db, tx.user_id, code, :pick), mood, tx.now)
 }
 
 export mutation end_unread(edit db: State, edit tx: Tx, code: Text) {
@@ -109,13 +107,22 @@ export mutation end_unread(edit db: State, edit tx: Tx, code: Text) {
       and rules.has_had_time_to_pick(row, tx.now))
   claim if succeeds { db.games.row(code)?.stage is some(:finished(none, _)) }
 
-  var game = access.game_for(db, tx.user_id, code, :end_unread)
+  game = access.game_for(db, tx.user_id, code, :end_unread)
   if not game.is_pick_overdue(tx.now) {
     fail calls.forbidden("The traveler still has time to pick.")
   }
 
-  game.stage = :finished(none, tx.now)
-  db.games.put(code, game)
+  finish(edit db, code, game, none, tx.now)
+}
+
+fn finish(edit db: State, code: Text, game: Game, picked: Mood?, now: Moment) {
+  if game.leg is some(leg) {
+    var expedition = db.expedition_during(code, leg)
+    expedition.finish_leg(game.traveler_id else panic("a game begins with a traveler"), now)
+    db.expeditions.put(leg.expedition, expedition)
+  }
+
+  db.games.put(code, Game { ..game, stage: :finished(picked, now) })
 }
 
 // A move that was meant for an earlier turn mustn't use up this one.

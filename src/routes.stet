@@ -13,6 +13,7 @@ import ./invitations
 import ./beginning
 import ./playing
 import ./deadlines
+import ./expedition_view
 
 // To keep one user from filling the server, add `calls_per_tenant` (`stet doc OVERLOAD`).
 pub fn config() -> http.Config {
@@ -26,6 +27,7 @@ pub fn add(edit router: backend.Router) {
   account.add_routes(edit router)
   beginning.add_routes(edit router)
   deadlines.add_routes(edit router)
+  expedition_view.add_routes(edit router)
   game_view.add_routes(edit router)
   gathering.add_routes(edit router)
   invitations.add_routes(edit router)

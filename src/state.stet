@@ -4,7 +4,8 @@ import server/members
 import server/private_rows { Private }
 import server/saved_state
 import server/store
-import ./game { Game }
+import ./expedition { Expedition }
+import ./game { Game, Leg }
 import ./roles { Role }
 import ./inscription { Inscription }
 import ./rules { unsealed }
@@ -40,6 +41,9 @@ pub type State {
 
   // The players' moods, in the order of `Game.players`. These are keyed and owned as stones are.
   pub deals: store.Table<Text, Private<List<Mood>>> = store.Table(),
+
+  // By the first leg's code, from when that begins.
+  pub expeditions: store.Table<Text, Expedition> = store.Table(),
 }
 
 pub State is store.Tables
@@ -49,6 +53,13 @@ pub fn State.carved_today(self, host_id: Text, now: Moment) -> Int {
   @games.count_by(it => it.host_and_day, (host_id, day_of(now)))
 }
 
+// The expedition of a leg that has begun and isn't finished.
+pub fn State.expedition_during(self, code: Text, leg: Leg) -> Expedition {
+  found = @expeditions.get(leg.expedition) else panic("a leg that has begun has an expedition")
+  if found.phase != :in_play(code) { panic("an expedition knows which leg is in play") }
+  found
+}
+
 // What's really saved, whoever is asking. Only a claim can call these.
 pub spec fn State.stone(self, code: Text) -> Inscription? {
   if @stones.row(code)?.owner == code { unsealed(@stones.row(code)) } else { none }
@@ -56,6 +67,17 @@ pub spec fn State.stone(self, code: Text) -> Inscription? {
 
 pub spec fn State.deal(self, code: Text) -> List<Mood>? {
   if @deals.row(code)?.owner == code { unsealed(@deals.row(code)) } else { none }
+}
+
+// Whoever holds the picked mood, in a game that's finished.
+pub spec fn State.winner(self, code: Text) -> Text? {
+  if @games.row(code) is some(game)
+      and game.stage is :finished(some(picked), _)
+      and @deal(code)?.find(picked) is some(seat) {
+    game.players.get(seat)
+  } else {
+    none
+  }
 }
 
 pub const database = saved_state.Database<State>.new()
@@ -79,7 +101,7 @@ pub State is saved_state.Stored {
   // This runs after every change, whichever mutation, job or sign-up made it. If a rule is broken,
   // nothing is saved.
   fn rules(before: State, after: State, edit tx: saved_state.Tx) {
-    State { names, games, stones, deals } = after
+    State { names, games, stones, deals, expeditions: _ } = after
 
     only_own_name = names.all_changes(before.names, (member_id, _, _) => member_id == tx.user_id)
     tx.guard_rule(
