@@ -1,4 +1,5 @@
 // An expedition as one of its party sees it.
+import fields { Fields }
 import server/backend { User }
 import ./access
 import ./account
@@ -6,6 +7,8 @@ import ./expedition { Expedition, NextLeg }
 import ./state { State }
 
 pub data Standing { key id: Text, name: Text, is_you: Bool, is_gone: Bool, points: Int }
+
+pub Standing is Fields
 
 // Someone who has left isn't sent the code of the leg in play.
 pub type Outlook =

@@ -1,10 +1,12 @@
-import test_tabs
-import server/scenarios { kill, start }
+import test_tabs { css }
+import server/scenarios { kill, start, wait }
 import ./account { joined, signed_in }
+import ./friends { begun }
 import ./gathering
+import ./playing
 import ./main { play }
 import ./overview
-import ./party { Reading, after_first_leg, set_out }
+import ./party { Reading, after_first_leg, set_out, shown_standings }
 
 with scenarios, test_tabs
 
@@ -48,5 +50,39 @@ test "calling off the first leg leaves no expedition" {
       expect member.send(Server.overview.open_games()).is_empty()
       expect member.send(Server.overview.history(9)).remnants.is_empty()
     }
+  })
+}
+
+test "at each stage of a leg, a player and the traveler see its number and the standings" {
+  play(() => {
+    party = set_out()
+    tabs = ["Di", "Cy"].map(name => party.tab_of(name, party.code))
+    expect tabs.all(tab => shown_standings(tab) == "Cy 0, Bo 0, Di 0, Ann 0")
+
+    party.wear_down(party.code)
+    wait(2s)
+    expect tabs[0].is_visible("Cy finds") and tabs[1].is_visible("What is its mood?")
+    expect tabs.all(tab => shown_standings(tab) == "Cy 0, Bo 0, Di 0, Ann 0")
+
+    party.end(party.code, :mood_of("Bo"))
+    wait(2s)
+    for tab in tabs {
+      expect shown_standings(tab) == "Bo 2, Cy 1, Di 0, Ann 0"
+        and tab.texts(css("#leg")) == ["Leg 1"]
+    }
+  })
+}
+
+test "a single game has no standings" {
+  play(() => {
+    friends = begun()
+    tab = friends.tab_of(friends.bo)
+    expect tab.count(css("#standings, #leg")) == 0
+    friends.wear_down_to([0, 1, 2, 3, 4, 5])
+    friends.cy.send(Server.playing.pick_mood(friends.code, :sorry))
+    wait(2s)
+    expect tab.is_visible("Carve the next passage") and tab.count(css("#standings, #leg")) == 0
+    expect friends.bo.send(Server.expedition_view.show(friends.code)) fails e
+      and e.kind is :not_found
   })
 }

@@ -43,6 +43,7 @@ test "a finished game keeps its words, its result and its place in the records" 
     expect on_the_rock(tab) == joined_words + " rock".repeat(24) and tab.is_visible("30 words")
     expect tab.is_visible("Cy found it furious.") and tab.is_visible("Bo wins!")
     expect tab.texts(css(".person .badge")) == ["Lovesick", "Furious"]
+    expect tab.count(css("#standings, #leg")) == 0 and tab.is_visible("Carve the next passage")
 
     home = friends.bo.open_tab("/")
     expect home.texts(css(".remnant strong")) == ["Furious: Bo won"]
@@ -57,6 +58,7 @@ test "a game that was being played keeps its words, and can be played to its end
     tab = friends.tab_of(friends.cy)
     expect tab.texts(css(".word"))
       == ["wait...what", "well--no", "king,and", "1,000", "U.S", "well-known"]
+    expect tab.count(css("#standings, #leg")) == 0
     tab.click("Sorry")
     tab.click("Declare it sorry")
     expect tab.is_visible("Cy found it sorry.")

@@ -1,5 +1,5 @@
 // What the scenes of expeditions share. People go by their names.
-import test_tabs { BrowserTab }
+import test_tabs { BrowserTab, css }
 import server/scenarios { TestClient, move_clock }
 import ../share/mood { Mood }
 import ../share/pace { Pace }
@@ -99,4 +99,9 @@ pub fn Party.end(self, leg: Text, reading: Reading) {
   }
 
   @who(game.traveler?.name else never).send(Server.playing.pick_mood(leg, picked else never))
+}
+
+// Each row's name and then its points, as a page shows them.
+pub fn shown_standings(tab: BrowserTab) -> Text {
+  tab.texts(css("#standings tbody td")).chunks(2).map(row => row.join(" ")).join(", ")
 }

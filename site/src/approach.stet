@@ -1,5 +1,6 @@
 // What the traveler sees while the others play. Each word that goes takes them a step up the trail.
 import ../../src/game_view { GameView, ShownTurn }
+import ./standings { Standings }
 import ./turns { Turns }
 
 // The trail's bends, in the picture's coordinates.
@@ -27,7 +28,7 @@ pub view Approach(game: GameView, turn: ShownTurn) {
         <path class="hat" d="M-13-50 0-61 13-50Z"/>
       </g>
     </svg>
-    <aside class="stack"><Turns game={game} turn={turn}/></aside>
+    <aside class="stack"><Turns game={game} turn={turn}/><Standings game={game}/></aside>
   </div>
 }
 

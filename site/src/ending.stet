@@ -5,6 +5,7 @@ import ./direction
 import ./mood_icon { MoodIcon }
 import ./person_row { PersonRow }
 import ./replay { Replay }
+import ./standings { Standings }
 import ./wording
 import ../../src/invitations
 import ./join_screen
@@ -26,6 +27,7 @@ pub view Ending(game: GameView, words: List<ShownWord>, picked: Mood?) {
           <h2>"Unread. Nobody wins."</h2>
         }
       </div>
+      <Standings game={game}/>
       <div class="card stack">
         <h2>"The secret moods"</h2>
         <ul class="list">

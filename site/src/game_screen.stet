@@ -48,7 +48,7 @@ view GameScreen(code: Text) at "/games/{code}" in Shell {
       :weathering(turn, words) => <Weathering game={@game} turn={turn} words={words}/>
       :being_read(words) => <BeingRead game={@game} words={words}/>
       :approaching(turn) => <Approach game={@game} turn={turn}/>
-      :reading(remnant) => <Reading code={code} remnant={remnant}/>
+      :reading(remnant) => <Reading game={@game} remnant={remnant}/>
       :finished(words, picked) => <Ending game={@game} words={words} picked={picked}/>
     }
   </main>

@@ -1,11 +1,13 @@
 // The traveler reads the remnant, and picks its mood.
 import ../../share/mood { Mood }
+import ../../src/game_view { GameView }
 import ../../src/playing
 import ./direction
 import ./mood_icon { MoodIcon }
 import ./mountainside { Mountainside }
+import ./standings { Standings }
 
-pub view Reading(code: Str, remnant: List<Text>) {
+pub view Reading(game: GameView, remnant: List<Text>) {
   var chosen: Mood? = none
 
   <div class="reading">
@@ -34,12 +36,13 @@ pub view Reading(code: Str, remnant: List<Text>) {
         }
       </div>
       if @chosen is some(mood) {
-        <button class="primary" on.click={await Server.playing.pick_mood(code, mood)}>
+        <button class="primary" on.click={await Server.playing.pick_mood(game.code, mood)}>
           "Declare it {mood.name}"
         </button>
       } else {
         <button disabled>"Choose a mood above"</button>
       }
     </div>
+    <Standings game={game}/>
   </div>
 }

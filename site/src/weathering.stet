@@ -6,6 +6,7 @@ import ../../src/playing
 import ./direction
 import ./face { CarvedWord, ChoosableWord, Face }
 import ./secret_mood { SecretMood }
+import ./standings { Standings }
 import ./turns { Turns }
 import ./wording
 
@@ -89,5 +90,6 @@ view Sidebar(game: GameView, turn: ShownTurn?, words: List<ShownWord>) {
         </ul>
       </div>
     }
+    <Standings game={game}/>
   </aside>
 }

@@ -1,0 +1,1 @@
+.you { font-weight: 700 }
