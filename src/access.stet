@@ -2,7 +2,7 @@
 // test the user themselves.
 import calls
 import server/private_rows
-import ./expedition { Expedition }
+import ./expedition { Expedition, NextLeg }
 import ./game { Game, Stage }
 import ./state { State }
 import ./inscription { Inscription, Progress }
@@ -122,6 +122,24 @@ table refusal_by_stage(action: Action, stage: Stage) -> Str? {
 pub fn expedition(db: State, user_id: Str, code: Str) -> Expedition {
   if db.expeditions.get(code) is some(found) and found.rota.has(user_id) { return found }
   fail calls.not_found("This expedition has been called off, or you aren't in it.")
+}
+
+// Returns the expedition and its next leg, if there's one to carve and the user hasn't left.
+pub fn between_legs(db: State, user_id: Str, code: Str) -> (Expedition, NextLeg) {
+  found = expedition(db, user_id, code)
+  if not found.remains(user_id) { fail calls.forbidden("You're no longer in this expedition.") }
+  if found.phase is :in_play(_) {
+    fail calls.forbidden("Leg {found.leg_number()} has already begun.")
+  }
+
+  next = found.next_leg() else fail calls.forbidden("This expedition is over.")
+  (found, next)
+}
+
+pub fn leg_to_carve(db: State, user_id: Str, code: Str) -> (Expedition, NextLeg) {
+  (found, next) = between_legs(db, user_id, code)
+  if next.carver_id != user_id { fail calls.forbidden("It isn't your turn to carve.") }
+  (found, next)
 }
 
 // How much of a stone someone can see.

@@ -7,7 +7,7 @@ import ../share/mood { Mood }
 import ./access
 import ./chance
 import ./expedition { Expedition }
-import ./game { Turn }
+import ./game { Game, Turn }
 import ./state { State }
 
 export mutation name_traveler(edit db: State, edit tx: Tx, code: Text, person_id: Text) {
@@ -41,7 +41,7 @@ data Beginning { code: Text, seen: Seen<Sides>, deck: chance.Deck, lot: Size }
 
 Beginning is backend.Change {
   fn save(self, _user: User, edit db: State, edit tx: Tx) {
-    var game = access.game_for(db, tx.user_id, @code, :arrange)
+    game = access.game_for(db, tx.user_id, @code, :arrange)
     @seen.check_unchanged(
       Sides { players: game.players, traveler_id: game.traveler_id },
       "Someone has just joined, left or changed sides. Check who's here, and begin again.",
@@ -52,14 +52,18 @@ Beginning is backend.Change {
 
     if game.traveler_id is none { fail calls.invalid("Name a traveler first.") }
 
-    first = game.players[@lot % game.players.size]
-    game.stage = :weathering(Turn { number: 1, player_id: first, began_at: tx.now })
-    dealt: List<Mood> = @deck[..game.players.size]
-    db.deals.put(@code, Private(@code, dealt))
     if game.leg is some(leg) {
       db.expeditions.insert(leg.expedition, Expedition(@code, game))
     }
 
-    db.games.put(@code, game)
+    deal(edit db, @code, game, @deck, @lot, tx.now)
   }
+}
+
+// Saves the game with its deal and its first turn.
+pub fn deal(edit db: State, code: Text, game: Game, deck: chance.Deck, lot: Size, now: Moment) {
+  first = Turn { number: 1, player_id: game.players[lot % game.players.size], began_at: now }
+  dealt: List<Mood> = deck[..game.players.size]
+  db.deals.put(code, Private(code, dealt))
+  db.games.put(code, Game { ..game, stage: :weathering(first) })
 }

@@ -16,7 +16,11 @@ pub data Expedition {
   // The finished legs' codes, in order, and their travelers.
   finished_legs: List<Text> = [],
   traveled: List<Text> = [],
-} where rota.size <= most_people and has_nobody_twice(rota) and has_nobody_twice(traveled)
+}
+  where rota.size <= most_people
+    and has_nobody_twice(rota)
+    and has_nobody_twice(traveled)
+    and (phase is :in_play(_) or not finished_legs.is_empty())
 
 fn has_nobody_twice(ids: [Text]) -> Bool { ids.all(id => ids.count(other => other == id) == 1) }
 

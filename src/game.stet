@@ -48,6 +48,9 @@ pub fn Game.kind(self) -> Kind {
   if @leg is none { :single } else { :expedition }
 }
 
+// Such a leg has no lobby, and so begins as it's carved.
+pub fn Game.is_later_leg(self) -> Bool { @leg is some(leg) and leg.number > 1 }
+
 pub fn Game.has_begun(self) -> Bool { @stage is not :gathering }
 pub fn Game.is_finished(self) -> Bool { @stage is :finished(_, _) }
 

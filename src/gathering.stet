@@ -43,11 +43,7 @@ Carving is backend.Change {
     }
 
     if @follows is some(earlier) { _ = access.game_for(db, tx.user_id, earlier, :play_again) }
-    if db.carved_today(tx.user_id, tx.now) >= most_games_a_day {
-      fail calls.invalid("You've carved {most_games_a_day} passages today. Rest your chisel.")
-    }
-
-    if db.games.has(@code) { fail calls.invalid("The chisel slipped. Please try again.") }
+    check_can_add(db, tx.user_id, @code, tx.now)
     db.games.insert(@code, Game {
       place: @place,
       pace: @pace,
@@ -61,6 +57,14 @@ Carving is backend.Change {
     db.stones.put(@code, Private(@code, Inscription(@passage)))
     @code
   }
+}
+
+pub fn check_can_add(db: State, host_id: Text, code: Text, now: Moment) {
+  if db.carved_today(host_id, now) >= most_games_a_day {
+    fail calls.invalid("You've carved {most_games_a_day} passages today. Rest your chisel.")
+  }
+
+  if db.games.has(code) { fail calls.invalid("The chisel slipped. Please try again.") }
 }
 
 // The change is to a Text, since only the new words have to make a Passage.

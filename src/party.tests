@@ -1,15 +1,18 @@
 // What the scenes of expeditions share. People go by their names.
+import calls { ExportCall, Seen }
 import test_tabs { BrowserTab, css }
 import server/scenarios { TestClient, move_clock }
 import ../share/mood { Mood }
 import ../share/pace { Pace }
 import ../share/passage { Passage }
 import ./account { joined }
+import ./expedition { NextLeg }
 import ./expedition_view { ExpeditionView }
-import ./friends { Friends, kings_boast }
+import ./friends { Friends, kings_boast, other_passage }
 import ./game_view { GameView }
 import ./gathering
 import ./invitations
+import ./legs
 import ./playing
 
 // `code` is the first leg's, and so the expedition's.
@@ -63,6 +66,24 @@ pub fn Party.standings(self, viewer: Str = "Ann") -> Text {
   @seen_by(viewer).standings
     .map(it => "{it.name} {it.points}{if it.is_gone { " gone" } else { "" }}")
     .join(", ")
+}
+
+pub fn Party.next_leg(self) -> NextLeg {
+  :between_legs(next) = @seen_by("Ann").outlook else panic("there's no leg to carve")
+  next
+}
+
+// The call that a carver's page would send now.
+pub fn Party.carving(self, passage: Passage = other_passage) -> ExportCall<Text> {
+  Server.legs.carve(@code, Seen.of(@next_leg()), passage)
+}
+
+// Plays the next leg to its end, and returns its code.
+pub fn Party.play_leg(self, carver: Str, traveler: Str, reading: Reading) -> Text {
+  leg = @who(carver).send(@carving())
+  expect @leg_seen_by(carver, leg).traveler?.name == traveler
+  @finish(leg, reading)
+  leg
 }
 
 // Removes words from the start of a leg that has just begun, as long as Ann remains to see it.

@@ -14,6 +14,7 @@ import ./beginning
 import ./playing
 import ./deadlines
 import ./expedition_view
+import ./legs
 
 // To keep one user from filling the server, add `calls_per_tenant` (`stet doc OVERLOAD`).
 pub fn config() -> http.Config {
@@ -31,6 +32,7 @@ pub fn add(edit router: backend.Router) {
   game_view.add_routes(edit router)
   gathering.add_routes(edit router)
   invitations.add_routes(edit router)
+  legs.add_routes(edit router)
   overview.add_routes(edit router)
   people.add_routes(edit router)
   playing.add_routes(edit router)

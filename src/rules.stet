@@ -14,7 +14,9 @@ pub fn unsealed<T: Copy + Owned>(stored: read Private<T>?) -> T? {
 pub fn is_run_by_host(before: Game?, after: Game?, user_id: Str) -> Bool {
   was = before
     else return after is none
-      or (after is some(game) and game.host_id == user_id and game.stage is :gathering)
+      or (after is some(game)
+        and game.host_id == user_id
+        and game.has_begun() == game.is_later_leg())
   game = after else return was.host_id == user_id
   if game.host_id != was.host_id { return false }
 
@@ -25,9 +27,10 @@ pub fn is_run_by_host(before: Game?, after: Game?, user_id: Str) -> Bool {
       and (game.traveler_id == was.traveler_id or has_traveler_left))
 }
 
+// A later leg's people joined its expedition, which `expedition_rules` sees to.
 pub fn is_joined_freely(before: Game?, after: Game?, user_id: Str) -> Bool {
   game = after else return true
-  was = before else return game.everyone().all(id => id == user_id)
+  was = before else return game.is_later_leg() or game.everyone().all(id => id == user_id)
   game.everyone().all(id => was.includes(id) or (id == user_id and not was.sent_away.has(id)))
 }
 
@@ -59,7 +62,8 @@ pub fn keeps_sides(before: Game?, after: Game?) -> Bool {
 // Everyone in a game is sent its row, so a field that could be given any value could carry a secret
 // to the traveler. And a host who could quicken the pace could skip a turn that wasn't late.
 pub fn keeps_to_the_facts(before: Game?, after: Game?, now: Moment) -> Bool {
-  (some(was), some(game)) = (before, after) else return true
+  game = after else return true
+  was = before else return if game.stage is :weathering(first) { first.number == 1 } else { true }
   is_stage_true = match (was.stage, game.stage) {
     (:gathering, :weathering(first)) => first.number == 1
     (:weathering(last), :weathering(next)) => next == last or next.number == last.number + 1
@@ -159,7 +163,7 @@ pub fn stage_fits_stone(game: Game?, stone: Inscription?) -> Bool {
 }
 
 pub fn is_beginning(before: Game?, after: Game?) -> Bool {
-  before?.stage == :gathering and after is some(game) and game.stage is not :gathering
+  before?.stage is none | some(:gathering) and after is some(game) and game.stage is not :gathering
 }
 
 pub fn begins_ready(before: Game?, after: Game?, now: Moment) -> Bool {

@@ -5,6 +5,7 @@ import server/private_rows { Private }
 import server/saved_state
 import server/store
 import ./expedition { Expedition }
+import ./expedition_rules
 import ./game { Game, Leg }
 import ./roles { Role }
 import ./inscription { Inscription }
@@ -51,6 +52,11 @@ pub State is store.Tables
 // How many games someone has that were carved on the same day as `now`, in UTC.
 pub fn State.carved_today(self, host_id: Text, now: Moment) -> Int {
   @games.count_by(it => it.host_and_day, (host_id, day_of(now)))
+}
+
+// There's none for a single game, or while a first leg gathers.
+pub fn State.expedition_of(self, game: Game) -> Expedition? {
+  @expeditions.get(try game.leg?.expedition)
 }
 
 // The expedition of a leg that has begun and isn't finished.
@@ -268,6 +274,30 @@ pub State is saved_state.Stored {
       is_owned and leaves_nothing,
     )
     proved require kept_with_game
+
+    is_harmless = games.all_changes(before.games, (_, was, row) => {
+      (none, some(game)) = (was, row) else return true
+      expedition_rules.wrongs_nobody(game, before.expedition_of(game))
+    })
+
+    kept_is_harmless = tx.keeps_rule(
+      "a later leg has only remaining members, and a traveler who hasn't traveled",
+      is_harmless,
+    )
+    proved require kept_is_harmless
+
+    is_next = games.all_changes(before.games, (code, was, row) => {
+      (none, some(game)) = (was, row) else return true
+      expedition_rules.is_the_next_leg(
+        code,
+        game,
+        before.expedition_of(game),
+        after.expedition_of(game),
+      )
+    })
+
+    kept_is_next = tx.keeps_rule("a new leg is the one that the rota calls for", is_next)
+    proved require kept_is_next
   }
 }
 

@@ -423,3 +423,96 @@ test "a turn's number or the time of the pick can't be used to pass a secret" {
   late = Stage.finished(:sorry, Moment.epoch() + 1ms)
   expect broken(at_six_words(:reading), "cy", db => set_stage(edit db, late)) == facts_rule
 }
+
+// ## Expeditions
+
+fn change_expedition(edit db: State, change: fn(edit Expedition)) {
+  var expedition = db.expeditions.get("A") else panic("there's no expedition")
+  change(edit expedition)
+  db.expeditions.put("A", expedition)
+}
+
+// Game "A" was the first leg, and finished `age` ago. Ed has left, and Cy is to carve for Bo.
+fn between_legs(age: Duration = 0s) -> State {
+  var db = at_six_words(picked_sorry)
+  change_game(edit db, game => { game.leg = Leg { expedition: "A", number: 1 } })
+  db.expeditions.put("A", Expedition {
+    pace: :together,
+    rota: ["cy", "bo", "di", "ed", "ann"],
+    phase: :between_legs(Moment.epoch() - age),
+    gone: ["ed"],
+    finished_legs: ["A"],
+    traveled: ["cy"],
+  })
+
+  db
+}
+
+fn second_leg(host_id: Text, players: List<Text>, traveler_id: Text) -> Game {
+  Game {
+    place: "Heron Tor",
+    pace: :together,
+    host_id,
+    players,
+    traveler_id,
+    stage: turn_of(host_id, 1),
+    carved_at: Moment.epoch(),
+    leg: Leg { expedition: "A", number: 2 },
+  }
+}
+
+const fair_leg = second_leg("cy", ["cy", "di", "ann"], "bo")
+
+fn add_leg(edit db: State, leg: Game, code: Text = "B") {
+  db.stones.put(code, Private(code, Inscription(other_passage)))
+  db.deals.put(code, Private(code, List<Mood>.filled_by(leg.players.size, i => Mood.all[i])))
+  db.games.put(code, leg)
+  change_expedition(edit db, expedition => { expedition.phase = :in_play(code) })
+}
+
+fn broken_by_leg(leg: Game) -> Text {
+  broken(between_legs(), leg.host_id, db => add_leg(edit db, leg))
+}
+
+test "a later leg has only remaining members, and a traveler who hasn't traveled" {
+  rule = "a later leg has only remaining members, and a traveler who hasn't traveled"
+  expect broken_by_leg(fair_leg) == ""
+  expect broken_by_leg(second_leg("cy", ["cy", "di", each("ed", "flo"), "ann"], "bo")) == rule
+  expect broken_by_leg(second_leg("ann", ["bo", "di", "ann"], "cy")) == rule
+  expect broken_by_leg(Game { ..fair_leg, leg: Leg { expedition: "Z", number: 2 } }) == rule
+}
+
+test "a new leg is the one that the rota calls for" {
+  rule = "a new leg is the one that the rota calls for"
+  expect broken_by_leg(
+    each(
+      second_leg("di", ["cy", "di", "ann"], "bo"),
+      second_leg("cy", ["cy", "bo", "ann"], "di"),
+      second_leg("cy", ["cy", "ann", "di"], "bo"),
+      second_leg("cy", ["cy", "di"], "bo"),
+      Game { ..fair_leg, pace: :slow },
+      Game { ..fair_leg, leg: Leg { expedition: "A", number: 3 } },
+    )
+  ) == rule
+
+  var playing = between_legs()
+  add_leg(edit playing, fair_leg)
+  expect broken(playing, "cy", db => add_leg(edit db, fair_leg, code: "C")) == rule
+
+  // Nor can a stranger pass a game off as its first.
+  expect broken(between_legs(), "flo", db => {
+    carve(edit db, "B", "flo")
+    _ = db.games.update("B", game => { game.leg = Leg { expedition: "A", number: 1 } })
+  }) == rule
+}
+
+test "a later leg begins as any game does, and no other game skips the lobby" {
+  expect broken_by_leg(Game { ..fair_leg, stage: turn_of("bo", 1) }) == beginning_rule
+  expect broken_by_leg(Game { ..fair_leg, stage: turn_of("cy", 7) }) == facts_rule
+  expect broken_by_leg(each(Game { ..fair_leg, leg: none }, Game { ..fair_leg, stage: :gathering }))
+    == "only the host runs a game"
+  expect broken(between_legs(), "cy", db => {
+    add_leg(edit db, fair_leg)
+    db.deals.remove("B")
+  }) == "each player is dealt a different mood, once"
+}
