@@ -142,6 +142,12 @@ pub fn leg_to_carve(db: State, user_id: Str, code: Str) -> (Expedition, NextLeg)
   (found, next)
 }
 
+pub fn leg_awaited(db: State, user_id: Str, code: Str) -> (Expedition, NextLeg) {
+  (found, next) = between_legs(db, user_id, code)
+  if next.carver_id == user_id { fail calls.forbidden("It's your turn to carve.") }
+  (found, next)
+}
+
 // How much of a stone someone can see.
 pub type Sight = nothing | from_afar(Progress) | remnant(List<Text>) | whole(Inscription)
 

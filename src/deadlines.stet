@@ -2,6 +2,7 @@
 // seconds for each page that shows it, so this is kept apart from the rest of a game's screen.
 import server/backend { Now, User }
 import ./access
+import ./expedition { NextLeg }
 import ./rules
 import ./state { State }
 
@@ -25,4 +26,15 @@ export query overdue(user: User, db: State, now: Now, code: Text) -> Overdue {
     :reading if game.is_pick_overdue(now) => :pick
     else => :nothing
   }
+}
+
+// Gives an expedition's next leg, if its carver's time is up.
+export query overdue_leg(user: User, db: State, now: Now, code: Text) -> NextLeg? {
+  claim succeeds == (db.expeditions.row(code) is some(row) and row.rota.has(user.id))
+  claim if succeeds and db.expeditions.row(code) is some(row) {
+    result == if row.next_leg() is some(due) and now >= due.deadline { row.next_leg() } else { none }
+  }
+
+  next = try access.expedition(db, user.id, code).next_leg()
+  if now >= next.deadline { next } else { none }
 }

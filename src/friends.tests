@@ -129,14 +129,16 @@ pub fn finished() -> Friends {
 }
 
 // Sends two calls at once, in each order that a simulation tries, and expects just one to succeed.
-pub fn first_wins_race(
+pub fn first_wins_race<T: Owned + Copy>(
   first: (TestClient, ExportCall<()>),
-  second: (TestClient, ExportCall<()>),
+  second: (TestClient, ExportCall<T>),
 ) -> Bool {
-  racers = [copy first, copy second]
   var statuses = List<Int>()
   simulate(only: [], () => {
-    statuses = tasks.map_index(2, i => racers[i].0.post_call(racers[i].1).status())
+    statuses = tasks.map_index(2, i => {
+      reply = if i == 0 { first.0.post_call(first.1) } else { second.0.post_call(second.1) }
+      reply.status()
+    })
   })
 
   // A 500 would mean that only `State.rules` had stopped the other.

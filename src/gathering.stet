@@ -96,7 +96,16 @@ export mutation call_off(edit db: State, edit tx: Tx, code: Text) {
       and row.stage is :gathering | :weathering(_))
 
   game = access.game_for(db, tx.user_id, code, :call_off)
-  if game.leg is some(leg) and game.has_begun() { db.expeditions.remove(leg.expedition) }
+  if game.leg is some(leg) and game.has_begun() {
+    var expedition = db.expedition_during(code, leg)
+    if expedition.finished_legs.is_empty() {
+      db.expeditions.remove(leg.expedition)
+    } else {
+      expedition.go_on_without(game.host_id, tx.now)
+      db.expeditions.put(leg.expedition, expedition)
+    }
+  }
+
   db.games.remove(code)
   db.stones.remove(code)
   db.deals.remove(code)

@@ -71,3 +71,50 @@ LegCarving is backend.Change {
     @code
   }
 }
+
+export mutation leave(edit db: State, edit tx: Tx, code: Text) {
+  // A remaining member can leave whenever there's a leg to carve, and is then gone.
+  claim succeeds
+    == ((old db).expeditions.row(code) is some(row)
+      and row.remains(tx.user_id)
+      and row.next_leg() is not none)
+  claim if succeeds {
+    db.expeditions.row(code) is some(row) and row.gone.has(tx.user_id)
+  }
+
+  var expedition = access.between_legs(db, tx.user_id, code).0
+  expedition.go_on_without(tx.user_id, tx.now)
+  db.expeditions.put(code, expedition)
+}
+
+// It names the leg and its carver, so that a stale screen can't leave someone else behind.
+export mutation go_on_without(
+  edit db: State,
+  edit tx: Tx,
+  code: Text,
+  leg_number: Int,
+  carver_id: Text,
+) {
+  // Once the carver's time is up, any other remaining member can go on, and the carver is gone.
+  claim succeeds
+    == ((old db).expeditions.row(code) is some(row)
+      and row.remains(tx.user_id)
+      and tx.user_id != carver_id
+      and row.next_leg() is some(due)
+      and due.number == leg_number
+      and due.carver_id == carver_id
+      and tx.now >= due.deadline)
+  claim if succeeds {
+    db.expeditions.row(code) is some(row) and row.gone.has(carver_id)
+  }
+
+  (found, next) = access.leg_awaited(db, tx.user_id, code)
+  if next.number != leg_number or next.carver_id != carver_id {
+    fail calls.invalid("The expedition has moved on since you chose. Have another look.")
+  }
+
+  if tx.now < next.deadline { fail calls.invalid("They still have time to carve.") }
+  var expedition = found
+  expedition.go_on_without(carver_id, tx.now)
+  db.expeditions.put(code, expedition)
+}

@@ -28,6 +28,7 @@ test "four friends each travel once, and their legs count in history and records
 
     for _, member in party.members {
       expect member.send(stale) fails e and e.message == "This expedition is over."
+      expect member.send(party.leaving()) fails e and e.message == "This expedition is over."
     }
 
     history = party.who("Bo").send(Server.overview.history(9))

@@ -78,6 +78,14 @@ pub fn Party.carving(self, passage: Passage = other_passage) -> ExportCall<Text>
   Server.legs.carve(@code, Seen.of(@next_leg()), passage)
 }
 
+// The call that another member's page would send now.
+pub fn Party.going_on(self) -> ExportCall<()> {
+  next = @next_leg()
+  Server.legs.go_on_without(@code, next.number, next.carver_id)
+}
+
+pub fn Party.leaving(self) -> ExportCall<()> { Server.legs.leave(@code) }
+
 // Plays the next leg to its end, and returns its code.
 pub fn Party.play_leg(self, carver: Str, traveler: Str, reading: Reading) -> Text {
   leg = @who(carver).send(@carving())
