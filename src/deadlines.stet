@@ -32,7 +32,8 @@ export query overdue(user: User, db: State, now: Now, code: Text) -> Overdue {
 export query overdue_leg(user: User, db: State, now: Now, code: Text) -> NextLeg? {
   claim succeeds == (db.expeditions.row(code) is some(row) and row.rota.has(user.id))
   claim if succeeds and db.expeditions.row(code) is some(row) {
-    result == if row.next_leg() is some(due) and now >= due.deadline { row.next_leg() } else { none }
+    result
+      == if row.next_leg() is some(due) and now >= due.deadline { row.next_leg() } else { none }
   }
 
   next = try access.expedition(db, user.id, code).next_leg()

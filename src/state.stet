@@ -107,7 +107,7 @@ pub State is saved_state.Stored {
   // This runs after every change, whichever mutation, job or sign-up made it. If a rule is broken,
   // nothing is saved.
   fn rules(before: State, after: State, edit tx: saved_state.Tx) {
-    State { names, games, stones, deals, expeditions: _ } = after
+    State { names, games, stones, deals, expeditions } = after
 
     only_own_name = names.all_changes(before.names, (member_id, _, _) => member_id == tx.user_id)
     tx.guard_rule(
@@ -298,6 +298,37 @@ pub State is saved_state.Stored {
 
     kept_is_next = tx.keeps_rule("a new leg is the one that the rota calls for", is_next)
     proved require kept_is_next
+
+    is_closed = expeditions.all_old_rows(before.expeditions, expedition => not expedition.is_over())
+    kept_is_closed = tx.keeps_rule("an expedition that's over never changes", is_closed)
+    proved require kept_is_closed
+
+    keeps_up = games.all_changes(before.games, (code, row, game) => {
+      was = row else return true
+      expedition_rules.keeps_up_with_leg(
+        code,
+        was,
+        game,
+        before.expedition_of(was),
+        after.expedition_of(was),
+        tx.now,
+      )
+    })
+
+    kept_keeps_up = tx.keeps_rule("an expedition keeps up with its legs", keeps_up)
+    proved require kept_keeps_up
+
+    has_cause = expeditions.all_changes(before.expeditions, (code, was, expedition) => {
+      leg = expedition_rules.leg_in_play(was, expedition)
+        else return expedition_rules.loses_one_fairly(was, expedition, tx.user_id, tx.now)
+      expedition_rules.has_begun_or_ended(code, before.games.get(leg), games.get(leg))
+    })
+
+    kept_has_cause = tx.keeps_rule(
+      "an expedition changes only with a leg, or when a member leaves or is late to carve",
+      has_cause,
+    )
+    proved require kept_has_cause
   }
 }
 

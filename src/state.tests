@@ -434,8 +434,7 @@ fn change_expedition(edit db: State, change: fn(edit Expedition)) {
 
 // Game "A" was the first leg, and finished `age` ago. Ed has left, and Cy is to carve for Bo.
 fn between_legs(age: Duration = 0s) -> State {
-  var db = at_six_words(picked_sorry)
-  change_game(edit db, game => { game.leg = Leg { expedition: "A", number: 1 } })
+  var db = as_first_leg(at_six_words(picked_sorry))
   db.expeditions.put("A", Expedition {
     pace: :together,
     rota: ["cy", "bo", "di", "ed", "ann"],
@@ -470,6 +469,12 @@ fn add_leg(edit db: State, leg: Game, code: Text = "B") {
   change_expedition(edit db, expedition => { expedition.phase = :in_play(code) })
 }
 
+fn in_second_leg() -> State {
+  var db = between_legs()
+  add_leg(edit db, fair_leg)
+  db
+}
+
 fn broken_by_leg(leg: Game) -> Text {
   broken(between_legs(), leg.host_id, db => add_leg(edit db, leg))
 }
@@ -495,9 +500,7 @@ test "a new leg is the one that the rota calls for" {
     )
   ) == rule
 
-  var playing = between_legs()
-  add_leg(edit playing, fair_leg)
-  expect broken(playing, "cy", db => add_leg(edit db, fair_leg, code: "C")) == rule
+  expect broken(in_second_leg(), "cy", db => add_leg(edit db, fair_leg, code: "C")) == rule
 
   // Nor can a stranger pass a game off as its first.
   expect broken(between_legs(), "flo", db => {
@@ -515,4 +518,113 @@ test "a later leg begins as any game does, and no other game skips the lobby" {
     add_leg(edit db, fair_leg)
     db.deals.remove("B")
   }) == "each player is dealt a different mood, once"
+}
+
+const keeping_up = "an expedition keeps up with its legs"
+
+fn as_first_leg(take db: State) -> State {
+  change_game(edit db, game => { game.leg = Leg { expedition: "A", number: 1 } })
+  db
+}
+
+const just_set_out = Expedition { pace: :together, rota: ["cy", "bo", "ann"], phase: :in_play("A") }
+
+test "an expedition sets out with its first leg's people, in the rota's order" {
+  saved: Expedition? = each(
+    none,
+    some(just_set_out),
+    some(Expedition { ..just_set_out, rota: ["cy", "ann", "bo"] }),
+    some(Expedition { ..just_set_out, rota: ["cy", "bo", "di", "ann"] }),
+    some(Expedition { ..just_set_out, pace: :slow }),
+    some(Expedition { ..just_set_out, gone: ["bo"] }),
+    some(Expedition { ..just_set_out, traveled: ["bo"] }),
+    some(Expedition { ..just_set_out, finished_legs: ["Z"] }),
+  )
+  expect broken(as_first_leg(gathering()), "ann", db => {
+    begin(edit db, [:sorry, :weary])
+    if saved is some(expedition) { db.expeditions.put("A", expedition) }
+  }) == if saved == just_set_out { "" } else { keeping_up }
+}
+
+test "a leg that finishes is counted once, with its traveler, and starts the carver's time" {
+  cheat = each("none", "no leg", "leg twice", "no traveler", "other traveler", "early", "gone")
+  var before = as_first_leg(at_six_words(:reading))
+  before.expeditions.put("A", just_set_out)
+  expect broken(before, "cy", db => {
+    set_stage(edit db, picked_sorry)
+    change_expedition(edit db, expedition => {
+      if cheat != "no leg" { expedition.finish_leg("cy", Moment.epoch()) }
+      match cheat {
+        "leg twice" => expedition.finished_legs.push("A")
+        "no traveler" => expedition.traveled.clear()
+        "other traveler" => expedition.traveled = ["bo"]
+        "early" => expedition.phase = :between_legs(Moment.epoch() - 1ms)
+        "gone" => expedition.gone.push("bo")
+        else => {}
+      }
+    })
+  }) == if cheat == "none" { "" } else { keeping_up }
+}
+
+fn delete_game(edit db: State, code: Text) {
+  db.games.remove(code)
+  db.stones.remove(code)
+  db.deals.remove(code)
+}
+
+test "calling off the first leg deletes the expedition, and calling off another loses its host" {
+  var first = as_first_leg(weathering())
+  first.expeditions.put("A", just_set_out)
+  expect broken(first, "ann", db => delete_game(edit db, "A")) == keeping_up
+  expect broken(first, "ann", db => {
+    delete_game(edit db, "A")
+    db.expeditions.remove("A")
+  }) == ""
+
+  loser = each("cy", "di", "nobody", "everyone")
+  expect broken(in_second_leg(), "cy", db => {
+    delete_game(edit db, "B")
+    match loser {
+      "nobody" => change_expedition(edit db, it => { it.phase = :between_legs(Moment.epoch()) })
+      "everyone" => db.expeditions.remove("A")
+      else => change_expedition(edit db, it => it.go_on_without(loser, Moment.epoch()))
+    }
+  }) == if loser == "cy" { "" } else { keeping_up }
+}
+
+const cause_rule =
+  "an expedition changes only with a leg, or when a member leaves or is late to carve"
+
+test "a member goes by their own choice, or as a carver who is late, and not a moment early" {
+  (user_id, leaver) = (each("cy", "di", "ed", "flo"), each("cy", "di"))
+  age = each(10m - 1ms, 10m)
+  is_fair = user_id == leaver or (user_id == "di" and age == 10m)
+  expect broken(between_legs(age), user_id, db => {
+    change_expedition(edit db, it => it.go_on_without(leaver, Moment.epoch()))
+  }) == if is_fair { "" } else { cause_rule }
+}
+
+test "nobody comes back, joins later, leaves during a leg or changes the score or the clock" {
+  cheat = each("return", "join", "leave", "score", "travel", "clock", "begin", "delete")
+  before = if cheat == "leave" or each(true, false) { in_second_leg() } else { between_legs(1m) }
+  expect broken(before, "di", db => {
+    change_expedition(edit db, expedition => match cheat {
+      "return" => expedition.gone.clear()
+      "join" => expedition.rota.push("flo")
+      "leave" => expedition.gone.push("di")
+      "score" => expedition.finished_legs.push("B")
+      "travel" => expedition.traveled.clear()
+      "clock" => expedition.phase = :between_legs(Moment.epoch())
+      else => expedition.phase = :in_play("Z")
+    })
+
+    if cheat == "delete" { db.expeditions.remove("A") }
+  }) == cause_rule
+}
+
+test "an expedition that's over never changes" {
+  var before = between_legs()
+  change_expedition(edit before, it => it.gone.extend(["bo", "di"]))
+  expect broken(before, "ann", db => change_expedition(edit db, it => it.gone.push("ann")))
+    == "an expedition that's over never changes"
 }
