@@ -12,6 +12,7 @@ import ./welcome { Welcome }
 import ./carve_screen
 import ./game_screen
 import ./join_screen
+import ./leg_carve_screen
 
 const config = site.Config {}
 

@@ -10,6 +10,7 @@ import ./reading { Reading }
 import ./ending { Ending }
 import ./host_tools { CallOff }
 import ./time_to_pick { TimeToPick }
+import ./whats_next { WhatsNext }
 
 view GameScreen(code: Text) at "/games/{code}" in Shell {
   live game = await Server.game_view.show(code)
@@ -39,10 +40,13 @@ view GameScreen(code: Text) at "/games/{code}" in Shell {
         </p>
       </hgroup>
       if @game.you.is_host and @game.scene is :gathering(_) | :weathering(_, _) {
-        <CallOff code={code}/>
+        <CallOff code={code} leg_number={@game.leg?.number}/>
       }
     </header>
     if @game.scene is :being_read(_) | :reading(_) { <TimeToPick game={@game}/> }
+    if @game.scene is :finished(_, _) and @game.leg is some(leg) {
+      <WhatsNext code={leg.expedition}/>
+    }
     match @game.scene {
       :gathering(passage) => <Lobby game={@game} passage={passage}/>
       :weathering(turn, words) => <Weathering game={@game} turn={turn} words={words}/>

@@ -43,12 +43,21 @@ view RewriteDialog(code: Str, passage: Text, on.close) {
   </dialog.AlertDialog>
 }
 
-pub view CallOff(code: Str) {
-  <button class="ghost small" on.click={await call_off(code)}>"Call off the game"</button>
+pub view CallOff(code: Str, leg_number: Int?) {
+  <button class="ghost small" on.click={await call_off(code, leg_number)}>
+    "Call off the game"
+  </button>
 }
 
-fn call_off(code: Text) {
-  detail = "It will be deleted for everyone, along with its passage."
+table cost_of_calling_off(leg_number: Int?) -> Str {
+  none    => ""
+  some(1) => " There will be no expedition."
+  _       => " That counts as leaving the expedition, so you can't win it or come back."
+}
+
+fn call_off(code: Text, leg_number: Int?) {
+  detail =
+    "It will be deleted for everyone, along with its passage.{cost_of_calling_off(leg_number)}"
   if await dialog.confirm(
     "Call off this game?",
     detail,

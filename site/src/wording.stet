@@ -1,5 +1,6 @@
 // The sentences that describe a game.
 import ../../share/passage
+import ../../src/expedition_view { ExpeditionView, Standing }
 import ../../src/game_view { GameView, ShownWord }
 import ./sides
 
@@ -48,4 +49,14 @@ pub fn as_found(words: [ShownWord], without: Int? = none) -> Text {
   }
 
   found.join(" ")
+}
+
+pub fn you_in(expedition: ExpeditionView) -> Standing {
+  expedition.standings.first_where(member => member.is_you)
+    else panic("only its party sees an expedition")
+}
+
+pub fn member_name(expedition: ExpeditionView, id: Str) -> Text {
+  expedition.standings.first_where(member => member.id == id)?.name
+    else panic("the standings have the whole party")
 }

@@ -1,0 +1,1 @@
+#whats-next p { max-width: none }
