@@ -148,6 +148,12 @@ pub fn leg_awaited(db: State, user_id: Str, code: Str) -> (Expedition, NextLeg) 
   (found, next)
 }
 
+// The leg that's to be carved straight after this game, unless the user has left its expedition.
+pub fn leg_after(db: State, user_id: Str, last: Game) -> NextLeg? {
+  next = try db.expedition_of(last)?.next_leg()
+  if last.leg?.number == next.number - 1 and next.party.has(user_id) { next } else { none }
+}
+
 // How much of a stone someone can see.
 pub type Sight = nothing | from_afar(Progress) | remnant(List<Text>) | whole(Inscription)
 

@@ -7,19 +7,51 @@ import ./account
 import ./game { Game }
 import ./state { State }
 
-pub data OpenGame { key code: Text, place: Text, names: List<Text>, status: Text, needs_you: Bool }
+// An expedition that's between legs is listed by its last leg's code, and its next leg's number.
+pub data OpenGame {
+  key code: Text,
+  place: Text,
+  leg_number: Int?,
+  names: List<Text>,
+  status: Text,
+  needs_you: Bool,
+}
 
 // Those that are waiting for the user come first, and then the newest.
 export query open_games(user: User, db: State) -> List<OpenGame> {
-  var games = access.games_of(db, user.id).filter(((_, game)) => not game.is_finished())
-  games.sort_by(((_, game)) => (game.is_waiting_for(user.id), game.carved_at))
-  games.reversed().map(((code, game)) => OpenGame {
+  var listed = access.games_of(db, user.id)
+    .filter_map(((code, game)) => { (try open_game(db, user.id, code, game), game.carved_at) })
+
+  listed.sort_by(((open, carved_at)) => (open.needs_you, carved_at))
+  listed.reversed().map(((open, _)) => open)
+}
+
+fn open_game(db: State, user_id: Str, code: Str, game: Game) -> OpenGame? {
+  if not game.is_finished() {
+    return OpenGame {
+      code,
+      place: game.place,
+      leg_number: game.leg?.number,
+      names: game.everyone().map(id => account.name_of(db, id)),
+      status: status(db, game, user_id),
+      needs_you: game.is_waiting_for(user_id),
+    }
+  }
+
+  next = try access.leg_after(db, user_id, game)
+  needs_you = next.carver_id == user_id
+  OpenGame {
     code,
-    place: game.place,
-    names: game.everyone().map(id => account.name_of(db, id)),
-    status: status(db, game, user.id),
-    needs_you: game.is_waiting_for(user.id),
-  })
+    place: "After {game.place}",
+    leg_number: next.number,
+    names: next.party.map(id => account.name_of(db, id)),
+    status: if needs_you {
+      "Your turn to carve"
+    } else {
+      "{account.name_of(db, next.carver_id)}'s turn to carve"
+    },
+    needs_you,
+  }
 }
 
 fn status(db: State, game: Game, user_id: Str) -> Text {

@@ -1,7 +1,10 @@
 import test_tabs { css }
 import server/scenarios { TestClient, wait }
-import ./friends { Friends, begun, gathered, worn_down }
+import ./friends { Friends, begun, gathered, kings_boast, worn_down }
+import ./gathering
+import ./invitations
 import ./main { play }
+import ./party { Party, after_first_leg }
 import ./playing
 
 with scenarios, test_tabs
@@ -68,5 +71,37 @@ test "finished games are listed newest first, and add up to each person's record
     expect friends.ann.open_tab("/").texts(css("#record span")) == ["Won 0 of 3"]
     expect friends.cy.open_tab("/").texts(css("#record span"))
       == ["Found a player's mood in 2 of 3"]
+  })
+}
+
+fn Party.listed_for(self, name: Str) -> List<Text> {
+  @who(name).open_tab("/").texts(css(".open-game small, .open-game .badge"))
+}
+
+test "an expedition is listed once, between legs too, and comes first when it's yours to carve" {
+  play(() => {
+    party = after_first_leg()
+    expect party.listed_for("Di")
+      == ["Leg 2 of an expedition", "Cy, Bo, Di, Ann", "Cy's turn to carve"]
+
+    second = party.who("Cy").send(party.carving())
+    party.wear_down(second)
+    expect party.listed_for("Bo")
+      == ["Leg 2 of an expedition", "Cy, Di, Ann, Bo", "Ready for you to read"]
+
+    party.end(second, :unheld)
+    party.who("Cy").send(party.leaving())
+    expect party.listed_for("Cy").is_empty()
+
+    wait(1s)
+    newer = party.who("Di").send(Server.gathering.carve(kings_boast))
+    party.who("Bo").send(Server.invitations.join(newer))
+    tab = party.who("Bo").open_tab("/")
+    expect tab.texts(css(".open-game .badge")) == ["Your turn to carve", "Gathering friends"]
+    tab.click(css(".open-game:first-child"))
+    expect tab.address() == "/games/{second}" and tab.is_visible("Carve leg 3")
+
+    party.who("Bo").send(party.leaving())
+    expect party.listed_for("Ann").is_empty()
   })
 }

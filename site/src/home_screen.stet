@@ -49,6 +49,7 @@ view HomeScreen(edit shown: Size = page_size) at "/" in Shell {
 view OpenGameTile(game: OpenGame) {
   <a class="card open-game" href="/games/{game.code}">
     <h2>{game.place}</h2>
+    if game.leg_number is some(number) { <small class="leg">"Leg {number} of an expedition"</small> }
     <small class="muted">{game.names.join(", ")}</small>
     <span class="badge" class.primary={game.needs_you}>{game.status}</span>
   </a>
