@@ -41,6 +41,10 @@ aside .card { --gap: .6rem }
   .first-on-phone { order: -1 }
 }
 
+.tiles { display: grid; grid-template-columns: repeat(auto-fill, minmax(min(18rem, 100%), 1fr)); gap: 1.5rem }
+.tiles > a { color: inherit; text-decoration: none; transition: translate .15s }
+.tiles > a:hover { translate: 0 -2px }
+
 .sign-in { width: 100%; max-width: 24rem; margin-inline: auto }
 .signed-out { visibility: hidden }
 .sign-in-again { width: 26rem; border: 0; background: none; box-shadow: none }

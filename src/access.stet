@@ -78,6 +78,10 @@ pub fn game_for(db: State, user_id: Str, code: Str, action: Action) -> Game {
     fail calls.forbidden("You can't skip your own turn.")
   }
 
+  if action is :play_again and db.expedition_of(found)?.is_over() == false {
+    fail calls.forbidden("That expedition isn't over yet.")
+  }
+
   found
 }
 
@@ -152,6 +156,16 @@ pub fn leg_awaited(db: State, user_id: Str, code: Str) -> (Expedition, NextLeg) 
 pub fn leg_after(db: State, user_id: Str, last: Game) -> NextLeg? {
   next = try db.expedition_of(last)?.next_leg()
   if last.leg?.number == next.number - 1 and next.party.has(user_id) { next } else { none }
+}
+
+// The legs that the user was in, with their codes, or none until the expedition is over.
+pub fn legs_at_the_end(db: State, user_id: Str, code: Str) -> List<(Text, Game)> {
+  found = expedition(db, user_id, code)
+  if not found.is_over() { return [] }
+  found.finished_legs.filter_map(leg_code => {
+    leg = try db.games.get(leg_code)
+    if leg.includes(user_id) { (leg_code, leg) } else { none }
+  })
 }
 
 // How much of a stone someone can see.

@@ -35,11 +35,12 @@ claim never uses private_rows.read_as except [
 claim never uses access.sight except [
   game_view.show,
   overview.history,
+  overview.legs,
   playing.weather,
   gathering.rewrite,
 ]
 
-claim never uses access.mood_of except [game_view.show, overview.history]
+claim never uses access.mood_of except [game_view.show, overview.history, overview.legs]
 claim never uses access.winner_of_leg except [expedition_view.show]
 
 fn main() {

@@ -68,6 +68,7 @@ fn status(db: State, game: Game, user_id: Str) -> Text {
 pub data Remnant {
   key code: Text,
   place: Text,
+  leg_number: Int?,
   words: Text,
   picked: Mood?,  // A game that ended unread has none.
   winner: Text?,
@@ -90,28 +91,53 @@ export query history(user: User, db: State, count: Size) -> History {
 
   claim before access.mood_of(_, viewer_id, _, _) { viewer_id == user.id }
 
-  var record = Record {}, remnants = List<Remnant>()
-  for (code, game) in access.games_of(db, user.id) {
-    :finished(picked, finished_at) = game.stage else continue
-    var winner_id: Text? = none
-    if picked is some(mood) {
-      winner_id = game.players.first_where(id => access.mood_of(db, user.id, code, id) == mood)
-      record.add(user.id, game, winner_id)
-    }
-
-    words = access.whole_stone(db, user.id, code)
-      .survivors()
-      .map(word => Text(passage.bare(word)))
-      .join(" ")
-    winner = winner_id.map(id => account.name_of(db, id))
-    remnants.push(Remnant { code, place: game.place, words, picked, winner, finished_at })
-  }
-
+  var (record, remnants) = look_back(db, user.id, access.games_of(db, user.id))
   remnants.sort_by(remnant => remnant.finished_at)
   remnants.reverse()
   has_more = remnants.size > count
   if has_more { remnants.truncate(count) }
   History { record, remnants, has_more }
+}
+
+// Once an expedition is over, this gives the legs that the user was in, from the first.
+export query legs(user: User, db: State, code: Text) -> List<Remnant> {
+  // Like history, it looks only at finished games, and only as the user.
+  claim before access.sight(_, viewer_id, read_code) {
+    viewer_id == user.id and db.games.row(read_code)?.stage is some(:finished(_, _))
+  }
+
+  claim before access.mood_of(_, viewer_id, _, _) { viewer_id == user.id }
+
+  look_back(db, user.id, access.legs_at_the_end(db, user.id, code)).1
+}
+
+fn look_back(db: State, user_id: Str, games: [(Text, Game)]) -> (Record, List<Remnant>) {
+  var record = Record {}, remnants = List<Remnant>()
+  for (code, game) in games {
+    :finished(picked, finished_at) = game.stage else continue
+    var winner_id: Text? = none
+    if picked is some(mood) {
+      winner_id = game.players.first_where(id => access.mood_of(db, user_id, code, id) == mood)
+      record.add(user_id, game, winner_id)
+    }
+
+    words = access.whole_stone(db, user_id, code)
+      .survivors()
+      .map(word => Text(passage.bare(word)))
+      .join(" ")
+    winner = winner_id.map(id => account.name_of(db, id))
+    remnants.push(Remnant {
+      code,
+      place: game.place,
+      leg_number: game.leg?.number,
+      words,
+      picked,
+      winner,
+      finished_at,
+    })
+  }
+
+  (record, remnants)
 }
 
 fn Record.add(edit self, user_id: Str, game: Game, winner_id: Text?) {

@@ -2,6 +2,7 @@
 // made it. A row is none before it's added, and after it's removed.
 import server/private_rows { Private }
 import ../share/mood { Mood }
+import ./expedition { Expedition }
 import ./game { Game }
 import ./inscription { Inscription, Removal }
 
@@ -47,8 +48,10 @@ pub fn has_room_for_all(row: Game?) -> Bool {
 }
 
 // A game that follows another puts its invitation on that one's last screen.
-pub fn may_follow(earlier: Game?, user_id: Str) -> Bool {
-  earlier is some(game) and game.stage is :finished(_, _) and game.includes(user_id)
+pub fn may_follow(earlier: Game, its_expedition: Expedition?, user_id: Str) -> Bool {
+  earlier.stage is :finished(_, _)
+    and earlier.includes(user_id)
+    and its_expedition?.is_over() != false
 }
 
 pub fn keeps_sides(before: Game?, after: Game?) -> Bool {

@@ -232,7 +232,9 @@ pub State is saved_state.Stored {
 
     is_sequel = games.all_changes(before.games, (_, was, game) => {
       earlier = game?.follows else return true
-      was?.follows == earlier or rules.may_follow(before.games.get(earlier), tx.user_id)
+      if was?.follows == earlier { return true }
+      last = before.games.get(earlier) else return false
+      rules.may_follow(last, before.expedition_of(last), tx.user_id)
     })
 
     kept_is_sequel =

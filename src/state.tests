@@ -628,3 +628,11 @@ test "an expedition that's over never changes" {
   expect broken(before, "ann", db => change_expedition(edit db, it => it.gone.push("ann")))
     == "an expedition that's over never changes"
 }
+
+test "nobody invites a leg's people to play again until the expedition is over" {
+  rule = "only someone in a finished game invites its people to the next"
+  var over = between_legs()
+  change_expedition(edit over, it => it.gone.extend(["bo", "di"]))
+  (before, expected) = each((between_legs(), rule), (in_second_leg(), rule), (over, ""))
+  expect broken(before, "ann", db => carve(edit db, "C", "ann", follows: "A")) == expected
+}

@@ -7,8 +7,9 @@ import ./person_row { PersonRow }
 import ./replay { Replay }
 import ./standings { Standings }
 import ./wording
-import ../../src/invitations
-import ./join_screen
+import ../../src/overview
+import ./play_again { PlayAgain }
+import ./remnants { Remnants }
 
 pub view Ending(game: GameView, words: List<ShownWord>, picked: Mood?) {
   live remnant = wording.as_found(words)
@@ -39,9 +40,10 @@ pub view Ending(game: GameView, words: List<ShownWord>, picked: Mood?) {
           }
         </ul>
       </div>
-      <PlayAgain code={game.code}/>
+      if game.leg is none { <PlayAgain code={game.code}/> }
     </aside>
   </div>
+  if game.leg is some(leg) { <Legs code={leg.expedition}/> }
 }
 
 fn outcome(game: GameView, picked: Mood) -> Text {
@@ -50,16 +52,11 @@ fn outcome(game: GameView, picked: Mood) -> Text {
   if winner.is_you { "You win!" } else { "{winner.name} wins!" }
 }
 
-view PlayAgain(code: Text) {
-  live invitations = Server.invitations.to_play_again(code)
+// These are only sent once the expedition is over.
+view Legs(code: Text) {
+  live answer = Server.overview.legs(code)
 
-  <div class="row">
-    for invitation in @invitations else [] {
-      <button class="primary" on.click={await join_screen.join(invitation.code)}>
-        "Join {invitation.host_name}'s "
-        if invitation.kind is :expedition { "expedition" } else { "next game" }
-      </button>
-    }
-    <a class="button" href="/carve?after={code}">"Carve the next passage"</a>
-  </div>
+  if @answer is some(legs) and not legs.is_empty() {
+    <section><h2>"The expedition's legs"</h2><Remnants remnants={legs}/></section>
+  }
 }

@@ -1,11 +1,9 @@
 // The first screen has the games that the user is in, and the remnants of those that are over.
 import icons { Icon }
-import widgets/relative_time { RelativeTime }
-import ../../src/overview { OpenGame, Record, Remnant }
-import ./face { CarvedWord, Face }
+import ../../src/overview { OpenGame, Record }
 import ./join_screen { JoinByCode }
 import ./layout { Shell }
-import ./mood_icon { MoodIcon }
+import ./remnants { Remnants }
 import ./welcome { HowToPlay }
 
 const page_size = 12
@@ -35,9 +33,7 @@ view HomeScreen(edit shown: Size = page_size) at "/" in Shell {
     } else {
       <section>
         <header><h2>"Remnants"</h2><RecordLine record={@history.record}/></header>
-        <div class="tiles">
-          for remnant in @history.remnants { <RemnantTile remnant={remnant}/> }
-        </div>
+        <Remnants remnants={@history.remnants}/>
         if @history.has_more {
           <button on.click={@shown += page_size}>"Show older remnants"</button>
         }
@@ -49,7 +45,7 @@ view HomeScreen(edit shown: Size = page_size) at "/" in Shell {
 view OpenGameTile(game: OpenGame) {
   <a class="card open-game" href="/games/{game.code}">
     <h2>{game.place}</h2>
-    if game.leg_number is some(number) { <small class="leg">"Leg {number} of an expedition"</small> }
+    if game.leg_number is some(number) { <small>"Leg {number} of an expedition"</small> }
     <small class="muted">{game.names.join(", ")}</small>
     <span class="badge" class.primary={game.needs_you}>{game.status}</span>
   </a>
@@ -66,24 +62,4 @@ view RecordLine(record: Record) {
       </span>
     }
   </p>
-}
-
-view RemnantTile(remnant: Remnant) {
-  <a class="remnant" href="/games/{remnant.code}">
-    <Face text={remnant.words}><CarvedWord text={remnant.words}/></Face>
-    <div class="caption">
-      if remnant.picked is some(mood) { <MoodIcon mood={mood}/> }
-      <div>
-        <strong>{result_of(remnant)}</strong>
-        <small class="muted">
-          "{remnant.place}, " <RelativeTime at={remnant.finished_at} is_past={true}/>
-        </small>
-      </div>
-    </div>
-  </a>
-}
-
-fn result_of(remnant: Remnant) -> Text {
-  mood = remnant.picked else return "Unread"
-  "{mood.label}: {remnant.winner else "the mountain"} won"
 }

@@ -3,8 +3,9 @@ import locale
 import widgets/dialog
 import ../../src/deadlines
 import ../../src/expedition { NextLeg }
-import ../../src/expedition_view { ExpeditionView }
+import ../../src/expedition_view { ExpeditionView, Standing }
 import ../../src/legs
+import ./play_again { PlayAgain }
 import ./wording
 
 pub view WhatsNext(code: Text) {
@@ -22,9 +23,22 @@ pub view WhatsNext(code: Text) {
       }
       :in_play(number, none) => <p>"Leg {number} is being played."</p>
       :between_legs(next) => <BetweenLegs expedition={expedition} next={next}/>
-      :over(_) => <p>"The expedition is over."</p>
+      :over(winners) => {
+        <p>"The expedition is over. " <strong>{name_winners(winners)}</strong></p>
+        // The first leg's people are the whole party, so its invitations reach them all.
+        <div class="end"><PlayAgain code={code}/></div>
+      }
     }
   </div>
+}
+
+fn name_winners(winners: [Standing]) -> Text {
+  names = winners.map(winner => winner.name)
+  match names {
+    [] => "Nobody wins it."
+    [only] => "{only} wins it!"
+    [.., last] => "{names[..names.size - 1].join(", ")} and {last} share the win!"
+  }
 }
 
 view BetweenLegs(expedition: ExpeditionView, next: NextLeg) {
