@@ -13,6 +13,8 @@ import ../share/mood { Mood }
 import ../share/passage { Passage }
 import ./overview
 import ./reset
+import ./deadlines
+import ./party { Party, after_first_leg }
 
 // This fails if a user can see or change what's another's, or use what's only for staff. It finds
 // each export by itself. If the app is meant to share
@@ -221,6 +223,64 @@ fn begin_with_stacked_deck(friends: Friends, bos_mood: Mood) -> Reply {
   reply
 }
 
+test "neither a later leg's traveler nor someone who has left can tell what was carved"
+    with scenarios {
+  set_time_limit(5m)
+  two_worlds.run(play, worlds => {
+    party = after_first_leg()
+    party.who("Bo").send(party.leaving())
+    cy = party.who("Cy")
+    _ = worlds.secretly_either(
+      owner: cy,
+      outsiders: [party.who("Di"), party.who("Bo")],
+      () => cy.post_call(party.carving(kings_boast)),
+      () => cy.post_call(party.carving(other_passage)),
+    )
+    party.wear_down(party.leg_in_play(), words_left: 7)
+    show_other_calls(party.who("Bo"))
+  })
+}
+
+test "someone who has left can't tell a later leg's words or moods, even at the end"
+    with scenarios {
+  set_time_limit(5m)
+  two_worlds.run(play, worlds => {
+    party = after_first_leg()
+    party.who("Bo").send(party.leaving())
+    _ = worlds.secretly_either(
+      owner: party.who("Cy"),
+      outsiders: [party.who("Bo")],
+      () => carve_with_stacked_deck(party, kings_boast, :sorry),
+      () => carve_with_stacked_deck(party, other_passage, :weary),
+    )
+    party.finish(party.leg_in_play(), :mood_of("Cy"))
+    party.who("Di").send(party.leaving())
+    expect party.standings("Bo") == "Cy 3, Bo 2 gone, Di 1 gone, Ann 0"
+    show_other_calls(party.who("Bo"))
+  })
+}
+
+fn show_other_calls(outsider: TestClient) {
+  host_a_game(outsider)
+  reset_a_password(outsider)
+}
+
+// Cy is dealt `cys_mood`, and goes first.
+fn carve_with_stacked_deck(party: Party, passage: Passage, cys_mood: Mood) -> Reply {
+  carving = party.carving(passage)
+
+  // The place's two names are drawn before the shuffle.
+  for _ in 0..2 { Random.below.answer_next(0) }
+  for bottom, mood in Mood.all {
+    Random.below.answer_next(if mood == cys_mood { 0 } else { bottom })
+  }
+
+  Random.below.answer_next(0)
+  reply = party.who("Cy").post_call(carving)
+  expect party.leg_seen_by("Cy", party.leg_in_play()).you.mood == cys_mood
+  reply
+}
+
 // List what a lower role may use after `except`, so that a route that's added later is refused too.
 const only_for_admins = """
   /_calls/people/* except /_calls/people/list /_calls/people/invite /_calls/people/withdraw
@@ -239,8 +299,9 @@ fn set_up_users(name: Str) -> Customer {
   friends = Friends { ann: user, bo: joined("player-{name}"), cy: joined("traveler-{name}"), code }
   make_every_move(friends.in_new_game())
   leave_unread(friends)
+  members = go_on_expedition(name).members.values() + wait_for_carver(name).members.values()
   Customer {
-    people: [friends.ann, friends.bo, friends.cy],
+    people: [friends.ann, friends.bo, friends.cy] + members,
     staff: [copy admin, copy clerk],  // They may see every user's data.
     staff_only: ["/_calls/people/*"],
     refused: [(signed_out, "/_calls/account/my_name"), (clerk, only_for_admins)],
@@ -269,4 +330,26 @@ fn leave_unread(company: Friends) {
   for position in 0..24 { friends.weather(position) }
   move_clock(10m)
   friends.bo.send(Server.playing.end_unread(friends.code))
+}
+
+fn go_on_expedition(customer: Str) -> Party {
+  names = ["leader", "second", "first", "third"].map(part => "{part}-{customer}")
+  party = Party.led_by(names, :together, "rock ".repeat(30))
+  party.finish(party.code, :mood_of(names[0]))
+  party.finish(party.who(names[2]).send(party.carving("crag ".repeat(30))), :unread)
+  move_clock(10m)
+  last = party.who(names[3])
+  last.send(party.going_on())
+  last.send(party.leaving())
+  expect last.send(Server.overview.legs(party.code)).size == 2
+  party
+}
+
+fn wait_for_carver(customer: Str) -> Party {
+  names = ["host", "waiter", "carver"].map(part => "{part}-{customer}")
+  party = Party.led_by(names, :together, "rock ".repeat(30))
+  party.finish(party.code, :unheld)
+  move_clock(10m)
+  expect party.who(names[0]).send(Server.deadlines.overdue_leg(party.code)) is not none
+  party
 }

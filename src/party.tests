@@ -22,25 +22,23 @@ pub fn Party.who(self, name: Str) -> TestClient {
   @members.get(name) else panic("{name} isn't in the party")
 }
 
+// The first leg's host, who stays to the end in every scene.
+fn Party.host(self) -> Text { copy @members.keys()[0] }
+
 // Ann carves, the others join in order, and Cy is named the traveler. The first leg has begun.
-pub fn set_out(
-  guests: [Text] = ["Bo", "Cy", "Di"],
-  pace: Pace = :together,
-  passage: Passage = kings_boast,
-) -> Party {
-  ann = joined("Ann")
-  var party = Party {
-    code: ann.send(Server.gathering.carve(passage, pace, none, :expedition)),
-    members: Map.of([ann], client => (Text("Ann"), client)),
-  }
+pub fn set_out(guests: [Text] = ["Bo", "Cy", "Di"], pace: Pace = :together) -> Party {
+  Party.led_by(["Ann"] + guests, pace, kings_boast)
+}
 
-  for name in guests {
-    party.members[name] = joined(name)
-    party.who(name).send(Server.invitations.join(party.code))
-  }
-
-  Friends { ann, bo: party.who("Bo"), cy: party.who("Cy"), code: party.code }.begin()
-  party
+// The first of `names` hosts, and the third is the traveler.
+pub fn Party.led_by(names: [Text], pace: Pace, passage: Passage) -> Party {
+  clients = names.map(name => joined(name))
+  code = clients[0].send(Server.gathering.carve(passage, pace, none, :expedition))
+  for guest in clients[1..] { guest.send(Server.invitations.join(code)) }
+  Friends { ann: clients[0], bo: clients[1], cy: clients[2], code }.begin()
+  var members = Map<Text, TestClient>()
+  for i, name in names { members[name] = clients[i] }
+  Party { members, code }
 }
 
 // The rota is Cy, Bo, Di and Ann. Cy has picked Bo's mood, so Bo has 2 and Cy has 1.
@@ -69,8 +67,13 @@ pub fn Party.standings(self, viewer: Str = "Ann") -> Text {
 }
 
 pub fn Party.next_leg(self) -> NextLeg {
-  :between_legs(next) = @seen_by("Ann").outlook else panic("there's no leg to carve")
+  :between_legs(next) = @seen_by(@host()).outlook else panic("there's no leg to carve")
   next
+}
+
+pub fn Party.leg_in_play(self) -> Text {
+  :in_play(_, some(leg)) = @seen_by(@host()).outlook else panic("no leg is in play")
+  leg
 }
 
 // The call that a carver's page would send now.
@@ -94,9 +97,9 @@ pub fn Party.play_leg(self, carver: Str, traveler: Str, reading: Reading) -> Tex
   leg
 }
 
-// Removes words from the start of a leg that has just begun, as long as Ann remains to see it.
+// Removes words from the start of a leg that has just begun.
 pub fn Party.wear_down(self, leg: Text, words_left: Int = 6) {
-  game = @leg_seen_by("Ann", leg)
+  game = @leg_seen_by(@host(), leg)
   :weathering(turn, _) | :approaching(turn) = game.scene else panic("it's nobody's turn")
   seat = game.players.find_where(player => player.id == turn.player_id) else never
   for i in 0..turn.words_to_go + 6 - words_left {
@@ -114,7 +117,7 @@ pub fn Party.finish(self, leg: Text, reading: Reading) {
 
 // Finishes a leg that's down to six words.
 pub fn Party.end(self, leg: Text, reading: Reading) {
-  game = @leg_seen_by("Ann", leg)
+  game = @leg_seen_by(@host(), leg)
   picked = match reading {
     :mood_of(name) => @leg_seen_by(name, leg).you.mood
     :unheld => {
