@@ -1,5 +1,5 @@
 // What the party's pages show and offer between legs.
-import test_tabs { BrowserTab, css, role }
+import test_tabs { BrowserTab, browser_only, css, role }
 import server/scenarios { move_clock, wait }
 import ./account { joined }
 import ./friends { on_the_rock, other_passage }
@@ -161,5 +161,27 @@ test "a host is warned of what calling off a leg does to the expedition" {
     wait(2s)
     expect shown_standings(ann) == "Bo 2, Cy Gone 1, Di 0, Ann 0"
     expect whats_next(ann).starts_with("You carve leg 2 for Bo")
+  })
+}
+
+test "nine people's standings can be read on a phone, even with a long name" {
+  browser_only()
+  play(() => {
+    long = "W".repeat(60)
+    party = Party.led_by(
+      ["Ann", "Bo", long, "Di", "Ed", "Flo", "Gus", "Hal", "Ivy"],
+      :together,
+      other_passage,
+    )
+    party.finish(party.code, :mood_of("Bo"))
+    party.who("Ed").send(party.leaving())
+    move_clock(10m)
+    tab = party.tab_of("Di", party.code)
+    tab.resize(390, 800)
+    wait(3s)
+    tab.screenshot("standings-on-a-phone", whole_page: true)
+    cells = tab.bounding_boxes(css("#standings tbody td"))
+    expect cells.size == 18 and cells.all(cell => cell.x >= 0.0 and cell.x + cell.width <= 390.0)
+    expect tab.is_visible("Go on without {long}") and not tab.overflows_horizontally(css("html"))
   })
 }

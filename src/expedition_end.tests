@@ -11,7 +11,7 @@ import ./party { Reading, after_first_leg, set_out, shown_standings }
 
 with scenarios, test_tabs
 
-fn verdict(tab: BrowserTab) -> Text { tab.texts(css("#whats-next strong")).join(" ") }
+fn verdict(tab: BrowserTab) -> Text { tab.texts(css("#whats-next h2")).join(" ") }
 
 // A leg's mood is dealt at random, so this leaves it out.
 fn results(tab: BrowserTab) -> List<Text> {
@@ -56,6 +56,7 @@ test "someone who left sees the end, with only their own legs, and an outsider s
 
     bo = party.tab_of("Bo", party.code)
     expect verdict(bo) == "Cy wins it!" and shown_standings(bo) == "Bo Gone 2, Cy 1, Di 0, Ann 0"
+    expect bo.is_visible("You win the leg!")
     expect bo.texts(css(".remnant .word")) == [first_remnant]
     expect not bo.received_text().contains("socks") and not bo.received_text().contains(last)
     expect joined("Ed").send(Server.overview.legs(party.code)) fails e and e.kind is :not_found

@@ -49,7 +49,8 @@ pub view Ending(game: GameView, words: List<ShownWord>, picked: Mood?) {
 fn outcome(game: GameView, picked: Mood) -> Text {
   winner = game.players.first_where(player => player.mood == picked)
     else return "Nobody held that mood. The mountain wins."
-  if winner.is_you { "You win!" } else { "{winner.name} wins!" }
+  prize = if game.leg is none { "" } else { " the leg" }
+  if winner.is_you { "You win{prize}!" } else { "{winner.name} wins{prize}!" }
 }
 
 // These are only sent once the expedition is over.

@@ -24,7 +24,7 @@ pub view WhatsNext(code: Text) {
       :in_play(number, none) => <p>"Leg {number} is being played."</p>
       :between_legs(next) => <BetweenLegs expedition={expedition} next={next}/>
       :over(winners) => {
-        <p>"The expedition is over. " <strong>{name_winners(winners)}</strong></p>
+        <div><p>"The expedition is over."</p><h2>{name_winners(winners)}</h2></div>
         // The first leg's people are the whole party, so its invitations reach them all.
         <div class="end"><PlayAgain code={code}/></div>
       }
