@@ -22,7 +22,15 @@ pub data Expedition {
     and has_nobody_twice(traveled)
     and (phase is :in_play(_) or not finished_legs.is_empty())
 
-fn has_nobody_twice(ids: [Text]) -> Bool { ids.all(id => ids.count(other => other == id) == 1) }
+fn has_nobody_twice(ids: [Text]) -> Bool {
+  claim result == ids.all_distinct(id => id)
+
+  for i, id in ids {
+    if ids[..i].has(id) { return false }
+  }
+
+  true
+}
 
 // An expedition sets out as its first leg begins.
 pub fn Expedition.new(code: Text, first: Game) -> Expedition {
@@ -53,6 +61,18 @@ pub data NextLeg {
   deadline: Moment,
 }
 
+// Everyone but the traveler, in the order that they take turns.
+pub fn NextLeg.players(self) -> List<Text> {
+  proved require @party.all_distinct(id => id) and @party.has(@traveler_id)
+
+  // The saved rules' proofs see only these claims, so the first repeats the code.
+  claim result == @party.filter(id => id != @traveler_id)
+  claim result.size == @party.size - 1
+  claim every id in result { result.count(other => other == id) == 1 }
+
+  @party.filter(id => id != @traveler_id)
+}
+
 // There's none while a leg is in play, or once the expedition is over.
 pub fn Expedition.next_leg(self) -> NextLeg? {
   spec left = @rota.filter(id => not @gone.has(id))
@@ -76,6 +96,10 @@ pub fn Expedition.next_leg(self) -> NextLeg? {
   // Whatever the rota says, nobody reads their own passage, and nobody who has gone is called on.
   claim if result is some(next) {
     next.carver_id != next.traveler_id and @remains(next.carver_id) and @remains(next.traveler_id)
+  }
+
+  claim if result is some(next) {
+    next.number == @leg_number() and next.party.all_distinct(id => id)
   }
 
   :between_legs(since) = @phase else return none

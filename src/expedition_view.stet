@@ -23,23 +23,31 @@ export query show(user: User, db: State, code: Text) -> ExpeditionView {
 
   // The standings have the whole party, each with the points of the finished legs.
   claim if succeeds and db.expeditions.row(code) is some(row) {
-    is_permutation(result.standings.map(it => it.id), row.rota) and every it in result.standings {
-      it.is_gone == row.gone.has(it.id)
-        and it.points == row.finished_legs.sum(leg_code => points_in(db, leg_code, it.id))
-    }
+    result.standings.size == row.rota.size
+      and (every id in row.rota {
+        any it in result.standings { it.id == id }
+      })
+      and every it in result.standings {
+        it.is_gone == row.gone.has(it.id)
+          and it.points == row.finished_legs.sum(leg_code => points_in(db, leg_code, it.id))
+      }
   }
 
+  // The highest are first.
   claim if succeeds {
     every i in 1..result.standings.size {
       result.standings[i - 1].points >= result.standings[i].points
     }
   }
 
+  // Winners are named just when it's over.
+  claim if succeeds {
+    (result.outlook is :over(_)) == db.expeditions.row(code)?.is_over()
+  }
+
+  claim if succeeds and result.outlook is :over(named) { are_the_winners(named, result.standings) }
+
   expedition = access.expedition(db, user.id, code)
-  results = expedition.finished_legs.map(leg_code => LegResult {
-    winner_id: access.winner_of_leg(db, user.id, code, leg_code),
-    traveler_id: db.games.get(leg_code)?.traveler_id,
-  })
 
   // The sort is stable, so ties stay in rota order.
   standings = expedition.rota
@@ -48,7 +56,7 @@ export query show(user: User, db: State, code: Text) -> ExpeditionView {
       name: account.name_of(db, id),
       is_you: id == user.id,
       is_gone: expedition.gone.has(id),
-      points: results.sum(leg => leg.points_for(id)),
+      points: expedition.finished_legs.sum(leg => points(db, user.id, code, leg, id)),
     })
     .sorted_by(standing => -standing.points)
 
@@ -60,11 +68,10 @@ spec fn points_in(db: State, code: Text, member_id: Text) -> Int {
   if db.winner(code) is not none and db.games.row(code)?.traveler_id == member_id { 1 } else { 0 }
 }
 
-data LegResult { winner_id: Text?, traveler_id: Text? }
-
-fn LegResult.points_for(self, member_id: Str) -> Int {
-  winner_id = @winner_id else return 0
-  if winner_id == member_id { 2 } else if @traveler_id == member_id { 1 } else { 0 }
+fn points(db: State, viewer_id: Str, code: Str, leg_code: Str, member_id: Str) -> Int {
+  winner_id = access.winner_of_leg(db, viewer_id, code, leg_code) else return 0
+  if winner_id == member_id { return 2 }
+  if db.games.get(leg_code)?.traveler_id == member_id { 1 } else { 0 }
 }
 
 fn outlook(expedition: Expedition, user_id: Str, standings: [Standing]) -> Outlook {
@@ -76,15 +83,19 @@ fn outlook(expedition: Expedition, user_id: Str, standings: [Standing]) -> Outlo
 }
 
 fn winners(standings: [Standing]) -> List<Standing> {
-  // They're everyone who remains, has scored, and has been outscored by nobody who remains.
-  claim every it: Standing {
-    result.has(it)
+  claim are_the_winners(result, standings)
+
+  contenders = standings.filter(it => not it.is_gone and it.points > 0)
+  contenders.filter(it => contenders.all(other => other.points <= it.points))
+}
+
+// They're everyone who remains, has scored, and has been outscored by nobody who remains.
+spec fn are_the_winners(named: [Standing], standings: [Standing]) -> Bool {
+  every it: Standing {
+    named.has(it)
       == (standings.has(it)
         and not it.is_gone
         and it.points > 0
         and every other in standings { other.is_gone or other.points <= it.points })
   }
-
-  contenders = standings.filter(it => not it.is_gone and it.points > 0)
-  contenders.filter(it => contenders.all(other => other.points <= it.points))
 }

@@ -3,6 +3,7 @@ import calls { Seen }
 import server/backend { After, Tx, User }
 import server/private_rows { Private }
 import ../share/company
+import ../share/mood
 import ../share/passage { Passage }
 import ./access
 import ./account
@@ -12,6 +13,7 @@ import ./expedition { Expedition, NextLeg }
 import ./game { Game, Leg }
 import ./gathering
 import ./inscription { Inscription }
+import ./rules
 import ./state { State }
 
 // Begins the next leg, and returns its code.
@@ -52,6 +54,14 @@ LegCarving is backend.Change {
         and stone.words.map(word => word.text) == passage.words_of(@passage)
     }
 
+    // Everyone has one place in it, and each player has a mood of their own.
+    claim if succeeds { rules.has_room_for_all(db.games.row(result)) }
+    claim if succeeds {
+      db.deal(result) is some(dealt)
+        and db.games.row(result)?.players.size == dealt.size
+        and mood.are_all_different(dealt)
+    }
+
     (expedition, next) = access.leg_to_carve(db, tx.user_id, @expedition_code)
     @seen.check_unchanged(next, company.has_changed(account.name_of(db, next.traveler_id)))
     gathering.check_can_add(db, tx.user_id, @code, tx.now)
@@ -59,7 +69,7 @@ LegCarving is backend.Change {
       place: @place,
       pace: expedition.pace,
       host_id: tx.user_id,
-      players: next.party.filter(id => id != next.traveler_id),
+      players: next.players(),
       traveler_id: next.traveler_id,
       carved_at: tx.now,
       leg: Leg { expedition: @expedition_code, number: next.number },
