@@ -89,6 +89,19 @@ test "a second tab that sends the leg too is refused, and is then offered the wa
   })
 }
 
+test "a carve whose reply is lost begins one leg, and takes its carver there" {
+  play(() => {
+    party = after_first_leg()
+    cy = party.cy_writing()
+    cy.set_network(:lost_reply(1))
+    cy.click("Carve it")
+    wait(30s)
+    expect cy.address() == "/games/{party.leg_in_play()}" and cy.texts(css("#leg")) == ["Leg 2"]
+    cy.visit("/")
+    expect cy.count(css(".open-game")) == 1
+  })
+}
+
 test "a member is asked before leaving, and is then shown as gone" {
   play(() => {
     party = after_first_leg()
