@@ -2,6 +2,8 @@
 
 A word game for three to nine friends. The host carves about forty words into a mountainside, and names a traveler. Everyone else is dealt a secret mood, and they take turns weathering away one word until six remain. The traveler then reads those six and picks their mood, and a replay shows the face wearing down. If the traveler hasn't picked after ten minutes, or three days in a slow game, any player may end the game unread.
 
+The host can choose an *expedition* instead of a single game. That's a run of games, called *legs*, with one party and one score, in which everyone travels once. Whoever holds the picked mood gets 2 points, and the traveler then gets 1. Between legs a member may leave, and the others may go on without a carver who takes more than ten minutes, or three days at the slow pace.
+
 A word ends at a space, a long dash or an ellipsis (…). It also ends after two or more dots, two or more hyphens, or one of `,` `;` `:` `?` `!`, when a letter comes straight after, and it keeps that punctuation. Any other join stays one word, such as `1,000`, `U.S.` or `end.Then`, so a remnant can still read as more than six words.
 
 To run it and check it:
@@ -12,12 +14,12 @@ To run it and check it:
 
 Anyone can make an account, with a code that's mailed to them. With no mail settings, the server prints that mail instead. To try a game alone, sign up in three browser profiles. An admin is optional, and manages accounts at /people, but can't see other people's games.
 
-Start reading at src/inscription.stet and src/game.stet, which are the data. src/rules.stet says how it may change, and src/access.stet says who may see and do what. The page is in site/, and NOTES.md has the rules in words.
+Start reading at src/inscription.stet, src/game.stet and src/expedition.stet, which are the data. src/rules.stet and src/expedition_rules.stet say how it may change, and src/access.stet says who may see and do what. The page is in site/, and NOTES.md has the rules in words.
 
 ## What's proved
 
 For every change that the server can save (src/state.stet):
-- People join only by themselves, and not after being sent away. Only the host sends someone away. A game has up to nine people, with one place each.
+- People join only by themselves, and not after being sent away, except that a later leg has its party in it from the start. Only the host sends someone away. A game has up to nine people, with one place each.
 - Only the host carves, sets the pace, names the traveler, begins or calls a game off. Calling it off deletes its passage and its deal.
 - A game begins with a traveler and at least two players, and the first turn is a player's.
 - Every player is dealt a mood as it begins, no two the same, and a deal never changes.
@@ -28,8 +30,23 @@ For every change that the server can save (src/state.stet):
 - Only then is it finished: by the traveler's pick, or with no pick by a player, once ten minutes have passed since the last move, or three days in a slow game. The time of that move is saved as it's made, and never changes. A game that an earlier release left at six words has no such time, and needn't wait.
 - A finished game is never changed.
 - A game's name never changes, nor its pace once it has begun, and its turns are numbered one by one.
-- Only someone in a finished game can carve one that follows it.
+- Only someone in a finished game can carve one that follows it, and after a leg, only once its expedition is over.
 - No game is added for a host who already has a hundred from that day.
+
+For every change to an expedition or its legs, which also keep all of the rules above:
+- An expedition sets out with its first leg's people: the traveler, the other players in order, and then the host. That rota and its pace never change.
+- A later leg is added only between legs, by the next carver, for the next traveler, with the other remaining members as its players, in rota order.
+- Nobody is put in a later leg who wasn't in the first or has left, and its traveler hasn't carved it or traveled before.
+- A leg is counted as it finishes, once, with its traveler, and the next carver's time starts then.
+- A member is gone only by leaving between legs, by calling off a later leg, or as a carver whose time is up, at another remaining member's request. Nobody comes back, and only a carver's going restarts the clock.
+- Calling off the first leg deletes the expedition, and nothing else does. One that's over never changes.
+
+For the rota and the score (src/expedition.stet, src/expedition_view.stet and src/legs.stet):
+- The next traveler is the first remaining member who hasn't traveled, and the carver is the one before them, or else the last. The carver has ten minutes or three days. Between legs, there's a next one unless fewer than three remain or they've all traveled.
+- A leg that's carved is for the party and the traveler that the page sent, and has the passage's words.
+- A remaining member can leave whenever there's a leg to carve. Once its carver's time is up, any other can go on without them, but only by naming that leg and that carver.
+- The whole party is sent the standings, and nobody else is. They have each member, highest first, with exactly the points of the finished legs.
+- Winners are named just when it's over. They're the remaining members with the most points, unless that's none.
 
 For the mutations that the page calls (src/playing.stet, src/beginning.stet, src/gathering.stet and src/invitations.stet):
 - The player whose turn it is can remove any surviving word until six remain, and only the occurrence at the position that they sent goes.
@@ -49,9 +66,9 @@ For the query that draws a game's screen (src/game_view.stet and src/secrets.ste
 - Each player is sent the mood that they were dealt. Until the game is finished, nobody's screen depends on another player's mood.
 
 For the other routes (src/main.stet, src/access.stet, src/deadlines.stet and src/invitations.stet):
-- Only three can open a passage: a move, for a player; a rewrite, for the host; and someone's history, for finished games that they were in.
-- Only that history can open a deal. It gets another player's mood only once the game is finished, and only for someone in it.
-- Asked whether a turn or the pick is overdue, the server says so just when that time is up by its own clock.
+- Only four can open a passage: a move, for a player; a rewrite, for the host; and someone's history and an expedition's list of legs, for finished games that they were in.
+- Only those two and the standings can open a deal. The two get another player's mood only once the game is finished, and only for someone in it. The standings learn only who won a finished leg, and only for its expedition's party.
+- Asked whether a turn, the pick or the next leg is overdue, the server says so just when that time is up by its own clock.
 - Invitations to play again come only from the last game's people, and are no more than they are. None is to a game that the viewer was sent away from.
 
 The compiler also checks that the page doesn't read the date from the device, except to say how long ago something was (site/src/app.stet).
@@ -67,23 +84,26 @@ The compiler also checks that the page doesn't read the date from the device, ex
 
 - That the host is always a player, and the traveler never is. `Game` checks this whenever one is made or changed.
 - That only staff set someone else's name.
+- That an expedition has up to nine members, and nobody twice in its rota or among those who have traveled. `Expedition` checks this whenever one is made or changed.
+- That a leg which finishes or is called off is the one that its expedition has in play. The proofs above rely on that check, which is made on every such call.
 
 ## What's only tested
 
-- That no route gives a secret away in some other manner. src/access.tests plays two worlds that differ only in a secret, and compares every route's replies. It varies the passage while friends gather, at seven words and at six; which words were removed; and a player's mood, early in the game and at six words.
+- That no route gives a secret away in some other manner. src/access.tests plays two worlds that differ only in a secret, and compares every route's replies. It varies the passage while friends gather, at seven words and at six; which words were removed; and a player's mood, early in the game and at six words. In an expedition, it varies a later leg's passage for its traveler, and its passage and moods for someone who has left.
 - That the deal and the first turn are drawn at random.
 - That a fair carve, join, leave, rewrite or begin is accepted, and that a rewrite saves the new words.
 - Dividing a passage into words, stripping their punctuation, a turn's time limit, that an invitation is offered, who wins, each person's history and record, that an unread game counts in no record, and accounts.
+- That a fair carve of a later leg is accepted, that ties in the standings are in rota order, the list of games, and which legs are shown at the end. src/expedition.tests also compares the rota with one that's kept on paper.
 - That games which an earlier release saved open with the same words and result. src/old_games.tests starts the server on such a release's data.
 - That the others can finish a game, whichever one person walks away after it has begun.
-- Everything on the page, including that a click sends its own word's position, which way the words run, the deadline that it shows, that its buttons come on time whatever the device's clock says, and playing the replay.
+- Everything on the page, including that a click sends its own word's position, which way the words run, the deadline that it shows, that its buttons come on time whatever the device's clock says, and playing the replay. That includes keeping a carver's writing. Two tests of layout, for Hebrew and for the standings on a phone, only run with `stet test FILE --browser`.
 - What happens with stale screens, races, lost replies and crashes.
 
 Nothing can stop a traveler from joining with a second account, or from looking at a friend's screen.
 
 ## Stet's parts
 
-The page uses the starter's look, icons, avatars, relative times, dialogs, menus and toasts. It has no table, so extra/data_table isn't used: a game's people are a short list in turn order, and finished games are pictures. Tooltips were left out because the hints for moods are written beside them.
+The page uses the starter's look, icons, avatars, relative times, dialogs, menus and toasts, and extra/data_table for an expedition's standings. A game's people are a short list in turn order, and finished games are pictures, so those aren't tables. Tooltips were left out because the hints for moods are written beside them.
 
 ## Putting it online
 Stet's pages are experimental, and `stet doc KNOWN.pages` lists their known bugs.
