@@ -4,7 +4,8 @@ The *host* carves the passage, and names one friend as the *traveler*. Everyone 
 
 ## Open questions
 
-- **Should someone who has left an expedition be invited to play again?** Today they are, once it's over, and they may invite the rest, as anyone in a finished game may.
+- **May someone who knows a passage be the traveler when it's carved again?** The ticket lets old friends join, and doesn't say. Rules 1 and 2 rule it out, so today they can only be players, and the same people can't replay a passage without a newcomer.
+- **When does a rewrite make it a new passage, for which anyone may travel?** Today, once no more than half of its words are in the passage that was carved again.
 
 ## Rules that must always hold
 
@@ -18,7 +19,7 @@ Who sees what:
 | Anyone else, even an admin | With the code: the place, the host's name and how many have joined | Nothing | Nothing | Nothing |
 
 1. The traveler can't see the passage or its removals before six words remain.
-2. Nobody who has been shown the passage becomes the traveler. So the host can't be the traveler, and once a game has begun, nobody joins, leaves or changes sides.
+2. Nobody who has been shown the passage becomes the traveler, even if it was in another game and the passage has been carved again. So the host can't be the traveler, and once a game has begun, nobody joins, leaves or changes sides.
 3. Surviving words always keep their original order, and no word is rewritten once the game has begun.
 4. Removing a repeated word takes away only the occurrence that was chosen.
 5. Only the player whose turn it is removes a word. They remove just one, and it never comes back.
@@ -45,6 +46,9 @@ Who sees what:
 26. A member is gone only by leaving between legs, by calling off a later leg, or by being left behind once their time to carve is up. They never come back.
 27. Someone who has left sees no later leg's words or moods, and someone outside the party sees nothing of the expedition.
 28. An expedition that's over never changes.
+29. A passage that's carved again starts with exactly the words of the first, in order.
+30. Only someone who was in a finished game can carve its passage again.
+31. Carving a passage again leaves the earlier game, its replay and its result as they were.
 
 ## Other rules
 
@@ -69,6 +73,14 @@ Who sees what:
 - Someone's record counts their wins as a player, and how often, as the traveler, they picked a mood that a player held.
 - No mail is sent about turns. The list of games and the game's tab say when it's yours.
 
+Carving a passage again:
+- Every finished game's screen offers it to everyone who was in it. That includes a game that ended unread, and a leg whose expedition is still going on.
+- They choose the pace and the kind of game, and are then alone in a new lobby, as its host. Its stone has the saved words with none worn away, however they'd be counted today.
+- The new game has its own name, link and deal, invites nobody, and doesn't say where its passage came from. It counts toward its host's hundred, and can be rewritten, called off or carved again like any other.
+- The host can't name a traveler, or begin with one, who has met the passage. That's anyone in the game that first had it, or in any game that has begun with it since. If that game was called off, its players still count, but its traveler doesn't.
+- A game can't begin while one of its players is the traveler of an unfinished game with the same passage, since it would show them the words. The host is told who, but not which game.
+- A rewrite is still the same passage if more than half of its words are in the one that was carved again, whatever their case, order and punctuation. A passage that's typed into a new game is always a new one.
+
 Expeditions:
 - The host chooses a single game or an expedition when carving, and the invitation and the lobby say which. The first leg's people are the party once it begins. Calling off the first leg leaves no expedition.
 - The *rota* is the first leg's traveler, its other players in their listed order, and then its host. The next traveler is the first remaining member who hasn't traveled. The next carver is the remaining member just before them, going round to the rota's end if need be.
@@ -81,5 +93,5 @@ Expeditions:
 - Calling off a later leg counts as its host leaving, and they're warned of that. Its traveler hasn't traveled, and the next leg takes its number.
 - It's over when no leg is in play, and either every remaining member has traveled or fewer than three remain. The remaining members with the most points share the win, unless they have none.
 - An expedition has no screen of its own. Once the party has set out, each leg's screen has its number and the standings, highest first, with ties in rota order. A finished leg's screen also says who carves next, for whom and by when, or offers the way into the leg in play.
-- At the end, each leg's screen names the winners, shows the six words and result of each leg that the viewer was in, and offers to play again. Those invitations follow the first leg, so the whole party sees them.
+- At the end, each leg's screen names the winners, shows the six words and result of each leg that the viewer was in, and offers to play again. Those invitations follow the first leg, so the whole party sees them and may send them, including anyone who has left.
 - Between legs, the list of games leads to the last leg, and says when it's yours to carve.
