@@ -1,4 +1,4 @@
-import test_tabs { BrowserTab, css }
+import test_tabs { BrowserTab, browser_only, css }
 import server/scenarios { anonymous, kill, start, wait }
 import ./account { joined }
 import ./main { play }
@@ -199,6 +199,35 @@ test "a game that's called off is gone, and its traveler never sees the passage"
     tab.click("Call it off")
     expect tab.address() == "/"
     expect friends.seen_by(friends.cy) fails e and e.kind is :not_found
+  })
+}
+
+// Bo's page, after Ann has called off the game that he had open.
+fn called_off_page() -> BrowserTab {
+  friends = begun()
+  tab = friends.tab_of(friends.bo)
+  friends.ann.send(Server.gathering.call_off(friends.code))
+  wait(2s)
+  tab
+}
+
+test "a game that's called off leaves two links, each in its own paragraph" with test_tabs {
+  play(() => {
+    expect called_off_page().texts(css("main p"))
+      == ["Were you invited? Open the invitation", "Go to your games"]
+  })
+}
+
+test "those links are set apart, on a phone and on a wide screen" with test_tabs {
+  browser_only()
+  play(() => {
+    tab = called_off_page()
+    for width in [390, 1100] {
+      tab.resize(width, 800)
+      tab.screenshot("called-off-{width}")
+      expect tab.bounding_boxes(css("main a")) is [first, second]
+        and second.y >= first.y + first.height + 8.0
+    }
   })
 }
 

@@ -30,9 +30,9 @@ view ErrorPage(error: CallError) at else in Layout {
       <h1>{error.message}</h1>
       // Hosts often share the address that's in their browser, and not the link for joining.
       if error.kind is :not_found and router.segments() is ["games", code] {
-        <a href="/join/{code}">"Were you invited? Open the invitation"</a>
+        <p><a href="/join/{code}">"Were you invited? Open the invitation"</a></p>
       }
-      <a href="/">"Go to your games"</a>
+      <p><a href="/">"Go to your games"</a></p>
     </main>
   }
 }
