@@ -60,7 +60,16 @@ pub spec fn may_offer(db: State, user_id: Text, last: Game, next_code: Text) -> 
 }
 
 // To arrange a game is to choose its people or its passage.
-pub type Action = arrange | call_off | leave | weather | skip | pick | end_unread | play_again
+pub type Action =
+  | arrange
+  | call_off
+  | leave
+  | weather
+  | skip
+  | pick
+  | end_unread
+  | play_again
+  | carve_again
 
 // Returns the game if the user may do `action` in it now.
 pub fn game_for(db: State, user_id: Str, code: Str, action: Action) -> Game {
@@ -101,6 +110,7 @@ table refusal_by_part(action: Action, part: Part) -> Str? {
   :weather              | :traveler => "The traveler doesn't weather words."
   :weather              | _         => none
   :skip or :play_again  | _         => none
+  :carve_again          | _         => none
   :pick                 | :traveler => none
   :pick                 | _         => "Only the traveler picks the mood."
   :end_unread           | :traveler => "Only a player can end the game unread."
@@ -108,18 +118,18 @@ table refusal_by_part(action: Action, part: Part) -> Str? {
 }
 
 table refusal_by_stage(action: Action, stage: Stage) -> Str? {
-  :play_again          | :finished(_, _) => none
-  :play_again          | _               => "That game isn't over yet."
-  _                    | :finished(_, _) => "This game is over."
-  :call_off            | :reading        => "Only six words remain, so the game can't be called off."
-  :call_off            | _               => none
-  :arrange or :leave   | :gathering      => none
-  :arrange or :leave   | _               => "The game has already begun."
-  _                    | :gathering      => "The game hasn't begun yet."
-  :weather or :skip    | :weathering(_)  => none
-  :weather or :skip    | _               => "Only six words remain, so the weathering is over."
-  :pick or :end_unread | :reading        => none
-  :pick or :end_unread | _               => "Wait until only six words remain."
+  :play_again or :carve_again | :finished(_, _) => none
+  :play_again or :carve_again | _               => "That game isn't over yet."
+  _                           | :finished(_, _) => "This game is over."
+  :call_off                   | :reading        => "Only six words remain, so the game can't be called off."
+  :call_off                   | _               => none
+  :arrange or :leave          | :gathering      => none
+  :arrange or :leave          | _               => "The game has already begun."
+  _                           | :gathering      => "The game hasn't begun yet."
+  :weather or :skip           | :weathering(_)  => none
+  :weather or :skip           | _               => "Only six words remain, so the weathering is over."
+  :pick or :end_unread        | :reading        => none
+  :pick or :end_unread        | _               => "Wait until only six words remain."
 }
 
 // Someone who has left an expedition can still see it, but an outsider can't tell that it exists.

@@ -321,6 +321,7 @@ fn make_every_move(friends: Friends) {
   friends.wear_down_to([0, 1, 2, 3, 4, 5])
   friends.cy.send(Server.playing.pick_mood(friends.code, :boastful))
   _ = friends.ann.send(Server.gathering.carve(kings_boast, :slow, friends.code))
+  _ = friends.ann.send(friends.carving_again())
 }
 
 // The shortest passage keeps the set-up short.

@@ -1,5 +1,5 @@
 // What the scenes share: a passage, and some friends to play with it.
-import calls { ExportCall, Seen }
+import calls { Edit, ExportCall, Seen }
 import tasks
 import test_tabs { BrowserTab, css }
 import server/scenarios { TestClient }
@@ -10,6 +10,7 @@ import ./gathering
 import ./invitations
 import ./beginning { Sides }
 import ./playing
+import ../share/kind { Kind }
 import ../share/mood { Mood }
 import ../share/pace { Pace }
 
@@ -125,6 +126,35 @@ pub fn worn_down(pace: Pace = :together) -> Friends {
 pub fn finished() -> Friends {
   friends = worn_down()
   friends.cy.send(Server.playing.pick_mood(friends.code, :sorry))
+  friends
+}
+
+pub fn Friends.carving_again(
+  self,
+  pace: Pace = :together,
+  kind: Kind = :single,
+) -> ExportCall<Text> {
+  Server.gathering.carve_again(@code, pace, kind)
+}
+
+// The first of these carves this game's passage again, and the others join. Nobody is the traveler
+// yet. In the new game's `Friends`, they take Ann's, Bo's and Cy's parts.
+pub fn Friends.carved_again(self, ann: TestClient, bo: TestClient, cy: TestClient) -> Friends {
+  code = ann.send(@carving_again())
+  for guest in [copy bo, copy cy] { guest.send(Server.invitations.join(code)) }
+  Friends { ann, bo, cy, code }
+}
+
+// The call that the host's page would send now.
+pub fn Friends.rewriting(self, text: Text) -> ExportCall<Text> {
+  :gathering(some(carved)) = @seen_by(@ann).scene else panic("the game has begun")
+  Server.gathering.rewrite(@code, Edit.of(carved, text))
+}
+
+// Cy picks Bo's mood.
+pub fn won_by_bo() -> Friends {
+  friends = worn_down()
+  friends.cy.send(Server.playing.pick_mood(friends.code, friends.mood_of(friends.bo)))
   friends
 }
 

@@ -28,6 +28,8 @@ pub data Game {
   // When the move that left six words was made. An earlier release didn't save this.
   worn_down_at: Moment? = none,
   leg: Leg? = none,
+  // The code of the finished game whose passage this one started with. No page is sent it.
+  carved_from: Text? = none,
 } where players.has(host_id) and not (traveler_id is some(id) and players.has(id))
 
 pub fn Game.includes(self, person_id: Str) -> Bool {

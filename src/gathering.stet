@@ -5,7 +5,7 @@ import server/private_rows { Private }
 import ./chance
 import ./game { Game, Leg }
 import ./state { State }
-import ../share/passage { Passage }
+import ../share/passage { Passage, remnant_size }
 import ./inscription { Inscription }
 import ../share/kind { Kind }
 import ../share/pace { Pace }
@@ -44,18 +44,85 @@ Carving is backend.Change {
 
     if @follows is some(earlier) { _ = access.game_for(db, tx.user_id, earlier, :play_again) }
     check_can_add(db, tx.user_id, @code, tx.now)
-    db.games.insert(@code, Game {
-      place: @place,
-      pace: @pace,
-      host_id: tx.user_id,
-      players: [tx.user_id],
-      carved_at: tx.now,
-      follows: @follows,
-      leg: if @kind is :expedition { Leg { expedition: @code, number: 1 } } else { none },
-    })
-
+    game = new_lobby(@code, @place, @pace, @kind, tx.user_id, tx.now)
+    db.games.insert(@code, Game { ..game, follows: @follows })
     db.stones.put(@code, Private(@code, Inscription(@passage)))
     @code
+  }
+}
+
+// Opens a new game with the passage of the finished game `earlier`, and returns its code.
+export mutation carve_again(
+  _user: User,
+  earlier: Text,
+  pace: Pace,
+  kind: Kind,
+) -> After<Recarving, Text> {
+  After(Recarving { code: chance.new_code(), place: chance.new_place(), earlier, pace, kind })
+}
+
+pub data Recarving { code: Text, place: Text, earlier: Text, pace: Pace, kind: Kind }
+
+pub Recarving is backend.Change {
+  fn save(self, _user: User, edit db: State, edit tx: Tx) -> Text {
+    // It looks only at a finished game, and only as the user, who was in it.
+    claim before access.sight(_, viewer_id, read_code) {
+      viewer_id == old tx.user_id
+        and (old db).games.row(read_code) is some(row)
+        and row.stage is :finished(_, _)
+        and (row.players.has(viewer_id) or row.traveler_id == viewer_id)
+    }
+
+    // The stone has exactly the earlier one's words, in their order, with none worn away.
+    claim if succeeds {
+      (old db).stone(@earlier) is some(first)
+        and db.stone(result) is some(stone)
+        and stone.words.map(word => word.text) == first.words.map(word => word.text)
+        and every word in stone.words { word.removal is none }
+    }
+
+    // The user is alone in a lobby of the pace and kind that they chose, and nobody is invited.
+    claim if succeeds {
+      db.games.row(result) is some(row)
+        and row.stage is :gathering
+        and row.host_id == tx.user_id
+        and row.everyone() == [tx.user_id]
+        and row.follows is none
+        and row.pace == @pace
+        and row.kind() == @kind
+    }
+
+    // The game is a new one, and no other game, stone, deal or expedition changes.
+    claim if succeeds {
+      not (old db).games.has(result)
+        and db.games.differs_only_at((old db).games, result)
+        and db.stones.differs_only_at((old db).stones, result)
+        and identical(db.deals, (old db).deals)
+        and identical(db.expeditions, (old db).expeditions)
+    }
+
+    _ = access.game_for(db, tx.user_id, @earlier, :carve_again)
+    check_can_add(db, tx.user_id, @code, tx.now)
+    stone = access.whole_stone(db, tx.user_id, @earlier).unweathered()
+    if stone.words_left() <= remnant_size {
+      panic("a finished game began with more than six words")
+    }
+
+    game = new_lobby(@code, @place, @pace, @kind, tx.user_id, tx.now)
+    db.games.insert(@code, Game { ..game, carved_from: @earlier })
+    db.stones.put(@code, Private(@code, stone))
+    @code
+  }
+}
+
+fn new_lobby(code: Text, place: Text, pace: Pace, kind: Kind, host_id: Text, now: Moment) -> Game {
+  Game {
+    place,
+    pace,
+    host_id,
+    players: [host_id],
+    carved_at: now,
+    leg: if kind is :expedition { Leg { expedition: code, number: 1 } } else { none },
   }
 }
 

@@ -22,6 +22,11 @@ pub fn Inscription.new(text: Passage) -> Inscription {
   Inscription { words: passage.words_of(text).map(word => Word { text: word }) }
 }
 
+// The saved words aren't divided again, since an earlier release may have counted differently.
+pub fn Inscription.unweathered(self) -> Inscription {
+  Inscription { words: @words.map(word => Word { text: word.text }) }
+}
+
 // This may not be a Passage, if an earlier release carved the stone and counted differently.
 pub fn Inscription.as_carved(self) -> Text { @words.map(word => word.text).join(" ") }
 

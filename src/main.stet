@@ -38,6 +38,7 @@ claim never uses access.sight except [
   overview.legs,
   playing.weather,
   gathering.rewrite,
+  gathering.Recarving.save,
 ]
 
 claim never uses access.mood_of except [game_view.show, overview.history, overview.legs]

@@ -3,7 +3,7 @@
 import gzip
 import test_tabs { css }
 import server/scenarios { TestClient, anonymous, checkpoint }
-import ./account { mailed_code, signed_in }
+import ./account { joined, mailed_code, signed_in }
 import ./friends { Friends, on_the_rock }
 import ./main { play_with_files }
 import ./playing
@@ -112,5 +112,28 @@ test "the host can rewrite a passage that's now too long, but only to meet the n
     tab.type("Passage", "wait...what" + " rock".repeat(48))
     tab.click("Carve it again")
     expect tab.texts(css(".word")) == ["wait...", "what"] + List<Text>.filled(48, "rock")
+  })
+}
+
+test "a passage that's now too long is carved again with its fifty words, and can begin" {
+  play_old_game(gathering_game, first => {
+    first.ann.send(first.beginning())
+    for position in 0..44 { first.weather(position) }
+    first.cy.send(Server.playing.pick_mood(first.code, :sorry))
+
+    again = first.carved_again(first.cy, first.bo, joined("Ed"))
+    carved: List<Text> = ["wait...what"] + List<Text>.filled(49, "rock")
+    tab = again.tab_of(first.cy)
+    expect tab.texts(css(".word")) == carved
+    tab.click("Make Ed the traveler")
+    tab.click("Deal the moods and begin")
+    expect tab.is_visible("44 turns to go") and tab.texts(css(".word")) == carved
+  })
+}
+
+test "a game that was already finished is carved again with its words as they were divided" {
+  play_old_game(game_that_bo_won, first => {
+    tab = first.bo.open_tab("/games/{first.bo.send(first.carving_again())}")
+    expect on_the_rock(tab) == joined_words + " rock".repeat(24) and tab.count(css(".word")) == 30
   })
 }

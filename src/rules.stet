@@ -54,6 +54,15 @@ pub fn may_follow(earlier: Game, its_expedition: Expedition?, user_id: Str) -> B
     and its_expedition?.is_over() != false
 }
 
+pub fn may_carve_again(earlier: Game?, user_id: Str) -> Bool {
+  earlier is some(game) and game.stage is :finished(_, _) and game.includes(user_id)
+}
+
+pub fn has_same_words(first: Inscription?, again: Inscription?) -> Bool {
+  (some(was), some(stone)) = (first, again) else return false
+  stone.words.map(word => word.text) == was.words.map(word => word.text)
+}
+
 pub fn keeps_sides(before: Game?, after: Game?) -> Bool {
   (some(was), some(game)) = (before, after) else return true
   was.stage is :gathering
@@ -77,6 +86,7 @@ pub fn keeps_to_the_facts(before: Game?, after: Game?, now: Moment) -> Bool {
   is_stage_true
     and (game.place, game.carved_at, game.follows) == (was.place, was.carved_at, was.follows)
     and game.leg == was.leg
+    and game.carved_from == was.carved_from
     and (was.stage is :gathering or (game.pace == was.pace and game.sent_away == was.sent_away))
 }
 

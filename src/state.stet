@@ -241,6 +241,18 @@ pub State is saved_state.Stored {
       tx.keeps_rule("only someone in a finished game invites its people to the next", is_sequel)
     proved require kept_is_sequel
 
+    is_faithful = games.all_changes(before.games, (code, was, game) => {
+      (none, some(earlier)) = (was, game?.carved_from) else return true
+      rules.may_carve_again(before.games.get(earlier), tx.user_id)
+        and rules.has_same_words(unsealed(before.stones.get(earlier)), unsealed(stones.get(code)))
+    })
+
+    kept_is_faithful = tx.keeps_rule(
+      "only someone in a finished game carves its passage again, word for word",
+      is_faithful,
+    )
+    proved require kept_is_faithful
+
     is_factual =
       games.all_changes(before.games, (_, was, game) => rules.keeps_to_the_facts(was, game, tx.now))
     kept_is_factual =

@@ -382,6 +382,39 @@ test "only someone in a finished game invites its people to the next" {
     }
 }
 
+const again_rule = "only someone in a finished game carves its passage again, word for word"
+
+fn carve_again(edit db: State, earlier: Text, host_id: Text, stone: Inscription) {
+  carve(edit db, "B", host_id)
+  db.games.put("B", Game { ..db.games.get("B") else never, carved_from: earlier })
+  db.stones.put("B", Private("B", stone))
+}
+
+test "only someone in a finished game carves its passage again" {
+  (user_id, stage) = (each("ann", "bo", "cy", "di"), each(Stage.reading, picked_sorry))
+  earlier = each("A", "Z")
+  refusal = broken(at_six_words(stage), user_id, db => {
+    carve_again(edit db, earlier, user_id, Inscription(kings_boast))
+  })
+
+  is_fair = earlier == "A" and stage == picked_sorry and user_id != "di"
+  expect refusal == if is_fair { "" } else { again_rule }
+}
+
+test "a passage that's carved again can't start with a word moved, changed, lost or worn away" {
+  slip = each("moved", "changed", "lost", "worn")
+  var stone = Inscription(kings_boast)
+  match slip {
+    "moved" => stone.words.swap(0, 1)
+    "changed" => stone.words[9].text = "known"
+    "lost" => stone.words.truncate(39)
+    else => stone.weather(0, "bo")
+  }
+
+  expect broken(at_six_words(picked_sorry), "bo", db => carve_again(edit db, "A", "bo", stone))
+    == if slip == "worn" { "only the host carves the passage" } else { again_rule }
+}
+
 test "someone adds up to a hundred games in a day" {
   rule = "someone adds up to a hundred games in a day"
   var db = State {}
@@ -398,13 +431,14 @@ test "someone adds up to a hundred games in a day" {
 const facts_rule = "a game keeps its name and its terms, and counts its turns truly"
 
 test "not even the host renames a game, or changes its terms once it has begun" {
-  cheat = each("place", "date", "leg", "pace", "sent away")
+  cheat = each("place", "date", "leg", "source", "pace", "sent away")
   has_begun = each(false, true)
   refusal = broken(if has_begun { weathering() } else { gathering() }, "ann", db => {
     change_game(edit db, game => match cheat {
       "place" => game.place = "I was the greatest king"
       "date" => game.carved_at += 1ms
       "leg" => game.leg = Leg { expedition: "A", number: 1 }
+      "source" => game.carved_from = "Z"
       "pace" => game.pace = :slow
       else => game.sent_away.push("di")
     })
