@@ -6,18 +6,24 @@ import ../share/company { fewest_people }
 import ../share/mood { Mood }
 import ./access
 import ./chance
+import ./encounters
 import ./expedition { Expedition }
 import ./game { Game, Turn }
 import ./state { State }
 
 export mutation name_traveler(edit db: State, edit tx: Tx, code: Text, person_id: Text) {
-  // The host can name anyone else in the game until it begins, and that friend is the traveler.
+  // Until the game begins, the host can name anyone else in it who hasn't met its passage in
+  // another game, and that friend is the traveler.
   claim succeeds
     == ((old db).games.row(code) is some(row)
       and row.stage is :gathering
       and row.host_id == tx.user_id
       and person_id != row.host_id
-      and (row.players.has(person_id) or row.traveler_id == person_id))
+      and (row.players.has(person_id) or row.traveler_id == person_id)
+      and (if row.origin is some(origin) {
+        encounters.knowledge(old db, origin, person_id) is :unseen
+      }))
+
   claim if succeeds { db.games.row(code)?.traveler_id == person_id }
 
   game = access.game_for(db, tx.user_id, code, :arrange)
@@ -26,6 +32,7 @@ export mutation name_traveler(edit db: State, edit tx: Tx, code: Text, person_id
   }
 
   if not game.includes(person_id) { fail calls.invalid("They're no longer in this game.") }
+  encounters.check_can_travel(db, game, person_id)
   db.games.put(code, game.with_traveler(person_id))
 }
 
@@ -50,7 +57,8 @@ Beginning is backend.Change {
       fail calls.invalid("It takes {fewest_people} people to play.")
     }
 
-    if game.traveler_id is none { fail calls.invalid("Name a traveler first.") }
+    traveler_id = game.traveler_id else fail calls.invalid("Name a traveler first.")
+    encounters.meet(edit db, @code, game, traveler_id)
 
     if game.leg is some(leg) {
       db.expeditions.insert(leg.expedition, Expedition(@code, game))

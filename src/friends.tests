@@ -151,6 +151,12 @@ pub fn Friends.rewriting(self, text: Text) -> ExportCall<Text> {
   Server.gathering.rewrite(@code, Edit.of(carved, text))
 }
 
+// Plays a game that has just begun to its end.
+pub fn Friends.finish(self) {
+  @wear_down_to([0, 1, 2, 3, 4, 5])
+  @cy.send(Server.playing.pick_mood(@code, :sorry))
+}
+
 // Cy picks Bo's mood.
 pub fn won_by_bo() -> Friends {
   friends = worn_down()

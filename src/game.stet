@@ -30,6 +30,8 @@ pub data Game {
   leg: Leg? = none,
   // The code of the finished game whose passage this one started with. No page is sent it.
   carved_from: Text? = none,
+  // The code of the game that first had this passage, if that was another. Nor is this sent.
+  origin: Text? = none,
 } where players.has(host_id) and not (traveler_id is some(id) and players.has(id))
 
 pub fn Game.includes(self, person_id: Str) -> Bool {

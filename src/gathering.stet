@@ -101,7 +101,7 @@ pub Recarving is backend.Change {
         and identical(db.expeditions, (old db).expeditions)
     }
 
-    _ = access.game_for(db, tx.user_id, @earlier, :carve_again)
+    source = access.game_for(db, tx.user_id, @earlier, :carve_again)
     check_can_add(db, tx.user_id, @code, tx.now)
     stone = access.whole_stone(db, tx.user_id, @earlier).unweathered()
     if stone.words_left() <= remnant_size {
@@ -109,7 +109,12 @@ pub Recarving is backend.Change {
     }
 
     game = new_lobby(@code, @place, @pace, @kind, tx.user_id, tx.now)
-    db.games.insert(@code, Game { ..game, carved_from: @earlier })
+    db.games.insert(@code, Game {
+      ..game,
+      carved_from: @earlier,
+      origin: source.origin else @earlier,
+    })
+
     db.stones.put(@code, Private(@code, stone))
     @code
   }

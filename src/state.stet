@@ -4,6 +4,7 @@ import server/members
 import server/private_rows { Private }
 import server/saved_state
 import server/store
+import ./encounters { Encounter }
 import ./expedition { Expedition }
 import ./expedition_rules
 import ./game { Game, Leg }
@@ -45,6 +46,10 @@ pub type State {
 
   // By the first leg's code, from when that begins.
   pub expeditions: store.Table<Text, Expedition> = store.Table(),
+
+  // By a passage's origin and a user id, for each game that has begun with it since. These outlast
+  // a game that's called off, since its players still know the words.
+  pub encounters: store.Table<(Text, Text), Encounter> = store.Table(),
 }
 
 pub State is store.Tables
@@ -107,7 +112,7 @@ pub State is saved_state.Stored {
   // This runs after every change, whichever mutation, job or sign-up made it. If a rule is broken,
   // nothing is saved.
   fn rules(before: State, after: State, edit tx: saved_state.Tx) {
-    State { names, games, stones, deals, expeditions } = after
+    State { names, games, stones, deals, expeditions, encounters: _ } = after
 
     only_own_name = names.all_changes(before.names, (member_id, _, _) => member_id == tx.user_id)
     tx.guard_rule(

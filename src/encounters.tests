@@ -1,0 +1,114 @@
+// Nobody who knows a passage is its traveler, and no traveler is shown it by another game.
+import server/scenarios { TestClient, kill, start }
+import ./account { joined }
+import ./friends { Friends, first_wins_race, won_by_bo }
+import ./gathering
+
+import ./main { play }
+import ./playing
+
+with scenarios
+
+fn has_met(name: Str) -> Text {
+  "{name} has met this passage before, so someone else has to be the traveler."
+}
+
+// What the host is told when they name this traveler, or "" if that's accepted.
+fn Friends.objection_to(self, traveler: TestClient) -> Text {
+  @ann.send(@naming(traveler)) catch refusal { return refusal.message }
+  ""
+}
+
+test "the first game's host, player and traveler may play it again, but none may be the traveler" {
+  play(() => {
+    (first, ed) = (won_by_bo(), joined("Ed"))
+    bos = first.carved_again(first.bo, first.ann, first.cy)
+    expect bos.objection_to(first.ann) == has_met("Ann")
+    expect bos.objection_to(first.cy) == has_met("Cy")
+
+    cys = first.carved_again(first.cy, first.bo, ed)
+    expect cys.objection_to(first.bo) == has_met("Bo")
+    cys.begin()
+    expect cys.seen_by(first.bo).scene is :weathering(_, _)
+    expect cys.seen_by(ed).scene is :approaching(_)
+  })
+}
+
+test "that holds for every game with the passage, whichever of them it's carved from" {
+  play(() => {
+    (first, ed, flo, gus) = (won_by_bo(), joined("Ed"), joined("Flo"), joined("Gus"))
+    second = first.carved_again(first.bo, flo, ed)
+    second.begin()
+    second.finish()
+
+    third = second.carved_again(ed, first.cy, gus)
+    expect third.objection_to(first.cy) == has_met("Cy") and third.objection_to(gus) == ""
+    beside = first.carved_again(first.ann, ed, flo)
+    expect beside.objection_to(ed) == has_met("Ed") and beside.objection_to(flo) == has_met("Flo")
+  })
+}
+
+test "a game that's called off counts for its players once it has begun, and not for its traveler" {
+  has_begun = each(false, true)
+  play(() => {
+    (first, ed, flo) = (won_by_bo(), joined("Ed"), joined("Flo"))
+    second = first.carved_again(first.bo, flo, ed)
+    if has_begun { second.begin() }
+    first.bo.send(Server.gathering.call_off(second.code))
+    kill()
+    start([])
+
+    third = first.carved_again(first.bo, flo, ed)
+    expect third.objection_to(flo) == if has_begun { has_met("Flo") } else { "" }
+    third.begin()
+    expect third.seen_by(ed).scene is :approaching(_)
+  })
+}
+
+test "a game can't begin with a traveler who has met the passage since they were named" {
+  is_traveler_in_both = each(false, true)
+  play(() => {
+    (first, ed, flo) = (won_by_bo(), joined("Ed"), joined("Flo"))
+    waiting = first.carved_again(first.bo, first.cy, ed)
+    first.bo.send(waiting.naming(ed))
+    if is_traveler_in_both {
+      first.carved_again(first.ann, flo, ed).begin()
+    } else {
+      first.carved_again(first.ann, ed, flo).begin()
+    }
+
+    expect first.bo.send(waiting.beginning()) fails e and e.message == has_met("Ed")
+  })
+}
+
+test "a traveler isn't shown the passage as another game's player until their own is finished" {
+  play(() => {
+    (first, ed, flo) = (won_by_bo(), joined("Ed"), joined("Flo"))
+    journey = first.carved_again(first.bo, first.cy, ed)
+    journey.begin()
+    spoiler = first.carved_again(first.ann, ed, flo)
+    first.ann.send(spoiler.naming(flo))
+    for is_worn_down in [false, true] {
+      if is_worn_down { journey.wear_down_to([0, 1, 2, 3, 4, 5]) }
+      expect first.ann.send(spoiler.beginning()) fails e
+        and e.message == "Ed is this passage's traveler in another game, and can't see it yet."
+      expect spoiler.seen_by(ed).scene == :gathering(none)
+    }
+
+    ed.send(Server.playing.pick_mood(journey.code, :sorry))
+    first.ann.send(spoiler.beginning())
+    expect spoiler.seen_by(ed).scene is :weathering(_, _)
+  })
+}
+
+test "if two games begin at once, and one's traveler plays in the other, only one begins" {
+  play(() => {
+    (first, ed, flo) = (won_by_bo(), joined("Ed"), joined("Flo"))
+    (bos, anns) =
+      (first.carved_again(first.bo, first.cy, ed), first.carved_again(first.ann, ed, flo))
+    first.bo.send(bos.naming(ed))
+    first.ann.send(anns.naming(flo))
+    has_bos_begun = first_wins_race((first.bo, bos.beginning()), (first.ann, anns.beginning()))
+    expect (if has_bos_begun { anns } else { bos }).seen_by(ed).scene == :gathering(none)
+  })
+}
