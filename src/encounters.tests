@@ -1,7 +1,7 @@
 // Nobody who knows a passage is its traveler, and no traveler is shown it by another game.
 import server/scenarios { TestClient, kill, start }
 import ./account { joined }
-import ./friends { Friends, first_wins_race, won_by_bo }
+import ./friends { Friends, first_wins_race, kings_boast, other_passage, won_by_bo }
 import ./gathering
 
 import ./main { play }
@@ -110,5 +110,48 @@ test "if two games begin at once, and one's traveler plays in the other, only on
     first.ann.send(anns.naming(flo))
     has_bos_begun = first_wins_race((first.bo, bos.beginning()), (first.ann, anns.beginning()))
     expect (if has_bos_begun { anns } else { bos }).seen_by(ed).scene == :gathering(none)
+  })
+}
+
+test "anyone may travel once it's rewritten to other words, but not after a small change" {
+  (text, objection) = each(
+    (Text(other_passage), ""),
+    (Text(kings_boast), has_met("Cy")),
+    (kings_boast.replace("king", "queen").replace("Mara", "Tom"), has_met("Cy")),
+  )
+  play(() => {
+    first = won_by_bo()
+    second = first.carved_again(first.ann, first.bo, first.cy)
+    _ = first.ann.send(second.rewriting(text))
+    expect second.objection_to(first.cy) == objection
+  })
+}
+
+test "a game that's rewritten back to the first words can't begin with a traveler who knows them" {
+  play(() => {
+    (first, ed) = (won_by_bo(), joined("Ed"))
+    second = first.carved_again(first.bo, first.ann, ed)
+    second.begin()
+    second.finish()
+
+    third = second.carved_again(ed, first.bo, first.cy)
+    _ = ed.send(third.rewriting(other_passage))
+    ed.send(third.naming(first.cy))
+    _ = ed.send(third.rewriting(kings_boast))
+    expect ed.send(third.beginning()) fails e and e.message == has_met("Cy")
+  })
+}
+
+test "a game that was rewritten to other words has a passage of its own, with its own people" {
+  play(() => {
+    (first, ed) = (won_by_bo(), joined("Ed"))
+    second = first.carved_again(first.ann, first.bo, ed)
+    _ = first.ann.send(second.rewriting(other_passage))
+    second.begin()
+    second.finish()
+
+    goats = second.carved_again(first.ann, ed, first.cy)
+    expect goats.objection_to(ed) == has_met("Ed") and goats.objection_to(first.cy) == ""
+    expect first.carved_again(first.ann, ed, first.cy).objection_to(ed) == ""
   })
 }

@@ -148,14 +148,28 @@ export mutation rewrite(edit db: State, edit tx: Tx, code: Text, change: Edit<Te
       and every word in stone.words { word.removal is none }
   }
 
-  // It looks at the stone only for the host, so nobody else can use it to try a guess.
+  // It looks at the stone only for the host, so nobody else can use it to try a guess. Its only
+  // other look is at the finished game that this one was carved from, which the host was in.
   claim before access.sight(_, _, read_code) {
-    (old db).games.row(read_code)?.host_id == old tx.user_id
+    (old db).games.row(code) is some(row)
+      and row.host_id == old tx.user_id
+      and (read_code == code
+        or (row.carved_from == read_code
+          and (old db).games.row(read_code) is some(source)
+          and source.stage is :finished(_, _)
+          and source.includes(row.host_id)))
   }
 
-  _ = access.game_for(db, tx.user_id, code, :arrange)
+  var game = access.game_for(db, tx.user_id, code, :arrange)
   text = change.over(access.whole_stone(db, tx.user_id, code).as_carved())
   stone = Inscription(Passage.of(text) else fail calls.invalid(passage.explain_refusal(text)))
+  if game.carved_from is some(earlier) {
+    source = access.game_for(db, tx.user_id, earlier, :carve_again)
+    is_same_passage = stone.is_mostly_from(access.whole_stone(db, tx.user_id, earlier))
+    game.origin = if is_same_passage { source.origin else earlier } else { none }
+    db.games.put(code, game)
+  }
+
   db.stones.put(code, Private(code, stone))
   stone.as_carved()
 }

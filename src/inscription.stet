@@ -1,5 +1,6 @@
 // The words on the stone. A word that's weathered away keeps its place in the list and is only
 // marked, so a position always means the same occurrence, and the marks are the replay.
+import unicode
 import ../share/passage { Passage, remnant_size }
 
 // `step` is 1 for the first word to go, 2 for the second, and so on.
@@ -29,6 +30,14 @@ pub fn Inscription.unweathered(self) -> Inscription {
 
 // This may not be a Passage, if an earlier release carved the stone and counted differently.
 pub fn Inscription.as_carved(self) -> Text { @words.map(word => word.text).join(" ") }
+
+// Someone who knows `first` still knows this passage, if it only has a few words changed.
+pub fn Inscription.is_mostly_from(self, first: Inscription) -> Bool {
+  known = passage.words_of(first.as_carved()).map(spelling)
+  2 * @words.count(word => known.has(spelling(word.text))) > @words.size
+}
+
+fn spelling(word: Str) -> Text { unicode.name_key(passage.bare(word)) }
 
 pub fn Inscription.words_left(self) -> Int {
   claim result == @words.count(word => word.removal is none)

@@ -40,3 +40,14 @@ test "a saved stone whose thirtieth word is no longer a word still reads as it w
   stone.words[29].text = "\u{301}"
   expect stone.as_carved() == "rock ".repeat(29) + "\u{301}"
 }
+
+test "a passage is mostly from another if over half of its words are, however they're written" {
+  first = stone_of("Ash, oak and elm; yew.")
+  expect stone_of("“YEW elm ash!” rock rock").is_mostly_from(first)
+  expect not stone_of("ash oak elm rock rock rock").is_mostly_from(first)
+}
+
+test "that goes by today's words, if an earlier release divided the first differently" {
+  first = Inscription { words: [Word { text: "wait...what" }] }
+  expect stone_of("wait...what").is_mostly_from(first)
+}
