@@ -1,8 +1,9 @@
 // Carving a finished game's passage again.
 import tasks
-import server/scenarios { TestClient, move_clock }
+import test_tabs { browser_only, css }
+import server/scenarios { TestClient, move_clock, wait }
 import ./account { joined }
-import ./friends { Friends, begun, kings_boast, other_passage, won_by_bo }
+import ./friends { Friends, begun, kings_boast, on_the_rock, other_passage, won_by_bo, worn_down }
 import ./game_view
 import ./gathering
 import ./invitations
@@ -173,5 +174,110 @@ test "of four tries at once for the day's last game, one gets it" {
     first = one_short_of_a_hundred()
     statuses = tasks.map_index(4, _ => first.ann.post_call(first.carving_again()).status())
     expect statuses.sorted() == [200, 400, 400, 400]
+  })
+}
+
+// ## Through the page
+
+const offer = "Carve this passage again"
+
+test "Bo carves it again at a day a turn, and neither game's page leads to the other"
+    with test_tabs {
+  play(() => {
+    first = won_by_bo()
+    (ann, bo) = (first.tab_of(first.ann), first.tab_of(first.bo))
+    bo.click(offer)
+    bo.type("Pace", "Slowly: a day a turn")
+    bo.click("Carve it")
+    second = Friends { ..first, code: bo.address().replace("/games/", "") }
+    expect second.code != first.code and second.seen_by(first.bo).pace is :slow
+    expect on_the_rock(bo) == kings_boast.replace("\n", " ") and bo.count(css(".word")) == 40
+    expect bo.texts(css(".person .name")) == ["Bo"] and bo.is_visible("Rewrite the passage")
+    expect bo.texts(css("#kind strong")) == ["A single game."] and not bo.is_visible(offer)
+
+    wait(2s)
+    expect ann.is_visible(offer) and not ann.received_text().contains(second.code)
+    ed = joined("Ed").open_tab("/join/{second.code}")
+    ed.click("Join the game")
+    expect not ed.received_text().contains(first.code)
+  })
+}
+
+test "it's offered to the host, a player and the traveler, once the game has ended, even unread"
+    with test_tabs {
+  play(() => {
+    first = worn_down()
+    tabs = [first.tab_of(first.ann), first.tab_of(first.bo), first.tab_of(first.cy)]
+    move_clock(10m)
+    for tab in tabs { expect not tab.is_visible(offer) }
+    first.bo.send(Server.playing.end_unread(first.code))
+    wait(2s)
+    for tab in tabs {
+      expect tab.is_visible(offer) and tab.is_visible("Carve the next passage")
+    }
+
+    tabs[2].click(offer)
+    tabs[2].click("Cancel")
+    expect not tabs[2].is_visible("Carve it")
+    expect first.cy.send(Server.overview.open_games()).is_empty()
+  })
+}
+
+test "a later leg's screen carves that leg's passage again, here as an expedition" with test_tabs {
+  play(() => {
+    party = after_first_leg()
+    tab = party.tab_of("Di", party.play_leg("Cy", "Bo", :unheld))
+    tab.click(offer)
+    tab.type("Play", "An expedition")
+    tab.click("Carve it")
+    expect on_the_rock(tab) == other_passage.replace("\n", " ")
+    expect tab.texts(css("#leg")) == ["Leg 1"] and tab.texts(css(".person .name")) == ["Di"]
+  })
+}
+
+test "if the reply is lost there's one new game, and the page says why the next is refused"
+    with test_tabs {
+  play(() => {
+    first = one_short_of_a_hundred()
+    tab = first.tab_of(first.ann)
+    tab.click(offer)
+    tab.set_network(:lost_reply(1))
+    tab.click("Carve it")
+    wait(30s)
+    expect tab.is_visible("Rewrite the passage")
+
+    tab.visit("/games/{first.code}")
+    tab.click(offer)
+    tab.click("Carve it")
+    expect tab.is_visible("You've carved 100 passages today. Rest your chisel.")
+    expect first.ann.send(Server.overview.open_games()).size == 99
+  })
+}
+
+test "the host is told why an old friend can't be the traveler" with test_tabs {
+  play(() => {
+    first = won_by_bo()
+    tab = first.carved_again(first.bo, first.ann, joined("Ed")).tab_of(first.bo)
+    tab.click("Make Ann the traveler")
+    expect tab.screen().contains("Ann has met this passage before")
+    tab.click("Make Ed the traveler")
+    expect tab.texts(css("#traveler .name")) == ["Ed"]
+  })
+}
+
+test "the offer and its choices fit a phone and a wide screen" with test_tabs {
+  browser_only()
+  play(() => {
+    first = won_by_bo()
+    tab = first.tab_of(first.bo)
+    for width in [390, 1100] {
+      tab.resize(width, 800)
+      tab.screenshot("offer-{width}", whole_page: true)
+      tab.click(offer)
+      tab.screenshot("carving-again-{width}")
+      expect not tab.overflows_horizontally(css("html"))
+        and not tab.overflows_horizontally(css("dialog"))
+      tab.click("Cancel")
+    }
   })
 }

@@ -3,6 +3,7 @@ import router
 import ../../src/gathering
 import ./layout { Shell }
 import ./passage_field { PassageField, Preview }
+import ./terms { Terms }
 import ../../share/kind { Kind }
 import ../../share/pace { Pace }
 import ../../share/passage { Passage, words_of }
@@ -10,7 +11,6 @@ import ../../share/passage { Passage, words_of }
 // `after` is the code of the game that the same friends have just finished.
 view CarveScreen(after: Text? = none) at "/carve" in Shell {
   var text = ""
-  var kind = Kind.single
 
   <title>"Carve a passage"</title>
   <main class="flow">
@@ -22,20 +22,7 @@ view CarveScreen(after: Text? = none) at "/carve" in Shell {
       <Preview words={words_of(@text)}/>
       <form class="card first-on-phone" on.submit={await carve(after, form)}>
         <PassageField text={edit @text}/>
-        <label>
-          "Play"
-          <select name="kind" aria-label="Play" value={edit @kind}>
-            for choice in Kind.all { <option value={choice.name}>{choice.label}</option> }
-          </select>
-          <small>{@kind.hint}</small>
-        </label>
-        <label>
-          "Pace"
-          <select name="pace" aria-label="Pace">
-            for pace in Pace.all { <option value={pace.name}>{pace.label}</option> }
-          </select>
-          <small>"Anyone who takes longer can be skipped."</small>
-        </label>
+        <Terms/>
         <button class="primary">"Carve it"</button>
       </form>
     </div>

@@ -1,6 +1,7 @@
 // A finished game: who won, what everyone was after, and how the face wore down.
 import ../../share/mood { Mood }
 import ../../src/game_view { GameView, ShownWord }
+import ./carve_again { CarveAgain }
 import ./direction
 import ./mood_icon { MoodIcon }
 import ./person_row { PersonRow }
@@ -41,6 +42,7 @@ pub view Ending(game: GameView, words: List<ShownWord>, picked: Mood?) {
         </ul>
       </div>
       if game.leg is none { <PlayAgain code={game.code}/> }
+      <CarveAgain code={game.code}/>
     </aside>
   </div>
   if game.leg is some(leg) { <Legs code={leg.expedition}/> }
