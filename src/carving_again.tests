@@ -3,7 +3,9 @@ import tasks
 import test_tabs { browser_only, css }
 import server/scenarios { TestClient, move_clock, wait }
 import ./account { joined }
-import ./friends { Friends, begun, kings_boast, on_the_rock, other_passage, won_by_bo, worn_down }
+import ./friends {
+  Friends, begun, gathered, kings_boast, on_the_rock, other_passage, won_by_bo, worn_down,
+}
 import ./game_view
 import ./gathering
 import ./invitations
@@ -34,6 +36,24 @@ test "whoever carves it again is alone in a new lobby with every word, and nobod
       expect other.send(Server.game_view.show(code)) fails e and e.kind is :not_found
     }
   })
+}
+
+test "the new game has its own name, even if the first game's is drawn again" {
+  play(() => {
+    company = gathered()
+    draw_raven_pass()
+    first = company.in_new_game()
+    first.begin()
+    first.finish()
+    for _ in 0..2 { draw_raven_pass() }
+    second = Friends { ..first, code: first.bo.send(first.carving_again()) }
+    expect first.seen_by(first.bo).place == "Raven Pass"
+    expect second.seen_by(first.bo).place != "Raven Pass"
+  })
+}
+
+fn draw_raven_pass() {
+  for _ in 0..2 { Random.below.answer_next(0) }
 }
 
 test "each game has its own remnant, replay and winner, and the second can be carved again too" {

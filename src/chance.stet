@@ -29,6 +29,13 @@ const landforms: List<Text> = [
 // passage away.
 pub fn new_place() -> Text { "{one_of(place_names)} {one_of(landforms)}" }
 
+pub fn place_other_than(taken: Str) -> Text {
+  loop {
+    place = new_place()
+    if place != taken { return place }
+  }
+}
+
 fn one_of(choices: [Text]) -> Text { choices[Random.below(choices.size)] }
 
 pub type Deck = List<Mood> where it.size == Mood.all.size and are_all_different(it)

@@ -58,10 +58,20 @@ export mutation carve_again(
   pace: Pace,
   kind: Kind,
 ) -> After<Recarving, Text> {
-  After(Recarving { code: chance.new_code(), place: chance.new_place(), earlier, pace, kind })
+  place = chance.new_place()
+  spare_place = chance.place_other_than(place)
+  After(Recarving { code: chance.new_code(), place, spare_place, earlier, pace, kind })
 }
 
-pub data Recarving { code: Text, place: Text, earlier: Text, pace: Pace, kind: Kind }
+// `spare_place` is used if the earlier game happens to have the name `place`.
+pub data Recarving {
+  code: Text,
+  place: Text,
+  spare_place: Text,
+  earlier: Text,
+  pace: Pace,
+  kind: Kind,
+}
 
 pub Recarving is backend.Change {
   fn save(self, _user: User, edit db: State, edit tx: Tx) -> Text {
@@ -108,7 +118,8 @@ pub Recarving is backend.Change {
       panic("a finished game began with more than six words")
     }
 
-    game = new_lobby(@code, @place, @pace, @kind, tx.user_id, tx.now)
+    place = if @place == source.place { @spare_place } else { @place }
+    game = new_lobby(@code, place, @pace, @kind, tx.user_id, tx.now)
     db.games.insert(@code, Game {
       ..game,
       carved_from: @earlier,
