@@ -12,11 +12,14 @@ pub type Encounter = as_player | as_traveler(code: Text)
 pub type Knowledge = unseen | traveling | seen
 
 pub fn knowledge(db: State, origin: Text, person_id: Text) -> Knowledge {
-  if db.games.get(origin) is some(first) and first.includes(person_id) { return :seen }
-  encounter = db.encounters.get((origin, person_id)) else return :unseen
-  :as_traveler(code) = encounter else return :seen
-  journey = db.games.get(code) else return :unseen
-  if journey.is_finished() { :seen } else { :traveling }
+  if db.encounters.get((origin, person_id)) is some(encounter) {
+    :as_traveler(code) = encounter else return :seen
+    if db.games.get(code) is some(journey) {
+      return if journey.is_finished() { :seen } else { :traveling }
+    }
+  }
+
+  if db.games.get(origin) is some(first) and first.includes(person_id) { :seen } else { :unseen }
 }
 
 pub fn check_can_travel(db: State, game: Game, person_id: Text) {

@@ -4,6 +4,7 @@ import server/members
 import server/private_rows { Private }
 import server/saved_state
 import server/store
+import ./encounter_rules
 import ./encounters { Encounter }
 import ./expedition { Expedition }
 import ./expedition_rules
@@ -112,7 +113,7 @@ pub State is saved_state.Stored {
   // This runs after every change, whichever mutation, job or sign-up made it. If a rule is broken,
   // nothing is saved.
   fn rules(before: State, after: State, edit tx: saved_state.Tx) {
-    State { names, games, stones, deals, expeditions, encounters: _ } = after
+    State { names, games, stones, deals, expeditions, encounters } = after
 
     only_own_name = names.all_changes(before.names, (member_id, _, _) => member_id == tx.user_id)
     tx.guard_rule(
@@ -257,6 +258,27 @@ pub State is saved_state.Stored {
       is_faithful,
     )
     proved require kept_is_faithful
+
+    is_unspoiled = games.all_changes(before.games, (_, was, game) => {
+      encounter_rules.spoils_no_traveler(before, was, game)
+    })
+
+    kept_is_unspoiled =
+      tx.keeps_rule("a passage's traveler isn't shown it by any other game", is_unspoiled)
+    proved require kept_is_unspoiled
+
+    is_traced = games.all_changes(before.games, (code, was, game) => {
+      encounter_rules.keeps_origin(before, was, game, tx.user_id)
+        and encounter_rules.notes_everyone(after, code, was, game)
+    })
+
+    is_remembered = encounters.all_changes(before.encounters, (_, was, encounter) => {
+      encounter_rules.forgets_nothing(before, was, encounter)
+    })
+
+    kept_is_remembered =
+      tx.keeps_rule("whoever has met a passage is remembered", is_traced and is_remembered)
+    proved require kept_is_remembered
 
     is_factual =
       games.all_changes(before.games, (_, was, game) => rules.keeps_to_the_facts(was, game, tx.now))
