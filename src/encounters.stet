@@ -41,6 +41,13 @@ pub fn meet(edit db: State, code: Text, game: Game, traveler_id: Text) {
     fail calls.invalid("{name} is this passage's traveler in another game, and can't see it yet.")
   }
 
-  for id in game.players { db.encounters.put((origin, id), :as_player) }
+  for seat, id in game.players {
+    invariant every noted in game.players[..seat] {
+      db.encounters.row((origin, noted)) == Encounter.as_player
+    }
+
+    db.encounters.put((origin, id), :as_player)
+  }
+
   db.encounters.put((origin, traveler_id), :as_traveler(code))
 }

@@ -75,6 +75,16 @@ pub data Recarving {
 
 pub Recarving is backend.Change {
   fn save(self, _user: User, edit db: State, edit tx: Tx) -> Text {
+    // Anyone who was in a finished game can carve its passage again, within their hundred.
+    // `State.rules` sees to it that nobody else does, and that such a game has six words left.
+    claim if (old db).games.row(@earlier) is some(row)
+        and row.stage is :finished(_, _)
+        and (row.players.has(tx.user_id) or row.traveler_id == tx.user_id)
+        and (old db).stone(@earlier)?.words_left() == 6 {
+      succeeds
+        == ((old db).carved_today(tx.user_id, tx.now) < 100 and not (old db).games.has(@code))
+    }
+
     // It looks only at a finished game, and only as the user, who was in it.
     claim before access.sight(_, viewer_id, read_code) {
       viewer_id == old tx.user_id
