@@ -7,7 +7,7 @@ import ./main { play }
 import ./people { invited }
 import ./gathering
 import ./invitations
-import ./friends { Friends, begun, gathered, kings_boast, other_passage }
+import ./friends { Friends, begun, finished, gathered, kings_boast, other_passage }
 import ./playing
 import ../share/mood { Mood }
 import ../share/passage { Passage }
@@ -257,6 +257,29 @@ test "someone who has left can't tell a later leg's words or moods, even at the 
     party.who("Di").send(party.leaving())
     expect party.standings("Bo") == "Cy 3, Bo 2 gone, Di 1 gone, Ann 0"
     show_other_calls(party.who("Bo"))
+  })
+}
+
+test "the traveler of a game that's carved again can't tell its passage, or where that came from"
+    with scenarios {
+  set_time_limit(5m)
+  two_worlds.run(play, worlds => {
+    (kings, ed) = (finished(), joined("Ed"))
+    goats = kings.in_new_game(passage: other_passage)
+    goats.begin()
+    goats.finish()
+    _ = worlds.secretly_either(
+      owner: kings.ann,
+      outsiders: [ed],
+      () => kings.ann.post_call(kings.carving_again()),
+      () => kings.ann.post_call(goats.carving_again()),
+    )
+    code = kings.ann.send(Server.overview.open_games())[0].code
+    for guest in [copy kings.bo, copy ed] { guest.send(Server.invitations.join(code)) }
+    again = Friends { ..kings, cy: ed, code }
+    again.begin()
+    _ = ed.post_call(again.carving_again())
+    show_other_calls(ed)
   })
 }
 
