@@ -4,6 +4,8 @@ A word game for three to nine friends. The host carves about forty words into a 
 
 The host can choose an *expedition* instead of a single game. That's a run of games, called *legs*, with one party and one score, in which everyone travels once. Whoever holds the picked mood gets 2 points, and the traveler then gets 1. Between legs a member may leave, and the others may go on without a carver who takes more than ten minutes, or three days at the slow pace.
 
+Anyone who was in a finished game or leg can *carve its passage again*, and is then the host of a new game with the same words. Old friends can join it as players, but its traveler has to be someone who hasn't met the passage, unless the host rewrites it to other words.
+
 A word ends at a space, a long dash or an ellipsis (…). It also ends after two or more dots, two or more hyphens, or one of `,` `;` `:` `?` `!`, when a letter comes straight after, and it keeps that punctuation. Any other join stays one word, such as `1,000`, `U.S.` or `end.Then`, so a remnant can still read as more than six words.
 
 To run it and check it:
@@ -14,7 +16,7 @@ To run it and check it:
 
 Anyone can make an account, with a code that's mailed to them. With no mail settings, the server prints that mail instead. To try a game alone, sign up in three browser profiles. An admin is optional, and manages accounts at /people, but can't see other people's games.
 
-Start reading at src/inscription.stet, src/game.stet and src/expedition.stet, which are the data. src/rules.stet and src/expedition_rules.stet say how it may change, and src/access.stet says who may see and do what. The page is in site/, and NOTES.md has the rules in words.
+Start reading at src/inscription.stet, src/game.stet and src/expedition.stet, which are the data. src/rules.stet, src/expedition_rules.stet and src/encounter_rules.stet say how it may change, and src/access.stet says who may see and do what. The page is in site/, and NOTES.md has the rules in words.
 
 ## What's proved
 
@@ -32,6 +34,11 @@ For every change that the server can save (src/state.stet):
 - A game's name never changes, nor its pace once it has begun, and its turns are numbered one by one.
 - Only someone in a finished game can carve one that follows it, and after a leg, only once its expedition is over.
 - No game is added for a host who already has a hundred from that day.
+
+For every change to a game whose passage was carved again, which also keeps all of the rules above:
+- It's added only by someone who was in the finished game that it came from, and starts with exactly that game's words, in order, with none worn away.
+- It doesn't begin with a traveler who was in the passage's first game, or in another that has begun with it, unless they were the traveler of one that was called off. Nor does it begin with a player who is the traveler of such a game that's still unfinished.
+- For that, it starts out with the same passage as the game that it came from. Only its host can make it a new passage, and only in the lobby. That this takes a rewrite to mostly other words is only tested.
 
 For every change to an expedition or its legs, which also keep all of the rules above:
 - An expedition sets out with its first leg's people: the traveler, the other players in order, and then the host. That rota and its pace never change.
@@ -54,9 +61,10 @@ For the mutations that the page calls (src/playing.stet, src/beginning.stet, src
 - At six words the traveler can pick any mood, and that's the one that's saved, however late they are, until the game is finished.
 - Once the traveler's time is up, any player can end the game unread, and it then has no pick.
 - The host can call a game off until six words remain.
-- Until the game begins, the host can name anyone else in it as the traveler, but not themselves.
+- Until the game begins, the host can name anyone else in it as the traveler, but not themselves, or someone who has met its passage in another game.
 - Until then, the host can also send anyone else away, even if they've just left. They're then out of the game, and can't join it.
 - A new game's stone has the passage's words, in order. A rewritten one has 30 to 50 words.
+- Anyone who was in a finished game can carve its passage again, unless they've had their hundred or the code that's drawn is taken. They're then alone in a lobby of the pace and kind that they chose, which invites nobody. No other game, passage, deal or expedition changes.
 
 For the query that draws a game's screen (src/game_view.stet and src/secrets.stet), counting its refusals too:
 - A stranger is sent the same whatever the passage and the deal are. While friends gather, nobody's screen but the host's depends on the passage. The host is sent the saved words, however they'd be counted today.
@@ -66,8 +74,8 @@ For the query that draws a game's screen (src/game_view.stet and src/secrets.ste
 - Each player is sent the mood that they were dealt. Until the game is finished, nobody's screen depends on another player's mood.
 
 For the other routes (src/main.stet, src/access.stet, src/deadlines.stet and src/invitations.stet):
-- Only four can open a passage: a move, for a player; a rewrite, for the host; and someone's history and an expedition's list of legs, for finished games that they were in.
-- Only those two and the standings can open a deal. The two get another player's mood only once the game is finished, and only for someone in it. The standings learn only who won a finished leg, and only for its expedition's party.
+- Only five can open a passage: a move, for a player; a rewrite, for the host, which also opens the finished game of theirs that it was carved from; and carving again, someone's history and an expedition's list of legs, for finished games that they were in.
+- Only the last two and the standings can open a deal. The two get another player's mood only once the game is finished, and only for someone in it. The standings learn only who won a finished leg, and only for its expedition's party.
 - Asked whether a turn, the pick or the next leg is overdue, the server says so just when that time is up by its own clock.
 - Invitations to play again come only from the last game's people, and are no more than they are. None is to a game that the viewer was sent away from.
 
@@ -77,29 +85,31 @@ The compiler also checks that the page doesn't read the date from the device, ex
 
 - They cover calls that don't panic, and they take Stet's store and sign-in on trust. They say nothing of how long a reply takes.
 - The saved rules are about changes, so they don't look at rows that another build saved.
-- The claims divide a passage into words, and strip their punctuation, with the same functions as the code. They also take a turn's time limit from it, and the count of a day's games.
+- The claims divide a passage into words, and strip their punctuation, with the same functions as the code. They also take a turn's time limit from it, and the count of a day's games. The claim about whom a host can name takes from it who has met a passage, though the saved rules work that out for themselves.
 - The proofs of secrecy are about reading a passage or a deal. They don't rule out a mutation that gives one away by what it saves elsewhere, such as a new game's name, who goes first or a person's name. Nor do they rule out a route that compares one with a guess without opening it.
 
 ## What's checked at run time
 
 - That the host is always a player, and the traveler never is. `Game` checks this whenever one is made or changed.
 - That only staff set someone else's name.
+- That a passage which is carved again has more than six words.
 - That an expedition has up to nine members, and nobody twice in its rota or among those who have traveled. `Expedition` checks this whenever one is made or changed.
 - That a leg which finishes or is called off is the one that its expedition has in play. The proofs above rely on that check, which is made on every such call.
 
 ## What's only tested
 
-- That no route gives a secret away in some other manner. src/access.tests plays two worlds that differ only in a secret, and compares every route's replies. It varies the passage while friends gather, at seven words and at six; which words were removed; and a player's mood, early in the game and at six words. In an expedition, it varies a later leg's passage for its traveler, and its passage and moods for someone who has left.
+- That no route gives a secret away in some other manner. src/access.tests plays two worlds that differ only in a secret, and compares every route's replies. It varies the passage while friends gather, at seven words and at six; which words were removed; and a player's mood, early in the game and at six words. In an expedition, it varies a later leg's passage for its traveler, and its passage and moods for someone who has left. For the traveler of a game that's carved again, it varies which game that came from.
 - That the deal and the first turn are drawn at random.
 - That a fair carve, join, leave, rewrite or begin is accepted, and that a rewrite saves the new words.
 - Dividing a passage into words, stripping their punctuation, a turn's time limit, that an invitation is offered, who wins, each person's history and record, that an unread game counts in no record, and accounts.
 - That a fair carve of a later leg is accepted, that ties in the standings are in rota order, the list of games, and which legs are shown at the end. src/expedition.tests also compares the rota with one that's kept on paper.
+- That a game which is carved again has a different name from the last, and doesn't show where it came from.
 - That games which an earlier release saved open with the same words and result. src/old_games.tests starts the server on such a release's data.
 - That the others can finish a game, whichever one person walks away after it has begun.
-- Everything on the page, including that a click sends its own word's position, which way the words run, the deadline that it shows, that its buttons come on time whatever the device's clock says, and playing the replay. That includes keeping a carver's writing. Two tests of layout, for Hebrew and for the standings on a phone, only run with `stet test FILE --browser`.
+- Everything on the page, including that a click sends its own word's position, which way the words run, the deadline that it shows, that its buttons come on time whatever the device's clock says, and playing the replay. That includes keeping a carver's writing. Four tests of layout, for Hebrew, the standings on a phone, the choices for carving again and the links after a game is called off, only run with `stet test FILE --browser`.
 - What happens with stale screens, races, lost replies and crashes.
 
-Nothing can stop a traveler from joining with a second account, or from looking at a friend's screen.
+Nothing can stop a traveler from joining with a second account, or from looking at a friend's screen. A passage that's typed into a new game isn't compared with earlier ones.
 
 ## Stet's parts
 
