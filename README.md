@@ -38,7 +38,7 @@ For every change that the server can save (src/state.stet):
 For every change to a game whose passage was carved again, which also keeps all of the rules above:
 - It's added only by someone who was in the finished game that it came from, and starts with exactly that game's words, in order, with none worn away.
 - It doesn't begin with a traveler who was in the passage's first game, or in another that has begun with it, unless they were the traveler of one that was called off. Nor does it begin with a player who is the traveler of such a game that's still unfinished.
-- For that, it starts out with the same passage as the game that it came from. Only its host can make it a new passage, and only in the lobby. That this takes a rewrite to mostly other words is only tested.
+- That check applies unless its host has made it count as a new passage, which nobody else can do, and only in the lobby. It's only tested that this takes a rewrite to mostly other words.
 
 For every change to an expedition or its legs, which also keep all of the rules above:
 - An expedition sets out with its first leg's people: the traveler, the other players in order, and then the host. That rota and its pace never change.
