@@ -3,7 +3,6 @@ import server/scenarios { TestClient, kill, start }
 import ./account { joined }
 import ./friends { Friends, first_wins_race, kings_boast, other_passage, won_by_bo }
 import ./gathering
-
 import ./main { play }
 import ./playing
 
