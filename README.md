@@ -14,14 +14,15 @@ To run it and check it:
     stet test           # runs the tests; both of these need Node 22.15 or later
     stet prove          # proves the claims
 
-Anyone can make an account, with a code that's mailed to them. With no mail settings, the server prints that mail instead. To try a game alone, sign up in three browser profiles. An admin is optional, and manages accounts at /people, but can't see other people's games.
+Anyone can make an account, with a code that's mailed to them. With no mail settings, `stet run` prints that mail instead, but a built server lets nobody join. To try a game alone, sign up in three browser profiles. An admin is optional, and manages accounts at /people, but can't see other people's games.
 
 Start reading at src/inscription.stet, src/game.stet and src/expedition.stet, which are the data. src/rules.stet, src/expedition_rules.stet and src/encounter_rules.stet say how it may change, and src/access.stet says who may see and do what. The page is in site/, and NOTES.md has the rules in words.
 
 ## What's proved
 
 For every change that the server can save (src/state.stet):
-- People join only by themselves, and not after being sent away, except that a later leg has its party in it from the start. Only the host sends someone away. A game has up to nine people, with one place each.
+- People join only by themselves, except that an expedition's later legs start with its party. A game has up to nine people, with one place each.
+- Only the host sends someone away, and nobody joins while they're on the game's list of those who were. It isn't proved that they stay on that list.
 - Only the host carves, sets the pace, names the traveler, begins or calls a game off. Calling it off deletes its passage and its deal.
 - A game begins with a traveler and at least two players, and the first turn is a player's.
 - Every player is dealt a mood as it begins, no two the same, and a deal never changes.
@@ -29,55 +30,59 @@ For every change that the server can save (src/state.stet):
 - From then on, no word is moved, rewritten or brought back. Only the player whose turn it is removes a word, and they remove just one. It's marked with that player and the next step, which is what the replay shows.
 - A turn passes to the next player in order, and only after a move, or when its time is up and someone else in the game skips it.
 - Weathering stops at exactly six words, and from then on the game is never deleted.
-- Only then is it finished: by the traveler's pick, or with no pick by a player, once ten minutes have passed since the last move, or three days in a slow game. The time of that move is saved as it's made, and never changes. A game that an earlier release left at six words has no such time, and needn't wait.
+- Only then can it be finished, either by the traveler's pick, or by a player ending it unread once the traveler's time is up.
+- The traveler has ten minutes from the last move, or three days in a slow game, and nothing can change that deadline. In a game that an earlier release left at six words, it has passed already.
 - A finished game is never changed.
 - A game's name never changes, nor its pace once it has begun, and its turns are numbered one by one.
-- Only someone in a finished game can carve one that follows it, and after a leg, only once its expedition is over.
-- No game is added for a host who already has a hundred from that day.
+- Only someone in a finished game can invite its people to the next. After a leg, they have to wait until the expedition is over.
+- Nobody carves more than a hundred games in a day, not counting those that are called off.
 
-For every change to a game whose passage was carved again, which also keeps all of the rules above:
-- It's added only by someone who was in the finished game that it came from, and starts with exactly that game's words, in order, with none worn away.
-- It doesn't begin with a traveler who was in the passage's first game, or in another that has begun with it, unless they were the traveler of one that was called off. Nor does it begin with a player who is the traveler of such a game that's still unfinished.
-- That check applies unless its host has made it count as a new passage, which nobody else can do, and only in the lobby. It's only tested that this takes a rewrite to mostly other words.
+For a passage that's carved again, as well as the rules above:
+- Only someone who was in the finished game can do it. The new game starts with exactly that game's words, in order, with none worn away.
+- It doesn't begin with a traveler who has met the passage. That's anyone in its first game, or in another that has begun with it, except the traveler of one that was called off.
+- Nor does it begin with a player who is still the passage's traveler in an unfinished game.
 
-For every change to an expedition or its legs, which also keep all of the rules above:
-- An expedition sets out with its first leg's people: the traveler, the other players in order, and then the host. That rota and its pace never change.
+The last two are proved only for a game that's marked as sharing an earlier one's passage, and only its host can change that mark, in the lobby. The marking itself is only tested: carving again sets it, and a rewrite clears it if at least half of the words are new. A passage that's typed into a new game is never marked, so its traveler may know it.
+
+For an expedition and its legs, as well as the rules above:
+- The party is the first leg's people. Their order, called the *rota*, is the traveler, the other players as listed, and then the host. The rota and the pace never change.
 - A later leg is added only between legs, by the next carver, for the next traveler, with the other remaining members as its players, in rota order.
 - Nobody is put in a later leg who wasn't in the first or has left, and its traveler hasn't carved it or traveled before.
 - A leg is counted as it finishes, once, with its traveler, and the next carver's time starts then.
-- A member is gone only by leaving between legs, by calling off a later leg, or as a carver whose time is up, at another remaining member's request. Nobody comes back, and only a carver's going restarts the clock.
+- A member is gone only if they leave between legs, call off a later leg, or run out of time to carve and another remaining member goes on without them. Nobody comes back. The time to carve restarts only if it's the carver who goes.
 - Calling off the first leg deletes the expedition, and nothing else does. One that's over never changes.
 
 For the rota and the score (src/expedition.stet, src/expedition_view.stet and src/legs.stet):
-- The next traveler is the first remaining member who hasn't traveled, and the carver is the one before them, or else the last. The carver has ten minutes or three days. Between legs, there's a next one unless fewer than three remain or they've all traveled.
+- The next traveler is the first remaining member who hasn't traveled, and the carver is the one before them, or else the last. The carver has ten minutes, or three days at the slow pace.
+- There's another leg unless fewer than three members remain, or they've all traveled.
 - A leg that's carved is for the party and the traveler that the page sent, and has the passage's words.
-- A remaining member can leave whenever there's a leg to carve. Once its carver's time is up, any other can go on without them, but only by naming that leg and that carver.
+- A remaining member can leave whenever there's a leg to carve. Once its carver's time is up, any other can go on without them. A request that was meant for another leg or carver is refused.
 - The whole party is sent the standings, and nobody else is. They have each member, highest first, with exactly the points of the finished legs.
-- Winners are named just when it's over. They're the remaining members with the most points, unless that's none.
+- Winners are named once it's over, and not before. They're the remaining members with the most points, unless that's none.
 
-For the mutations that the page calls (src/playing.stet, src/beginning.stet, src/gathering.stet and src/invitations.stet):
+For what people do on the page (src/playing.stet, src/beginning.stet, src/gathering.stet and src/invitations.stet):
 - The player whose turn it is can remove any surviving word until six remain, and only the occurrence at the position that they sent goes.
 - Anyone else in the game can skip an overdue turn, and that removes no word.
-- At six words the traveler can pick any mood, and that's the one that's saved, however late they are, until the game is finished.
+- At six words the traveler can pick any mood, and that's the one that's saved. They can do so late, unless the game has been ended.
 - Once the traveler's time is up, any player can end the game unread, and it then has no pick.
 - The host can call a game off until six words remain.
-- Until the game begins, the host can name anyone else in it as the traveler, but not themselves, or someone who has met its passage in another game.
-- Until then, the host can also send anyone else away, even if they've just left. They're then out of the game, and can't join it.
+- Until the game begins, the host can name anyone else in it as the traveler, unless the passage was carved again and that person has met it. They can't name themselves.
+- Until then, the host can also send anyone else away, even if they've just left. That takes them out of the game, and puts them on the list of those who were sent away.
 - A new game's stone has the passage's words, in order. A rewritten one has 30 to 50 words.
-- Anyone who was in a finished game can carve its passage again, unless they've had their hundred or the code that's drawn is taken. They're then alone in a lobby of the pace and kind that they chose, which invites nobody. No other game, passage, deal or expedition changes.
+- Anyone who was in a finished game can carve its passage again, unless they've carved a hundred games that day, or the new game's random code happens to be taken. They're then alone in a lobby of the pace and kind that they chose, which invites nobody. No other game, passage, deal or expedition changes.
 
-For the query that draws a game's screen (src/game_view.stet and src/secrets.stet), counting its refusals too:
+For what the server sends to a game's screen, including its refusals (src/game_view.stet and src/secrets.stet):
 - A stranger is sent the same whatever the passage and the deal are. While friends gather, nobody's screen but the host's depends on the passage. The host is sent the saved words, however they'd be counted today.
 - While more than six words remain, the traveler is sent the same whatever the words are and whichever have gone. Only how many there are shows.
 - At six, the traveler is sent the survivors in the order that they were carved. Until the game is finished, nothing that they're sent depends on what the other words were, where they stood, or when or by whom they were taken.
-- Once the game has begun, players are sent every word in its place, with its saved mark. So is the traveler, once it's finished.
+- Once the game has begun, players are sent every word in its place, and when and by whom it was taken, if it was. So is the traveler, once it's finished.
 - Each player is sent the mood that they were dealt. Until the game is finished, nobody's screen depends on another player's mood.
 
 For the other routes (src/main.stet, src/access.stet, src/deadlines.stet and src/invitations.stet):
-- Only five can open a passage: a move, for a player; a rewrite, for the host, which also opens the finished game of theirs that it was carved from; and carving again, someone's history and an expedition's list of legs, for finished games that they were in.
-- Only the last two and the standings can open a deal. The two get another player's mood only once the game is finished, and only for someone in it. The standings learn only who won a finished leg, and only for its expedition's party.
-- Asked whether a turn, the pick or the next leg is overdue, the server says so just when that time is up by its own clock.
-- Invitations to play again come only from the last game's people, and are no more than they are. None is to a game that the viewer was sent away from.
+- They read the passage of an unfinished game only for a player's move or the host's rewrite. They read a finished game's passage only for someone who was in it.
+- They read another player's mood only once the game is finished, and only for someone who was in it. The exception is the standings, which learn just who won each finished leg, for that expedition's party.
+- Asked whether a turn, the pick or the next leg is overdue, the server says so from when that time is up by its own clock, and not before.
+- Invitations to play again come only from the last game's people, and never outnumber them. None is to a game that the viewer was sent away from. It's only tested that a stranger can't see them.
 
 The compiler also checks that the page doesn't read the date from the device, except to say how long ago something was (site/src/app.stet).
 
@@ -85,7 +90,8 @@ The compiler also checks that the page doesn't read the date from the device, ex
 
 - They cover calls that don't panic, and they take Stet's store and sign-in on trust. They say nothing of how long a reply takes.
 - The saved rules are about changes, so they don't look at rows that another build saved.
-- The claims divide a passage into words, and strip their punctuation, with the same functions as the code. They also take a turn's time limit from it, and the count of a day's games. The claim about whom a host can name takes from it who has met a passage, though the saved rules work that out for themselves.
+- The proofs are about what the server saves and sends, and not how the page shows it. In a passage that mixes left-to-right and right-to-left scripts, a phrase can read backwards on the rock (REVIEWS.md).
+- The claims share some code with the program, and so wouldn't notice a mistake in it. That code divides a passage into words, strips their punctuation, gives a turn's time limit and counts a day's games. It also says whom a host may name as the traveler, though the check as a game begins is proved separately.
 - The proofs of secrecy are about reading a passage or a deal. They don't rule out a mutation that gives one away by what it saves elsewhere, such as a new game's name, who goes first or a person's name. Nor do they rule out a route that compares one with a guess without opening it.
 
 ## What's checked at run time
@@ -109,7 +115,7 @@ The compiler also checks that the page doesn't read the date from the device, ex
 - Everything on the page, including that a click sends its own word's position, which way the words run, the deadline that it shows, that its buttons come on time whatever the device's clock says, and playing the replay. That includes keeping a carver's writing. Four tests of layout, for Hebrew, the standings on a phone, the choices for carving again and the links after a game is called off, only run with `stet test FILE --browser`.
 - What happens with stale screens, races, lost replies and crashes.
 
-Nothing can stop a traveler from joining with a second account, or from looking at a friend's screen. A passage that's typed into a new game isn't compared with earlier ones.
+Nothing can stop a traveler from joining with a second account, or from looking at a friend's screen.
 
 ## Stet's parts
 
