@@ -45,3 +45,49 @@ In a scratch copy I made two slips, and `stet prove` still proved all 121 claims
 - Naming a traveler emptied the list of people who were sent away, which lets them join again. `stet test` passed too, so no check that I ran holds NOTES.md's rule 17 past the host's next step.
 
 README.md also said that the server prints mail if it has no mail settings. The built server instead refuses to let anyone join, and logs why.
+
+## 2027-01-08, a second look, at 3ea2047
+
+There are three small bugs. The worst lets someone who knows a passage be its traveler. Nothing that I tried lost a saved game, gave a wrong score or caused a panic. The code is the same as at the review above, so its findings still stand.
+
+### What I tried
+
+I used the built server and Chromium, and scenes for hidden tabs and a called-off leg.
+
+- **Deadlines, by the real clock,** with the server killed during the waits. Skipping, ending unread and going on without a carver were each offered within two seconds of the time, and worked.
+- **Four earlier releases,** built from a33129f, 7bcf88c, f0f28f5 and 3181b79. Each saved games at every stage, and the last an expedition. Today's server kept their words, results and records, and carved their passages again. Pages that were left open could still move, pick and carve, though a player's page from the oldest two then needed a reload.
+- **Accounts and mail,** through a relay on the loopback address: joining by a game's link, invitations, resets, and a refused, deferred or hanging address among good ones. I also signed the traveler in on a player's browser, after a sign-out and after a session ended, and found no passage there.
+- **The data.** A journal that was halved, emptied or corrupted was refused, as was a second server. A torn last line was set aside and logged. With 810 finished games, someone's history took 23 ms.
+- **The page** by touch, in dark mode, over plain HTTP, and in hidden tabs through an outage.
+
+I didn't try a relay with TLS or a login, or a full disk. `stet deploy docker` needs a tool that this machine lacks, so I didn't try backups either.
+
+### Bugs
+
+**1. A rewrite that changes a word's apostrophe makes it a new word, so someone who knows the passage can be its traveler.**
+- Input: Ann, Bo and Cy finish a game with `I'm sorry I didn't write. You're right, I wasn't kind, and I can't sleep. It's cold here and they won't let me leave. Tell mother the roof needs mending before winter, and keep the old grey goat away from town.` Ann carves it again, and the others join. She replaces the last sentence with `Seven ships sailed north without paying for any good wine, so trust no ferryman who sings loudly.` Every `'` becomes `’`, as a word processor would make it. She names Cy the traveler.
+- Right answer: that's refused, since 23 of the 40 words are kept. NOTES.md says that it's the same passage if more than half are, "whatever their case, order and punctuation". With straight apostrophes it is refused.
+- What it did: Cy was accepted, and the game began, with no warning.
+- Case can do the same in Turkish. I rewrote bug 2's passage in Turkish capitals, as in `SİNİR KİR SIK`, and changed no word. Cy was refused before that, and accepted after it.
+
+**2. In a Turkish passage, the traveler is shown other words than those that survived.**
+- Input: carve `sinir kir sık sınır kır bitti. Bir gün seni gördüm, kalbim ışık gibi yandı. Şimdi gittin, içim acıyor, dilim sustu. Yıllar bitti, kapım açık kaldı. Affet beni, sevgilim, yine eve dön artık.` Wear it down to its first six words.
+- Right answer: the traveler can read the words that were carved, as in `SİNİR KİR SIK SINIR KIR BİTTİ`. In Turkish, `i` and `ı` are different letters. `sinir` is "anger" and `sınır` is "border", and `kir` is "dirt" and `kır` is "countryside".
+- What it did: the traveler's rock has `SINIR KIR SIK SINIR KIR BITTI`, so "anger" and "dirt" read as "border" and "countryside". The traveler is shown no other spelling before they pick.
+
+**3. An invitation to play again runs off the screen if its host has a long name.** This only changes how the page looks.
+- Input: `María Fernanda de los Ángeles Rodríguez García` finishes a single game, and carves the next passage. Bo opens the finished game.
+- Right answer: the button fits, as her name does in the list above it. A name may have 100 characters, and this one has 46.
+- What it did: "Join María … García's next game" is cut off, and the page scrolls sideways. It's 521 pixels wide in a window of 390, and 1,198 in one of 1,100.
+
+### For the owner to decide
+
+I saw each of these. README.md or NOTES.md allows it, or doesn't say.
+
+- **When a later leg is called off, its next carver isn't told that their time is running.** Cy called off leg 2, which made it Ann's turn to carve. Her open page said only "This game has been called off, or you aren't in it", with its two links, and its title didn't mention a turn. Ten minutes later Di put her out of the expedition for good. Only the list of games, or an earlier leg's screen, would have told her.
+- **"Go on without Ann" can end the expedition, and doesn't say so.** With three remaining, it asks "Go on without Ann? They'll keep their points, but they can't win or come back." Pressing "Go on" gave "The expedition is over. Bo wins it!", after one leg.
+- **On a phone, tapping a word again to unchoose it can remove it.** At 390 by 664, the host taps `loved` in `kings_boast`, near the screen's foot. The "Weather" button appears over that very word, so a second tap there, 0.6 seconds later or more, makes the move. A quick double tap does no harm.
+- **Nobody is told the pace before they're committed.** Neither the invitation nor the lobby says whether a turn is two minutes or a day, and nobody can leave a game once it has begun.
+- **Time runs while the server is down.** A turn could be skipped after two minutes, though the server was down for 45 seconds of them. A carver's ten minutes ran through longer outages too.
+- **Two people can have the same name, and nobody can change theirs.** The lobby shows only names, so a host can't tell a friend from a stranger who has the link and takes that name.
+- **Someone whom staff have invited can't make their own account,** though README.md says that anyone can. They're told to use the invitation, or to ask for another if it has expired.
