@@ -1,7 +1,11 @@
 // Nobody who knows a passage is its traveler, and no traveler is shown it by another game.
+import unicode
 import server/scenarios { TestClient, kill, start }
+import ../share/passage { Passage }
 import ./account { joined }
-import ./friends { Friends, first_wins_race, kings_boast, other_passage, won_by_bo }
+import ./friends {
+  Friends, first_wins_race, gathered, in_turkish, kings_boast, other_passage, won_by_bo,
+}
 import ./gathering
 import ./main { play }
 import ./playing
@@ -124,6 +128,66 @@ test "anyone may travel once it's rewritten to other words, but not after a smal
     _ = first.ann.send(second.rewriting(text))
     expect second.objection_to(first.cy) == objection
   })
+}
+
+// Ann, Bo and Cy finish a game with `first`. Ann carves it again, rewrites it and names Cy.
+fn expect_cy_to_travel(may_travel: Bool, first: Text, rewrite: Text) {
+  play(() => {
+    friends = gathered().in_new_game(passage: Passage.of(first) else never)
+    friends.begin()
+    friends.finish()
+    again = friends.carved_again(friends.ann, friends.bo, friends.cy)
+    _ = again.ann.send(again.rewriting(rewrite))
+    expect again.objection_to(again.cy) == if may_travel { "" } else { has_met("Cy") }
+    if may_travel { again.ann.send(again.beginning()) }
+  })
+}
+
+test "a rewrite that keeps 23 words is the same passage, whatever becomes of their apostrophes" {
+  kept = """
+    I'm sorry I didn't write. You're right, I wasn't kind, and I can't sleep.
+    It's cold here and they won't let me leave.
+    """
+  old_ending = """
+    Tell mother the roof needs mending before winter, and keep the old grey goat away from town.
+    """
+  new_ending = """
+    Seven ships sailed north without paying for any good wine, so trust no ferryman who sings
+    loudly.
+    """
+  retyped = kept.replace("'", each("'", "’", "ʼ", ""))
+  expect_cy_to_travel(false, "{kept} {old_ending}", "{retyped} {new_ending}")
+}
+
+test "a passage in Turkish capitals is the same passage" {
+  capitals = unicode.upper(in_turkish.replace("i", "İ"))
+  expect capitals.starts_with("SİNİR KİR SIK")
+  expect_cy_to_travel(false, in_turkish, capitals)
+}
+
+test "a rewrite that has only common words in common is a new passage" {
+  note = """
+    To the one who took my goat: I know your name and I know where you sleep. I was kind to you,
+    and you laughed. Bring her home by the new moon and I will forgive all of it.
+    """
+  novel = """
+    It was the best of times, it was the worst of times, it was the age of wisdom, it was the age
+    of foolishness, it was the epoch of belief, it was the epoch of incredulity, it was the season
+    of light
+    """
+  expect_cy_to_travel(true, note, novel)
+}
+
+test "twelve words in a row make a new passage, but thirteen or half of them don't" {
+  (kept, may_travel) = each((12, true), (13, false), (20, false))
+  words = passage.words_of(kings_boast)[..kept] + List.filled_by(40 - kept, i => "rock{i}")
+  expect_cy_to_travel(may_travel, kings_boast, words.join(" "))
+}
+
+test "a pair of words counts as often as both passages have it" {
+  (rewrite, may_travel) =
+    each(("la ".repeat(29) + "di", false), ("la la " + "di ".repeat(30), true))
+  expect_cy_to_travel(may_travel, "la ".repeat(30), rewrite)
 }
 
 test "a game that's rewritten back to the first words can't begin with a traveler who knows them" {

@@ -29,6 +29,13 @@ pub const other_passage: Passage = """
   Trust no ferryman, keep dry socks, never sing before breakfast.
   """
 
+// It has 32 words, and some differ only in the dot of an i.
+pub const in_turkish: Passage = """
+  sinir kir sık sınır kır bitti. Bir gün seni gördüm, kalbim ışık gibi yandı.
+  Şimdi gittin, içim acıyor, dilim sustu. Yıllar bitti, kapım açık kaldı.
+  Affet beni, sevgilim, yine eve dön artık.
+  """
+
 // The words that a page shows as surviving.
 pub fn on_the_rock(tab: BrowserTab) -> Text { tab.texts(css(".word:not(.gone)")).join(" ") }
 
@@ -111,7 +118,8 @@ pub fn Friends.weather(self, position: Int) { @player_to_move().send(@weathering
 
 // Removes all the words that aren't kept, from the first to the last.
 pub fn Friends.wear_down_to(self, kept: [Int]) {
-  for position in 0..40 {
+  :weathering(_, words) = @seen_by(@ann).scene else panic("it's nobody's turn")
+  for position in 0..words.size {
     if not kept.has(position) { @weather(position) }
   }
 }
