@@ -1,3 +1,5 @@
+import sim
+
 pub fn stone_of(text: Str) -> Inscription {
   Inscription { words: passage.words_of(text).map(word => Word { text: word }) }
 }
@@ -50,4 +52,50 @@ test "a passage is mostly from another if over half of its words are, however th
 test "that goes by today's words, if an earlier release divided the first differently" {
   first = Inscription { words: [Word { text: "wait...what" }] }
   expect stone_of("wait...what").is_mostly_from(first)
+}
+
+// Each row is one word, in ways that differ only in case, punctuation or how an accent is typed.
+const ways_to_write: List<List<Text>> = [
+  ["don't", "DON’T", "dont", "“Donʼt,”", "don`t", "don´t"],
+  ["sınır", "SINIR", "sinir.", "SİNİR", "SI\u{307}NI\u{307}R"],
+  ["well-known", "Wellknown!", "well‑known", "(well_known)", "well\u{ad}known"],
+  ["straße", "STRASSE", "STRAẞE?"],
+  ["café", "CAFÉ", "cafe\u{301}…"],
+  ["cafe", "C.A.F.E."],
+  ["οδός", "ΟΔΟΣ", "Οδός;"],
+  ["צה\u{05f4}ל", "צה\"ל", "צהל"],
+  ["1,000", "1.000", "1000"],
+]
+
+fn written_somehow(rows: [Int]) -> Inscription {
+  stone_of(rows.map(row => sim.one_of(ways_to_write[row])).join(" "))
+}
+
+fn times_together(rows: [Int], left: Int, right: Int) -> Int {
+  List.filled_by(rows.size - 1, at => at).count(at => rows[at] == left and rows[at + 1] == right)
+}
+
+test "it's the same passage just if twelve pairs are shared, however each word is written" (
+  _run: Int,
+) {
+  // With this few words, about half of the draws share twelve pairs, and many repeat one.
+  [first, rewrite] = List.filled_by(2, _ => {
+    List.filled_by(30 + Sim.below(21), _ => Sim.below(ways_to_write.size))
+  }) else never
+
+  var shared = 0
+  for left in 0..ways_to_write.size {
+    for right in 0..ways_to_write.size {
+      shared += min(times_together(first, left, right), times_together(rewrite, left, right))
+    }
+  }
+
+  expect written_somehow(rewrite).is_mostly_from(written_somehow(first)) == (shared >= 12)
+}
+
+test "a passage is the same in capitals, whichever letter it's written with" {
+  for code in unicode.case_pairs() + [Int('ı'), Int('İ'), Int('ŉ'), Int('ﬁ')] {
+    text = "a{Char(code)} ".repeat(13)
+    expect stone_of(unicode.upper(text)).is_mostly_from(stone_of(text))
+  }
 }
