@@ -4,8 +4,7 @@ The *host* carves the passage, and names one friend as the *traveler*. Everyone 
 
 ## Open questions
 
-- **May someone who knows a passage be the traveler when it's carved again?** The ticket lets old friends join, and doesn't say. Rules 1 and 2 rule it out, so today they can only be players, and the same people can't replay a passage without a newcomer.
-- **When does a rewrite make it a new passage, for which anyone may travel?** Today, once no more than half of its words are in the passage that was carved again.
+- **Should punctuation that moves a word's end count when a rewrite is compared?** Today it does, since pairs are made of the words on the stone. `well—known` is two words and `well-known` is one. It takes a dozen or more such changes to make a whole passage a new one.
 
 ## Rules that must always hold
 
@@ -19,7 +18,7 @@ Who sees what:
 | Anyone else, even an admin | With the code: the place, the host's name and how many have joined | Nothing | Nothing | Nothing |
 
 1. The traveler can't see the passage or its removals before six words remain.
-2. Nobody who has been shown the passage becomes the traveler, even if it was in another game and the passage has been carved again. So the host can't be the traveler, and once a game has begun, nobody joins, leaves or changes sides.
+2. Nobody who has been shown the passage becomes the traveler, even if it was in another game and the passage has been carved again. That holds whatever its case or punctuation. So the host can't be the traveler, and once a game has begun, nobody joins, leaves or changes sides.
 3. Surviving words always keep their original order, and no word is rewritten once the game has begun.
 4. Removing a repeated word takes away only the occurrence that was chosen.
 5. Only the player whose turn it is removes a word. They remove just one, and it never comes back.
@@ -79,7 +78,8 @@ Carving a passage again:
 - The new game has its own name, link and deal, invites nobody, and doesn't say where its passage came from. It counts toward its host's hundred, and can be rewritten, called off or carved again like any other.
 - The host can't name a traveler, or begin with one, who has met the passage. That's anyone in the game that first had it, or in any game that has begun with it since. If that game was called off, its players still count, but its traveler doesn't.
 - A game can't begin while one of its players is the traveler of an unfinished game with the same passage, since it would show them the words. The host is told who, but not which game.
-- A rewrite is still the same passage if more than half of its words are in the one that was carved again, whatever their case, order and punctuation. A passage that's typed into a new game is always a new one.
+- README.md says when a rewrite is still the same passage. Symbols count as punctuation there. Accents still tell words apart, except the Greek one, which capitals leave out.
+- A saved game stays as it was judged until it's next rewritten. A passage that's typed into a new game is always a new one.
 
 Expeditions:
 - The host chooses a single game or an expedition when carving, and the invitation and the lobby say which. The first leg's people are the party once it begins. Calling off the first leg leaves no expedition.

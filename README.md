@@ -4,7 +4,9 @@ A word game for three to nine friends. The host carves about forty words into a 
 
 The host can choose an *expedition* instead of a single game. That's a run of games, called *legs*, with one party and one score, in which everyone travels once. Whoever holds the picked mood gets 2 points, and the traveler then gets 1. Between legs a member may leave, and the others may go on without a carver who takes more than ten minutes, or three days at the slow pace.
 
-Anyone who was in a finished game or leg can *carve its passage again*, and is then the host of a new game with the same words. Old friends can join it as players, but its traveler has to be someone who hasn't met the passage, unless the host rewrites it to other words.
+Anyone who was in a finished game or leg can *carve its passage again*, and is then the host of a new game with the same words. Old friends can join it as players, but its traveler has to be someone who hasn't met the passage, unless the host rewrites it to a new one.
+
+A rewrite is still the same passage if it shares twelve or more pairs of neighboring words with the one that was carved again. A pair has to be in the same order, and counts only as often as both passages have it. Case and punctuation are ignored, also inside a word, and `i`, `ı`, `I` and `İ` are one letter. That rule can't always be right. With eleven pairs or fewer anyone may travel, even if the rewrite keeps twelve words in a row, or is the old words shuffled. And a new passage that happens to share twelve is taken for the old one.
 
 A word ends at a space, a long dash or an ellipsis (…). It also ends after two or more dots, two or more hyphens, or one of `,` `;` `:` `?` `!`, when a letter comes straight after, and it keeps that punctuation. Any other join stays one word, such as `1,000`, `U.S.` or `end.Then`, so a remnant can still read as more than six words.
 
@@ -42,7 +44,7 @@ For a passage that's carved again, as well as the rules above:
 - It doesn't begin with a traveler who has met the passage. That's anyone in its first game, or in another that has begun with it, except the traveler of one that was called off.
 - Nor does it begin with a player who is still the passage's traveler in an unfinished game.
 
-The last two are proved only for a game that's marked as sharing an earlier one's passage, and only its host can change that mark, in the lobby. The marking itself is only tested: carving again sets it, and a rewrite clears it if at least half of the words are new. A passage that's typed into a new game is never marked, so its traveler may know it.
+The last two are proved only for a game that's marked as sharing an earlier one's passage, and only its host can change that mark, in the lobby. The marking itself is only tested: carving again sets it, and a rewrite clears it if fewer than twelve pairs are shared. src/inscription.tests checks that count on drawn passages, in any case and punctuation. A passage that's typed into a new game is never marked, so its traveler may know it.
 
 For an expedition and its legs, as well as the rules above:
 - The party is the first leg's people. Their order, called the *rota*, is the traveler, the other players as listed, and then the host. The rota and the pace never change.

@@ -64,6 +64,26 @@ fn has_letter_or_digit(word: Str) -> Bool {
 // A word without the punctuation at its ends, which is how the traveler finds it.
 pub fn bare(word: Str) -> Str { unicode.trim_where(word, c => not is_part_of_word(c)) }
 
+// What's left of a word without its case or any of its punctuation.
+pub fn spelling(word: Str) -> Text {
+  var spelled = "", base = ' '
+  for c in unicode.nfd(unicode.name_key(word).replace("ı", "i")).chars {
+    if not is_part_of_word(c) or is_apostrophe_letter(c) { continue }
+    if unicode.mark_category(c) is none { base = c }
+    if not changes_with_case(base, c) { spelled.push_char(c) }
+  }
+
+  spelled
+}
+
+// Unicode counts these as letters, as in "ʼ" and "ʻ", but people type "'" for them too.
+fn is_apostrophe_letter(c: Char) -> Bool { Int(c) is 0x2b9..=0x2bf }
+
+// In capitals, a Turkish i gains a dot, and a Greek letter loses its accent.
+fn changes_with_case(base: Char, mark: Char) -> Bool {
+  (base == 'i' and mark == '\u{307}') or (unicode.script(base) is :greek and mark == '\u{301}')
+}
+
 fn is_part_of_word(c: Char) -> Bool {
   c != '_' and unicode.is_word_char(c) and not unicode.is_default_ignorable(c)
 }

@@ -186,7 +186,7 @@ export mutation rewrite(edit db: State, edit tx: Tx, code: Text, change: Edit<Te
   stone = Inscription(Passage.of(text) else fail calls.invalid(passage.explain_refusal(text)))
   if game.carved_from is some(earlier) {
     source = access.game_for(db, tx.user_id, earlier, :carve_again)
-    is_same_passage = stone.is_mostly_from(access.whole_stone(db, tx.user_id, earlier))
+    is_same_passage = stone.is_same_passage(access.whole_stone(db, tx.user_id, earlier))
     game.origin = if is_same_passage { source.origin else earlier } else { none }
     db.games.put(code, game)
   }

@@ -1,6 +1,5 @@
 // The words on the stone. A word that's weathered away keeps its place in the list and is only
 // marked, so a position always means the same occurrence, and the marks are the replay.
-import unicode
 import ../share/passage { Passage, remnant_size }
 
 // `step` is 1 for the first word to go, 2 for the second, and so on.
@@ -31,13 +30,28 @@ pub fn Inscription.unweathered(self) -> Inscription {
 // This may not be a Passage, if an earlier release carved the stone and counted differently.
 pub fn Inscription.as_carved(self) -> Text { @words.map(word => word.text).join(" ") }
 
-// Someone who knows `first` still knows this passage, if it only has a few words changed.
-pub fn Inscription.is_mostly_from(self, first: Inscription) -> Bool {
-  known = passage.words_of(first.as_carved()).map(spelling)
-  2 * @words.count(word => known.has(spelling(word.text))) > @words.size
+// Unrelated passages have many words in common, but few pairs of neighbors.
+const pairs_of_same_passage = 12
+
+// Whether someone who knows `first` is taken to know this too.
+pub fn Inscription.is_same_passage(self, first: Inscription) -> Bool {
+  var unmatched = first.pairs(), shared = 0
+  for pair in @pairs() {
+    at = unmatched.find(pair) else continue
+    _ = unmatched.swap_remove(at)
+    shared += 1
+  }
+
+  shared >= pairs_of_same_passage
 }
 
-fn spelling(word: Str) -> Text { unicode.name_key(passage.bare(word)) }
+// Each word with the next. They're divided again, since an earlier release may have carved them.
+fn Inscription.pairs(self) -> List<(Text, Text)> {
+  spellings = passage.words_of(@as_carved()).map(passage.spelling)
+  var pairs = List<(Text, Text)>()
+  for at in 1..spellings.size { pairs.push((spellings[at - 1], spellings[at])) }
+  pairs
+}
 
 pub fn Inscription.words_left(self) -> Int {
   claim result == @words.count(word => word.removal is none)

@@ -1,4 +1,5 @@
 import sim
+import unicode
 
 pub fn stone_of(text: Str) -> Inscription {
   Inscription { words: passage.words_of(text).map(word => Word { text: word }) }
@@ -43,15 +44,14 @@ test "a saved stone whose thirtieth word is no longer a word still reads as it w
   expect stone.as_carved() == "rock ".repeat(29) + "\u{301}"
 }
 
-test "a passage is mostly from another if over half of its words are, however they're written" {
-  first = stone_of("Ash, oak and elm; yew.")
-  expect stone_of("“YEW elm ash!” rock rock").is_mostly_from(first)
-  expect not stone_of("ash oak elm rock rock rock").is_mostly_from(first)
+test "the old words make a new passage once they're shuffled" {
+  words = List.filled_by(40, i => "rock{i}")
+  expect not stone_of(words.reversed().join(" ")).is_same_passage(stone_of(words.join(" ")))
 }
 
-test "that goes by today's words, if an earlier release divided the first differently" {
-  first = Inscription { words: [Word { text: "wait...what" }] }
-  expect stone_of("wait...what").is_mostly_from(first)
+test "pairs go by today's words, if an earlier release divided the first passage differently" {
+  first = Inscription { words: List.filled(7, Word { text: "wait...what" }) }
+  expect stone_of("wait what ".repeat(7)).is_same_passage(first)
 }
 
 // Each row is one word, in ways that differ only in case, punctuation or how an accent is typed.
@@ -90,12 +90,12 @@ test "it's the same passage just if twelve pairs are shared, however each word i
     }
   }
 
-  expect written_somehow(rewrite).is_mostly_from(written_somehow(first)) == (shared >= 12)
+  expect written_somehow(rewrite).is_same_passage(written_somehow(first)) == (shared >= 12)
 }
 
 test "a passage is the same in capitals, whichever letter it's written with" {
   for code in unicode.case_pairs() + [Int('ı'), Int('İ'), Int('ŉ'), Int('ﬁ')] {
     text = "a{Char(code)} ".repeat(13)
-    expect stone_of(unicode.upper(text)).is_mostly_from(stone_of(text))
+    expect stone_of(unicode.upper(text)).is_same_passage(stone_of(text))
   }
 }
