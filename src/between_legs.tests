@@ -4,12 +4,9 @@ import server/scenarios { move_clock, wait }
 import ./account { joined }
 import ./friends { on_the_rock, other_passage }
 import ./main { play, play_with_wrong_clocks }
-import ./party { Party, after_first_leg, set_out, shown_standings }
+import ./party { Party, after_first_leg, offers, set_out, shown_standings, whats_next }
 
 with scenarios, test_tabs
-
-fn whats_next(tab: BrowserTab) -> Text { tab.texts(css("#whats-next p")).join(" ") }
-fn offers(tab: BrowserTab) -> List<Text> { tab.texts(css("#whats-next a, #whats-next button")) }
 
 // Cy has written the second leg, but hasn't sent it.
 fn Party.cy_writing(self) -> BrowserTab {

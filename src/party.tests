@@ -137,3 +137,7 @@ pub fn Party.end(self, leg: Text, reading: Reading) {
 pub fn shown_standings(tab: BrowserTab) -> Text {
   tab.texts(css("#standings tbody td")).chunks(2).map(row => row.join(" ")).join(", ")
 }
+
+pub fn whats_next(tab: BrowserTab) -> Text { tab.texts(css("#whats-next p")).join(" ") }
+
+pub fn offers(tab: BrowserTab) -> List<Text> { tab.texts(css("#whats-next a, #whats-next button")) }
