@@ -69,3 +69,63 @@ test "someone outside the party can't tell a called-off leg from a code that doe
       and tab.title() == nowhere.title()
   })
 }
+
+// Every way that the carving can pass to someone.
+type Event = leg_finishes | leg_is_called_off | carver_leaves | carver_is_late | traveler_leaves
+
+// A remaining member, and the page that they have open.
+data Watcher { name: Text, id: Text, tab: BrowserTab }
+
+fn name_of(watchers: [Watcher], id: Text) -> Text {
+  watchers.first_where(it => it.id == id)?.name else never
+}
+
+// Everyone goes to a leg's page as it begins, and otherwise stays where they are.
+fn Party.go_through(edit self, event: Event, edit watchers: List<Watcher>) {
+  next = @next_leg()
+  (carver, traveler) = (name_of(watchers, next.carver_id), name_of(watchers, next.traveler_id))
+  match event {
+    :leg_finishes | :leg_is_called_off => {
+      leg = @who(carver).send(@carving("rock ".repeat(30)))
+      for watcher in watchers { watcher.tab.visit("/games/{leg}") }
+      if event is :leg_finishes { return @finish(leg, :unheld) }
+      @who(carver).send(Server.gathering.call_off(leg))
+    }
+    :carver_leaves => @who(carver).send(@leaving())
+    :carver_is_late => {
+      move_clock(10m)
+      @who(traveler).send(@going_on())
+    }
+    :traveler_leaves => @who(traveler).send(@leaving())
+  }
+
+  gone = if event is :traveler_leaves { traveler } else { carver }
+  watchers.retain(it => it.name != gone)
+  @members.retain((name, _) => name != gone)
+}
+
+test "however the carving passes on, everyone's open page says whose it is, even in a hidden tab" {
+  set_time_limit(5m)
+  events = [each(Event.all), each(Event.all)]
+  play(() => {
+    var party = set_out(["Bo", "Cy", "Di", "Ed"])
+    party.finish(party.code, :unheld)
+    var watchers = party.seen_by("Ann").standings
+      .map(it => Watcher { name: it.name, id: it.id, tab: party.tab_of(it.name, party.code) })
+
+    for event in events {
+      for watcher in watchers { watcher.tab.hide() }
+      party.go_through(event, edit watchers)
+      wait(15s)
+      next = party.next_leg()
+      for Watcher { id, tab, .. } in watchers {
+        is_carver = id == next.carver_id
+        who = if is_carver { "You carve" } else { "{name_of(watchers, next.carver_id)} carves" }
+        whom = if id == next.traveler_id { "you" } else { name_of(watchers, next.traveler_id) }
+        expect whats_next(tab).starts_with("{who} leg {next.number} for {whom}, by Mar 1")
+        expect (tab.title() == "Your turn to carve") == is_carver
+        expect offers(tab).has("Carve leg {next.number}") == is_carver
+      }
+    }
+  })
+}
