@@ -48,6 +48,7 @@ Who sees what:
 29. A passage that's carved again starts with exactly the words of the first, in order.
 30. Only someone who was in a finished game can carve its passage again.
 31. Carving a passage again leaves the earlier game, its replay and its result as they were.
+32. Between legs, the page of the last leg to begin tells each remaining member who carves next, even if that leg was called off.
 
 ## Other rules
 
@@ -91,6 +92,7 @@ Expeditions:
 - A carver has ten minutes, or three days at the slow pace, from when the last leg finished or the last carver went. Anyone else's leaving doesn't restart that.
 - After that, any other remaining member may go on without the carver, after confirming. The carver may still carve until someone does, and whichever is saved first stands. The offer comes by the server's clock, as a skip does.
 - Calling off a later leg counts as its host leaving, and they're warned of that. Its traveler hasn't traveled, and the next leg takes its number.
+- A called-off later leg's page shows the party what a finished leg's does about the next leg or the winners, and the standings. That includes anyone who has left. An outsider gets the page for a code that doesn't exist, and so does everyone if an earlier release called the leg off.
 - It's over when no leg is in play, and either every remaining member has traveled or fewer than three remain. The remaining members with the most points share the win, unless they have none.
 - An expedition has no screen of its own. Once the party has set out, each leg's screen has its number and the standings, highest first, with ties in rota order. A finished leg's screen also says who carves next, for whom and by when, or offers the way into the leg in play.
 - At the end, each leg's screen names the winners, shows the six words and result of each leg that the viewer was in, and offers to play again. Those invitations follow the first leg, so the whole party sees them and may send them, including anyone who has left.

@@ -53,6 +53,7 @@ For an expedition and its legs, as well as the rules above:
 - A leg is counted as it finishes, once, with its traveler, and the next carver's time starts then.
 - A member is gone only if they leave between legs, call off a later leg, or run out of time to carve and another remaining member goes on without them. Nobody comes back. The time to carve restarts only if it's the carver who goes.
 - Calling off the first leg deletes the expedition, and nothing else does. One that's over never changes.
+- A later leg that's called off leaves a note of its expedition, which stays for good.
 
 For the rota and the score (src/expedition.stet, src/expedition_view.stet and src/legs.stet):
 - The next traveler is the first remaining member who hasn't traveled, and the carver is the one before them, or else the last. The carver has ten minutes, or three days at the slow pace.
@@ -78,6 +79,7 @@ For what the server sends to a game's screen, including its refusals (src/game_v
 - While more than six words remain, the traveler is sent the same whatever the words are and whichever have gone. Only how many there are shows.
 - At six, the traveler is sent the survivors in the order that they were carved. Until the game is finished, nothing that they're sent depends on what the other words were, where they stood, or when or by whom they were taken.
 - Once the game has begun, players are sent every word in its place, and when and by whom it was taken, if it was. So is the traveler, once it's finished.
+- At a called-off later leg's address, its expedition's party are sent that expedition's code, and nobody else is.
 - Each player is sent the mood that they were dealt. Until the game is finished, nobody's screen depends on another player's mood.
 
 For the other routes (src/main.stet, src/access.stet, src/deadlines.stet and src/invitations.stet):

@@ -138,6 +138,13 @@ pub fn expedition(db: State, user_id: Str, code: Str) -> Expedition {
   fail calls.not_found("This expedition has been called off, or you aren't in it.")
 }
 
+// The code of the expedition that a called-off leg was in, if the user is one of its party.
+pub fn expedition_of_called_off(db: State, user_id: Str, leg_code: Str) -> Text? {
+  if db.games.has(leg_code) { return none }
+  code = try db.called_off_legs.get(leg_code)
+  if db.expeditions.get(code)?.rota.has(user_id) == true { code } else { none }
+}
+
 // Returns the expedition and its next leg, if there's one to carve and the user hasn't left.
 pub fn between_legs(db: State, user_id: Str, code: Str) -> (Expedition, NextLeg) {
   found = expedition(db, user_id, code)

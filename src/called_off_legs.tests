@@ -4,7 +4,7 @@ import server/scenarios { kill, move_clock, start, wait }
 import ./account { joined }
 import ./gathering
 import ./main { play }
-import ./party { Party, after_first_leg, offers, set_out, whats_next }
+import ./party { Party, after_first_leg, offers, set_out, shown_standings, whats_next }
 
 with scenarios, test_tabs
 
@@ -67,6 +67,26 @@ test "someone outside the party can't tell a called-off leg from a code that doe
     expect tab.is_visible("This game has been called off, or you aren't in it.")
     expect tab.screen().replace(address, nowhere.address()) == nowhere.screen()
       and tab.title() == nowhere.title()
+  })
+}
+
+test "whoever calls a leg off, or leaves from its page, is told there that they're gone" {
+  play(() => {
+    party = after_first_leg()
+    leg = party.who("Cy").send(party.carving())
+    (cy, di) = (party.tab_of("Cy", leg), party.tab_of("Di", leg))
+    cy.click("Call off the game")
+    cy.click("Call it off")
+    expect cy.address() == "/"
+    cy.visit("/games/{leg}")
+    expect whats_next(cy).starts_with("You're no longer in this expedition. Ann carves leg 2")
+    expect offers(cy).is_empty()
+
+    wait(2s)
+    di.click("Leave the expedition")
+    di.click("Leave it")
+    expect whats_next(di) == "You're no longer in this expedition. The expedition is over."
+    expect shown_standings(di) == "Bo 2, Cy Gone 1, Di Gone 0, Ann 0"
   })
 }
 

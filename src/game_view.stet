@@ -38,6 +38,32 @@ pub data GameView {
   leg: Leg?,
 }
 
+pub type Destination = game(GameView) | called_off_leg(expedition: Text)
+
+// What's at a game's address. It's one query, so that an open page goes straight from one to the
+// other.
+export query at_address(user: User, db: State, code: Text) -> Destination {
+  // A called-off leg leads its party to their expedition. Anyone else is answered as by `show`.
+  spec led_to = if not db.games.has(code)
+      and db.called_off_legs.row(code) is some(expedition)
+      and db.expeditions.row(expedition) is some(row)
+      and row.rota.has(user.id) {
+    some(expedition)
+  } else {
+    none
+  }
+
+  claim if led_to is some(expedition) {
+    succeeds and result == :called_off_leg(expedition)
+  } else {
+    if succeeds { result == :game(show(user, db, code)) }
+  }
+
+  expedition = access.expedition_of_called_off(db, user.id, code)
+    else return :game(show(user, db, code))
+  :called_off_leg(expedition)
+}
+
 export query show(user: User, db: State, code: Text) -> GameView {
   // It looks only at this game, and only as the user.
   claim before access.sight(_, viewer_id, read_code) { viewer_id == user.id and read_code == code }

@@ -210,6 +210,7 @@ export mutation call_off(edit db: State, edit tx: Tx, code: Text) {
     } else {
       expedition.go_on_without(game.host_id, tx.now)
       db.expeditions.put(leg.expedition, expedition)
+      db.called_off_legs.put(code, leg.expedition)
     }
   }
 

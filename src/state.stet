@@ -48,6 +48,10 @@ pub type State {
   // By the first leg's code, from when that begins.
   pub expeditions: store.Table<Text, Expedition> = store.Table(),
 
+  // The expedition's code, by that of each later leg that was called off. The party may still have
+  // that leg's page open.
+  pub called_off_legs: store.Table<Text, Text> = store.Table(),
+
   // By a passage's origin and a user id, for each game that has begun with it since. These outlast
   // a game that's called off, since its players still know the words.
   pub encounters: store.Table<(Text, Text), Encounter> = store.Table(),
@@ -113,7 +117,7 @@ pub State is saved_state.Stored {
   // This runs after every change, whichever mutation, job or sign-up made it. If a rule is broken,
   // nothing is saved.
   fn rules(before: State, after: State, edit tx: saved_state.Tx) {
-    State { names, games, stones, deals, expeditions, encounters } = after
+    State { names, games, stones, deals, expeditions, called_off_legs, encounters } = after
 
     only_own_name = names.all_changes(before.names, (member_id, _, _) => member_id == tx.user_id)
     tx.guard_rule(
@@ -370,6 +374,24 @@ pub State is saved_state.Stored {
       has_cause,
     )
     proved require kept_has_cause
+
+    leads_on = games.all_changes(before.games, (code, was, game) => {
+      (some(deleted), none) = (was, game) else return true
+      if not deleted.has_begun() or after.expedition_of(deleted) is none { return true }
+      called_off_legs.get(code) == deleted.leg?.expedition
+    })
+
+    leads_truly = called_off_legs.all_changes(before.called_off_legs, (code, _, expedition) => {
+      expedition is not none
+        and before.games.get(code)?.leg?.expedition == expedition
+        and not games.has(code)
+    })
+
+    kept_leads_on = tx.keeps_rule(
+      "a leg that's called off still leads to its expedition",
+      leads_on and leads_truly,
+    )
+    proved require kept_leads_on
   }
 }
 

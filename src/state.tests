@@ -693,12 +693,28 @@ test "calling off the first leg deletes the expedition, and calling off another 
   loser = each("cy", "di", "nobody", "everyone")
   expect broken(in_second_leg(), "cy", db => {
     delete_game(edit db, "B")
+    db.called_off_legs.put("B", "A")
     match loser {
       "nobody" => change_expedition(edit db, it => { it.phase = :between_legs(Moment.epoch()) })
       "everyone" => db.expeditions.remove("A")
       else => change_expedition(edit db, it => it.go_on_without(loser, Moment.epoch()))
     }
   }) == if loser == "cy" { "" } else { keeping_up }
+}
+
+test "a leg that's called off still leads to its expedition, and no other code does" {
+  rule = "a leg that's called off still leads to its expedition"
+  noted: Text? = each(none, some("A"), some("Z"))
+  expect broken(in_second_leg(), "cy", db => {
+    delete_game(edit db, "B")
+    change_expedition(edit db, it => it.go_on_without("cy", Moment.epoch()))
+    if noted is some(code) { db.called_off_legs.put("B", code) }
+  }) == if noted == "A" { "" } else { rule }
+
+  var before = in_second_leg()
+  before.called_off_legs.put("C", "A")
+  expect broken(before, "cy", db => db.called_off_legs.remove("C")) == rule
+  expect broken(before, "cy", db => db.called_off_legs.put(each("B", "D"), "A")) == rule
 }
 
 const cause_rule =

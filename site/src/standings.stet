@@ -8,7 +8,7 @@ pub view Standings(game: GameView) {
   if game.leg is some(leg) { <StandingsCard code={leg.expedition}/> }
 }
 
-view StandingsCard(code: Text) {
+pub view StandingsCard(code: Text) {
   live expedition = Server.expedition_view.show(code)
   live columns = [
     data_table.column("name", "Member", sortable: false, cell_class: "wrap"),
