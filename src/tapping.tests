@@ -54,3 +54,75 @@ test "a second tap on a word near a phone's foot unchooses it, and a move still 
     expect friends.turn().words_gone == gone + 1
   })
 }
+
+fn scroll_to(tab: BrowserTab, y: F64) {
+  page = tab.bounding_box(css("html"))
+  tab.scroll_by(css("html"), 0.0, y + page.y)
+}
+
+// The button can be tapped without scrolling, and neither it nor its card covers the chosen word or
+// the spot that was tapped.
+fn expect_button_clear_of(tab: BrowserTab, spot: BoundingBox, width: Int, height: Int) {
+  (button, word) = (tab.bounding_box(weather_button), tab.bounding_box(chosen_word))
+  expect tab.is_enabled(weather_button)
+  expect 0.0 <= button.y <= F64(height) - button.height
+    and 0.0 <= button.x <= F64(width) - button.width
+  expect not button.overlaps(spot) and not button.overlaps(word)
+  expect not tab.bounding_box(css(".reads")).overlaps(word)
+}
+
+// A phone, one on its side, a tablet and a laptop.
+const windows = [(390, 664), (844, 340), (768, 600), (1100, 560)]
+
+test "wherever the page is scrolled to, a second tap on any word only unchooses it" {
+  set_time_limit(5m)
+  (width, height) = each(windows)
+  play(() => {
+    friends = on_hosts_turn()
+    (tab, gone) = (friends.screen_of(friends.ann, width, height), friends.turn().words_gone)
+    for y in [0.0, 75.0, 190.0, 420.0] {
+      scroll_to(tab, y)
+
+      // The button's place depends only on a word's line, so this takes one word from each.
+      var last_line = -1000.0
+      for spot in tab.bounding_boxes(css(".word:enabled")) {
+        middle = spot.y + spot.height / 2.0
+        if spot.y == last_line or not (0.0 < middle < F64(height)) { continue }
+        last_line = spot.y
+        tap(tab, spot)
+        wait(2s)
+        expect tab.bounding_box(chosen_word) == spot
+        expect_button_clear_of(tab, spot, width, height)
+        tap(tab, spot)
+        wait(1s)
+        expect tab.count(chosen_word) == 0
+      }
+    }
+
+    expect friends.turn().words_gone == gone
+  })
+}
+
+test "the button keeps clear of a word that's chosen before the turn comes, as the page scrolls" {
+  set_time_limit(5m)
+  (width, height) = each(windows)
+  is_at_foot = each(true, false)
+  play(() => {
+    friends = on_hosts_turn()
+    friends.weather(0)
+    tab = friends.screen_of(friends.ann, width, height)
+    word = tab.bounding_box("WOLVES. (word 30)")
+    scrolls = [word.y + word.height - F64(height), word.y - 60.0]
+    scroll_to(tab, scrolls[if is_at_foot { 0 } else { 1 }])
+    spot = tab.bounding_box("WOLVES. (word 30)")
+    tap(tab, spot)
+    scroll_to(tab, scrolls[if is_at_foot { 1 } else { 0 }])
+    friends.weather(1)
+    wait(2s)
+    expect_button_clear_of(tab, spot, width, height)
+    for y in [0.0, 100.0, 200.0, 300.0] {
+      scroll_to(tab, y)
+      expect_button_clear_of(tab, spot, width, height)
+    }
+  })
+}
