@@ -49,6 +49,7 @@ Who sees what:
 30. Only someone who was in a finished game can carve its passage again.
 31. Carving a passage again leaves the earlier game, its replay and its result as they were.
 32. Between legs, the page of the last leg to begin tells each remaining member who carves next, even if that leg was called off.
+33. Tapping one spot twice never removes a word.
 
 ## Other rules
 
@@ -61,6 +62,7 @@ Who sees what:
 - The page asks before a suggestion or Escape discards what the host has written.
 - The traveler finds the six words without the punctuation at their ends, and without the gaps between them.
 - There are twelve moods. A lot decides who goes first, and turns then follow the list of players.
+- A move is two taps with no scrolling between them, on a word and then on its button. The button is at the window's foot, or below the rock if that's in view. If it would be near the word, or near the spot that was tapped, it floats in another third of the window.
 - Players see who took each word. The traveler sees whose turn it is and how many turns are left, and so can work out the passage's length.
 - The player who holds the picked mood wins. If nobody holds it, nobody wins.
 - The host sets the pace, at two minutes or a day a turn. After that, anyone else in the game may skip the turn, which removes no word. A late player can still move until they're skipped, and can't pass.

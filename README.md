@@ -16,6 +16,8 @@ To run it and check it:
     stet test           # runs the tests; both of these need Node 22.15 or later
     stet prove          # proves the claims
 
+The tests that choose a word or measure the page need Chromium too.
+
 Anyone can make an account, with a code that's mailed to them. With no mail settings, `stet run` prints that mail instead, but a built server lets nobody join. To try a game alone, sign up in three browser profiles. An admin is optional, and manages accounts at /people, but can't see other people's games.
 
 Start reading at src/inscription.stet, src/game.stet and src/expedition.stet, which are the data. src/rules.stet, src/expedition_rules.stet and src/encounter_rules.stet say how it may change, and src/access.stet says who may see and do what. The page is in site/, and NOTES.md has the rules in words.
@@ -117,6 +119,7 @@ The compiler also checks that the page doesn't read the date from the device, ex
 - That games which an earlier release saved open with the same words and result. src/old_games.tests starts the server on such a release's data.
 - That the others can finish a game, whichever one person walks away after it has begun.
 - Everything on the page, including that a click sends its own word's position, which way the words run, the deadline that it shows, that its buttons come on time whatever the device's clock says, and playing the replay. That includes keeping a carver's writing. Four tests of layout, for Hebrew, the standings on a phone, the choices for carving again and the links after a game is called off, only run with `stet test FILE --browser`.
+- That a second tap on a word never removes it. src/tapping.tests taps every line of the rock, in four sizes of window and at several scroll positions.
 - What happens with stale screens, races, lost replies and crashes.
 
 Nothing can stop a traveler from joining with a second account, or from looking at a friend's screen.

@@ -59,8 +59,8 @@ export query at_address(user: User, db: State, code: Text) -> Destination {
     if succeeds { result == :game(show(user, db, code)) }
   }
 
-  expedition = access.expedition_of_called_off(db, user.id, code)
-    else return :game(show(user, db, code))
+  expedition =
+    access.expedition_of_called_off(db, user.id, code) else return :game(show(user, db, code))
   :called_off_leg(expedition)
 }
 

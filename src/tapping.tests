@@ -69,6 +69,7 @@ fn expect_button_clear_of(tab: BrowserTab, spot: BoundingBox, width: Int, height
     and 0.0 <= button.x <= F64(width) - button.width
   expect not button.overlaps(spot) and not button.overlaps(word)
   expect not tab.bounding_box(css(".reads")).overlaps(word)
+  tab.point_at(weather_button, 10.0, 10.0)  // This fails if something is over it.
 }
 
 // A phone, one on its side, a tablet and a laptop.
@@ -83,11 +84,15 @@ test "wherever the page is scrolled to, a second tap on any word only unchooses 
     for y in [0.0, 75.0, 190.0, 420.0] {
       scroll_to(tab, y)
 
+      // In a wide window, the bar along the top stays there, over any words.
+      bar = tab.bounding_box(css(".shell > header"))
+      top = max(0.0, bar.y + bar.height)
+
       // The button's place depends only on a word's line, so this takes one word from each.
       var last_line = -1000.0
       for spot in tab.bounding_boxes(css(".word:enabled")) {
         middle = spot.y + spot.height / 2.0
-        if spot.y == last_line or not (0.0 < middle < F64(height)) { continue }
+        if spot.y == last_line or not (top < middle < F64(height)) { continue }
         last_line = spot.y
         tap(tab, spot)
         wait(2s)

@@ -14,6 +14,7 @@ pub view CarvedWord(text: Str, is_gone: Bool = false) {
 // Its position is in its label, so that a screen reader can tell repeated words apart.
 pub view ChoosableWord(text: Str, position: Int, is_gone: Bool, is_chosen: Bool, on.choose) {
   <button
+    id="word-{position}"
     class="word plain"
     class.gone={is_gone}
     disabled={is_gone}
