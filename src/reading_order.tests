@@ -1,5 +1,6 @@
 // The order in which words are read, in a passage that mixes scripts. These need a real layout, so
 // they run in Chromium.
+import random
 import test_tabs { BoundingBox, BrowserTab, css }
 import server/scenarios { wait }
 import ../share/passage { Passage }
@@ -71,4 +72,67 @@ test "with four Hebrew words, the traveler still reads “love you”" {
       },
     )
   )
+}
+
+type Script = latin | hebrew | arabic | digits
+
+table sample(script: Script) -> Str {
+  :latin  => "dog"
+  :hebrew => "אחת"
+  :arabic => "اثنان"
+  :digits => ""
+}
+
+// Unicode's levels for an ordinary line of text, in which the odd ones are read from the right. A
+// number goes with the word before it.
+fn levels_of(scripts: [Script]) -> List<Int> {
+  is_from_right = scripts.count(it => it is :hebrew | :arabic) > scripts.count(it => it is :latin)
+  var level = if is_from_right { 1 } else { 0 }
+  var levels = List<Int>()
+  for script in scripts {
+    if script is :hebrew | :arabic { level = 1 }
+    if script is :latin {
+      level = if is_from_right { 2 } else { 0 }
+    }
+
+    levels.push(level)
+  }
+
+  levels
+}
+
+// Two words on a line read from the right if the lowest level from one to the other is odd.
+fn expect_ordinary_order(boxes: [BoundingBox], scripts: [Script]) {
+  levels = levels_of(scripts)
+  for later, box in boxes {
+    for earlier, other in boxes[..later] {
+      expect pixel(other.y) <= pixel(box.y)
+      if pixel(other.y) == pixel(box.y) {
+        expect (other.x > box.x) == (levels[earlier..=later].min() == 1)
+      }
+    }
+  }
+}
+
+test "any mix of scripts and numbers reads as an ordinary line does, and stays put as it weathers" {
+  set_time_limit(5m)
+  seed = each(0..8)
+  var rng = random.new(seed), scripts = List<Script>()
+  while scripts.size < 30 {
+    scripts.extend(List.filled(1 + rng.below(3), Script.all[rng.below(Script.all.size)]))
+    scripts.extend(List.filled(rng.below(2), Script.latin))
+  }
+
+  text = List.filled_by(scripts.size, i => "{sample(scripts[i])}{i},").join(" ")
+  play(() => {
+    var places = List<(Int, Int)>()
+    on_each_rock(text, if seed % 2 == 0 { 390 } else { 1100 }, (screen, tab) => {
+      boxes = tab.bounding_boxes(css(".carved .word"))
+      expect boxes.size == if screen == "traveler" { 6 } else { scripts.size }
+      expect_ordinary_order(boxes, scripts[..boxes.size])
+      from_first = boxes.map(box => (pixel(box.x - boxes[0].x), pixel(box.y - boxes[0].y)))
+      if screen == "players" { places = from_first }
+      if screen == "worn" { expect from_first == places }
+    })
+  })
 }
