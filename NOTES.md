@@ -4,6 +4,7 @@ The *host* carves the passage, and names one friend as the *traveler*. Everyone 
 
 ## Open questions
 
+- **What if the word between two phrases weathers away?** Among Hebrew words, `love אחת you` stands from right to left. Once `אחת` has gone, the players' rock and the replay still have `love` to the right of its scar and `you` to the left, since their words don't move. The traveler's rock and every line of survivors read `love you`.
 - **Should punctuation that moves a word's end count when a rewrite is compared?** Today it does, since pairs are made of the words on the stone. `well—known` is two words and `well-known` is one. It takes a dozen or more such changes to make a whole passage a new one.
 
 ## Rules that must always hold
@@ -19,7 +20,7 @@ Who sees what:
 
 1. The traveler can't see the passage or its removals before six words remain.
 2. Nobody who has been shown the passage becomes the traveler, even if it was in another game and the passage has been carved again. That holds whatever its case or punctuation. So the host can't be the traveler, and once a game has begun, nobody joins, leaves or changes sides.
-3. Surviving words always keep their original order, and no word is rewritten once the game has begun.
+3. Surviving words always keep their original order, and read in it on every screen. No word is rewritten once the game has begun.
 4. Removing a repeated word takes away only the occurrence that was chosen.
 5. Only the player whose turn it is removes a word. They remove just one, and it never comes back.
 6. Weathering stops at six words, never sooner or later.
@@ -58,7 +59,7 @@ Who sees what:
 - A passage has 30 to 50 words. The host writes it before the moods are dealt.
 - README.md says where a word ends. Other scripts' commas and question marks, such as `،`, `؟` and `，`, don't end one. Punctuation with no word before it, as in `...and`, stays on the word after it. A word has up to 30 characters, and anything with no letter or digit is left out. The whole text has up to 10,000 bytes.
 - A passage that's already carved keeps its words, however they'd be counted today. Its host can see it, begin with it or rewrite it. A rewrite has to meet today's count, which is shown as it's typed.
-- Words run from right to left if most of those that are shown are in a script such as Hebrew or Arabic.
+- Words run from right to left if most of those that are shown are in a script such as Hebrew or Arabic. Neighboring words of one direction read in that direction, as in an ordinary line of text, and a number goes with the word before it. On the players' rock and in the replay, a word that's gone still counts, so the others never move.
 - The page asks before a suggestion or Escape discards what the host has written.
 - The traveler finds the six words without the punctuation at their ends, and without the gaps between them.
 - There are twelve moods. A lot decides who goes first, and turns then follow the list of players.

@@ -96,7 +96,7 @@ The compiler also checks that the page doesn't read the date from the device, ex
 
 - They cover calls that don't panic, and they take Stet's store and sign-in on trust. They say nothing of how long a reply takes.
 - The saved rules are about changes, so they don't look at rows that another build saved.
-- The proofs are about what the server saves and sends, and not how the page shows it. In a passage that mixes left-to-right and right-to-left scripts, a phrase can read backwards on the rock (REVIEWS.md).
+- The proofs are about what the server saves and sends, and not how the page shows it.
 - The claims share some code with the program, and so wouldn't notice a mistake in it. That code divides a passage into words, strips their punctuation, gives a turn's time limit and counts a day's games. It also says whom a host may name as the traveler, though the check as a game begins is proved separately.
 - The proofs of secrecy are about reading a passage or a deal. They don't rule out a mutation that gives one away by what it saves elsewhere, such as a new game's name, who goes first or a person's name. Nor do they rule out a route that compares one with a guess without opening it.
 
@@ -119,6 +119,7 @@ The compiler also checks that the page doesn't read the date from the device, ex
 - That games which an earlier release saved open with the same words and result. src/old_games.tests starts the server on such a release's data.
 - That the others can finish a game, whichever one person walks away after it has begun.
 - Everything on the page, including that a click sends its own word's position, which way the words run, the deadline that it shows, that its buttons come on time whatever the device's clock says, and playing the replay. That includes keeping a carver's writing. Four tests of layout, for Hebrew, the standings on a phone, the choices for carving again and the links after a game is called off, only run with `stet test FILE --browser`.
+- That words read in the order that they were carved, in a passage that mixes scripts. src/reading_order.tests measures drawn passages on each rock.
 - That a second tap on a word never removes it. src/tapping.tests taps every line of the rock, in four sizes of window and at several scroll positions.
 - What happens with stale screens, races, lost replies and crashes.
 

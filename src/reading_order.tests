@@ -136,3 +136,17 @@ test "any mix of scripts and numbers reads as an ordinary line does, and stays p
     })
   })
 }
+
+test "a remnant in a list is one ordinary line, which runs the way that most of its words do" {
+  (phrase, direction) = each(("dog bites man", "ltr"), ("love you", "rtl"))
+  play(() => {
+    text = "{phrase} " + "{one} {two} {three} {four} ".repeat(7)
+    friends = gathered().in_new_game(passage: Passage.of(text) else never)
+    friends.begin()
+    friends.finish()
+    tab = friends.bo.open_tab("/")
+    tab.screenshot("mixed-list-{direction}")
+    expect tab.texts(css(".remnant span[dir={direction}] > .word"))
+      == [text.words().list()[..6].join(" ")]
+  })
+}

@@ -4,10 +4,28 @@ import unicode
 
 // Returns a value for the `dir` attribute.
 pub fn of(text: Str) -> Literal {
-  var lead = 0
-  for word in unicode.words(text) { lead += leaning(word) }
-  if lead > 0 { "rtl" } else { "ltr" }
+  if lead(text) > 0 { "rtl" } else { "ltr" }
 }
+
+// Neighboring words that are read the same way, by their positions. `end` is just past the last.
+pub data Run { key start: Int, end: Int, direction: Literal }
+
+// As in an ordinary line of text, a number goes with the word before it.
+pub fn runs(words: [Text]) -> List<Run> {
+  var found = List<Run>(), direction = of(words.join(" "))
+  for position, word in words {
+    if lead(word) != 0 { direction = of(word) }
+    if found.last()?.direction == direction {
+      found[found.size - 1].end += 1
+    } else {
+      found.push(Run { start: position, end: position + 1, direction })
+    }
+  }
+
+  found
+}
+
+fn lead(text: Str) -> Int { unicode.words(text).sum(leaning) }
 
 // This is 1 for a word that's read from the right, -1 from the left, and 0 for a number.
 fn leaning(word: Str) -> Int {

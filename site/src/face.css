@@ -1,13 +1,16 @@
+.lines { text-align: center }
+
 .face {
-  display: flex;
-  flex-wrap: wrap;
-  justify-content: center;
-  gap: .15em .1em;
+  word-spacing: -.23em;  /* Each word's padding stands in for most of the space. */
   font-size: clamp(1rem, 3.1cqw, 1.7rem);
   line-height: 1.3;
 }
 
 .word {
+  display: inline-block;
+  margin-block: .075em;
+  vertical-align: top;
+  word-spacing: normal;
   min-width: 1.5rem;
   text-align: center;
   padding: .28em .25em;

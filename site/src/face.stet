@@ -2,9 +2,33 @@
 import ./direction
 import ./mountainside { Mountainside }
 
-// `text` is what the children say.
-pub view Face(text: Str, children: view()) {
-  <Mountainside><div class="face carved" dir={direction.of(text)}>children()</div></Mountainside>
+// `word` draws the word at each position.
+pub view Face(words: List<Text>, word: view(Int)) {
+  <Mountainside>
+    <div class="face carved"><InReadingOrder words={words} word={word}/></div>
+  </Mountainside>
+}
+
+pub view PlainFace(words: List<Text>) {
+  <Face words={words}>
+    view word(position) { <CarvedWord text={words[position]}/> }
+  </Face>
+}
+
+// Each word is a box, and a browser doesn't look inside boxes to put them in order. So it's told
+// which way each run of them is read.
+pub view InReadingOrder(words: List<Text>, word: view(Int)) {
+  <div class="lines" dir={direction.of(words.join(" "))}>
+    for run in direction.runs(words) {
+      if run.start > 0 { " " }
+      <span dir={run.direction}>
+        for position in run.start..run.end {
+          if position > run.start { " " }
+          word(position)
+        }
+      </span>
+    }
+  </div>
 }
 
 pub view CarvedWord(text: Str, is_gone: Bool = false) {

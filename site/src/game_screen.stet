@@ -35,7 +35,9 @@ view GameScreen(code: Text) at "/games/{code}" in Shell {
 }
 
 view Game(game: GameView) {
-  <title>{if wording.is_your_move(game) { "Your turn at {game.place}" } else { game.place }}</title>
+  <title>
+    {if wording.is_your_move(game) { "Your turn at {game.place}" } else { game.place }}
+  </title>
   <header>
     <hgroup>
       <h1>

@@ -2,7 +2,7 @@
 import icons { Icon }
 import widgets/dialog
 import ../../share/passage { fewest_words, most_words }
-import ./face { CarvedWord, Face }
+import ./face { PlainFace }
 import ./suggestions
 
 pub view PassageField(edit text: Text) {
@@ -52,8 +52,5 @@ fn count_note(count: Int) -> Text {
 }
 
 pub view Preview(words: List<Text>) {
-  <Face text={words.join(" ")}>
-    if words.is_empty() { <CarvedWord text="Your words here"/> }
-    for i, word in words key i { <CarvedWord text={word}/> }
-  </Face>
+  <PlainFace words={if words.is_empty() { ["Your words here"] } else { words }}/>
 }

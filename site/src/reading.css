@@ -3,7 +3,8 @@
   .reading { grid-template-columns: minmax(0, 1fr) }
 }
 
-.remnant { display: flex; flex-wrap: wrap; justify-content: center; align-content: center; gap: .4em 1em; min-height: 52cqw; font-size: 6.5cqw }
+.remnant { display: grid; align-content: center; min-height: 52cqw; font-size: 6.5cqw; word-spacing: .67em }
+.word { display: inline-block; margin-block: .2em; vertical-align: top }
 
 .moods { display: grid; grid-template-columns: 1fr 1fr; gap: .5rem }
 .moods button { display: flex; align-items: center; justify-content: start; gap: .6rem; padding: .5rem; border: 1px solid var(--border); border-radius: var(--radius); line-height: 1.25 }

@@ -2,7 +2,7 @@
 import ../../share/mood { Mood }
 import ../../src/game_view { GameView }
 import ../../src/playing
-import ./direction
+import ./face { InReadingOrder }
 import ./mood_icon { MoodIcon }
 import ./mountainside { Mountainside }
 import ./standings { Standings }
@@ -12,11 +12,13 @@ pub view Reading(game: GameView, remnant: List<Text>) {
 
   <div class="reading">
     <Mountainside>
-      <p class="remnant carved" dir={direction.of(remnant.join(" "))}>
-        for i, word in remnant key i {
-          <span class="word" style.animation-delay="{i * 350}ms">{word}</span>
-        }
-      </p>
+      <div class="remnant carved">
+        <InReadingOrder words={remnant}>
+          view word(i) {
+            <span class="word" style.animation-delay="{i * 350}ms">{remnant[i]}</span>
+          }
+        </InReadingOrder>
+      </div>
     </Mountainside>
     <div class="card stack">
       <h2>"What is its mood?"</h2>

@@ -1,7 +1,7 @@
 // Finished games, as pictures of their six words.
 import widgets/relative_time { RelativeTime }
 import ../../src/overview { Remnant }
-import ./face { CarvedWord, Face }
+import ./face { PlainFace }
 import ./mood_icon { MoodIcon }
 
 pub view Remnants(remnants: List<Remnant>) {
@@ -12,7 +12,7 @@ pub view Remnants(remnants: List<Remnant>) {
 
 view RemnantTile(remnant: Remnant) {
   <a class="remnant" href="/games/{remnant.code}">
-    <Face text={remnant.words}><CarvedWord text={remnant.words}/></Face>
+    <PlainFace words={[remnant.words]}/>
     <div class="caption">
       if remnant.picked is some(mood) { <MoodIcon mood={mood}/> }
       <div>

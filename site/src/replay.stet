@@ -36,9 +36,12 @@ pub view Replay(game: GameView, words: List<ShownWord>) {
   }
 
   <div class="stack">
-    <Face text={wording.as_carved(words)}>
-      for position, word in words key position {
-        <CarvedWord text={word.text} is_gone={word.gone_at is some(at) and at <= @step}/>
+    <Face words={wording.as_carved(words)}>
+      view word(position) {
+        <CarvedWord
+          text={words[position].text}
+          is_gone={words[position].gone_at is some(at) and at <= @step}
+        />
       }
     </Face>
     <div class="card controls">

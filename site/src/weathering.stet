@@ -30,8 +30,8 @@ pub view Weathering(game: GameView, turn: ShownTurn, words: List<ShownWord>) {
     @clicked_spot = page.rect("#word-{position}")
   }
 
-  // A move can't be undone, so its button stays off the chosen word, and off the spot where that was
-  // clicked. The page may have scrolled since, or shifted as the turn came.
+  // A move can't be undone, so its button stays off the chosen word, and off the spot where that
+  // was clicked. The page may have scrolled since, or shifted as the turn came.
   task keep_button_clear {
     run while @can_move
     restart on @chosen
@@ -55,12 +55,12 @@ pub view Weathering(game: GameView, turn: ShownTurn, words: List<ShownWord>) {
 
   <div class="with-aside">
     <div class="stack">
-      <Face text={wording.as_carved(words)}>
-        for position, word in words key position {
+      <Face words={wording.as_carved(words)}>
+        view word(position) {
           <ChoosableWord
-            text={word.text}
+            text={words[position].text}
             position={position}
-            is_gone={word.gone_at is not none}
+            is_gone={words[position].gone_at is not none}
             is_chosen={@chosen == position}
             on.choose={choose(position)}
           />
@@ -93,9 +93,9 @@ pub view Weathering(game: GameView, turn: ShownTurn, words: List<ShownWord>) {
 pub view BeingRead(game: GameView, words: List<ShownWord>) {
   <div class="with-aside">
     <div class="stack">
-      <Face text={wording.as_carved(words)}>
-        for position, word in words key position {
-          <CarvedWord text={word.text} is_gone={word.gone_at is not none}/>
+      <Face words={wording.as_carved(words)}>
+        view word(position) {
+          <CarvedWord text={words[position].text} is_gone={words[position].gone_at is not none}/>
         }
       </Face>
       <div class="card reads">

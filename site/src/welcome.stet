@@ -26,8 +26,8 @@ view Demonstration() {
     }
   }
 
-  <Face text={example}>
-    for i, word in @words key i { <CarvedWord text={word} is_gone={@gone.has(i)}/> }
+  <Face words={@words}>
+    view word(i) { <CarvedWord text={@words[i]} is_gone={@gone.has(i)}/> }
   </Face>
 }
 

@@ -39,7 +39,7 @@ pub fn removal(game: GameView, words: [ShownWord], step: Int) -> Text? {
   "{player_name(game, try word.taken_by)} took “{passage.bare(word.text)}”"
 }
 
-pub fn as_carved(words: [ShownWord]) -> Text { words.map(word => word.text).join(" ") }
+pub fn as_carved(words: [ShownWord]) -> List<Text> { words.map(word => word.text) }
 
 // The words that a traveler would find, if the one at `without` went too.
 pub fn as_found(words: [ShownWord], without: Int? = none) -> Text {
