@@ -61,7 +61,7 @@ Who sees what:
 - A passage that's already carved keeps its words, however they'd be counted today. Its host can see it, begin with it or rewrite it. A rewrite has to meet today's count, which is shown as it's typed.
 - Words run from right to left if most of those that are shown are in a script such as Hebrew or Arabic. Neighboring words of one direction read in that direction, as in an ordinary line of text, and a number goes with the word before it. On the players' rock and in the replay, a word that's gone still counts, so the others never move.
 - The page asks before a suggestion or Escape discards what the host has written.
-- The traveler finds the six words without the punctuation at their ends, and without the gaps between them.
+- The traveler finds the six words without the punctuation at their ends, and without the gaps between them. They're on the rock in capitals, and beneath it as they were spelled.
 - There are twelve moods. A lot decides who goes first, and turns then follow the list of players.
 - A move is two taps with no scrolling between them, on a word and then on its button. The button is at the window's foot, or below the rock if that's in view. If it would be near the word, or near the spot that was tapped, it floats in another third of the window.
 - Players see who took each word. The traveler sees whose turn it is and how many turns are left, and so can work out the passage's length.

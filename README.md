@@ -10,6 +10,8 @@ A rewrite is still the same passage if it shares twelve or more pairs of neighbo
 
 A word ends at a space, a long dash or an ellipsis (…). It also ends after two or more dots, two or more hyphens, or one of `,` `;` `:` `?` `!`, when a letter comes straight after, and it keeps that punctuation. Any other join stays one word, such as `1,000`, `U.S.` or `end.Then`, so a remnant can still read as more than six words.
 
+The rock's capitals follow no particular language, so Turkish `sinir` and `sınır` are both `SINIR` there. The traveler is also shown the six words beneath the rock, spelled as they were carved.
+
 To run it and check it:
 
     stet run --watch    # serves it at http://127.0.0.1:8081, with no settings needed
@@ -118,7 +120,7 @@ The compiler also checks that the page doesn't read the date from the device, ex
 - That a game which is carved again has a different name from the last, and doesn't show where it came from.
 - That games which an earlier release saved open with the same words and result. src/old_games.tests starts the server on such a release's data.
 - That the others can finish a game, whichever one person walks away after it has begun.
-- Everything on the page, including that a click sends its own word's position, which way the words run, the deadline that it shows, that its buttons come on time whatever the device's clock says, and playing the replay. That includes keeping a carver's writing. Four tests of layout, for Hebrew, the standings on a phone, the choices for carving again and the links after a game is called off, only run with `stet test FILE --browser`.
+- Everything on the page, including that a click sends its own word's position, that the traveler is shown the six words' spelling, which way the words run, the deadline that it shows, that its buttons come on time whatever the device's clock says, and playing the replay. That includes keeping a carver's writing. Four tests of layout, for Hebrew, the standings on a phone, the choices for carving again and the links after a game is called off, only run with `stet test FILE --browser`.
 - That words read in the order that they were carved, in a passage that mixes scripts. src/reading_order.tests measures drawn passages on each rock.
 - That a second tap on a word never removes it. src/tapping.tests taps every line of the rock, in four sizes of window and at several scroll positions.
 - What happens with stale screens, races, lost replies and crashes.

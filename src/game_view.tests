@@ -191,7 +191,7 @@ test "the traveler reads a Hebrew remnant from right to left" {
 fn expect_words_to_run(tab: BrowserTab, direction: Str) {
   expect tab.count(css(".word")) > 0
   expect tab.count(css(".carved > [dir={direction}] .word")) == tab.count(css(".word"))
-  for line in ["#reads", "blockquote"] {
+  for line in ["#reads", "#spelled", "blockquote"] {
     expect tab.count(css("{line}[dir={direction}]")) == tab.count(css(line))
   }
 }

@@ -5,6 +5,7 @@
 
 .remnant { display: grid; align-content: center; min-height: 52cqw; font-size: 6.5cqw; word-spacing: .67em }
 .word { display: inline-block; margin-block: .2em; vertical-align: top }
+#spelled { max-width: none; font: italic 1.45rem / 1.25 var(--font-heading); text-align: center }
 
 .moods { display: grid; grid-template-columns: 1fr 1fr; gap: .5rem }
 .moods button { display: flex; align-items: center; justify-content: start; gap: .6rem; padding: .5rem; border: 1px solid var(--border); border-radius: var(--radius); line-height: 1.25 }

@@ -2,6 +2,7 @@
 import ../../share/mood { Mood }
 import ../../src/game_view { GameView }
 import ../../src/playing
+import ./direction
 import ./face { InReadingOrder }
 import ./mood_icon { MoodIcon }
 import ./mountainside { Mountainside }
@@ -9,17 +10,22 @@ import ./standings { Standings }
 
 pub view Reading(game: GameView, remnant: List<Text>) {
   var chosen: Mood? = none
+  live line = remnant.join(" ")
 
   <div class="reading">
-    <Mountainside>
-      <div class="remnant carved">
-        <InReadingOrder words={remnant}>
-          view word(i) {
-            <span class="word" style.animation-delay="{i * 350}ms">{remnant[i]}</span>
-          }
-        </InReadingOrder>
-      </div>
-    </Mountainside>
+    <div class="stack">
+      <Mountainside>
+        <div class="remnant carved">
+          <InReadingOrder words={remnant}>
+            view word(i) {
+              <span class="word" style.animation-delay="{i * 350}ms">{remnant[i]}</span>
+            }
+          </InReadingOrder>
+        </div>
+      </Mountainside>
+      // Capitals can make two words look alike, as they do "sinir" and "sınır".
+      <p id="spelled" dir={direction.of(@line)}>{@line}</p>
+    </div>
     <div class="card stack">
       <h2>"What is its mood?"</h2>
       <div class="moods">
