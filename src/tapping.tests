@@ -131,3 +131,15 @@ test "the button keeps clear of a word that's chosen before the turn comes, as t
     }
   })
 }
+
+test "the button for the longest word fits a phone, in its card or floating" {
+  play(() => {
+    friends = gathered().in_new_game(passage: "{"W".repeat(30)} ".repeat(50))
+    friends.begin()
+    tab = friends.screen_of(friends.player_to_move(), 390, 664)
+    for spot in tab.bounding_boxes(css(".word"))[..3] {
+      tap(tab, spot)
+      expect_button_clear_of(tab, spot, 390, 664)
+    }
+  })
+}

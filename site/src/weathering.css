@@ -1,7 +1,7 @@
 .reads { display: flex; flex-wrap: wrap; align-items: center; justify-content: end; gap: .75rem 1.5rem }
 .reads > div { flex: 1 1 18rem }
 .reads p { max-width: none; font: italic 1.1rem / 1.4 var(--font-heading) }
-.reads button { height: auto; white-space: normal }
+.reads button { max-width: 100%; height: auto; white-space: normal }
 
 /* The button for a chosen word stays in reach, however tall the rock is. */
 .pinned { position: sticky; bottom: .5rem; border-color: var(--primary); box-shadow: 0 4px 20px #0003 }
