@@ -83,7 +83,7 @@ For what the server sends to a game's screen, including its refusals (src/game_v
 - While more than six words remain, the traveler is sent the same whatever the words are and whichever have gone. Only how many there are shows.
 - At six, the traveler is sent the survivors in the order that they were carved. Until the game is finished, nothing that they're sent depends on what the other words were, where they stood, or when or by whom they were taken.
 - Once the game has begun, players are sent every word in its place, and when and by whom it was taken, if it was. So is the traveler, once it's finished.
-- At a called-off later leg's address, its expedition's party are sent that expedition's code, and nobody else is.
+- At a called-off later leg's address, its expedition's party are sent that expedition's code. Anyone else is sent what they would be if there had been no such leg.
 - Each player is sent the mood that they were dealt. Until the game is finished, nobody's screen depends on another player's mood.
 
 For the other routes (src/main.stet, src/access.stet, src/deadlines.stet and src/invitations.stet):

@@ -4,7 +4,7 @@ import server/backend { User }
 import server/private_rows { Private }
 import ../share/mood { Mood }
 import ../share/passage
-import ./game_view { GameView }
+import ./game_view { Destination, GameView }
 import ./inscription { Inscription }
 import ./state { State }
 
@@ -13,6 +13,37 @@ type Outcome<T, E> = shown(T) | refused(E)
 
 fn outcome<T, E>(ask: fn() -> T fails E) -> Outcome<T, E> {
   :shown(ask() catch refusal { return :refused(refusal) })
+}
+
+// The page asks `at_address`, and the proofs below are about `show`. For any game that exists, the
+// two give the same answer or the same refusal.
+pub fn shows_game_at_its_address(db: State, user: User, code: Text) -> ProofOnly<Bool>
+    fails nothing {
+  claim result
+
+  if not db.games.has(code) { return proof_only(true) }
+  first = outcome(() => game_view.at_address(user, db, code))
+  second = outcome(() => Destination.game(game_view.show(user, db, code)))
+  proof_only(identical(first, second))
+}
+
+// Someone outside the party is sent the same for a called-off leg as if its code had never been
+// used.
+pub fn hides_called_off_leg_from_outsiders(
+  edit db: State,
+  user: User,
+  code: Text,
+  expedition: Text,
+) -> ProofOnly<Bool> fails nothing {
+  claim result
+
+  if db.expeditions.get(expedition)?.rota.has(user.id) == true { return proof_only(true) }
+
+  db.called_off_legs.remove(code)
+  first = outcome(() => game_view.at_address(user, db, code))
+  db.called_off_legs.put(code, expedition)
+  second = outcome(() => game_view.at_address(user, db, code))
+  proof_only(identical(first, second))
 }
 
 // A stranger is sent the same whatever the stone is. So is everyone but the host while friends
