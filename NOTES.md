@@ -5,7 +5,7 @@ The *host* carves the passage, and names one friend as the *traveler*. Everyone 
 ## Open questions
 
 - **What if the word between two phrases weathers away?** Among Hebrew words, `love אחת you` stands from right to left. Once `אחת` has gone, the players' rock and the replay still have `love` to the right of its scar and `you` to the left, since their words don't move. The traveler's rock and every line of survivors read `love you`.
-- **Should punctuation that moves a word's end count when a rewrite is compared?** Today it does, since pairs are made of the words on the stone. `well—known` is two words and `well-known` is one. It takes a dozen or more such changes to make a whole passage a new one.
+- **Should punctuation that moves a word's end count when a rewrite is compared?** Today it does, since pairs are made of the words on the stone. `well—known` is two words and `well-known` is one. It takes at least nine such changes to make a whole passage a new one.
 
 ## Rules that must always hold
 

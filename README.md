@@ -6,7 +6,7 @@ The host can choose an *expedition* instead of a single game. That's a run of ga
 
 Anyone who was in a finished game or leg can *carve its passage again*, and is then the host of a new game with the same words. Old friends can join it as players, but its traveler has to be someone who hasn't met the passage, unless the host rewrites it to a new one.
 
-A rewrite is still the same passage if it shares twelve or more pairs of neighboring words with the one that was carved again. A pair has to be in the same order, and counts only as often as both passages have it. Case and punctuation are ignored, also inside a word, and `i`, `ı`, `I` and `İ` are one letter. That rule can't always be right. With eleven pairs or fewer anyone may travel, even if the rewrite keeps twelve words in a row, or is the old words shuffled. And a new passage that happens to share twelve is taken for the old one.
+A rewrite is still the same passage if it shares twelve or more pairs of neighboring words with the one that was carved again. A pair has to be in the same order, and counts only as often as both passages have it. Case and punctuation are ignored, also inside a word, and `i`, `ı`, `I` and `İ` are one letter. That rule can't always be right. With eleven pairs or fewer anyone may travel, even if the rewrite keeps twelve words in a row, or is the old words shuffled. A new passage that happens to share twelve is taken for the old one. And words end as the next paragraph says, so a comma or a long dash that divides one makes two other words.
 
 A word ends at a space, a long dash or an ellipsis (…). It also ends after two or more dots, two or more hyphens, or one of `,` `;` `:` `?` `!`, when a letter comes straight after, and it keeps that punctuation. Any other join stays one word, such as `1,000`, `U.S.` or `end.Then`, so a remnant can still read as more than six words.
 
@@ -57,7 +57,7 @@ For an expedition and its legs, as well as the rules above:
 - A leg is counted as it finishes, once, with its traveler, and the next carver's time starts then.
 - A member is gone only if they leave between legs, call off a later leg, or run out of time to carve and another remaining member goes on without them. Nobody comes back. The time to carve restarts only if it's the carver who goes.
 - Calling off the first leg deletes the expedition, and nothing else does. One that's over never changes.
-- A later leg that's called off leaves a note of its expedition, which stays for good.
+- A later leg that's called off leaves a note of which expedition it was in, and no such note is ever removed.
 
 For the rota and the score (src/expedition.stet, src/expedition_view.stet and src/legs.stet):
 - The next traveler is the first remaining member who hasn't traveled, and the carver is the one before them, or else the last. The carver has ten minutes, or three days at the slow pace.
@@ -129,7 +129,7 @@ Nothing can stop a traveler from joining with a second account, or from looking 
 
 ## Stet's parts
 
-The page uses the starter's look, icons, avatars, relative times, dialogs, menus and toasts, and extra/data_table for an expedition's standings. A game's people are a short list in turn order, and finished games are pictures, so those aren't tables. Tooltips were left out because the hints for moods are written beside them.
+The page uses the starter's look, icons, avatars, relative times, dialogs, menus and toasts, and extra/data_table for an expedition's standings. A game's people are a short list in turn order, and finished games are pictures, so those aren't tables. Tooltips were left out because the hints for moods are written beside them. The floating Weather button isn't in a floating.Panel, which sits beside its anchor, where a second tap could land.
 
 ## Putting it online
 Stet's pages are experimental, and `stet doc KNOWN.pages` lists their known bugs.
