@@ -1,6 +1,6 @@
 # The Weathered Inscription
 
-A word game for three to nine friends. The host carves about forty words into a mountainside, and names a traveler. Everyone else is dealt a secret mood, and they take turns weathering away one word until six remain. The traveler then reads those six and picks their mood, and a replay shows the face wearing down. If the traveler hasn't picked after ten minutes, or three days in a slow game, any player may end the game unread.
+A word game for three to nine friends. The host carves 30 to 50 words into a mountainside, and names a traveler. Everyone else is dealt a secret mood, and they take turns weathering away one word until six remain. The traveler then reads those six and picks their mood, and whoever holds it wins. A replay shows the face wearing down. The others may skip a turn after two minutes, or a day in a slow game. If the traveler hasn't picked after ten minutes, or three days in a slow game, any player may end the game unread.
 
 The host can choose an *expedition* instead of a single game. That's a run of games, called *legs*, with one party and one score, in which everyone travels once. Whoever holds the picked mood gets 2 points, and the traveler then gets 1. Between legs a member may leave, and the others may go on without a carver who takes more than ten minutes, or three days at the slow pace.
 
@@ -23,6 +23,12 @@ The tests that choose a word or measure the page need Chromium too.
 Anyone can make an account, with a code that's mailed to them. With no mail settings, `stet run` prints that mail instead, but a built server lets nobody join. To try a game alone, sign up in three browser profiles. An admin is optional, and manages accounts at /people, but can't see other people's games.
 
 Start reading at src/inscription.stet, src/game.stet and src/expedition.stet, which are the data. src/rules.stet, src/expedition_rules.stet and src/encounter_rules.stet say how it may change, and src/access.stet says who may see and do what. The page is in site/, and NOTES.md has the rules in words.
+
+## Limits
+
+- Punctuation that moves a word's end counts when a rewrite is compared. `great-est` is still "greatest", but `great—est` is two other words. So nine or more such changes can make a whole passage a new one.
+- A passage that's typed into a new game is always a new one, so its traveler may know it.
+- Words never move on the players' rock or in the replay, so one that's gone still decides where its neighbors stand. Among Hebrew words, `love אחת you` runs from right to left, and once `אחת` has gone, `love` is still to the right of its scar and `you` to the left. The traveler's rock reads `LOVE YOU`.
 
 ## What's proved
 
