@@ -59,6 +59,21 @@ test "if calling a leg off ends the expedition, its page names the winners" {
   })
 }
 
+test "if calling a leg off ends the expedition, the party can play again from its page" {
+  play(() => {
+    party = set_out(["Bo", "Cy"])
+    party.finish(party.code, :mood_of("Bo"))
+    [ann, bo] = party.calling_off_before(["Ann", "Bo"]) else never
+    ann.click("Carve the next passage")
+    ann.type("Passage", "rock ".repeat(30))
+    ann.click("Carve it")
+    wait(2s)
+    bo.click("Join Ann's next game")
+    expect bo.address() == ann.address() and bo.texts(css(".person .name")) == ["Ann", "Bo"]
+    expect bo.is_visible("The passage is hidden in mist until the game begins.")
+  })
+}
+
 test "someone outside the party can't tell a called-off leg from a code that doesn't exist" {
   play(() => {
     address = after_first_leg().calling_off_before(["Ann"])[0].address()

@@ -184,6 +184,20 @@ test "twelve words in a row make a new passage, but thirteen or half of them don
   expect_cy_to_travel(may_travel, kings_boast, words.join(" "))
 }
 
+test "a hyphen inside a word keeps its two pairs, but a long dash makes other words" {
+  (greatest, may_travel) = each(("great-est", false), ("great—est", true))
+  kept = "I was the {greatest} king these mountains have ever known. I built ten"
+  expect_cy_to_travel(may_travel, kings_boast, kept + " rock".repeat(20))
+}
+
+test "a passage that's typed into a new game is a new one, even for a traveler who knows it" {
+  play(() => {
+    typed = won_by_bo().in_new_game(passage: kings_boast)
+    expect typed.objection_to(typed.cy) == ""
+    typed.ann.send(typed.beginning())
+  })
+}
+
 test "a pair of words counts as often as both passages have it" {
   (rewrite, may_travel) =
     each(("la ".repeat(29) + "di", false), ("la la " + "di ".repeat(30), true))

@@ -1,6 +1,6 @@
 // What the party is shown and offered once an expedition is over.
 import test_tabs { BrowserTab, css }
-import server/scenarios { wait }
+import server/scenarios { move_clock, wait }
 import ./account { joined }
 import ./friends { kings_boast }
 import ./gathering
@@ -71,6 +71,20 @@ test "when a party of three loses one, the page names the winner, if anyone has 
     party.finish(party.code, reading)
     party.who("Bo").send(party.leaving())
     expect verdict(party.tab_of("Cy", party.code)) == expected
+  })
+}
+
+test "going on without the carver ends an expedition of three" {
+  play(() => {
+    party = set_out(["Bo", "Cy"])
+    party.finish(party.code, :mood_of("Bo"))
+    ann = party.tab_of("Ann", party.code)
+    move_clock(10m)
+    wait(3s)
+    ann.click("Go on without Cy")
+    ann.click("Go on")
+    expect ann.is_visible("The expedition is over.") and verdict(ann) == "Bo wins it!"
+    expect shown_standings(ann) == "Bo 2, Cy Gone 1, Ann 0"
   })
 }
 

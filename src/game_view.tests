@@ -168,6 +168,24 @@ test "the replay removes words in the order that they were taken, and says who t
   })
 }
 
+test "the traveler and the list of remnants lose a word's symbols, and the replay keeps them" {
+  play(() => {
+    friends = gathered().in_new_game(passage: "I owe you $100 or 50%" + " rock".repeat(24))
+    friends.begin()
+    friends.wear_down_to([0, 1, 2, 3, 4, 5])
+    tab = friends.tab_of(friends.cy)
+    expect on_the_rock(tab) == "I owe you 100 or 50"
+    expect tab.texts(css("#spelled")) == ["I owe you 100 or 50"]
+
+    tab.click("Sorry")
+    tab.click("Declare it sorry")
+    wait(1m)
+    expect on_the_rock(tab) == "I owe you $100 or 50%"
+    tab.visit("/")
+    expect tab.texts(css(".remnant .word")) == ["I owe you 100 or 50"]
+  })
+}
+
 const in_hebrew: Passage = "אחת שתיים שלוש ארבע חמש שש שבע שמונה תשע עשר ".repeat(4)
 
 fn wear_to_seven(friends: Friends, text: Passage) {

@@ -108,6 +108,21 @@ test "words with no space between them are counted as they're carved" with test_
   })
 }
 
+test "a dash or an ellipsis before a word isn't carved, but three dots are" with test_tabs {
+  play(() => {
+    tab = joined("Ann").open_tab("/carve")
+    five_words = "“…and —Hola ...so me & you"
+    tab.type("Passage", five_words + " rock".repeat(24))
+    tab.click("Carve it")
+    expect tab.is_visible("Carve between 30 and 50 words.")
+
+    tab.type("Passage", five_words + " rock".repeat(25))
+    tab.click("Carve it")
+    expect tab.address().starts_with("/games/") and tab.count(css(".word")) == 30
+    expect on_the_rock(tab) == "and Hola ...so me you" + " rock".repeat(25)
+  })
+}
+
 test "the host rewrites the passage while friends gather" with test_tabs {
   play(() => {
     friends = gathered()

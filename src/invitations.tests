@@ -1,6 +1,6 @@
 import tasks
 import test_tabs { css, open_tab }
-import server/scenarios { becomes_true, wait }
+import server/scenarios { becomes_true, kill, start, wait }
 import ./account { join_by_form, joined }
 import ./friends { Friends, finished, gathered, kings_boast, other_passage }
 import ./gathering
@@ -96,6 +96,36 @@ test "someone who is sent away can't come back" {
     friends.ann.send(Server.invitations.send_away(friends.code, friends.id_of(friends.bo)))
     expect friends.bo.send(Server.invitations.join(friends.code)) fails e
       and e.message == "The host has sent you away from this game."
+  })
+}
+
+test "someone who is sent away stays away, whatever the host does next" {
+  // A rewrite only saves the game's own row if its passage was carved again.
+  is_carved_again = each(false, true)
+  play(() => {
+    friends = if is_carved_again {
+      first = finished()
+      first.carved_again(first.ann, first.bo, joined("Ed"))
+    } else {
+      gathered()
+    }
+
+    Friends { ann, bo, cy, code } = friends
+    ann.send(Server.invitations.send_away(code, friends.id_of(bo)))
+    for step in ["naming", "rewriting", "restarting", "sending another away"] {
+      match step {
+        "naming" => ann.send(friends.naming(cy))
+        "rewriting" => _ = ann.send(friends.rewriting(other_passage))
+        "restarting" => {
+          kill()
+          start([])
+        }
+        else => ann.send(Server.invitations.send_away(code, friends.id_of(cy)))
+      }
+
+      expect bo.send(Server.invitations.join(code)) fails e
+        and e.message == "The host has sent you away from this game."
+    }
   })
 }
 

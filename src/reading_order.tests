@@ -74,6 +74,22 @@ test "with four Hebrew words, the traveler still reads “love you”" {
   )
 }
 
+test "a word that's gone still parts its neighbors on the players' rock, but not the traveler's" {
+  set_time_limit(2m)
+  play(() => {
+    friends = gathered().in_new_game(passage: "love {one} you" + " {two}".repeat(27))
+    friends.begin()
+    friends.wear_down_to([0, 2, 3, 4, 5, 6])
+    (player, traveler) = (friends.tab_of(friends.bo), friends.tab_of(friends.cy))
+    for tab in [player, traveler] { tab.resize(1100, 800) }
+
+    [love, scar, you, ..] = player.bounding_boxes(css(".carved .word")) else never
+    expect love.y == scar.y == you.y and you.x < scar.x < love.x
+    expect player.texts(css(".word.gone"))[0] == one
+    expect lines_on_the_rock(traveler)[0].ends_with("love you")
+  })
+}
+
 type Script = latin | hebrew | arabic | digits
 
 table sample(script: Script) -> Str {
