@@ -7,11 +7,11 @@ import server/store
 import ./encounter_rules
 import ./encounters { Encounter }
 import ./expedition { Expedition }
-import ./expedition_rules
 import ./game { Game, Leg }
 import ./roles { Role }
 import ./inscription { Inscription }
 import ./rules { unsealed }
+import ./rules/expedition_rules
 import ../share/mood { Mood }
 
 // A form shows the message that follows each `where`.
@@ -117,7 +117,8 @@ pub State is saved_state.Stored {
   // This runs after every change, whichever mutation, job or sign-up made it. If a rule is broken,
   // nothing is saved.
   fn rules(before: State, after: State, edit tx: saved_state.Tx) {
-    State { names, games, stones, deals, expeditions, called_off_legs, encounters } = after
+    // A new table won't compile until it's listed here, so that its rules aren't forgotten.
+    State { names, games, stones, deals, expeditions: _, called_off_legs: _, encounters } = after
 
     only_own_name = names.all_changes(before.names, (member_id, _, _) => member_id == tx.user_id)
     tx.guard_rule(
@@ -320,78 +321,7 @@ pub State is saved_state.Stored {
     )
     proved require kept_with_game
 
-    is_harmless = games.all_changes(before.games, (_, was, row) => {
-      (none, some(game)) = (was, row) else return true
-      expedition_rules.wrongs_nobody(game, before.expedition_of(game))
-    })
-
-    kept_is_harmless = tx.keeps_rule(
-      "a later leg has only remaining members, and a traveler who hasn't traveled",
-      is_harmless,
-    )
-    proved require kept_is_harmless
-
-    is_next = games.all_changes(before.games, (code, was, row) => {
-      (none, some(game)) = (was, row) else return true
-      expedition_rules.is_the_next_leg(
-        code,
-        game,
-        before.expedition_of(game),
-        after.expedition_of(game),
-      )
-    })
-
-    kept_is_next = tx.keeps_rule("a new leg is the one that the rota calls for", is_next)
-    proved require kept_is_next
-
-    is_closed = expeditions.all_old_rows(before.expeditions, expedition => not expedition.is_over())
-    kept_is_closed = tx.keeps_rule("an expedition that's over never changes", is_closed)
-    proved require kept_is_closed
-
-    keeps_up = games.all_changes(before.games, (code, row, game) => {
-      was = row else return true
-      expedition_rules.keeps_up_with_leg(
-        code,
-        was,
-        game,
-        before.expedition_of(was),
-        after.expedition_of(was),
-        tx.now,
-      )
-    })
-
-    kept_keeps_up = tx.keeps_rule("an expedition keeps up with its legs", keeps_up)
-    proved require kept_keeps_up
-
-    has_cause = expeditions.all_changes(before.expeditions, (code, was, expedition) => {
-      leg = expedition_rules.leg_in_play(was, expedition)
-        else return expedition_rules.loses_one_fairly(was, expedition, tx.user_id, tx.now)
-      expedition_rules.has_begun_or_ended(code, before.games.get(leg), games.get(leg))
-    })
-
-    kept_has_cause = tx.keeps_rule(
-      "an expedition changes only with a leg, or when a member leaves or is late to carve",
-      has_cause,
-    )
-    proved require kept_has_cause
-
-    leads_on = games.all_changes(before.games, (code, was, game) => {
-      (some(deleted), none) = (was, game) else return true
-      if not deleted.has_begun() or after.expedition_of(deleted) is none { return true }
-      called_off_legs.get(code) == deleted.leg?.expedition
-    })
-
-    leads_truly = called_off_legs.all_changes(before.called_off_legs, (code, _, expedition) => {
-      expedition is not none
-        and before.games.get(code)?.leg?.expedition == expedition
-        and not games.has(code)
-    })
-
-    kept_leads_on = tx.keeps_rule(
-      "a leg that's called off still leads to its expedition",
-      leads_on and leads_truly,
-    )
-    proved require kept_leads_on
+    expedition_rules.check(before, after, edit tx)
   }
 }
 
