@@ -54,40 +54,12 @@ pub fn may_follow(earlier: Game, its_expedition: Expedition?, user_id: Str) -> B
     and its_expedition?.is_over() != false
 }
 
-pub fn may_carve_again(earlier: Game?, user_id: Str) -> Bool {
-  earlier is some(game) and game.stage is :finished(_, _) and game.includes(user_id)
-}
-
-pub fn has_same_words(first: Inscription?, again: Inscription?) -> Bool {
-  (some(was), some(stone)) = (first, again) else return false
-  stone.words.map(word => word.text) == was.words.map(word => word.text)
-}
-
 pub fn keeps_sides(before: Game?, after: Game?) -> Bool {
   (some(was), some(game)) = (before, after) else return true
   was.stage is :gathering
     or (game.stage is not :gathering
       and game.players == was.players
       and game.traveler_id == was.traveler_id)
-}
-
-// Everyone in a game is sent its row, so a field that could be given any value could carry a secret
-// to the traveler. And a host who could quicken the pace could skip a turn that wasn't late.
-pub fn keeps_to_the_facts(before: Game?, after: Game?, now: Moment) -> Bool {
-  game = after else return true
-  was = before else return if game.stage is :weathering(first) { first.number == 1 } else { true }
-  is_stage_true = match (was.stage, game.stage) {
-    (:gathering, :weathering(first)) => first.number == 1
-    (:weathering(last), :weathering(next)) => next == last or next.number == last.number + 1
-    (:reading, :finished(_, at)) => at == now
-    else => true
-  }
-
-  is_stage_true
-    and (game.place, game.carved_at, game.follows) == (was.place, was.carved_at, was.follows)
-    and game.leg == was.leg
-    and game.carved_from == was.carved_from
-    and (was.stage is :gathering or (game.pace == was.pace and game.sent_away == was.sent_away))
 }
 
 // The times are written out again here, so that a slip in Pace's table can't pass for the rule.

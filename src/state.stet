@@ -4,14 +4,15 @@ import server/members
 import server/private_rows { Private }
 import server/saved_state
 import server/store
-import ./encounter_rules
 import ./encounters { Encounter }
 import ./expedition { Expedition }
 import ./game { Game, Leg }
 import ./roles { Role }
 import ./inscription { Inscription }
 import ./rules { unsealed }
+import ./rules/bookkeeping_rules
 import ./rules/expedition_rules
+import ./rules/shared_passage_rules
 import ../share/mood { Mood }
 
 // A form shows the message that follows each `where`.
@@ -118,7 +119,7 @@ pub State is saved_state.Stored {
   // nothing is saved.
   fn rules(before: State, after: State, edit tx: saved_state.Tx) {
     // A new table won't compile until it's listed here, so that its rules aren't forgotten.
-    State { names, games, stones, deals, expeditions: _, called_off_legs: _, encounters } = after
+    State { names, games, stones, deals, expeditions: _, called_off_legs: _, encounters: _ } = after
 
     only_own_name = names.all_changes(before.names, (member_id, _, _) => member_id == tx.user_id)
     tx.guard_rule(
@@ -252,45 +253,6 @@ pub State is saved_state.Stored {
       tx.keeps_rule("only someone in a finished game invites its people to the next", is_sequel)
     proved require kept_is_sequel
 
-    is_faithful = games.all_changes(before.games, (code, was, game) => {
-      (none, some(earlier)) = (was, game?.carved_from) else return true
-      rules.may_carve_again(before.games.get(earlier), tx.user_id)
-        and rules.has_same_words(unsealed(before.stones.get(earlier)), unsealed(stones.get(code)))
-    })
-
-    kept_is_faithful = tx.keeps_rule(
-      "only someone in a finished game carves its passage again, word for word",
-      is_faithful,
-    )
-    proved require kept_is_faithful
-
-    is_unspoiled = games.all_changes(before.games, (_, was, game) => {
-      encounter_rules.spoils_no_traveler(before, was, game)
-    })
-
-    kept_is_unspoiled =
-      tx.keeps_rule("a passage's traveler isn't shown it by any other game", is_unspoiled)
-    proved require kept_is_unspoiled
-
-    is_traced = games.all_changes(before.games, (code, was, game) => {
-      encounter_rules.keeps_origin(before, was, game, tx.user_id)
-        and encounter_rules.notes_everyone(after, code, was, game)
-    })
-
-    is_remembered = encounters.all_changes(before.encounters, (_, was, encounter) => {
-      encounter_rules.forgets_nothing(before, was, encounter)
-    })
-
-    kept_is_remembered =
-      tx.keeps_rule("whoever has met a passage is remembered", is_traced and is_remembered)
-    proved require kept_is_remembered
-
-    is_factual =
-      games.all_changes(before.games, (_, was, game) => rules.keeps_to_the_facts(was, game, tx.now))
-    kept_is_factual =
-      tx.keeps_rule("a game keeps its name and its terms, and counts its turns truly", is_factual)
-    proved require kept_is_factual
-
     is_timed =
       games.all_changes(before.games, (_, was, game) => rules.times_the_traveler(was, game, tx.now))
     kept_is_timed = tx.keeps_rule("the traveler's time runs from the last move", is_timed)
@@ -306,21 +268,8 @@ pub State is saved_state.Stored {
     kept_is_few = tx.keeps_rule("someone adds up to a hundred games in a day", is_few)
     proved require kept_is_few
 
-    // Nobody could read a row that had another owner.
-    is_owned = stones.all_changes(
-      before.stones,
-      (code, _, row) => row is none or row?.owner == code,
-    ) and deals.all_changes(before.deals, (code, _, row) => row is none or row?.owner == code)
-    leaves_nothing = games.all_changes(before.games, (code, _, game) => {
-      game is not none or not (stones.has(code) or deals.has(code))
-    })
-
-    kept_with_game = tx.keeps_rule(
-      "a stone and a deal belong to their game, and go when it does",
-      is_owned and leaves_nothing,
-    )
-    proved require kept_with_game
-
+    bookkeeping_rules.check(before, after, edit tx)
+    shared_passage_rules.check(before, after, edit tx)
     expedition_rules.check(before, after, edit tx)
   }
 }

@@ -4,8 +4,8 @@ import ./friends { kings_boast, other_passage }
 import ./game { Leg, Stage, Turn }
 import ./inscription { Removal }
 import ./rules/breaking {
-  at_six_words, begin, broken, carve, change_game, change_stone, gathering, picked_sorry, set_stage,
-  turn_of, wear, weathering, with_words_left,
+  at_six_words, begin, broken, broken_by_beginning, carve, change_game, change_stone, gathering,
+  picked_sorry, set_stage, turn_of, wear, weathering, with_words_left,
 }
 import ../share/pace { Pace }
 
@@ -96,14 +96,6 @@ test "each player is dealt a different mood, once" {
   expect broken(weathering(), "ann", db => begin(edit db, [:weary, :jealous])) == rule
   expect broken(gathering(), "ann", db => set_stage(edit db, turn_of("bo", 1))) == rule
   expect broken(weathering(), "ann", db => db.deals.remove("A")) == rule
-}
-
-// Ann begins the game properly, but for this one change to it.
-fn broken_by_beginning(spoil: fn(edit Game)) -> Text {
-  broken(gathering(), "ann", db => {
-    begin(edit db, [:sorry, :weary])
-    change_game(edit db, spoil)
-  })
 }
 
 const beginning_rule = "a game begins with a traveler, two players or more, and a player's turn"
@@ -263,26 +255,6 @@ test "a finished game never changes" {
   expect broken(at_six_words(picked_sorry), "ann", db => db.games.remove("A")) == rule
 }
 
-test "a stone and a deal belong to their game, and go when it does" {
-  rule = "a stone and a deal belong to their game, and go when it does"
-  expect broken(
-    gathering(),
-    "ann",
-    db => db.stones.put("A", Private("ann", Inscription(other_passage))),
-  ) == rule
-  expect broken(gathering(), "ann", db => {
-    set_stage(edit db, turn_of("bo", 1))
-    db.deals.put("A", Private("ann", [:sorry, :weary]))
-  }) == rule
-
-  left_behind = each("nothing", "stone", "deal")
-  expect broken(weathering(), "ann", db => {
-    db.games.remove("A")
-    if left_behind != "stone" { db.stones.remove("A") }
-    if left_behind != "deal" { db.deals.remove("A") }
-  }) == if left_behind == "nothing" { "" } else { rule }
-}
-
 test "only someone in a finished game invites its people to the next" {
   (user_id, stage) = (each("ann", "cy", "di"), each(Stage.gathering, :reading, picked_sorry))
   follows = each("A", "Z")
@@ -296,114 +268,6 @@ test "only someone in a finished game invites its people to the next" {
     }
 }
 
-const again_rule = "only someone in a finished game carves its passage again, word for word"
-
-fn carve_again(edit db: State, earlier: Text, host_id: Text, stone: Inscription) {
-  carve(edit db, "B", host_id)
-  db.games.put("B", Game { ..db.games.get("B") else never, carved_from: earlier, origin: earlier })
-  db.stones.put("B", Private("B", stone))
-}
-
-test "only someone in a finished game carves its passage again" {
-  (user_id, stage) = (each("ann", "bo", "cy", "di"), each(Stage.reading, picked_sorry))
-  earlier = each("A", "Z")
-  refusal = broken(at_six_words(stage), user_id, db => {
-    carve_again(edit db, earlier, user_id, Inscription(kings_boast))
-  })
-
-  is_fair = earlier == "A" and stage == picked_sorry and user_id != "di"
-  expect refusal == if is_fair { "" } else { again_rule }
-}
-
-test "a passage that's carved again can't start with a word moved, changed, lost or worn away" {
-  slip = each("moved", "changed", "lost", "worn")
-  var stone = Inscription(kings_boast)
-  match slip {
-    "moved" => stone.words.swap(0, 1)
-    "changed" => stone.words[9].text = "known"
-    "lost" => stone.words.truncate(39)
-    else => stone.weather(0, "bo")
-  }
-
-  expect broken(at_six_words(picked_sorry), "bo", db => carve_again(edit db, "A", "bo", stone))
-    == if slip == "worn" { "only the host carves the passage" } else { again_rule }
-}
-
-const memory_rule = "whoever has met a passage is remembered"
-
-// Game "A" has the passage of "O", which Ann and Di played, and for which Ed traveled. Its other
-// games are "over", "under way" and "called off".
-fn with_shared_passage(traveler_id: Text = "cy") -> State {
-  var db = gathering()
-  change_game(edit db, game => { game = Game { ..game, traveler_id, origin: "O" } })
-  first = Game {
-    ..db.games.get("A") else never,
-    players: ["ann", "di"],
-    traveler_id: "ed",
-    stage: picked_sorry,
-    origin: none,
-  }
-
-  db.games.put("O", first)
-  db.games.put("over", first)
-  db.games.put("under way", Game { ..first, stage: :reading })
-  db
-}
-
-fn begin_and_note(edit db: State, traveler_id: Text = "cy") {
-  begin(edit db, [:sorry, :weary])
-  for id in ["ann", "bo"] { db.encounters.put(("O", id), :as_player) }
-  db.encounters.put(("O", traveler_id), :as_traveler("A"))
-}
-
-test "a passage's traveler isn't shown it by any other game" {
-  rule = "a passage's traveler isn't shown it by any other game"
-  for id in ["di", "ed"] {
-    expect broken(with_shared_passage(id), "ann", db => begin_and_note(edit db, id)) == rule
-  }
-
-  (person_id, encounter, is_fair) = each(
-    ("cy", Encounter.as_player, false),
-    ("cy", Encounter.as_traveler("over"), false),
-    ("cy", Encounter.as_traveler("under way"), false),
-    ("cy", Encounter.as_traveler("called off"), true),
-    ("bo", Encounter.as_player, true),
-    ("bo", Encounter.as_traveler("over"), true),
-    ("bo", Encounter.as_traveler("under way"), false),
-    ("bo", Encounter.as_traveler("called off"), true),
-  )
-  var db = with_shared_passage()
-  db.encounters.put(("O", person_id), encounter)
-  expect broken(db, "ann", after => begin_and_note(edit after)) == if is_fair { "" } else { rule }
-}
-
-test "everyone in a game that begins with a shared passage is noted, and stays so" {
-  key: (Text, Text) = ("O", each("bo", "cy"))
-  expect broken(with_shared_passage(), "ann", db => {
-    begin_and_note(edit db)
-    db.encounters.remove(key)
-  }) == memory_rule
-
-  var db = with_shared_passage()
-  begin_and_note(edit db)
-  expect broken(db, "ann", after => after.encounters.remove(key)) == memory_rule
-  expect broken(db, "ann", after => after.encounters.put(key, :as_traveler("Z"))) == memory_rule
-  expect broken(db, "ann", after => after.encounters.put(("O", "cy"), :as_player)) == memory_rule
-}
-
-test "a game starts with its source's origin, which only its host changes, and only in the lobby" {
-  expect broken(at_six_words(picked_sorry), "bo", db => {
-    carve_again(edit db, "A", "bo", Inscription(kings_boast))
-    db.games.put("B", Game { ..db.games.get("B") else never, origin: none })
-  }) == memory_rule
-
-  (user_id, has_begun) = (each("ann", "bo"), each(false, true))
-  var db = with_shared_passage()
-  if has_begun { begin_and_note(edit db) }
-  expect broken(db, user_id, after => change_game(edit after, game => { game.origin = none }))
-    == if user_id == "ann" and not has_begun { "" } else { memory_rule }
-}
-
 test "someone adds up to a hundred games in a day" {
   rule = "someone adds up to a hundred games in a day"
   var db = State {}
@@ -415,34 +279,4 @@ test "someone adds up to a hundred games in a day" {
   carve(edit db, "the hundredth", "ann")
   expect broken(db, "ann", after => carve(edit after, "B", "ann")) == rule
   expect broken(db, "bo", after => carve(edit after, "B", "bo")) == ""
-}
-
-const facts_rule = "a game keeps its name and its terms, and counts its turns truly"
-
-test "not even the host renames a game, or changes its terms once it has begun" {
-  cheat = each("place", "date", "leg", "source", "pace", "sent away")
-  has_begun = each(false, true)
-  refusal = broken(if has_begun { weathering() } else { gathering() }, "ann", db => {
-    change_game(edit db, game => match cheat {
-      "place" => game.place = "I was the greatest king"
-      "date" => game.carved_at += 1ms
-      "leg" => game.leg = Leg { expedition: "A", number: 1 }
-      "source" => game.carved_from = "Z"
-      "pace" => game.pace = :slow
-      else => game.sent_away.push("di")
-    })
-  })
-
-  expect refusal == if cheat is "pace" | "sent away" and not has_begun { "" } else { facts_rule }
-}
-
-test "a turn's number or the time of the pick can't be used to pass a secret" {
-  expect broken_by_beginning(game => { game.stage = turn_of("bo", 7) }) == facts_rule
-  expect broken(weathering(), "bo", db => {
-    wear(edit db, 5, 1)
-    set_stage(edit db, turn_of("ann", 2 + 5))
-  }) == facts_rule
-
-  late = Stage.finished(:sorry, Moment.epoch() + 1ms)
-  expect broken(at_six_words(:reading), "cy", db => set_stage(edit db, late)) == facts_rule
 }

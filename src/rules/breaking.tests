@@ -18,6 +18,14 @@ pub fn broken(before: State, user_id: Str, role: Int = 0, make_edit: fn(edit Sta
   if tx.broken_rule is some(rule) { "{rule.text()}" } else { "" }
 }
 
+// Ann begins the game properly, but for this one change to it.
+pub fn broken_by_beginning(spoil: fn(edit Game)) -> Text {
+  broken(gathering(), "ann", db => {
+    begin(edit db, [:sorry, :weary])
+    change_game(edit db, spoil)
+  })
+}
+
 // ## Rows to start from
 
 // Ann hosts game "A", Bo plays, and Cy is the traveler.
