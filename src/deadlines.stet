@@ -3,7 +3,7 @@
 import server/backend { Now, User }
 import ./access
 import ./expedition { NextLeg }
-import ./rules
+import ./rules/ending_rules
 import ./state { State }
 
 // A turn has its number, so that a page can't take the answer to be about the next one.
@@ -15,7 +15,7 @@ export query overdue(user: User, db: State, now: Now, code: Text) -> Overdue {
   claim if succeeds and db.games.row(code) is some(row) {
     result == match row.stage {
       :weathering(turn) if now >= turn.began_at + row.pace.limit => :turn(turn.number)
-      :reading if rules.has_had_time_to_pick(row, now) => :pick
+      :reading if ending_rules.has_had_time_to_pick(row, now) => :pick
       else => :nothing
     }
   }

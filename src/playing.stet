@@ -5,7 +5,7 @@ import server/private_rows { Private }
 import ./access
 import ./game { Game, Turn }
 import ./inscription { Refusal }
-import ./rules
+import ./rules/ending_rules
 import ./state { State }
 import ../share/mood { Mood }
 
@@ -104,7 +104,7 @@ export mutation end_unread(edit db: State, edit tx: Tx, code: Text) {
     == ((old db).games.row(code) is some(row)
       and row.stage is :reading
       and row.players.has(tx.user_id)
-      and rules.has_had_time_to_pick(row, tx.now))
+      and ending_rules.has_had_time_to_pick(row, tx.now))
   claim if succeeds { db.games.row(code)?.stage is some(:finished(none, _)) }
 
   game = access.game_for(db, tx.user_id, code, :end_unread)

@@ -62,26 +62,6 @@ pub fn keeps_sides(before: Game?, after: Game?) -> Bool {
       and game.traveler_id == was.traveler_id)
 }
 
-// The times are written out again here, so that a slip in Pace's table can't pass for the rule.
-pub fn has_had_time_to_pick(game: Game, now: Moment) -> Bool {
-  start = game.worn_down_at else return true
-  now >= start + if game.pace is :together { 10m } else { 72h }
-}
-
-pub fn times_the_traveler(before: Game?, after: Game?, now: Moment) -> Bool {
-  game = after else return true
-  is_last_move = before?.stage is some(:weathering(_)) and game.stage is :reading
-  if is_last_move { game.worn_down_at == now } else { game.worn_down_at == before?.worn_down_at }
-}
-
-pub fn is_finished_fairly(before: Game?, after: Game?, user_id: Str, now: Moment) -> Bool {
-  some(:finished(picked, _)) = after?.stage else return true
-  was = before else return false
-  if was.stage is not :reading { return false }
-  if picked is not none { return was.traveler_id == user_id }
-  was.players.has(user_id) and has_had_time_to_pick(was, now)
-}
-
 // This covers a stone that changes before its game has begun.
 pub fn is_carved_by_host(before: Game?, after: Game?, stone: Inscription?, user_id: Str) -> Bool {
   game = after else return stone is none
@@ -89,62 +69,6 @@ pub fn is_carved_by_host(before: Game?, after: Game?, stone: Inscription?, user_
   game.host_id == user_id
     and stone is some(carved)
     and carved.words.all(word => word.removal is none)
-}
-
-// This covers one that changes later.
-pub fn is_weathered_in_turn(
-  before: Game?,
-  after: Game?,
-  old_stone: Inscription?,
-  new_stone: Inscription?,
-  user_id: Str,
-) -> Bool {
-  (some(game), some(game_after)) = (before, after) else return true
-  if game.stage is :gathering { return true }
-  (:weathering(turn), some(was), some(stone)) = (game.stage, old_stone, new_stone) else return false
-  turn.player_id == user_id
-    and has_lost_one_word(was, stone, user_id)
-    and game_after.stage != game.stage
-}
-
-// The marks are the replay, so the word that goes has to say truly when it went and who took it.
-fn has_lost_one_word(was: Inscription, stone: Inscription, player_id: Str) -> Bool {
-  if stone.words.size != was.words.size { return false }
-  mark = Removal { step: was.words.size - was.words_left() + 1, player_id }
-  for i, word in stone.words {
-    if word == was.words[i] { continue }
-    if was.words[i].removal is not none { return false }
-    if word.text != was.words[i].text or word.removal != mark { return false }
-  }
-
-  stone.words_left() == was.words_left() - 1
-}
-
-pub fn passes_in_order(
-  before: Game?,
-  after: Game?,
-  has_moved: Bool,
-  user_id: Str,
-  now: Moment,
-) -> Bool {
-  (some(was), some(game)) = (before, after) else return true
-  (:weathering(last), :weathering(next)) = (was.stage, game.stage) else return true
-  if next == last { return true }
-
-  seat = was.players.find(last.player_id) else return false
-  next_in_line = was.players.get(seat + 1) else was.players[0]
-  may_skip =
-    now >= last.began_at + was.pace.limit and was.includes(user_id) and user_id != last.player_id
-  next.player_id == next_in_line
-    and next.number > last.number
-    and next.began_at == now
-    and (has_moved or may_skip)
-}
-
-pub fn stage_fits_stone(game: Game?, stone: Inscription?) -> Bool {
-  stage = game?.stage else return true
-  left = stone?.words_left() else return false
-  if stage is :gathering | :weathering(_) { left > 6 } else { left == 6 }
 }
 
 pub fn is_beginning(before: Game?, after: Game?) -> Bool {

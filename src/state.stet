@@ -11,8 +11,10 @@ import ./roles { Role }
 import ./inscription { Inscription }
 import ./rules { unsealed }
 import ./rules/bookkeeping_rules
+import ./rules/ending_rules
 import ./rules/expedition_rules
 import ./rules/shared_passage_rules
+import ./rules/turn_rules
 import ../share/mood { Mood }
 
 // A form shows the message that follows each `where`.
@@ -136,68 +138,12 @@ pub State is saved_state.Stored {
     kept_same_sides = tx.keeps_rule("nobody changes sides once a game has begun", same_sides)
     proved require kept_same_sides
 
-    is_final = games.all_old_rows(before.games, game => game.stage is not :finished(_, _))
-    kept_is_final = tx.keeps_rule("a finished game never changes", is_final)
-    proved require kept_is_final
-
-    is_kept = games.all_changes(before.games, (_, was, game) => {
-      game is not none or was?.stage is none | some(:gathering | :weathering(_))
-    })
-
-    kept_is_kept = tx.keeps_rule("once six words remain, a game is never deleted", is_kept)
-    proved require kept_is_kept
-
-    ends_fairly = games.all_changes(
-      before.games,
-      (_, was, game) => rules.is_finished_fairly(was, game, tx.user_id, tx.now),
-    )
-    kept_ends_fairly = tx.keeps_rule(
-      "at six words the traveler picks, or a player ends the game when time is up",
-      ends_fairly,
-    )
-    proved require kept_ends_fairly
-
     is_carved = stones.all_changes(before.stones, (code, _, stone) => {
       rules.is_carved_by_host(before.games.get(code), games.get(code), unsealed(stone), tx.user_id)
     })
 
     kept_is_carved = tx.keeps_rule("only the host carves the passage", is_carved)
     proved require kept_is_carved
-
-    is_in_turn = stones.all_changes(before.stones, (code, was, stone) => {
-      rules.is_weathered_in_turn(
-        before.games.get(code),
-        games.get(code),
-        unsealed(was),
-        unsealed(stone),
-        tx.user_id,
-      )
-    })
-
-    kept_is_in_turn =
-      tx.keeps_rule("a player takes one word in their turn, and leaves the rest alone", is_in_turn)
-    proved require kept_is_in_turn
-
-    is_in_order = games.all_changes(before.games, (code, was, game) => {
-      rules.passes_in_order(
-        was,
-        game,
-        has_moved: stones.get(code) != before.stones.get(code),
-        tx.user_id,
-        tx.now,
-      )
-    })
-
-    kept_is_in_order = tx.keeps_rule(
-      "a turn passes to the next player, after a move or when time is up",
-      is_in_order,
-    )
-    proved require kept_is_in_order
-
-    stops_at_six = games.all_changes(before.games, (code, _, _) => still_fits(before, after, code))
-      and stones.all_changes(before.stones, (code, _, _) => still_fits(before, after, code))
-    kept_stops_at_six = tx.keeps_rule("weathering stops at six words", stops_at_six)
-    proved require kept_stops_at_six
 
     is_dealt = deals.all_changes(before.deals, (code, _, moods) => {
       rules.is_dealt_fairly(before.games.get(code), games.get(code), unsealed(moods))
@@ -253,11 +199,6 @@ pub State is saved_state.Stored {
       tx.keeps_rule("only someone in a finished game invites its people to the next", is_sequel)
     proved require kept_is_sequel
 
-    is_timed =
-      games.all_changes(before.games, (_, was, game) => rules.times_the_traveler(was, game, tx.now))
-    kept_is_timed = tx.keeps_rule("the traveler's time runs from the last move", is_timed)
-    proved require kept_is_timed
-
     // Anyone may make an account, and games are kept for good.
     is_few = games.all_changes(before.games, (_, was, game) => {
       was is not none
@@ -268,15 +209,10 @@ pub State is saved_state.Stored {
     kept_is_few = tx.keeps_rule("someone adds up to a hundred games in a day", is_few)
     proved require kept_is_few
 
+    turn_rules.check(before, after, edit tx)
+    ending_rules.check(before, after, edit tx)
     bookkeeping_rules.check(before, after, edit tx)
     shared_passage_rules.check(before, after, edit tx)
     expedition_rules.check(before, after, edit tx)
   }
-}
-
-// A game that doesn't exist yet counts as fitting its stone, so if no change spoils that, every
-// game always does. A proof starts from any rows at all, which is why it's put this way.
-fn still_fits(before: State, after: State, code: Str) -> Bool {
-  rules.stage_fits_stone(after.games.get(code), unsealed(after.stones.get(code)))
-    or not rules.stage_fits_stone(before.games.get(code), unsealed(before.stones.get(code)))
 }

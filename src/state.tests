@@ -119,142 +119,6 @@ test "the first turn is a player's, and has its full time" {
   }
 }
 
-const one_word_rule = "a player takes one word in their turn, and leaves the rest alone"
-
-// All the words get this turn's mark, so that taking too many is the only fault.
-fn take_turn(edit db: State, count: Int) {
-  change_stone(edit db, stone => {
-    mark = Removal { step: stone.words_gone() + 1, player_id: "bo" }
-    for i in 40 - count..40 { stone.words[i].removal = mark }
-  })
-
-  set_stage(edit db, turn_of("ann", 2))
-}
-
-test "a player takes one word, in their turn, which then ends" {
-  expect broken(weathering(), "bo", db => take_turn(edit db, 1)) == ""
-  expect broken(weathering(), each("ann", "cy", "di"), db => take_turn(edit db, 1)) == one_word_rule
-  expect broken(weathering(), "bo", db => take_turn(edit db, 2)) == one_word_rule
-  expect broken(weathering(), "bo", db => wear(edit db, 0, 1)) == one_word_rule
-}
-
-test "a word that goes is marked with the next step, and with who took it" {
-  (gone, step, player_id) = (each(0, 3), each(0, 1, 3, 4, 5, 17), each("bo", "ann", "cy"))
-  refusal = broken(with_words_left(40 - gone), "bo", db => {
-    take_turn(edit db, 1)
-    change_stone(edit db, stone => { stone.words[39].removal = Removal { step, player_id } })
-  })
-
-  expect refusal == if step == gone + 1 and player_id == "bo" { "" } else { one_word_rule }
-}
-
-const order_rule = "a turn passes to the next player, after a move or when time is up"
-
-test "a turn passes to the next player, after a move or when time is up" {
-  expect broken(weathering(), "ann", db => set_stage(edit db, turn_of("ann", 2))) == order_rule
-
-  // A turn with an old number would accept a move that was meant for an earlier one.
-  next = each(turn_of("bo", 2), turn_of("cy", 2), turn_of("ann", 1), turn_of("ann", 2, age: 2m))
-  expect broken(weathering(), "bo", db => {
-    wear(edit db, 0, 1)
-    set_stage(edit db, next)
-  }) == order_rule
-}
-
-test "only someone else in the game skips a turn, and not a moment early" {
-  (user_id, age) = (each("ann", "bo", "cy", "di"), each(2m - 1ms, 2m))
-  var before = weathering()
-  set_stage(edit before, turn_of("bo", 1, age))
-  expect broken(before, user_id, db => set_stage(edit db, turn_of("ann", 2)))
-    == if age == 2m and user_id is "ann" | "cy" { "" } else { order_rule }
-}
-
-test "a turn can't reorder, rewrite or restore a word, or change an earlier mark" {
-  cheat = each("reorder", "rewrite", "rewrite its own", "restore", "mark again", "drop")
-  refusal = broken(with_words_left(39), "bo", db => {
-    take_turn(edit db, if cheat == "restore" { 2 } else { 1 })
-    change_stone(edit db, stone => match cheat {
-      "reorder" => stone.words.swap(5, 6)
-      "rewrite" => stone.words[5].text = "goats"
-      "rewrite its own" => stone.words[39].text = "goats"
-      "restore" => stone.words[0].removal = none
-      "mark again" => stone.words[0].removal = Removal { step: 2, player_id: "bo" }
-      else => _ = stone.words.remove(0)
-    })
-  })
-
-  expect refusal == one_word_rule
-}
-
-fn take_last_turn(edit db: State, worn_down_at: Moment?) {
-  wear(edit db, 39, 1)
-  set_stage(edit db, :reading)
-  change_game(edit db, game => { game.worn_down_at = worn_down_at })
-}
-
-test "weathering stops at six words, and no sooner" {
-  rule = "weathering stops at six words"
-  expect broken(with_words_left(7), "bo", db => take_last_turn(edit db, Moment.epoch())) == ""
-
-  expect broken(with_words_left(8), "bo", db => take_last_turn(edit db, Moment.epoch())) == rule
-
-  expect broken(with_words_left(7), "bo", db => take_turn(edit db, 1)) == rule
-}
-
-fn being_read_for(age: Duration) -> State {
-  var db = at_six_words(:reading)
-  change_game(edit db, game => { game.worn_down_at = Moment.epoch() - age })
-  db
-}
-
-test "the traveler's time runs from the last move, and can't be cut short or stretched" {
-  rule = "the traveler's time runs from the last move"
-  wrong: Moment? = each(none, some(Moment.epoch() - 1ms), some(Moment.epoch() + 1ms))
-  expect broken(with_words_left(7), "bo", db => take_last_turn(edit db, wrong)) == rule
-  expect broken(being_read_for(0s), each("ann", "cy"), db => {
-    change_game(edit db, game => { game.worn_down_at = wrong })
-  }) == rule
-}
-
-const unread = Stage.finished(none, Moment.epoch())
-const ending_rule = "at six words the traveler picks, or a player ends the game when time is up"
-
-test "only a player ends a game unread, at six words and not a moment early" {
-  (user_id, early_by) = (each("ann", "bo", "cy", "di"), each(1ms, 0ms))
-  (pace, limit) = each((Pace.together, 10m), (Pace.slow, 72h))
-  var before = being_read_for(limit - early_by)
-  change_game(edit before, game => { game.pace = pace })
-  expect broken(before, user_id, db => set_stage(edit db, unread))
-    == if early_by == 0ms and user_id is "ann" | "bo" { "" } else { ending_rule }
-  expect broken(with_words_left(7), user_id, db => set_stage(edit db, unread)) == ending_rule
-}
-
-test "only the traveler picks, once the weathering is over" {
-  expect broken(at_six_words(:reading), "cy", db => set_stage(edit db, picked_sorry)) == ""
-  expect broken(at_six_words(:reading), "ann", db => set_stage(edit db, picked_sorry))
-    == ending_rule
-  expect broken(weathering(), "cy", db => set_stage(edit db, picked_sorry)) == ending_rule
-}
-
-test "once six words remain, a game is never deleted" {
-  (before, rule) = each(
-    (with_words_left(7), ""),
-    (being_read_for(0s), "once six words remain, a game is never deleted"),
-    (being_read_for(72h), "once six words remain, a game is never deleted"),
-  )
-  expect broken(before, "ann", db => {
-    db.games.remove("A")
-    db.stones.remove("A")
-    db.deals.remove("A")
-  }) == rule
-}
-
-test "a finished game never changes" {
-  rule = "a finished game never changes"
-  expect broken(at_six_words(picked_sorry), "cy", db => set_stage(edit db, :reading)) == rule
-  expect broken(at_six_words(picked_sorry), "ann", db => db.games.remove("A")) == rule
-}
-
 test "only someone in a finished game invites its people to the next" {
   (user_id, stage) = (each("ann", "cy", "di"), each(Stage.gathering, :reading, picked_sorry))
   follows = each("A", "Z")

@@ -101,6 +101,16 @@ pub fn wear(edit db: State, from: Int, count: Int) {
   })
 }
 
+// Bo takes `count` words. All get this turn's mark, so that taking too many is the only fault.
+pub fn take_turn(edit db: State, count: Int) {
+  change_stone(edit db, stone => {
+    mark = Removal { step: stone.words_gone() + 1, player_id: "bo" }
+    for i in 40 - count..40 { stone.words[i].removal = mark }
+  })
+
+  set_stage(edit db, turn_of("ann", 2))
+}
+
 // ## Whole games
 
 pub fn carve(edit db: State, code: Text, host_id: Text, follows: Text? = none, age: Duration = 0s) {
