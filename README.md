@@ -22,7 +22,7 @@ The tests that choose a word or measure the page need Chromium too.
 
 Anyone can make an account, with a code that's mailed to them. With no mail settings, `stet run` prints that mail instead, but a built server lets nobody join. To try a game alone, sign up in three browser profiles. An admin is optional, and manages accounts at /people, but can't see other people's games.
 
-Start reading at src/inscription.stet, src/game.stet and src/expedition.stet, which are the data. src/rules.stet, src/expedition_rules.stet and src/encounter_rules.stet say how it may change, and src/access.stet says who may see and do what. The page is in site/, and NOTES.md has the rules in words.
+Start reading at src/inscription.stet, src/game.stet and src/expedition.stet, which are the data. The files in src/rules/ say how it may change, and src/access.stet says who may see and do what. The page is in site/, and NOTES.md has the rules in words.
 
 ## Limits
 

@@ -13,7 +13,7 @@ import ./expedition { Expedition, NextLeg }
 import ./game { Game, Leg }
 import ./gathering
 import ./inscription { Inscription }
-import ./rules
+import ./rules/lobby_rules
 import ./state { State }
 
 // Begins the next leg, and returns its code.
@@ -55,7 +55,7 @@ LegCarving is backend.Change {
     }
 
     // Everyone has one place in it, and each player has a mood of their own.
-    claim if succeeds { rules.has_room_for_all(db.games.row(result)) }
+    claim if succeeds { lobby_rules.has_room_for_all(db.games.row(result)) }
     claim if succeeds {
       db.deal(result) is some(dealt)
         and db.games.row(result)?.players.size == dealt.size

@@ -9,11 +9,12 @@ import ./expedition { Expedition }
 import ./game { Game, Leg }
 import ./roles { Role }
 import ./inscription { Inscription }
-import ./rules { unsealed }
-import ./rules/bookkeeping_rules
+import ./rules/beginning_rules
 import ./rules/ending_rules
 import ./rules/expedition_rules
+import ./rules/lobby_rules
 import ./rules/shared_passage_rules
+import ./rules/terms_rules
 import ./rules/turn_rules
 import ../share/mood { Mood }
 
@@ -79,6 +80,12 @@ pub fn State.expedition_during(self, code: Text, leg: Leg) -> Expedition {
   found
 }
 
+// Rules see everything, but all that they can say is yes or no.
+pub fn unsealed<T: Copy + Owned>(stored: read Private<T>?) -> T? {
+  row = try stored
+  copy try row.read(private_rows.read_as(row.owner))
+}
+
 // What's really saved, whoever is asking. Only a claim can call these.
 pub spec fn State.stone(self, code: Text) -> Inscription? {
   if @stones.row(code)?.owner == code { unsealed(@stones.row(code)) } else { none }
@@ -129,90 +136,33 @@ pub State is saved_state.Stored {
       only_own_name or tx.role >= Role.staff.rank(),
     )
 
-    is_hosted =
-      games.all_changes(before.games, (_, was, game) => rules.is_run_by_host(was, game, tx.user_id))
-    kept_is_hosted = tx.keeps_rule("only the host runs a game", is_hosted)
-    proved require kept_is_hosted
-
-    same_sides = games.all_changes(before.games, (_, was, game) => rules.keeps_sides(was, game))
-    kept_same_sides = tx.keeps_rule("nobody changes sides once a game has begun", same_sides)
-    proved require kept_same_sides
-
-    is_carved = stones.all_changes(before.stones, (code, _, stone) => {
-      rules.is_carved_by_host(before.games.get(code), games.get(code), unsealed(stone), tx.user_id)
-    })
-
-    kept_is_carved = tx.keeps_rule("only the host carves the passage", is_carved)
-    proved require kept_is_carved
-
-    is_dealt = deals.all_changes(before.deals, (code, _, moods) => {
-      rules.is_dealt_fairly(before.games.get(code), games.get(code), unsealed(moods))
-    })
-
-    begins_with_deal = games.all_changes(before.games, (code, was, game) => {
-      not rules.is_beginning(was, game)
-        or rules.is_dealt_fairly(was, game, unsealed(deals.get(code)))
-    })
-
-    kept_is_dealt =
-      tx.keeps_rule("each player is dealt a different mood, once", is_dealt and begins_with_deal)
-    proved require kept_is_dealt
-
-    is_ready =
-      games.all_changes(before.games, (_, was, game) => rules.begins_ready(was, game, tx.now))
-    kept_is_ready = tx.keeps_rule(
-      "a game begins with a traveler, two players or more, and a player's turn",
-      is_ready,
-    )
-    proved require kept_is_ready
-
-    is_joined = games.all_changes(
-      before.games,
-      (_, was, game) => rules.is_joined_freely(was, game, tx.user_id),
-    )
-    kept_is_joined =
-      tx.keeps_rule("people join by themselves, unless they were sent away", is_joined)
-    proved require kept_is_joined
-
-    is_left = games.all_changes(
-      before.games,
-      (_, was, game) => rules.is_sent_away_by_host(was, game, tx.user_id),
-    )
-    kept_is_left = tx.keeps_rule("only the host sends someone away", is_left)
-    proved require kept_is_left
-
-    has_room = games.all_changes(
-      before.games,
-      (_, was, game) => rules.has_room_for_all(game) or not rules.has_room_for_all(was),
-    )
-    kept_has_room = tx.keeps_rule("a game has up to nine people, with one place each", has_room)
-    proved require kept_has_room
-
-    is_sequel = games.all_changes(before.games, (_, was, game) => {
-      earlier = game?.follows else return true
-      if was?.follows == earlier { return true }
-      last = before.games.get(earlier) else return false
-      rules.may_follow(last, before.expedition_of(last), tx.user_id)
-    })
-
-    kept_is_sequel =
-      tx.keeps_rule("only someone in a finished game invites its people to the next", is_sequel)
-    proved require kept_is_sequel
-
-    // Anyone may make an account, and games are kept for good.
-    is_few = games.all_changes(before.games, (_, was, game) => {
-      was is not none
-        or game is none
-        or (game?.carved_at == tx.now and after.carved_today(tx.user_id, tx.now) <= 100)
-    })
-
-    kept_is_few = tx.keeps_rule("someone adds up to a hundred games in a day", is_few)
-    proved require kept_is_few
-
+    // Each of these files states one subject's rules, in a `check` that's followed by the
+    // conditions that it uses. There, a row is none before it's added and after it's removed. If a
+    // change breaks several rules, the log names the first.
+    lobby_rules.check(before, after, edit tx)
+    beginning_rules.check(before, after, edit tx)
     turn_rules.check(before, after, edit tx)
     ending_rules.check(before, after, edit tx)
-    bookkeeping_rules.check(before, after, edit tx)
+    terms_rules.check(before, after, edit tx)
     shared_passage_rules.check(before, after, edit tx)
     expedition_rules.check(before, after, edit tx)
+
+    // Nobody could read a row that had another owner.
+    stones_belong =
+      stones.all_changes(before.stones, (code, _, row) => row is none or row?.owner == code)
+    deals_belong =
+      deals.all_changes(before.deals, (code, _, row) => row is none or row?.owner == code)
+    both_go_with_game = games.all_changes(before.games, (code, _, game) => {
+      game is not none or not (stones.has(code) or deals.has(code))
+    })
+
+    kept_with_game = tx.keeps_rule(
+      "a stone and a deal belong to their game, and go when it does",
+      stones_belong and deals_belong and both_go_with_game,
+    )
+
+    // This function needs one such line of its own, or it wouldn't hand those in the files above on
+    // to the routes to prove (stet doc SPEC.18.2).
+    proved require kept_with_game
   }
 }

@@ -6,8 +6,7 @@ import ../../share/mood { Mood }
 import ../friends { kings_boast, other_passage }
 import ../game { Game, Stage, Turn }
 import ../inscription { Inscription, Removal }
-import ../rules { unsealed }
-import ../state { State }
+import ../state { State, unsealed }
 
 // Returns the name of the first rule that stops `user_id` from making this edit, or "" if none
 // does.

@@ -2,8 +2,7 @@
 import server/saved_state { Tx }
 import ../game { Game }
 import ../inscription { Inscription }
-import ../rules { unsealed }
-import ../state { State }
+import ../state { State, unsealed }
 
 pub fn check(before: State, after: State, edit tx: Tx) {
   stays_finished = after.games.all_old_rows(before.games, game => game.stage is not :finished(_, _))

@@ -4,8 +4,8 @@ import server/saved_state { Tx }
 import ../encounters { Encounter }
 import ../game { Game }
 import ../inscription { Inscription }
-import ../rules { unsealed }
-import ../state { State }
+import ../state { State, unsealed }
+import ./beginning_rules
 
 pub fn check(before: State, after: State, edit tx: Tx) {
   is_carved_again_fairly = after.games.all_changes(before.games, (code, was, game) => {
@@ -62,7 +62,7 @@ fn keeps_origin(db: State, before: Game?, after: Game?, user_id: Str) -> Bool {
 fn spoils_no_traveler(db: State, before: Game?, after: Game?) -> Bool {
   game = after else return true
   (some(origin), some(traveler_id)) = (game.origin, game.traveler_id) else return true
-  if not rules.is_beginning(before, after) { return true }
+  if not beginning_rules.is_beginning(before, after) { return true }
   is_newcomer = db.games.get(origin)?.includes(traveler_id) != true
     and match db.encounters.get((origin, traveler_id)) {
       none => true
@@ -83,7 +83,7 @@ fn is_under_way(db: State, encounter: Encounter?) -> Bool {
 fn notes_everyone(db: State, code: Text, before: Game?, after: Game?) -> Bool {
   game = after else return true
   (some(origin), some(traveler_id)) = (game.origin, game.traveler_id) else return true
-  if not rules.is_beginning(before, after) { return true }
+  if not beginning_rules.is_beginning(before, after) { return true }
   db.encounters.get((origin, traveler_id)) == Encounter.as_traveler(code)
     and game.players.all(id => db.encounters.get((origin, id)) == Encounter.as_player)
 }

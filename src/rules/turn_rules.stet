@@ -2,8 +2,7 @@
 import server/saved_state { Tx }
 import ../game { Game }
 import ../inscription { Inscription, Removal }
-import ../rules { unsealed }
-import ../state { State }
+import ../state { State, unsealed }
 
 pub fn check(before: State, after: State, edit tx: Tx) {
   takes_one_word = after.stones.all_changes(before.stones, (code, was, stone) => {

@@ -1,7 +1,4 @@
-import server/private_rows { Private }
-import ../friends { other_passage }
 import ../game { Leg, Stage }
-import ../inscription { Inscription }
 import ./breaking {
   at_six_words, broken, broken_by_beginning, change_game, gathering, set_stage, turn_of, wear,
   weathering,
@@ -35,24 +32,4 @@ test "a turn's number or the time of the pick can't be used to pass a secret" {
 
   late = Stage.finished(:sorry, Moment.epoch() + 1ms)
   expect broken(at_six_words(:reading), "cy", db => set_stage(edit db, late)) == terms_rule
-}
-
-test "a stone and a deal belong to their game, and go when it does" {
-  rule = "a stone and a deal belong to their game, and go when it does"
-  expect broken(
-    gathering(),
-    "ann",
-    db => db.stones.put("A", Private("ann", Inscription(other_passage))),
-  ) == rule
-  expect broken(gathering(), "ann", db => {
-    set_stage(edit db, turn_of("bo", 1))
-    db.deals.put("A", Private("ann", [:sorry, :weary]))
-  }) == rule
-
-  left_behind = each("nothing", "stone", "deal")
-  expect broken(weathering(), "ann", db => {
-    db.games.remove("A")
-    if left_behind != "stone" { db.stones.remove("A") }
-    if left_behind != "deal" { db.deals.remove("A") }
-  }) == if left_behind == "nothing" { "" } else { rule }
 }

@@ -1,4 +1,4 @@
-// What a game's rows have to keep at every stage.
+// What a game keeps at every stage: its name, its terms and the count of its turns.
 import server/saved_state { Tx }
 import ../game { Game }
 import ../state { State }
@@ -15,21 +15,6 @@ pub fn check(before: State, after: State, edit tx: Tx) {
     keeps_terms_and_count,
   )
   proved require kept_terms_and_count
-
-  // Nobody could read a row that had another owner.
-  stones_belong =
-    after.stones.all_changes(before.stones, (code, _, row) => row is none or row?.owner == code)
-  deals_belong =
-    after.deals.all_changes(before.deals, (code, _, row) => row is none or row?.owner == code)
-  both_go_with_game = after.games.all_changes(before.games, (code, _, game) => {
-    game is not none or not (after.stones.has(code) or after.deals.has(code))
-  })
-
-  kept_with_game = tx.keeps_rule(
-    "a stone and a deal belong to their game, and go when it does",
-    stones_belong and deals_belong and both_go_with_game,
-  )
-  proved require kept_with_game
 }
 
 // A host who could quicken the pace could skip a turn that wasn't late.
