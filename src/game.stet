@@ -52,6 +52,9 @@ pub fn Game.kind(self) -> Kind {
   if @leg is none { :single } else { :expedition }
 }
 
+// The code of the game that first had this one's passage, which may be its `own_code`.
+pub fn Game.passage_origin(self, own_code: Text) -> Text { @origin else own_code }
+
 // Such a leg has no lobby, and so begins as it's carved.
 pub fn Game.is_later_leg(self) -> Bool { @leg is some(leg) and leg.number > 1 }
 

@@ -11,8 +11,8 @@ import ./beginning
 import ./chance
 import ./expedition { Expedition, NextLeg }
 import ./game { Game, Leg }
-import ./gathering
 import ./inscription { Inscription }
+import ./new_games
 import ./rules/lobby_rules
 import ./state { State }
 
@@ -64,7 +64,7 @@ LegCarving is backend.Change {
 
     (expedition, next) = access.leg_to_carve(db, tx.user_id, @expedition_code)
     @seen.check_unchanged(next, company.has_changed(account.name_of(db, next.traveler_id)))
-    gathering.check_can_add(db, tx.user_id, @code, tx.now)
+    new_games.check_can_add(db, tx.user_id, @code, tx.now)
     game = Game {
       place: @place,
       pace: expedition.pace,

@@ -12,6 +12,7 @@ import ./main { play }
 import ./overview
 import ./party { after_first_leg, set_out }
 import ./playing
+import ./gathering
 
 with scenarios
 
