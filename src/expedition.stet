@@ -124,9 +124,15 @@ pub fn Expedition.finish_leg(edit self, traveler_id: Str, now: Moment) {
   @phase = :between_legs(now)
 }
 
-// The carving only passes to someone else when its carver goes, so only that restarts the clock.
-// A host who calls off the leg in play was its carver.
-pub fn Expedition.go_on_without(edit self, member_id: Str, now: Moment) {
-  if @phase is :in_play(_) or @next_leg()?.carver_id == member_id { @phase = :between_legs(now) }
+// A later leg's host was its carver, so the carving passes on, and the next carver's time starts.
+pub fn Expedition.call_off_leg(edit self, host_id: Str, now: Moment) {
+  @phase = :between_legs(now)
+  @gone.push(host_id)
+}
+
+// A member leaves between legs, or is left behind. The carving only passes to someone else when its
+// carver goes, so only that restarts the clock.
+pub fn Expedition.lose_member(edit self, member_id: Str, now: Moment) {
+  if @next_leg()?.carver_id == member_id { @phase = :between_legs(now) }
   @gone.push(member_id)
 }

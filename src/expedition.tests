@@ -46,18 +46,18 @@ test "the rota passes over whoever has gone, and only a new carver gets a new de
     ("cy", "2: ann for bo", noon + 1m),
   )
   var expedition = after_first_leg(["bo", "di"], pace)
-  expedition.go_on_without(leaver, noon + 1m)
+  expedition.lose_member(leaver, noon + 1m)
   expect outlook(expedition) == expected and expedition.next_leg()?.deadline == since + limit
 }
 
 test "it's over with fewer than three, or when the last who hasn't traveled goes" {
   var three = after_first_leg(["bo"])
-  three.go_on_without(each("ann", "bo", "cy"), noon)
+  three.lose_member(each("ann", "bo", "cy"), noon)
   expect outlook(three) == "over"
 
   var four = after_first_leg(["bo", "di"])
   for _ in 0..2 { play_next(edit four, noon) }
-  four.go_on_without("ann", noon)
+  four.lose_member("ann", noon)
   expect outlook(four) == "over"
 }
 
@@ -90,12 +90,12 @@ test "any run of legs, call-offs and leavings goes as it would on paper" (events
       }
       :leg_called_off => {
         expedition.phase = :in_play("called off")
-        expedition.go_on_without(paper[carver].id, now)
+        expedition.call_off_leg(paper[carver].id, now)
         paper[carver].is_gone = true
       }
       :leaves(who) => {
         edit leaver = paper[Int(who) % expedition.rota.size]
-        if not leaver.is_gone { expedition.go_on_without(leaver.id, now) }
+        if not leaver.is_gone { expedition.lose_member(leaver.id, now) }
         leaver.is_gone = true
       }
     }

@@ -12,6 +12,7 @@ import ./inscription { Inscription }
 import ../share/kind { Kind }
 import ../share/pace { Pace }
 import ./access
+import ./legs
 import ./new_games
 
 part gathering/carving_again, gathering/rewriting, gathering/calling_off

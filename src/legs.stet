@@ -1,4 +1,4 @@
-// What an expedition's members do between its legs.
+// What an expedition's members do between its legs, and what becomes of it if one is called off.
 import calls { Seen }
 import server/backend { After, Tx, User }
 import server/private_rows { Private }
@@ -93,7 +93,7 @@ export mutation leave(edit db: State, edit tx: Tx, code: Text) {
   }
 
   var expedition = access.between_legs(db, tx.user_id, code).0
-  expedition.go_on_without(tx.user_id, tx.now)
+  expedition.lose_member(tx.user_id, tx.now)
   db.expeditions.put(code, expedition)
 }
 
@@ -125,6 +125,19 @@ export mutation go_on_without(
 
   if tx.now < next.deadline { fail calls.invalid("They still have time to carve.") }
   var expedition = found
-  expedition.go_on_without(carver_id, tx.now)
+  expedition.lose_member(carver_id, tx.now)
   db.expeditions.put(code, expedition)
+}
+
+// Calling off the first leg leaves no expedition. Calling off a later one counts as its host
+// leaving, and its address then leads to the expedition.
+pub fn note_called_off(edit db: State, code: Text, leg: Leg, host_id: Text, now: Moment) {
+  var expedition = db.expedition_during(code, leg)
+  if expedition.finished_legs.is_empty() {
+    db.expeditions.remove(leg.expedition)
+  } else {
+    expedition.call_off_leg(host_id, now)
+    db.expeditions.put(leg.expedition, expedition)
+    db.called_off_legs.put(code, leg.expedition)
+  }
 }

@@ -10,14 +10,7 @@ export mutation call_off(edit db: State, edit tx: Tx, code: Text) {
 
   game = access.game_for(db, tx.user_id, code, :call_off)
   if game.leg is some(leg) and game.has_begun() {
-    var expedition = db.expedition_during(code, leg)
-    if expedition.finished_legs.is_empty() {
-      db.expeditions.remove(leg.expedition)
-    } else {
-      expedition.go_on_without(game.host_id, tx.now)
-      db.expeditions.put(leg.expedition, expedition)
-      db.called_off_legs.put(code, leg.expedition)
-    }
+    legs.note_called_off(edit db, code, leg, game.host_id, tx.now)
   }
 
   db.games.remove(code)

@@ -168,7 +168,7 @@ test "calling off the first leg deletes the expedition, and calling off another 
     match loser {
       "nobody" => change_expedition(edit db, it => { it.phase = :between_legs(Moment.epoch()) })
       "everyone" => db.expeditions.remove("A")
-      else => change_expedition(edit db, it => it.go_on_without(loser, Moment.epoch()))
+      else => change_expedition(edit db, it => it.call_off_leg(loser, Moment.epoch()))
     }
   }) == if loser == "cy" { "" } else { keeping_up }
 }
@@ -178,7 +178,7 @@ test "a leg that's called off still leads to its expedition, and no other code d
   noted: Text? = each(none, some("A"), some("Z"))
   expect broken(in_second_leg(), "cy", db => {
     delete_game(edit db, "B")
-    change_expedition(edit db, it => it.go_on_without("cy", Moment.epoch()))
+    change_expedition(edit db, it => it.call_off_leg("cy", Moment.epoch()))
     if noted is some(code) { db.called_off_legs.put("B", code) }
   }) == if noted == "A" { "" } else { rule }
 
@@ -193,7 +193,7 @@ test "a member goes by their own choice, or as a carver who is late, and not a m
   age = each(10m - 1ms, 10m)
   is_fair = user_id == leaver or (user_id == "di" and age == 10m)
   expect broken(between_legs(age), user_id, db => {
-    change_expedition(edit db, it => it.go_on_without(leaver, Moment.epoch()))
+    change_expedition(edit db, it => it.lose_member(leaver, Moment.epoch()))
   }) == if is_fair { "" } else { cause_rule }
 }
 
