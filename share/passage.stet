@@ -1,5 +1,5 @@
 // How a passage is divided into words. The page counts them as they're typed, and the server counts
-// them again.
+// them again. Here and on the stone, a *text* is one string, and *words* are a list.
 import unicode
 
 pub const fewest_words = 30
@@ -30,6 +30,12 @@ pub fn words_of(text: Str) -> List<Text> {
   spaced = text.replace("—", "— ").replace("–", "– ").replace("…", "… ")
   unicode.words(spaced).filter(has_letter_or_digit).flat_map(divide_at_pauses)
 }
+
+// The host's page is sent a stone's words as one text, since that's what a rewrite edits.
+pub fn text_of(saved_words: [Text]) -> Text { saved_words.join(" ") }
+
+// Undoes `text_of`. `words_of` might not, if an earlier release divided the words differently.
+pub fn saved_words_of(text: Str) -> List<Text> { text.split(' ').list().map(word => Text(word)) }
 
 // A word ends at any of these if a letter comes straight after. One dot or hyphen doesn't end it,
 // which keeps "U.S." and "well-known" whole.
@@ -64,16 +70,17 @@ fn has_letter_or_digit(word: Str) -> Bool {
 // A word without the punctuation at its ends, which is how the traveler finds it.
 pub fn bare(word: Str) -> Str { unicode.trim_where(word, c => not is_part_of_word(c)) }
 
-// What's left of a word without its case or any of its punctuation.
-pub fn spelling(word: Str) -> Text {
-  var spelled = "", base = ' '
+// What two words are compared by when a rewrite is judged. It has no case, no punctuation and no
+// difference between "i" and "ı", so it's never shown to anyone.
+pub fn comparison_key(word: Str) -> Text {
+  var key = "", base = ' '
   for c in unicode.nfd(unicode.name_key(word).replace("ı", "i")).chars {
     if not is_part_of_word(c) or is_apostrophe_letter(c) { continue }
     if unicode.mark_category(c) is none { base = c }
-    if not changes_with_case(base, c) { spelled.push_char(c) }
+    if not changes_with_case(base, c) { key.push_char(c) }
   }
 
-  spelled
+  key
 }
 
 // Unicode counts these as letters, as in "ʼ" and "ʻ", but people type "'" for them too.

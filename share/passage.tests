@@ -115,3 +115,10 @@ test "thirty words can't bring a megabyte of dots with them" {
 test "dividing a passage's words again changes nothing" (text: Text) {
   expect words_of(words_of(text).join(" ")) == words_of(text)
 }
+
+test "saved words come back from their text, even if they'd be divided differently today" (
+  text: Text,
+) {
+  saved: List<Text> = ["wait...what"] + words_of(text)
+  expect saved_words_of(text_of(saved)) == saved
+}

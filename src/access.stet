@@ -7,6 +7,7 @@ import ./game { Game, Stage }
 import ./state { State }
 import ./inscription { Inscription, Progress }
 import ../share/mood { Mood }
+import ../share/passage
 
 // The games that someone is in, with their codes.
 pub fn games_of(db: State, user_id: Str) -> List<(Text, Game)> {
@@ -204,9 +205,9 @@ pub fn sight(db: State, user_id: Str, code: Str) -> Sight {
 
   claim if result is :remnant(words) { words.size == 6 }
 
-  // What's seen is what's saved.
+  // What's seen is what's saved, though a remnant's words lose the punctuation at their ends.
   claim if result is :remnant(words) {
-    db.stone(code) is some(saved) and words == saved.survivors()
+    db.stone(code) is some(saved) and words == saved.survivors().map(word => passage.bare(word))
   }
 
   claim if result is :whole(seen) { db.stone(code) == seen }
@@ -218,7 +219,7 @@ pub fn sight(db: State, user_id: Str, code: Str) -> Sight {
   if found.traveler_id == user_id {
     if not found.has_begun() { return :nothing }
     if not stone.is_worn_down() { return :from_afar(stone.progress()) }
-    return if found.is_finished() { :whole(stone) } else { :remnant(stone.survivors()) }
+    return if found.is_finished() { :whole(stone) } else { :remnant(stone.remnant()) }
   }
 
   // Until the game begins, anyone but the host may yet be named the traveler.

@@ -147,13 +147,13 @@ fn person(db: State, viewer_id: Str, code: Str, game: Game, id: Str) -> Person {
 
 fn scene(game: Game, sight: access.Sight) -> Scene {
   match (game.stage, sight) {
-    (:gathering, :whole(stone)) => :gathering(stone.as_carved())
+    (:gathering, :whole(stone)) => :gathering(stone.as_text())
     (:gathering, _) => :gathering(none)
     (:weathering(turn), :whole(stone)) =>
       :weathering(shown_turn(turn, stone.progress()), shown_words(stone))
     (:weathering(turn), :from_afar(progress)) => :approaching(shown_turn(turn, progress))
     (:reading, :whole(stone)) => :being_read(shown_words(stone))
-    (:reading, :remnant(words)) => :reading(words.map(word => Text(passage.bare(word))))
+    (:reading, :remnant(words)) => :reading(words)
     (:finished(picked, _), :whole(stone)) => :finished(shown_words(stone), picked)
     else => panic("a game's stage agrees with its stone")
   }

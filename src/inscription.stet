@@ -28,7 +28,7 @@ pub fn Inscription.unweathered(self) -> Inscription {
 }
 
 // This may not be a Passage, if an earlier release carved the stone and counted differently.
-pub fn Inscription.as_carved(self) -> Text { @words.map(word => word.text).join(" ") }
+pub fn Inscription.as_text(self) -> Text { passage.text_of(@words.map(word => word.text)) }
 
 // Unrelated passages have many words in common, but few pairs of neighbors.
 const pairs_of_same_passage = 12
@@ -47,9 +47,9 @@ pub fn Inscription.is_same_passage(self, first: Inscription) -> Bool {
 
 // Each word with the next. They're divided again, since an earlier release may have carved them.
 fn Inscription.pairs(self) -> List<(Text, Text)> {
-  spellings = passage.words_of(@as_carved()).map(passage.spelling)
+  keys = passage.words_of(@as_text()).map(passage.comparison_key)
   var pairs = List<(Text, Text)>()
-  for at in 1..spellings.size { pairs.push((spellings[at - 1], spellings[at])) }
+  for at in 1..keys.size { pairs.push((keys[at - 1], keys[at])) }
   pairs
 }
 
@@ -84,6 +84,11 @@ pub fn Inscription.survivors(self) -> List<Text> {
   }
 
   found
+}
+
+// The words as the traveler finds them, once the stone is worn down.
+pub fn Inscription.remnant(self) -> List<Text> {
+  @survivors().map(word => Text(passage.bare(word)))
 }
 
 pub type Refusal = no_such_word | already_gone | worn_down

@@ -41,7 +41,7 @@ test "weathering matches crossing words off a list" (choices: List<u8>) {
 test "a saved stone whose thirtieth word is no longer a word still reads as it was carved" {
   var stone = stone_of("rock ".repeat(30))
   stone.words[29].text = "\u{301}"
-  expect stone.as_carved() == "rock ".repeat(29) + "\u{301}"
+  expect stone.as_text() == "rock ".repeat(29) + "\u{301}"
 }
 
 test "the old words make a new passage once they're shuffled" {

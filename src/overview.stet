@@ -1,7 +1,6 @@
 // Someone's games and their record, for the first screen.
 import server/backend { User }
 import ../share/mood { Mood }
-import ../share/passage
 import ./access
 import ./account
 import ./game { Game }
@@ -69,7 +68,7 @@ pub data Remnant {
   key code: Text,
   place: Text,
   leg_number: Int?,
-  words: Text,
+  words: Text,    // All six, as one line.
   picked: Mood?,  // A game that ended unread has none.
   winner: Text?,
   finished_at: Moment,
@@ -121,10 +120,7 @@ fn look_back(db: State, user_id: Str, games: [(Text, Game)]) -> (Record, List<Re
       record.add(user_id, game, winner_id)
     }
 
-    words = access.whole_stone(db, user_id, code)
-      .survivors()
-      .map(word => Text(passage.bare(word)))
-      .join(" ")
+    words = access.whole_stone(db, user_id, code).remnant().join(" ")
     winner = winner_id.map(id => account.name_of(db, id))
     remnants.push(Remnant {
       code,

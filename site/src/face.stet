@@ -15,6 +15,12 @@ pub view PlainFace(words: List<Text>) {
   </Face>
 }
 
+// For a few words that are only read, and never chosen or worn away. They go in a single box, so
+// they're spaced and ordered as an ordinary line of text is, in any mix of scripts.
+pub view PhraseFace(text: Text) {
+  <PlainFace words={[text]}/>
+}
+
 // Each word is a box, and a browser doesn't look inside boxes to put them in order. So it's told
 // which way each run of them is read.
 pub view InReadingOrder(words: List<Text>, word: view(Int)) {

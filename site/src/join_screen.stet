@@ -1,7 +1,7 @@
 // The two ways into a game: its link, and its code.
 import router
 import ../../src/invitations
-import ./face { PlainFace }
+import ./face { PhraseFace }
 import ./kind_note { KindNote }
 import ./layout { Shell }
 import ./welcome { HowToPlay }
@@ -13,7 +13,7 @@ view JoinScreen(code: Text) at "/join/{code}" in Shell {
   <title>"Join {@invitation.place}"</title>
   <main class="flow">
     <div class="with-aside">
-      <PlainFace words={[@invitation.place]}/>
+      <PhraseFace text={@invitation.place}/>
       <div class="card stack">
         <h1>"You're invited"</h1>
         <p>"{@invitation.host_name} has carved a passage here, and {@gathered} gathered."</p>

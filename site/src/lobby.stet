@@ -3,6 +3,7 @@ import browser
 import icons { Icon }
 import widgets/toasts
 import ../../share/kind { Kind }
+import ../../share/passage { saved_words_of }
 import ../../src/game_view { GameView, Person }
 import ../../src/invitations
 import ./kind_note { KindNote }
@@ -17,8 +18,7 @@ pub view Lobby(game: GameView, passage: Text?) {
   <div class="with-aside">
     <div class="stack">
       if passage is some(text) {
-        // These are the saved words, which an earlier release may have divided differently.
-        <Preview words={text.split(' ').list().map(word => Text(word))}/>
+        <Preview words={saved_words_of(text)}/>
         <div class="row">
           <Rewrite code={game.code} passage={text}/>
           <p class="muted">"Only you can see it until the game begins."</p>

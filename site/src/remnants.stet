@@ -1,7 +1,7 @@
 // Finished games, as pictures of their six words.
 import widgets/relative_time { RelativeTime }
 import ../../src/overview { Remnant }
-import ./face { PlainFace }
+import ./face { PhraseFace }
 import ./mood_icon { MoodIcon }
 
 pub view Remnants(remnants: List<Remnant>) {
@@ -12,7 +12,7 @@ pub view Remnants(remnants: List<Remnant>) {
 
 view RemnantTile(remnant: Remnant) {
   <a class="remnant" href="/games/{remnant.code}">
-    <PlainFace words={[remnant.words]}/>
+    <PhraseFace text={remnant.words}/>
     <div class="caption">
       if remnant.picked is some(mood) { <MoodIcon mood={mood}/> }
       <div>

@@ -23,7 +23,7 @@ export mutation rewrite(edit db: State, edit tx: Tx, code: Text, change: Edit<Te
   }
 
   var game = access.game_for(db, tx.user_id, code, :arrange)
-  text = change.over(access.whole_stone(db, tx.user_id, code).as_carved())
+  text = change.over(access.whole_stone(db, tx.user_id, code).as_text())
   stone = Inscription(Passage.of(text) else fail calls.invalid(passage.explain_refusal(text)))
   if game.carved_from is some(earlier) {
     source = access.game_for(db, tx.user_id, earlier, :carve_again)
@@ -33,5 +33,5 @@ export mutation rewrite(edit db: State, edit tx: Tx, code: Text, change: Edit<Te
   }
 
   db.stones.put(code, Private(code, stone))
-  stone.as_carved()
+  stone.as_text()
 }
