@@ -1,5 +1,6 @@
 // How a passage is divided into words. The page counts them as they're typed, and the server counts
 // them again. Here and on the stone, a *text* is one string, and *words* are a list.
+import json
 import unicode
 
 pub const fewest_words = 30
@@ -17,11 +18,13 @@ pub type Passage = Text
     fewest_words <= words_of(it).size <= most_words, "Carve between 30 and 50 words.",
     words_of(it).all(word => word.char_count() <= longest_word), "Keep each word to 30 characters."
 
-// Gives Passage's message for a text that isn't one.
-pub fn explain_refusal(text: Str) -> Str {
-  if text.size > most_bytes { return "That's far too long. Carve between 30 and 50 words." }
-  if fewest_words <= words_of(text).size <= most_words { return "Keep each word to 30 characters." }
-  "Carve between 30 and 50 words."
+// Gives Passage's own message for a text that isn't one. `Passage.of` doesn't say which condition
+// failed, but a reader such as JSON's does.
+pub fn explain_refusal(text: Str) -> Text {
+  // One character past the limit, of up to four bytes, is enough to show that a text is too long.
+  encoded = json.encode(Text(text.first_bytes(most_bytes + 4)))
+  _ = json.decode<Passage>(encoded) catch refusal { return "{refusal.reason}" }
+  panic("only a text that isn't a passage is explained")
 }
 
 // Words keep their punctuation. Anything that has no letter or digit, such as a lone dash, is left

@@ -112,6 +112,16 @@ test "thirty words can't bring a megabyte of dots with them" {
   expect Passage.of("stone ".repeat(30) + ". ".repeat(500_000)) is none
 }
 
+test "a refusal gives the first limit that's passed, to the byte" {
+  too_long = "That's far too long. Carve between 30 and 50 words."
+  wrong_count = "Carve between 30 and 50 words."
+  expect explain_refusal("stone ".repeat(each(0, 29, 51))) == wrong_count
+  expect explain_refusal("é".repeat(31) + " \"\u{0}\\") == wrong_count
+  expect explain_refusal("stone ".repeat(39) + "é".repeat(31)) == "Keep each word to 30 characters."
+  expect explain_refusal(" ".repeat(10_000)) == wrong_count
+  expect explain_refusal("stone ".repeat(30).pad_end(10_000) + each("a", "𐐀", "𐐀𐐀")) == too_long
+}
+
 test "dividing a passage's words again changes nothing" (text: Text) {
   expect words_of(words_of(text).join(" ")) == words_of(text)
 }
