@@ -13,7 +13,7 @@ import ./play_again { PlayAgain }
 import ./remnants { Remnants }
 
 pub view Ending(game: GameView, words: List<ShownWord>, picked: Mood?) {
-  live remnant = wording.as_found(words)
+  live remnant = wording.text_as_found(words)
 
   <div class="with-aside">
     <Replay game={game} words={words}/>

@@ -1,4 +1,6 @@
 // The words on the rock. One that's gone leaves a scar of its own size, so the rest never move.
+import page { Rect }
+import ../../src/game_view { ShownWord }
 import ./direction
 import ./mountainside { Mountainside }
 
@@ -21,6 +23,36 @@ pub view PhraseFace(text: Text) {
   <PlainFace words={[text]}/>
 }
 
+// The rock as it was after `step` words had gone, or else as it is now.
+pub view WornFace(words: List<ShownWord>, step: Int = Int.max_value()) {
+  <Face words={words.map(word => word.text)}>
+    view word(position) {
+      <CarvedWord
+        text={words[position].text}
+        is_gone={words[position].gone_at is some(at) and at <= step}
+      />
+    }
+  </Face>
+}
+
+// `on.choose` is given the position of the word that was pressed.
+pub view ChoosableFace(words: List<ShownWord>, chosen: Int?, on.choose: Int) {
+  <Face words={words.map(word => word.text)}>
+    view word(position) {
+      <ChoosableWord
+        text={words[position].text}
+        position={position}
+        is_gone={words[position].gone_at is not none}
+        is_chosen={chosen == position}
+        on.choose={on.choose(position)}
+      />
+    }
+  </Face>
+}
+
+// Where one of a ChoosableFace's words is in the window now.
+pub fn box_of_word(position: Int) -> Rect? { page.rect("#word-{position}") }
+
 // Each word is a box, and a browser doesn't look inside boxes to put them in order. So it's told
 // which way each run of them is read.
 pub view InReadingOrder(words: List<Text>, word: view(Int)) {
@@ -42,7 +74,7 @@ pub view CarvedWord(text: Str, is_gone: Bool = false) {
 }
 
 // Its position is in its label, so that a screen reader can tell repeated words apart.
-pub view ChoosableWord(text: Str, position: Int, is_gone: Bool, is_chosen: Bool, on.choose) {
+view ChoosableWord(text: Str, position: Int, is_gone: Bool, is_chosen: Bool, on.choose) {
   <button
     id="word-{position}"
     class="word plain"

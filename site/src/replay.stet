@@ -1,7 +1,7 @@
 // Shows the face wearing down, a word at a time.
 import icons { Icon }
 import ../../src/game_view { GameView, ShownWord }
-import ./face { CarvedWord, Face }
+import ./face { WornFace }
 import ./wording
 
 // The traveler has never seen the whole passage, so it's left up for long enough to read.
@@ -36,14 +36,7 @@ pub view Replay(game: GameView, words: List<ShownWord>) {
   }
 
   <div class="stack">
-    <Face words={wording.as_carved(words)}>
-      view word(position) {
-        <CarvedWord
-          text={words[position].text}
-          is_gone={words[position].gone_at is some(at) and at <= @step}
-        />
-      }
-    </Face>
+    <WornFace words={words} step={@step}/>
     <div class="card controls">
       <button on.click={toggle()}>
         if @is_playing {

@@ -1,12 +1,11 @@
 // A game as a player sees it.
 import icons { Icon }
-import page { Rect }
 import ../../share/passage
 import ../../src/game_view { GameView, ShownTurn, ShownWord }
 import ../../src/playing
 import ./direction
-import ./face { CarvedWord, ChoosableWord, Face }
-import ./keep_clear { Perch }
+import ./face { ChoosableFace, WornFace }
+import ./keep_clear { KeptClear, Tap }
 import ./secret_mood { SecretMood }
 import ./standings { Standings }
 import ./turns { Turns }
@@ -14,69 +13,46 @@ import ./wording
 
 // A player can try words out while they wait. Nothing is sent until they confirm one in their turn.
 pub view Weathering(game: GameView, turn: ShownTurn, words: List<ShownWord>) {
-  var clicked: Int? = none
-  var clicked_spot: Rect? = none
-
-  // Where the button for the move floats, if its card is in the way.
-  var perch: Perch? = none
+  var tapped: Tap? = none
 
   // Someone else may have taken the word since.
-  live chosen: Int? = if @clicked is some(at) and words[at].gone_at is none { at } else { none }
-  live is_my_turn = turn.player_id == game.you.id
-  live can_move = @chosen is not none and @is_my_turn
-
-  fn choose(position: Int) {
-    @clicked = if @chosen == position { none } else { position }
-    @clicked_spot = page.rect("#word-{position}")
+  live chosen: Tap? = if @tapped is some(tap) and words[tap.position].gone_at is none {
+    tap
+  } else {
+    none
   }
 
-  // A move can't be undone, so its button stays off the chosen word, and off the spot where that
-  // was clicked. The page may have scrolled since, or shifted as the turn came.
-  task keep_button_clear {
-    run while @can_move
-    restart on @chosen
-
-    @perch = none
-    loop {
-      await next_draw()
-      (some(cover), some(word), some(spot)) = (
-        page.rect(if @perch is none { ".reads" } else { ".reads button" }),
-        page.rect(".word[aria-pressed=true]"),
-        @clicked_spot,
-      ) else return
-
-      if keep_clear.is_near(cover, word) or keep_clear.is_near(cover, spot) {
-        @perch = keep_clear.perch_away_from(word, spot, Window.size().1)
-      }
-
-      await Window.wait_for(["scroll", "resize"])
-    }
+  fn choose(position: Int) {
+    @tapped = if @chosen?.position == position { none } else { keep_clear.tap_on(position) }
   }
 
   <div class="with-aside">
     <div class="stack">
-      <Face words={wording.as_carved(words)}>
-        view word(position) {
-          <ChoosableWord
-            text={words[position].text}
-            position={position}
-            is_gone={words[position].gone_at is not none}
-            is_chosen={@chosen == position}
-            on.choose={choose(position)}
-          />
-        }
-      </Face>
-      <div class="card reads" class.pinned={@can_move and @perch is none} tabindex="-1">
+      <ChoosableFace words={words} chosen={@chosen?.position} on.choose={choose(value)}/>
+      <MoveCard game={game} turn={turn} words={words} chosen={@chosen}/>
+    </div>
+    <Sidebar game={game} turn={turn} words={words}/>
+  </div>
+}
+
+// What the rock would read without the chosen word, and the button that takes it.
+view MoveCard(game: GameView, turn: ShownTurn, words: List<ShownWord>, chosen: Tap?) {
+  live is_my_turn = turn.player_id == game.you.id
+  live move: Tap? = if @is_my_turn { chosen } else { none }
+
+  <KeptClear tap={@move} selector=".reads">
+    view card(perch) {
+      <div class="card reads" class.pinned={@move is not none and perch is none} tabindex="-1">
         <Reads
-          label={if @chosen is none { "It now reads" } else { "It would read" }}
-          text={wording.as_found(words, @chosen)}
+          label={if chosen is none { "It now reads" } else { "It would read" }}
+          text={wording.text_as_found(words, chosen?.position)}
         />
         if not @is_my_turn {
           <button disabled>"Wait for your turn"</button>
-        } else if @chosen is some(position) {
+        } else if chosen?.position is some(position) {
           <button
             class="primary"
-            data-perch={@perch?.name}
+            data-perch={perch?.name}
             on.click={await Server.playing.weather(game.code, turn.number, position)}
           >
             <Icon name={icons.wind}/>"Weather “{passage.bare(words[position].text)}”"
@@ -85,21 +61,16 @@ pub view Weathering(game: GameView, turn: ShownTurn, words: List<ShownWord>) {
           <button disabled>"Choose a word above"</button>
         }
       </div>
-    </div>
-    <Sidebar game={game} turn={turn} words={words}/>
-  </div>
+    }
+  </KeptClear>
 }
 
 pub view BeingRead(game: GameView, words: List<ShownWord>) {
   <div class="with-aside">
     <div class="stack">
-      <Face words={wording.as_carved(words)}>
-        view word(position) {
-          <CarvedWord text={words[position].text} is_gone={words[position].gone_at is not none}/>
-        }
-      </Face>
+      <WornFace words={words}/>
       <div class="card reads">
-        <Reads label="{wording.traveler_name(game)} finds" text={wording.as_found(words)}/>
+        <Reads label="{wording.traveler_name(game)} finds" text={wording.text_as_found(words)}/>
       </div>
     </div>
     <Sidebar game={game} turn={none} words={words}/>

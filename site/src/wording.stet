@@ -39,10 +39,8 @@ pub fn removal(game: GameView, words: [ShownWord], step: Int) -> Text? {
   "{player_name(game, try word.taken_by)} took “{passage.bare(word.text)}”"
 }
 
-pub fn as_carved(words: [ShownWord]) -> List<Text> { words.map(word => word.text) }
-
-// The words that a traveler would find, if the one at `without` went too.
-pub fn as_found(words: [ShownWord], without: Int? = none) -> Text {
+// The words that a traveler would find, as one line, if the one at `without` went too.
+pub fn text_as_found(words: [ShownWord], without: Int? = none) -> Text {
   var found = List<Text>()
   for position, word in words {
     if word.gone_at is none and without != position { found.push(passage.bare(word.text)) }
