@@ -64,6 +64,8 @@ export query at_address(user: User, db: State, code: Text) -> Destination {
   :called_off_leg(expedition)
 }
 
+// The page no longer asks this. It asks `at_address`, which calls it. It's still served, for the
+// tests and for a page that's been open since an earlier release.
 export query show(user: User, db: State, code: Text) -> GameView {
   // It looks only at this game, and only as the user.
   claim before access.sight(_, viewer_id, read_code) { viewer_id == user.id and read_code == code }

@@ -1,4 +1,5 @@
-// Where an expedition stands, once the leg on the screen is finished.
+// Where an expedition stands, and what its viewer can do next. It's shown for a leg that's finished
+// or was called off, and on the carving screen when it isn't the viewer's turn to carve.
 import locale
 import widgets/dialog
 import ../../src/deadlines
