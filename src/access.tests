@@ -7,7 +7,10 @@ import ./main { play }
 import ./people { invited }
 import ./gathering
 import ./invitations
-import ./friends { Friends, begun, finished, gathered, kings_boast, other_passage }
+import ./friends {
+  Friends, begun, first_seven, first_six, gathered, kings_boast, loving_six, other_passage,
+  won_by_bo,
+}
 import ./playing
 import ../share/mood { Mood }
 import ../share/passage { Passage }
@@ -93,19 +96,14 @@ test "neither the traveler nor an admin can tell which passage was carved, down 
   set_time_limit(5m)
   two_worlds.run(play, worlds => {
     (friends, admin) = (gathered(), signed_in("admin"))
-    :gathering(some(carved)) = friends.seen_by(friends.ann).scene else never
     _ = worlds.secretly_either(
       owner: friends.ann,
       outsiders: [friends.cy, admin],
-      () => friends.ann.post_call(
-        Server.gathering.rewrite(friends.code, Edit.of(carved, kings_boast))
-      ),
-      () => friends.ann.post_call(
-        Server.gathering.rewrite(friends.code, Edit.of(carved, other_passage))
-      ),
+      () => friends.ann.post_call(friends.rewriting(kings_boast)),
+      () => friends.ann.post_call(friends.rewriting(other_passage)),
     )
     friends.begin()
-    friends.wear_down_to([0, 1, 2, 3, 4, 5, 6])
+    friends.wear_down_to(first_seven)
     reset_a_password(friends.cy)
     for outsider in [copy friends.cy, admin] {
       _ = outsider.send(Server.gathering.carve(kings_boast))
@@ -155,7 +153,7 @@ test "with six words to read, the traveler can't tell what else was carved, or w
     _ = worlds.secretly_either(
       owner: friends.ann,
       outsiders: [friends.cy],
-      () => carve_and_weather(friends, kings_boast, all_but([15, 16, 17, 18, 35, 36])),
+      () => carve_and_weather(friends, kings_boast, all_but(loving_six)),
       () => carve_and_weather(friends, goatherds_plea, all_but([0, 2, 6, 16, 23, 39]).reversed()),
     )
     expect friends.seen_by(friends.cy).scene
@@ -178,8 +176,7 @@ test "with six words to read, the traveler can't tell what else was carved, or w
 fn all_but(kept: [Int]) -> List<Int> { List.filled_by(40, at => at).filter(at => not kept.has(at)) }
 
 fn carve_and_weather(friends: Friends, passage: Passage, removed: [Int]) -> Reply {
-  :gathering(some(carved)) = friends.seen_by(friends.ann).scene else never
-  reply = friends.ann.post_call(Server.gathering.rewrite(friends.code, Edit.of(carved, passage)))
+  reply = friends.ann.post_call(friends.rewriting(passage))
   friends.ann.send(friends.beginning())
   for position in removed { friends.weather(position) }
   reply
@@ -199,7 +196,7 @@ test "until the game is finished, nobody else can tell which mood Bo was dealt" 
     )
     wait(2m)
     friends.cy.send(Server.playing.skip_turn(friends.code, 1))
-    if is_worn_down { friends.wear_down_to([0, 1, 2, 3, 4, 5]) } else { friends.weather(0) }
+    if is_worn_down { friends.wear_down_to(first_six) } else { friends.weather(0) }
     for outsider in [copy friends.ann, copy friends.cy] {
       _ = outsider.post_call(Server.playing.end_unread(friends.code))
     }
@@ -264,7 +261,7 @@ test "the traveler of a game that's carved again can't tell its passage, or wher
     with scenarios {
   set_time_limit(5m)
   two_worlds.run(play, worlds => {
-    (kings, ed) = (finished(), joined("Ed"))
+    (kings, ed) = (won_by_bo(), joined("Ed"))
     goats = kings.in_new_game(passage: other_passage)
     goats.begin()
     goats.finish()
@@ -336,13 +333,11 @@ fn set_up_users(name: Str) -> Customer {
 fn make_every_move(friends: Friends) {
   friends.bo.send(Server.invitations.leave(friends.code))
   friends.bo.send(Server.invitations.join(friends.code))
-  :gathering(some(carved)) = friends.seen_by(friends.ann).scene else never
-  _ = friends.ann.send(Server.gathering.rewrite(friends.code, Edit.of(carved, other_passage)))
+  _ = friends.ann.send(friends.rewriting(other_passage))
   friends.begin()
   wait(2m)
   friends.cy.send(Server.playing.skip_turn(friends.code, 1))
-  friends.wear_down_to([0, 1, 2, 3, 4, 5])
-  friends.cy.send(Server.playing.pick_mood(friends.code, :boastful))
+  friends.finish(picked: :boastful)
   _ = friends.ann.send(Server.gathering.carve(kings_boast, :slow, friends.code))
   _ = friends.ann.send(friends.carving_again())
 }

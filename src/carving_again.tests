@@ -4,7 +4,8 @@ import test_tabs { browser_only, css }
 import server/scenarios { TestClient, move_clock, wait }
 import ./account { joined }
 import ./friends {
-  Friends, begun, gathered, kings_boast, on_the_rock, other_passage, won_by_bo, worn_down,
+  Friends, begun, first_seven, gathered, kings_boast, on_the_rock, other_passage, won_by_bo,
+  worn_down,
 }
 import ./game_view
 import ./gathering
@@ -62,8 +63,7 @@ test "each game has its own remnant, replay and winner, and the second can be ca
     as_it_ended = first.seen_by(first.bo)
     second = first.carved_again(first.bo, first.ann, ed)
     second.begin()
-    second.wear_down_to([20, 21, 22, 23, 24, 26])
-    ed.send(Server.playing.pick_mood(second.code, second.mood_of(first.ann)))
+    second.finish([20, 21, 22, 23, 24, 26], second.mood_of(first.ann))
 
     expect results(first.bo) == ["I am sorry for the winter: Ann", "I loved only you come home: Bo"]
     expect results(ed) == ["I am sorry for the winter: Ann"]
@@ -136,7 +136,7 @@ test "it's refused at seven words and at six, and accepted once the game has end
   play(() => {
     first = begun()
     host_and_traveler = [copy first.ann, copy first.cy]
-    first.wear_down_to([0, 1, 2, 3, 4, 5, 6])
+    first.wear_down_to(first_seven)
     for words_left in [7, 6] {
       if words_left == 6 { first.weather(6) }
       move_clock(10m)

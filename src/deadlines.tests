@@ -2,7 +2,7 @@
 import test_tabs { css }
 import server/scenarios { TestClient, move_clock, wait }
 import ../share/pace { Pace }
-import ./friends { Friends, begun }
+import ./friends { Friends, begun, first_seven }
 import ./main { play, play_with_wrong_clocks }
 import ./playing
 
@@ -38,7 +38,7 @@ test "ending unread is offered on time, whatever the device's clock says" (minut
   (pace, limit) = each((Pace.together, 10m), (Pace.slow, 72h))
   play_with_wrong_clocks(1m * Int(minutes_ahead), () => {
     friends = begun(pace)
-    friends.wear_down_to([0, 1, 2, 3, 4, 5, 6])
+    friends.wear_down_to(first_seven)
     tab = friends.tab_of(friends.bo)
     friends.weather(6)
     expect_offer_after(limit, () => tab.is_visible("End the game unread"))
@@ -50,7 +50,7 @@ test "the traveler has ten minutes or three days, from the move that leaves six 
   (pace, limit) = each((Pace.together, 10m), (Pace.slow, 72h))
   play(() => {
     friends = begun(pace)
-    friends.wear_down_to([0, 1, 2, 3, 4, 5, 6])
+    friends.wear_down_to(first_seven)
     move_clock(1h)
     friends.weather(6)
     asking = Server.deadlines.overdue(friends.code)

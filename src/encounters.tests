@@ -4,7 +4,7 @@ import server/scenarios { TestClient, kill, start }
 import ../share/passage { Passage }
 import ./account { joined }
 import ./friends {
-  Friends, first_wins_race, gathered, in_turkish, kings_boast, other_passage, won_by_bo,
+  Friends, first_six, first_wins_race, gathered, in_turkish, kings_boast, other_passage, won_by_bo,
 }
 import ./gathering
 import ./main { play }
@@ -92,7 +92,7 @@ test "a traveler isn't shown the passage as another game's player until their ow
     spoiler = first.carved_again(first.ann, ed, flo)
     first.ann.send(spoiler.naming(flo))
     for is_worn_down in [false, true] {
-      if is_worn_down { journey.wear_down_to([0, 1, 2, 3, 4, 5]) }
+      if is_worn_down { journey.wear_down_to(first_six) }
       expect first.ann.send(spoiler.beginning()) fails e
         and e.message == "Ed is this passage's traveler in another game, and can't see it yet."
       expect spoiler.seen_by(ed).scene == :gathering(none)

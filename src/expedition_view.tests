@@ -3,7 +3,6 @@ import server/scenarios { kill, start, wait }
 import ./account { joined, signed_in }
 import ./friends { begun }
 import ./gathering
-import ./playing
 import ./main { play }
 import ./overview
 import ./party { Reading, after_first_leg, set_out, shown_standings }
@@ -78,8 +77,7 @@ test "a single game has no standings" {
     friends = begun()
     tab = friends.tab_of(friends.bo)
     expect tab.count(css("#standings, #leg")) == 0
-    friends.wear_down_to([0, 1, 2, 3, 4, 5])
-    friends.cy.send(Server.playing.pick_mood(friends.code, :sorry))
+    friends.finish()
     wait(2s)
     expect tab.is_visible("Carve the next passage") and tab.count(css("#standings, #leg")) == 0
     expect friends.bo.send(Server.expedition_view.show(friends.code)) fails e

@@ -36,6 +36,13 @@ pub const in_turkish: Passage = """
   Affet beni, sevgilim, yine eve dön artık.
   """
 
+// Positions to give `wear_down_to`. After `first_seven`, the last move takes position 6.
+pub const first_six: [Int] = [0, 1, 2, 3, 4, 5]
+pub const first_seven: [Int] = [0, 1, 2, 3, 4, 5, 6]
+
+// In `kings_boast`, these are "I loved only you, come home".
+pub const loving_six: [Int] = [15, 16, 17, 18, 35, 36]
+
 // The words that a page shows as surviving.
 pub fn on_the_rock(tab: BrowserTab) -> Text { tab.texts(css(".word:not(.gone)")).join(" ") }
 
@@ -116,6 +123,11 @@ pub fn Friends.weathering(self, position: Int) -> ExportCall<()> {
 
 pub fn Friends.weather(self, position: Int) { @player_to_move().send(@weathering(position)) }
 
+// If it isn't this player's turn, the other takes the word at `position`.
+pub fn Friends.give_turn_to(self, player: TestClient, position: Int = 0) {
+  if @turn().player_id != @id_of(player) { @weather(position) }
+}
+
 // Removes all the words that aren't kept, from the first to the last.
 pub fn Friends.wear_down_to(self, kept: [Int]) {
   :weathering(_, words) = @seen_by(@ann).scene else panic("it's nobody's turn")
@@ -124,16 +136,21 @@ pub fn Friends.wear_down_to(self, kept: [Int]) {
   }
 }
 
-// "I loved only you, come home" is left.
 pub fn worn_down(pace: Pace = :together) -> Friends {
   friends = begun(pace)
-  friends.wear_down_to([15, 16, 17, 18, 35, 36])
+  friends.wear_down_to(loving_six)
   friends
 }
 
-pub fn finished() -> Friends {
-  friends = worn_down()
-  friends.cy.send(Server.playing.pick_mood(friends.code, :sorry))
+// Plays a game that has just begun to its end.
+pub fn Friends.finish(self, kept: [Int] = first_six, picked: Mood = :sorry) {
+  @wear_down_to(kept)
+  @cy.send(Server.playing.pick_mood(@code, picked))
+}
+
+pub fn won_by_bo() -> Friends {
+  friends = begun()
+  friends.finish(loving_six, friends.mood_of(friends.bo))
   friends
 }
 
@@ -157,19 +174,6 @@ pub fn Friends.carved_again(self, ann: TestClient, bo: TestClient, cy: TestClien
 pub fn Friends.rewriting(self, text: Text) -> ExportCall<Text> {
   :gathering(some(carved)) = @seen_by(@ann).scene else panic("the game has begun")
   Server.gathering.rewrite(@code, Edit.of(carved, text))
-}
-
-// Plays a game that has just begun to its end.
-pub fn Friends.finish(self) {
-  @wear_down_to([0, 1, 2, 3, 4, 5])
-  @cy.send(Server.playing.pick_mood(@code, :sorry))
-}
-
-// Cy picks Bo's mood.
-pub fn won_by_bo() -> Friends {
-  friends = worn_down()
-  friends.cy.send(Server.playing.pick_mood(friends.code, friends.mood_of(friends.bo)))
-  friends
 }
 
 // Sends two calls at once, in each order that a simulation tries, and expects just one to succeed.

@@ -1,10 +1,10 @@
 // What each person's page shows as a game is played.
-import calls { Edit }
 import test_tabs { BrowserTab, browser_only, css }
 import server/scenarios { wait }
 import ../share/passage { Passage }
-import ./friends { Friends, begun, gathered, kings_boast, on_the_rock, worn_down }
-import ./gathering
+import ./friends {
+  Friends, begun, first_seven, first_six, gathered, kings_boast, on_the_rock, worn_down,
+}
 import ./main { play }
 import ./playing
 
@@ -172,7 +172,7 @@ test "the traveler and the list of remnants lose a word's symbols, and the repla
   play(() => {
     friends = gathered().in_new_game(passage: "I owe you $100 or 50%" + " rock".repeat(24))
     friends.begin()
-    friends.wear_down_to([0, 1, 2, 3, 4, 5])
+    friends.wear_down_to(first_six)
     tab = friends.tab_of(friends.cy)
     expect on_the_rock(tab) == "I owe you 100 or 50"
     expect tab.texts(css("#spelled")) == ["I owe you 100 or 50"]
@@ -189,10 +189,9 @@ test "the traveler and the list of remnants lose a word's symbols, and the repla
 const in_hebrew: Passage = "אחת שתיים שלוש ארבע חמש שש שבע שמונה תשע עשר ".repeat(4)
 
 fn wear_to_seven(friends: Friends, text: Passage) {
-  :gathering(some(carved)) = friends.seen_by(friends.ann).scene else never
-  _ = friends.ann.send(Server.gathering.rewrite(friends.code, Edit.of(carved, text)))
+  _ = friends.ann.send(friends.rewriting(text))
   friends.begin()
-  friends.wear_down_to([0, 1, 2, 3, 4, 5, 6])
+  friends.wear_down_to(first_seven)
 }
 
 test "the traveler reads a Hebrew remnant from right to left" {

@@ -4,7 +4,9 @@ import ./account { joined }
 import ./main { play }
 import ./overview
 import ./game_view
-import ./friends { begun, gathered, kings_boast, on_the_rock, other_passage, worn_down }
+import ./friends {
+  begun, first_seven, gathered, kings_boast, on_the_rock, other_passage, worn_down,
+}
 import ./playing
 
 with scenarios
@@ -52,8 +54,7 @@ test "the host sees the passage, and a stranger can't find the game" {
 test "only the host rewrites the passage, and only before the game begins" {
   play(() => {
     friends = gathered()
-    :gathering(some(carved)) = friends.seen_by(friends.ann).scene else never
-    rewriting = Server.gathering.rewrite(friends.code, Edit.of(carved, other_passage))
+    rewriting = friends.rewriting(other_passage)
     expect friends.bo.send(rewriting) fails e and e.message == "Only the host can do that."
     friends.begin()
     expect friends.ann.send(rewriting) fails e and e.message == "The game has already begun."
@@ -249,7 +250,7 @@ test "those links are set apart, on a phone and on a wide screen" with test_tabs
 test "at six words the host can't call the game off, even from a stale screen" with test_tabs {
   play(() => {
     friends = begun()
-    friends.wear_down_to([0, 1, 2, 3, 4, 5, 6])
+    friends.wear_down_to(first_seven)
     stale = friends.tab_of(friends.ann)
     stale.set_network(:offline)
     stale.click("Call off the game")

@@ -2,10 +2,9 @@ import tasks
 import test_tabs { css, open_tab }
 import server/scenarios { becomes_true, kill, start, wait }
 import ./account { join_by_form, joined }
-import ./friends { Friends, finished, gathered, kings_boast, other_passage }
+import ./friends { Friends, gathered, kings_boast, other_passage, won_by_bo }
 import ./gathering
 import ./main { play }
-import ./playing
 import ./game_view
 
 with scenarios
@@ -62,15 +61,14 @@ test "someone who is sent away can't leave an invitation behind for the game's l
     expect di.send(Server.invitations.to_play_again(friends.code)) fails e and e.kind is :forbidden
     friends.ann.send(Server.invitations.send_away(friends.code, friends.id_of(di)))
     friends.begin()
-    friends.wear_down_to([0, 1, 2, 3, 4, 5])
-    friends.cy.send(Server.playing.pick_mood(friends.code, :sorry))
+    friends.finish()
     expect friends.ann.send(Server.invitations.to_play_again(friends.code)).is_empty()
   })
 }
 
 test "someone who is sent away from the next game is no longer invited to it" {
   play(() => {
-    friends = finished()
+    friends = won_by_bo()
     next = friends.cy.send(Server.gathering.carve(other_passage, :slow, friends.code))
     friends.bo.send(Server.invitations.join(next))
     friends.cy.send(Server.invitations.send_away(next, friends.id_of(friends.bo)))
@@ -81,7 +79,7 @@ test "someone who is sent away from the next game is no longer invited to it" {
 
 test "however many games someone carves next, the others are invited to just the newest" {
   play(() => {
-    friends = finished()
+    friends = won_by_bo()
     carving = Server.gathering.carve(other_passage, :slow, friends.code)
     codes = List.filled_by(20, _ => friends.cy.send(carving))
     anns = friends.ann.send(carving)
@@ -104,7 +102,7 @@ test "someone who is sent away stays away, whatever the host does next" {
   is_carved_again = each(false, true)
   play(() => {
     friends = if is_carved_again {
-      first = finished()
+      first = won_by_bo()
       first.carved_again(first.ann, first.bo, joined("Ed"))
     } else {
       gathered()
@@ -205,7 +203,7 @@ test "the host can still send someone away who leaves while the host is being as
 
 test "the traveler carves the next passage, and the others join from the last game" with test_tabs {
   play(() => {
-    friends = finished()
+    friends = won_by_bo()
     (ann, cy) = (friends.tab_of(friends.ann), friends.tab_of(friends.cy))
     cy.click("Carve the next passage")
     cy.type("Passage", other_passage)
@@ -267,7 +265,7 @@ test "the host chooses a single game or an expedition, and the invitation and lo
 
 test "an invitation to play again says when it's to an expedition" with test_tabs {
   play(() => {
-    friends = finished()
+    friends = won_by_bo()
     _ = friends.cy.send(Server.gathering.carve(other_passage, :slow, friends.code, :expedition))
     tab = friends.tab_of(friends.ann)
     tab.click("Join Cy's expedition")

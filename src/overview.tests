@@ -1,18 +1,17 @@
 import test_tabs { css }
-import server/scenarios { TestClient, wait }
-import ./friends { Friends, begun, gathered, kings_boast, worn_down }
+import server/scenarios { wait }
+import ./friends { begun, gathered, kings_boast, worn_down }
 import ./gathering
 import ./invitations
 import ./main { play }
 import ./party { Party, after_first_leg }
-import ./playing
 
 with scenarios, test_tabs
 
 test "games that wait for you come first, and each says whose turn it is" {
   play(() => {
     friends = begun()
-    if friends.turn().player_id != friends.id_of(friends.bo) { friends.weather(0) }
+    friends.give_turn_to(friends.bo)
     wait(1s)
     _ = friends.in_new_game()
     expect friends.bo.open_tab("/").texts(css(".open-game .badge"))
@@ -32,25 +31,17 @@ test "at six words, the traveler is told that it's time to read" {
   })
 }
 
-// Plays a new game to its end, and returns the mood that Cy picked.
-fn finish(company: Friends, kept: [Int], winner: TestClient?) -> Mood {
-  friends = company.in_new_game()
-  friends.begin()
-  friends.wear_down_to(kept)
-  picked = if winner is some(player) { friends.mood_of(player) } else { friends.unheld_mood() }
-  friends.cy.send(Server.playing.pick_mood(friends.code, picked))
-  wait(1s)
-  picked
-}
-
 test "finished games are listed newest first, and add up to each person's record" {
   play(() => {
     friends = gathered()
-    moods = [
-      finish(friends, [0, 1, 2, 3, 4, 33], friends.bo),
-      finish(friends, [20, 21, 22, 23, 28, 29], none),
-      finish(friends, [15, 16, 17, 18, 35, 36], friends.bo),
-    ]
+    var moods = List<Mood>()
+    for i, kept in [[0, 1, 2, 3, 4, 33], [20, 21, 22, 23, 28, 29], [15, 16, 17, 18, 35, 36]] {
+      game = friends.in_new_game()
+      game.begin()
+      moods.push(if i == 1 { game.unheld_mood() } else { game.mood_of(game.bo) })
+      game.finish(kept, moods[i])
+      wait(1s)
+    }
 
     tab = friends.bo.open_tab("/?shown=2")
     expect tab.count(css(".remnant")) == 2 and tab.texts(css("#record span")) == ["Won 2 of 3"]

@@ -1,7 +1,7 @@
 import tasks
 import server/scenarios { kill, start }
 import ./account { joined, signed_in }
-import ./friends { Friends, begun, first_wins_race, gathered, worn_down }
+import ./friends { Friends, begun, first_seven, first_wins_race, gathered, worn_down }
 import ./game_view
 import ./main { play }
 import ./invitations
@@ -159,7 +159,7 @@ test "a game that's called off just as the last word goes is either being read o
   set_time_limit(2m)
   play(() => {
     friends = begun()
-    friends.wear_down_to([0, 1, 2, 3, 4, 5, 6])
+    friends.wear_down_to(first_seven)
     is_worn_down = first_wins_race(
       (friends.player_to_move(), friends.weathering(6)),
       (friends.ann, Server.gathering.call_off(friends.code)),

@@ -4,7 +4,7 @@ import random
 import test_tabs { BoundingBox, BrowserTab, css }
 import server/scenarios { wait }
 import ../share/passage { Passage }
-import ./friends { Friends, gathered }
+import ./friends { Friends, first_six, gathered }
 import ./main { play }
 import ./playing
 
@@ -32,7 +32,7 @@ fn on_each_rock(text: Text, width: Int, look: fn(Str, BrowserTab)) {
   friends.begin()
   wait(1s)
   look("players", host)
-  friends.wear_down_to([0, 1, 2, 3, 4, 5])
+  friends.wear_down_to(first_six)
   wait(1s)
   look("worn", host)
   look("traveler", traveler)

@@ -77,7 +77,7 @@ test "a device that's five minutes slow or fast offers a skip by the server's cl
     with test_tabs {
   play_with_wrong_clocks(each(-5m, 5m), () => {
     friends = begun()
-    if friends.turn().player_id == friends.id_of(friends.ann) { friends.weather(0) }
+    friends.give_turn_to(friends.bo)
     tabs = [friends.tab_of(friends.bo), friends.tab_of(friends.cy)]
     friends.weather(1)
     wait(110s)

@@ -3,7 +3,7 @@
 import test_tabs { BrowserTab, css }
 import server/scenarios { wait }
 import ../share/passage { Passage }
-import ./friends { gathered, in_turkish }
+import ./friends { first_seven, gathered, in_turkish }
 import ./main { play }
 import ./party { after_first_leg }
 
@@ -15,7 +15,7 @@ test "the traveler is shown six Turkish words as they were carved, and none whil
   play(() => {
     friends = gathered().in_new_game(passage: in_turkish)
     friends.begin()
-    friends.wear_down_to([0, 1, 2, 3, 4, 5, 6])
+    friends.wear_down_to(first_seven)
     tab = friends.tab_of(friends.cy)
     expect tab.is_visible("1 turn to go") and not tab.received_text().contains("sinir")
 

@@ -16,7 +16,7 @@ const weather_button = css(".reads button")
 fn on_hosts_turn() -> Friends {
   friends = gathered().in_new_game(passage: Passage.of(kings_boast.upper_ascii()) else never)
   friends.begin()
-  if friends.turn().player_id != friends.id_of(friends.ann) { friends.weather(39) }
+  friends.give_turn_to(friends.ann, 39)
   friends
 }
 

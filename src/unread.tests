@@ -2,7 +2,9 @@
 import test_tabs { css }
 import server/scenarios { kill, move_clock, start, wait }
 import ./account { joined, signed_in }
-import ./friends { begun, first_wins_race, kings_boast, on_the_rock, other_passage, worn_down }
+import ./friends {
+  begun, first_seven, first_wins_race, kings_boast, on_the_rock, other_passage, worn_down,
+}
 import ./gathering
 import ./invitations
 import ./main { play }
@@ -96,7 +98,7 @@ test "a slow game's three days outlast a restart, and its traveler can invite th
 test "with seven words left it can't be ended unread, even after a week, but can be called off" {
   play(() => {
     friends = begun()
-    friends.wear_down_to([0, 1, 2, 3, 4, 5, 6])
+    friends.wear_down_to(first_seven)
     move_clock(24h * 7)
     expect friends.bo.send(Server.playing.end_unread(friends.code)) fails e
       and e.message == "Wait until only six words remain."
