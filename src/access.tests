@@ -3,6 +3,7 @@ import server/access_test { Customer }
 import server/scenarios { Reply, TestClient, anonymous, checkpoint, move_clock, wait }
 import server/two_worlds
 import ./account { joined, mailed_code, signed_in }
+import ./chance
 import ./main { play }
 import ./people { invited }
 import ./gathering
@@ -208,13 +209,7 @@ test "until the game is finished, nobody else can tell which mood Bo was dealt" 
 // Ann is dealt the first mood on the list, and goes first.
 fn begin_with_stacked_deck(friends: Friends, bos_mood: Mood) -> Reply {
   beginning = friends.beginning()
-
-  // The shuffle asks where each mood goes in the deck so far, and then the lot is drawn.
-  for bottom, mood in Mood.all {
-    Random.below.answer_next(if mood == bos_mood { 1 } else { bottom })
-  }
-
-  Random.below.answer_next(0)
+  chance.fix_deal(seat: 1, mood: bos_mood)
   reply = friends.ann.post_call(beginning)
   expect friends.mood_of(friends.bo) == bos_mood
   reply
@@ -288,14 +283,7 @@ fn show_other_calls(outsider: TestClient) {
 // Cy is dealt `cys_mood`, and goes first.
 fn carve_with_stacked_deck(party: Party, passage: Passage, cys_mood: Mood) -> Reply {
   carving = party.carving(passage)
-
-  // The place's two names are drawn before the shuffle.
-  for _ in 0..2 { Random.below.answer_next(0) }
-  for bottom, mood in Mood.all {
-    Random.below.answer_next(if mood == cys_mood { 0 } else { bottom })
-  }
-
-  Random.below.answer_next(0)
+  chance.fix_leg(seat: 0, mood: cys_mood)
   reply = party.who("Cy").post_call(carving)
   expect party.leg_seen_by("Cy", party.leg_in_play()).you.mood == cys_mood
   reply

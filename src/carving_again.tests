@@ -3,6 +3,7 @@ import tasks
 import test_tabs { browser_only, css }
 import server/scenarios { TestClient, move_clock, wait }
 import ./account { joined }
+import ./chance
 import ./friends {
   Friends, begun, first_seven, gathered, kings_boast, on_the_rock, other_passage, won_by_bo,
   worn_down,
@@ -42,19 +43,15 @@ test "whoever carves it again is alone in a new lobby with every word, and nobod
 test "the new game has its own name, even if the first game's is drawn again" {
   play(() => {
     company = gathered()
-    draw_raven_pass()
+    chance.fix_place()
     first = company.in_new_game()
     first.begin()
     first.finish()
-    for _ in 0..2 { draw_raven_pass() }
+    for _ in 0..2 { chance.fix_place() }
     second = Friends { ..first, code: first.bo.send(first.carving_again()) }
     expect first.seen_by(first.bo).place == "Raven Pass"
     expect second.seen_by(first.bo).place != "Raven Pass"
   })
-}
-
-fn draw_raven_pass() {
-  for _ in 0..2 { Random.below.answer_next(0) }
 }
 
 test "each game has its own remnant, replay and winner, and the second can be carved again too" {

@@ -6,13 +6,14 @@ import ../share/mood
 import ../share/pace { Pace }
 import ./account { joined }
 import ./beginning
+import ./chance
 import ./friends { kings_boast, other_passage }
+import ./gathering
 import ./invitations
 import ./main { play }
 import ./overview
 import ./party { after_first_leg, set_out }
 import ./playing
-import ./gathering
 
 with scenarios
 
@@ -73,10 +74,7 @@ test "a lot decides who goes first, and turns then follow the rota" {
   play(() => {
     party = after_first_leg()
     carving = party.carving()
-
-    // The place's two names and the shuffle are drawn before the lot.
-    for _ in 0..2 + mood.Mood.all.size { Random.below.answer_next(0) }
-    Random.below.answer_next(lot)
+    chance.fix_leg(lot: lot)
     leg = party.who("Cy").send(carving)
     var movers = List<Text>()
     for position in 0..4 {
