@@ -1,5 +1,5 @@
 // What the others can do when someone's time is up, and when they're offered it.
-import test_tabs { css }
+import test_tabs { BrowserTab, css }
 import server/scenarios { TestClient, move_clock, wait }
 import ../share/pace { Pace }
 import ./friends { Friends, begun, first_seven }
@@ -8,29 +8,46 @@ import ./playing
 
 with scenarios, test_tabs
 
-// The date jumps, as it does for a device that has slept, and the page isn't reloaded.
-fn expect_offer_after(limit: Duration, is_offered: fn() -> Bool) {
-  move_clock(limit - 10s)
+// No page is reloaded. For a device that `has_slept`, the date jumps to just before the limit.
+fn expect_offer_after(
+  limit: Duration,
+  tabs: [BrowserTab],
+  has_slept: Bool,
+  is_offered: fn(BrowserTab) -> Bool,
+) {
+  if has_slept { move_clock(limit - 10s) } else { wait(limit - 10s) }
   for _ in 0..9 {
     wait(1s)
-    expect not is_offered()
+    expect not tabs.any(is_offered)
   }
 
   wait(5s)
-  expect is_offered()
+  expect tabs.all(is_offered)
+}
+
+// Ann is late, while Bo and the traveler have the game open.
+fn expect_skip_on_time(pace: Pace, limit: Duration, has_slept: Bool) {
+  friends = begun(pace)
+  friends.give_turn_to(friends.bo)
+  (bo, cy) = (friends.tab_of(friends.bo), friends.tab_of(friends.cy))
+  friends.weather(1)
+  late_turn = friends.turn().number
+  expect_offer_after(limit, [bo, cy], has_slept, tab => tab.screen().contains("Skip"))
+  expect bo.is_visible("Skip Ann's turn")
+  cy.click("Skip Ann's turn")
+  expect friends.turn().number == late_turn + 1 and not cy.screen().contains("Skip")
 }
 
 test "a skip is offered on time, whatever the device's clock says" (minutes_ahead: i16) {
   set_time_limit(2m)
   (pace, limit) = each((Pace.together, 2m), (Pace.slow, 24h))
   play_with_wrong_clocks(1m * Int(minutes_ahead), () => {
-    friends = begun(pace)
-    tab = friends.tab_of(friends.cy)
-    friends.weather(0)
-    expect_offer_after(limit, () => tab.screen().contains("Skip"))
-    tab.click("Skip {friends.seen_by(friends.player_to_move()).you.name}'s turn")
-    expect friends.turn().number == 3 and not tab.screen().contains("Skip")
+    expect_skip_on_time(pace, limit, has_slept: true)
   })
+}
+
+test "a device that's five minutes slow or fast offers a skip by the server's clock" {
+  play_with_wrong_clocks(each(-5m, 5m), () => expect_skip_on_time(:together, 2m, has_slept: false))
 }
 
 test "ending unread is offered on time, whatever the device's clock says" (minutes_ahead: i16) {
@@ -41,7 +58,7 @@ test "ending unread is offered on time, whatever the device's clock says" (minut
     friends.wear_down_to(first_seven)
     tab = friends.tab_of(friends.bo)
     friends.weather(6)
-    expect_offer_after(limit, () => tab.is_visible("End the game unread"))
+    expect_offer_after(limit, [tab], has_slept: true, it => it.is_visible("End the game unread"))
     friends.bo.send(Server.playing.end_unread(friends.code))
   })
 }

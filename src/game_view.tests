@@ -1,10 +1,7 @@
 // What each person's page shows as a game is played.
-import test_tabs { BrowserTab, browser_only, css }
+import test_tabs { css }
 import server/scenarios { wait }
-import ../share/passage { Passage }
-import ./friends {
-  Friends, begun, first_seven, first_six, gathered, kings_boast, on_the_rock, worn_down,
-}
+import ./friends { begun, first_six, gathered, kings_boast, on_the_rock, worn_down }
 import ./main { play }
 import ./playing
 
@@ -183,56 +180,5 @@ test "the traveler and the list of remnants lose a word's symbols, and the repla
     expect on_the_rock(tab) == "I owe you $100 or 50%"
     tab.visit("/")
     expect tab.texts(css(".remnant .word")) == ["I owe you 100 or 50"]
-  })
-}
-
-const in_hebrew: Passage = "אחת שתיים שלוש ארבע חמש שש שבע שמונה תשע עשר ".repeat(4)
-
-fn wear_to_seven(friends: Friends, text: Passage) {
-  _ = friends.ann.send(friends.rewriting(text))
-  friends.begin()
-  friends.wear_down_to(first_seven)
-}
-
-test "the traveler reads a Hebrew remnant from right to left" {
-  browser_only()
-  play(() => {
-    friends = gathered()
-    wear_to_seven(friends, in_hebrew)
-    friends.weather(6)
-    boxes = friends.tab_of(friends.cy).bounding_boxes(css(".word"))
-    expect boxes[0].y == boxes[1].y and boxes[0].x > boxes[1].x
-  })
-}
-
-fn expect_words_to_run(tab: BrowserTab, direction: Str) {
-  expect tab.count(css(".word")) > 0
-  expect tab.count(css(".carved > [dir={direction}] .word")) == tab.count(css(".word"))
-  for line in ["#reads", "#spelled", "blockquote"] {
-    expect tab.count(css("{line}[dir={direction}]")) == tab.count(css(line))
-  }
-}
-
-test "on every screen, words run the way that most of them are read, whatever the first one is" {
-  (text, direction) = each(
-    (in_hebrew, "rtl"),
-    ("OK 1 2 3 " + "واحد اثنان ثلاثة ".repeat(12), "rtl"),
-    ("שלום 1 2 3 " + "one two three ".repeat(12), "ltr"),
-  )
-  play(() => {
-    friends = gathered()
-    carving = friends.ann.open_tab("/carve")
-    carving.type("Passage", text)
-    expect_words_to_run(carving, direction)
-
-    wear_to_seven(friends, Passage.of(text) else never)
-    (player, traveler) = (friends.tab_of(friends.bo), friends.tab_of(friends.cy))
-    expect_words_to_run(player, direction)
-    friends.weather(6)
-    wait(1s)
-    for tab in [player, traveler] { expect_words_to_run(tab, direction) }
-    friends.cy.send(Server.playing.pick_mood(friends.code, :sorry))
-    wait(1s)
-    for tab in [traveler, friends.bo.open_tab("/")] { expect_words_to_run(tab, direction) }
   })
 }

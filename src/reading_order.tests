@@ -1,10 +1,10 @@
-// The order in which words are read, in a passage that mixes scripts. These need a real layout, so
-// they run in Chromium.
+// Which way words run, and the order in which they're read when a passage mixes scripts. The tests
+// that measure them need a real layout, so they run in Chromium.
 import random
 import test_tabs { BoundingBox, BrowserTab, css }
 import server/scenarios { wait }
 import ../share/passage { Passage }
-import ./friends { Friends, first_six, gathered }
+import ./friends { Friends, first_seven, first_six, gathered }
 import ./main { play }
 import ./playing
 
@@ -45,6 +45,52 @@ const one = "אחת"
 const two = "שתיים"
 const three = "שלוש"
 const four = "ארבע"
+
+const in_hebrew: Passage = "אחת שתיים שלוש ארבע חמש שש שבע שמונה תשע עשר ".repeat(4)
+
+test "the traveler reads a Hebrew remnant from right to left" {
+  play(() => {
+    friends = gathered().in_new_game(passage: in_hebrew)
+    friends.begin()
+    friends.wear_down_to(first_six)
+    boxes = friends.tab_of(friends.cy).bounding_boxes(css(".word"))
+    expect boxes[0].y == boxes[1].y and boxes[0].x > boxes[1].x
+  })
+}
+
+fn expect_words_to_run(tab: BrowserTab, direction: Str) {
+  expect tab.count(css(".word")) > 0
+  expect tab.count(css(".carved > [dir={direction}] .word")) == tab.count(css(".word"))
+  for line in ["#reads", "#spelled", "blockquote"] {
+    expect tab.count(css("{line}[dir={direction}]")) == tab.count(css(line))
+  }
+}
+
+test "on every screen, words run the way that most of them are read, whatever the first one is" {
+  (text, direction) = each(
+    (in_hebrew, "rtl"),
+    ("OK 1 2 3 " + "واحد اثنان ثلاثة ".repeat(12), "rtl"),
+    ("שלום 1 2 3 " + "one two three ".repeat(12), "ltr"),
+  )
+  play(() => {
+    friends = gathered()
+    carving = friends.ann.open_tab("/carve")
+    carving.type("Passage", text)
+    expect_words_to_run(carving, direction)
+
+    _ = friends.ann.send(friends.rewriting(text))
+    friends.begin()
+    friends.wear_down_to(first_seven)
+    (player, traveler) = (friends.tab_of(friends.bo), friends.tab_of(friends.cy))
+    expect_words_to_run(player, direction)
+    friends.weather(6)
+    wait(1s)
+    for tab in [player, traveler] { expect_words_to_run(tab, direction) }
+    friends.cy.send(Server.playing.pick_mood(friends.code, :sorry))
+    wait(1s)
+    for tab in [traveler, friends.bo.open_tab("/")] { expect_words_to_run(tab, direction) }
+  })
+}
 
 test "an English phrase among Hebrew words reads from the left, and they read from the right" {
   set_time_limit(2m)

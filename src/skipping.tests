@@ -1,10 +1,10 @@
-// Skipping a player who has run out of time.
+// Skipping a player who has run out of time. deadlines.tests tries it with a device's clock wrong.
 import tasks
 import test_tabs
 import server/scenarios { wait }
 import ./account { joined }
 import ./friends { begun }
-import ./main { play, play_with_wrong_clocks }
+import ./main { play }
 import ./playing
 import ../share/pace { Pace }
 
@@ -70,19 +70,5 @@ test "the others are offered a skip when the time is up" with test_tabs {
     other.click(label)
     wait(1s)
     expect other.title().starts_with("Your turn") and not late.screen().contains("Skip")
-  })
-}
-
-test "a device that's five minutes slow or fast offers a skip by the server's clock"
-    with test_tabs {
-  play_with_wrong_clocks(each(-5m, 5m), () => {
-    friends = begun()
-    friends.give_turn_to(friends.bo)
-    tabs = [friends.tab_of(friends.bo), friends.tab_of(friends.cy)]
-    friends.weather(1)
-    wait(110s)
-    expect tabs.map(tab => tab.is_visible("Skip Ann's turn")) == [false, false]
-    wait(15s)
-    expect tabs.map(tab => tab.is_visible("Skip Ann's turn")) == [true, true]
   })
 }
