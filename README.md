@@ -57,13 +57,13 @@ Anyone can make an account, with a code that's mailed to them. A built server th
 
 **Secrets** (src/secrets.stet, src/access.stet and src/game_view.stet)
 - A game's screen tells a stranger nothing of its passage or its moods. While friends gather, it tells nobody but the host anything of the passage.
-- The traveler's screen depends only on how many words there are, until six remain. From then until the game is finished, it shows those six in order, and nothing of the others.
-- Players are sent their own mood, and the stone as it's saved. Until the game is finished, nobody's screen depends on another's mood.
-- The other routes read an unfinished game's passage only for a player's move or the host's rewrite. They read a finished one, or another's mood, only for someone who was in that game, except that an expedition's party learns who won each leg.
+- Until six words remain, the traveler's screen tells them nothing of the words but how many there are. From then until the game is finished, it shows those six in order, and nothing of the others.
+- Once a game has begun, its players are sent their own mood, and the stone as it's saved. Until it's finished, nobody's screen depends on another's mood.
+- The other routes read an unfinished game's passage only for a player's move or the host's rewrite. They read it otherwise, or another's mood, only once the game is finished, and only for someone who was in it. The exception is that an expedition's whole party learns who won each finished leg.
 
 **A game** (src/rules/, src/playing.stet and src/beginning.stet)
 - Only the host carves, sets the pace, names the traveler, sends someone away, begins the game or calls it off. Nobody adds more than a hundred games in a day, not counting those that are called off.
-- People join by themselves, up to nine, and not while they're on the list of those who were sent away. Nobody joins, leaves or changes sides once the game has begun.
+- A game has up to nine people. Except in an expedition's later legs, they join by themselves, and not while they're on the list of those who were sent away. Nobody joins, leaves or changes sides once the game has begun.
 - It begins with a traveler and at least two players. Their moods all differ, and never change.
 - The player whose turn it is can take any surviving word, and only that occurrence goes. It's marked truly for the replay, and no word is ever moved, rewritten or brought back after the game begins.
 - Turns go in order. One passes only after a move, or when its time is up and someone else in the game skips it.
@@ -73,7 +73,7 @@ Anyone can make an account, with a code that's mailed to them. A built server th
 
 **A passage that's carved again** (src/rules/shared_passage_rules.stet and src/gathering/)
 - Only someone who was in the finished game can do it. The new game starts with exactly its words, and no other game changes.
-- While a game is marked as sharing a passage, it can't begin with a traveler who has met that passage, or with a player who is still its traveler elsewhere.
+- While a game is marked as sharing a passage, it can't begin with a traveler who has met that passage, or with a player who is still its traveler in an unfinished game. The marking is only tested.
 
 **An expedition** (src/rules/expedition_rules.stet, src/expedition.stet, src/expedition_view.stet and src/legs.stet)
 - Its party is the first leg's people, and their order never changes. Each later leg is carved by the next carver for the next traveler, and has just the remaining members.
@@ -99,7 +99,7 @@ The claims in the code say more than this list does, such as exactly when a move
 ## What's checked at run time
 
 - The host is always a player, and the traveler never is. `Game` checks this whenever one is made or changed.
-- An expedition has up to nine members, with nobody twice in its rota or among those who have traveled. `Expedition` checks this in the same way.
+- An expedition has up to nine members, with nobody listed twice in its party or among those who have traveled. `Expedition` checks this in the same way.
 - A leg that finishes or is called off is the one that its expedition has in play. The proofs rely on that check, which is made on every such call.
 - A passage that's carved again has more than six words.
 - Only staff set someone else's name.
